@@ -1,0 +1,67 @@
+// The invented sky, and the timetable of its slots.
+//
+// The path to a body and back is a delay line. Its round trip is divided into slots, each as long
+// as one frame takes to transmit. An echo is sent out again the moment it's caught, so it keeps its
+// slot for life, and that slot's turn comes once in every round trip.
+import ./clock { Micros, second }
+
+// The bytes in one transmission. frame.stet has the layout.
+pub const frame_size = 340
+
+// Each round trip divides all the longer ones, so copies that are staggered once stay staggered.
+// The cases are in order of distance.
+pub table Body | kind: Str | round_trip: Micros | bytes_per_second: Int {
+  pip          | "moon"    | 5 * second         | 1_360_000
+  tallow       | "moon"    | 15 * second        | 340_000
+  ochre        | "planet"  | 60 * second        | 85_000
+  vesper       | "planet"  | 120 * second       | 34_000
+  thule        | "planet"  | 240 * second       | 17_000
+}
+
+// The whole timetable repeats after this long, and any echo is home by then.
+pub const longest_trip: Micros = Body.thule.round_trip
+
+claim every body: Body { longest_trip % body.round_trip == 0 }
+
+// How long one frame takes to transmit.
+pub fn Body.slot_time(self) -> Micros {
+  claim result * @bytes_per_second == frame_size * second
+
+  frame_size * second / @bytes_per_second
+}
+
+pub fn Body.slot_count(self) -> Int {
+  claim result * @slot_time() == @round_trip
+
+  @round_trip / @slot_time()
+}
+
+// One slot on one path, which is where one copy of a block lives.
+pub data Berth { body: Body, slot: u16 }
+
+// Returns the berth whose slot is passing the station at this time.
+pub fn Body.berth_at(self, time: Micros) -> Berth {
+  require time >= 0
+
+  Berth { body: self, slot: u16(time % @round_trip / @slot_time()) }
+}
+
+// Returns the first time after `now` at which this berth's echo is due, and a frame can be sent in
+// it.
+pub fn Berth.next_turn(self, now: Micros) -> Micros {
+  require now >= 0, @slot < @body.slot_count()
+  claim now < result <= now + @body.round_trip
+  claim result % @body.round_trip == @slot * @body.slot_time()
+
+  turn = now - now % @body.round_trip + Int(@slot) * @body.slot_time()
+  if turn > now { turn } else { turn + @body.round_trip }
+}
+
+expect Body.all.map(body => body.slot_count()) == [20_000, 15_000, 15_000, 12_000, 12_000]
+expect Berth { body: :pip, slot: 4 }.next_turn(999) == 1000
+expect Berth { body: :pip, slot: 4 }.next_turn(1000) == 5_001_000
+
+test "a berth is passing at its own turn" (body: Body, time: u32, now: u32) {
+  berth = body.berth_at(time)
+  expect body.berth_at(berth.next_turn(now)) == berth
+}
