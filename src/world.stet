@@ -1,0 +1,76 @@
+// The simulation: the sky, the station and the clock, which jumps from each event to the next.
+// Each command runs the clock until it's done. Between commands, every event up to now has
+// happened.
+import ./clock { Micros }
+import ./frame { Name }
+import ./path { Path }
+import ./seating { Route, Shortage }
+import ./sky { Body }
+import ./station { Answer, Station }
+
+const never_due = Int.max_value()
+
+pub data Tally { caught: Int = 0 }
+
+pub type World {
+  pub readonly now: Micros = 0,
+  pub readonly paths: List<Path> = Body.all.map(body => Path(body)),
+  pub readonly station: Station = Station(),
+  pub readonly tally: Tally = Tally {},
+}
+
+pub fn World.new() -> World { World {} }
+
+pub type WriteFailure = no_room(Shortage)
+
+// Returns when every copy has been sent.
+pub fn World.write(edit self, name: Name, contents: [u8], route: Route) {
+  if @station.shortage(route, contents.size) is some(shortage) {
+    fail WriteFailure.no_room(shortage)
+  }
+
+  launch = @station.launch(@now, name, contents, route)
+  @run_until(launch.ends)
+}
+
+pub fn World.read(edit self, name: Str) -> Answer {
+  @station.begin_read(name)
+  loop {
+    if @station.finish_read() is some(answer) { return answer }
+    @run_to_milestone()
+  }
+}
+
+pub fn World.wait(edit self, span: Micros) { @run_until(@now + span) }
+
+fn World.run_until(edit self, end: Micros) {
+  while @step(end) {}
+  @now = end
+}
+
+fn World.run_to_milestone(edit self) {
+  seen = @station.milestones
+  while @station.milestones == seen {
+    if not @step(never_due - 1) { panic("the station only waits for what's on its way") }
+  }
+}
+
+// Jumps to the next event and handles all that happens then, unless that's after `limit`.
+fn World.step(edit self, limit: Micros) -> Bool {
+  var now = @station.next_alarm() else never_due
+  for path in @paths { now = min(now, path.next_due() else never_due) }
+  if now > limit { return false }
+  @now = now
+
+  for edit path in @paths {
+    echo = path.receive(now) else continue
+    @tally.caught += 1
+    if @station.hear(echo.frame) { path.send(now, echo.frame) }
+  }
+
+  while @station.take_spare(now) is some(spare) {
+    @paths[Int(spare.berth.body)].send(now, spare.bytes)
+  }
+
+  true
+}

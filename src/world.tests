@@ -1,0 +1,49 @@
+import ./clock { hour, second }
+
+const usual: Route = [:pip, :vesper, :thule]
+
+fn pattern(size: Int) -> List<u8> { List.filled_by(size, i => u8(i % 251)) }
+
+fn holds(text: Str) -> Answer { :contents(copy text.bytes) }
+
+fn World.echo_counts(self) -> List<Int> { @paths.map(path => path.echoes.size) }
+
+test "a file reads back as it was written" {
+  size = each(0, 1, 256, 257, 3000)
+  var world = World()
+  world.write("a", pattern(size), usual)
+  world.write("b", "other", usual)
+  expect world.read("a") == :contents(pattern(size))
+  expect world.read("b") == holds("other")
+  expect world.read("c") == :nothing
+}
+
+test "a read takes one trip of the nearest copy" {
+  var world = World()
+  world.write("a", "text", [:tallow, :thule])
+  expect world.now == 7_520_000
+  _ = world.read("a")
+  expect world.now == 22_520_000
+}
+
+test "each copy comes home once in each of its round trips" {
+  var world = World()
+  world.write("a", pattern(512), usual)
+  before = world.tally.caught
+  world.wait(240 * second)
+  expect world.tally.caught - before == 2 * (48 + 2 + 1)
+  expect world.echo_counts() == [2, 0, 0, 2, 2]
+}
+
+test "a path can be filled to its last slot, and no further" {
+  var world = World()
+  world.write("a", pattern(12_000 * 256), [:thule])
+  expect world.write("b", "", usual) fails :no_room(Shortage { body: :thule, needed: 1, free: 0 })
+  expect world.read("a") == :contents(pattern(12_000 * 256))
+}
+
+test "an empty sky takes no work" {
+  var world = World()
+  world.wait(1_000_000 * hour)
+  expect world.now == 1_000_000 * hour
+}
