@@ -19,7 +19,12 @@ pub type Entry {
   pub readonly label: Label,
   blocks: List<Block>,
   pub readonly copies_aloft: Int = 0,
+  pub readonly is_retired: Bool = false,  // its echoes are dropped as they come home
 }
+
+pub fn Entry.retire(edit self) { @is_retired = true }
+
+pub fn Entry.berths(self) -> List<Berth> { @blocks.flat_map(block => block.berths) }
 
 // Records where a block's copies belong.
 pub fn Entry.place(edit self, index: u16, take berths: Berths) { @blocks[index].berths = berths }
@@ -64,4 +69,12 @@ pub fn Directory.add(edit self, label: Label) {
   blocks = List.filled(frame.block_count(label.size), Block {})
   @entries[label.version] = Entry { label, blocks }
   @by_name.get_or_insert(label.name, []).push(label.version)
+}
+
+pub fn Directory.remove(edit self, version: Version) -> Entry {
+  entry = @entries.swap_remove(version) else panic("only a known version is removed")
+  edit versions = @by_name.get(entry.label.name) else panic("every entry is listed by name")
+  versions.retain(other => other != version)
+  if versions.is_empty() { _ = @by_name.swap_remove(entry.label.name) }
+  entry
 }

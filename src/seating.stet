@@ -33,6 +33,13 @@ pub fn Seating.book(edit self, berth: Berth, seat: Seat) {
   @booked[Int(berth.body)] += 1
 }
 
+pub fn Seating.release(edit self, berth: Berth) {
+  require @seats.has(berth)
+
+  _ = @seats.swap_remove(berth)
+  @booked[Int(berth.body)] -= 1
+}
+
 // Names a body that has too few free slots for this many blocks, if there is one.
 pub fn Seating.shortage(self, route: Route, block_count: Int) -> Shortage? {
   for body in route {

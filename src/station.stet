@@ -25,14 +25,33 @@ pub type Station {
 pub fn Station.new() -> Station { Station {} }
 
 // Handles an echo, and returns whether to send it out again.
-pub fn Station.hear(edit self, bytes: [u8]) -> Bool {
+pub fn Station.hear(edit self, now: Micros, body: Body, bytes: [u8]) -> Bool {
   echo = frame.verify(bytes) else return false
-  entry = @directory.entry(echo.version()) else panic("every echo is in the directory")
+  edit entry = @directory.entry(echo.version()) else panic("every echo is in the directory")
   if edit @reading is some(reading) and reading.name == entry.label.name {
     if reading.gather(echo) { @milestones += 1 }
   }
 
+  if entry.is_retired {
+    entry.set_aloft(echo.index(), body.berth_at(now), false)
+    @forget_if_gone(echo.version())
+    return false
+  }
+
   true
+}
+
+// Stops sending a version's echoes out again. They keep their slots until the last one is home.
+pub fn Station.retire(edit self, version: Version) {
+  edit entry = @directory.entry(version) else panic("only a known version is retired")
+  entry.retire()
+  @forget_if_gone(version)
+}
+
+fn Station.forget_if_gone(edit self, version: Version) {
+  if @directory.entry(version)?.copies_aloft != 0 { return }
+  for berth in @directory.remove(version).berths() { @seating.release(berth) }
+  @milestones += 1
 }
 
 // When the station next has something to do, even if no echo comes.

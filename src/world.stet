@@ -2,7 +2,7 @@
 // Each command runs the clock until it's done. Between commands, every event up to now has
 // happened.
 import ./clock { Micros }
-import ./frame { Name }
+import ./frame { Name, Version }
 import ./path { Path }
 import ./seating { Route, Shortage }
 import ./sky { Body }
@@ -23,7 +23,8 @@ pub fn World.new() -> World { World {} }
 
 pub type WriteFailure = no_room(Shortage)
 
-// Returns when every copy has been sent.
+// Returns when every copy has been sent, and the last echo of any older version is gone. The new
+// version goes up before the old one comes down, so it needs slots of its own.
 pub fn World.write(edit self, name: Name, contents: [u8], route: Route) {
   if @station.shortage(route, contents.size) is some(shortage) {
     fail WriteFailure.no_room(shortage)
@@ -31,6 +32,23 @@ pub fn World.write(edit self, name: Name, contents: [u8], route: Route) {
 
   launch = @station.launch(@now, name, contents, route)
   @run_until(launch.ends)
+  @drain(@station.directory.versions(name).filter(version => version != launch.version))
+}
+
+// Returns when the file's last echo is gone, or returns false if the station knows no such file.
+pub fn World.delete(edit self, name: Str) -> Bool {
+  versions = @station.directory.versions(name)
+  @drain(versions)
+  not versions.is_empty()
+}
+
+// After a cut, the station will believe any whole version that it hears. So a command isn't done
+// while the sky still has an echo of what it replaced.
+fn World.drain(edit self, versions: [Version]) {
+  for version in versions { @station.retire(version) }
+  for version in versions {
+    while @station.directory.entry(version) is not none { @run_to_milestone() }
+  }
 }
 
 pub fn World.read(edit self, name: Str) -> Answer {
@@ -65,7 +83,7 @@ fn World.step(edit self, limit: Micros) -> Bool {
   for edit path in @paths {
     echo = path.receive(now) else continue
     @tally.caught += 1
-    if @station.hear(echo.frame) { path.send(now, echo.frame) }
+    if @station.hear(now, path.body, echo.frame) { path.send(now, echo.frame) }
   }
 
   while @station.take_spare(now) is some(spare) {

@@ -40,10 +40,37 @@ test "a path can be filled to its last slot, and no further" {
   world.write("a", pattern(12_000 * 256), [:thule])
   expect world.write("b", "", usual) fails :no_room(Shortage { body: :thule, needed: 1, free: 0 })
   expect world.read("a") == :contents(pattern(12_000 * 256))
+
+  expect world.delete("a")
+  world.write("b", "", usual)
 }
 
 test "an empty sky takes no work" {
   var world = World()
   world.wait(1_000_000 * hour)
   expect world.now == 1_000_000 * hour
+}
+
+test "an overwrite leaves no echo of the old version" {
+  var world = World()
+  world.write("a", pattern(1000), usual)
+  world.write("a", "new", [:ochre])
+  expect world.echo_counts() == [0, 0, 1, 0, 0]
+  expect world.read("a") == holds("new")
+}
+
+test "a delete leaves no echo, and spares other files" {
+  var world = World()
+  world.write("a", pattern(1000), usual)
+  world.write("b", "kept", [:tallow])
+  expect world.delete("a") and not world.delete("a")
+  expect world.echo_counts() == [0, 1, 0, 0, 0]
+  expect world.read("a") == :nothing and world.read("b") == holds("kept")
+}
+
+test "an overwrite that doesn't fit leaves the old version" {
+  var world = World()
+  world.write("a", "old", [:thule])
+  expect world.write("a", pattern(12_000 * 256), [:thule]) fails :no_room(_)
+  expect world.read("a") == holds("old")
 }
