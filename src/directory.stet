@@ -14,11 +14,14 @@ fn Block.bit(self, berth: Berth) -> u8 {
   u8(1) << (@berths.find(berth) else panic("a copy stays in its block's berths"))
 }
 
+fn Block.is_lost(self) -> Bool { @aloft | @waiting == 0 }
+
 // One version of one file.
 pub type Entry {
   pub readonly label: Label,
   blocks: List<Block>,
   pub readonly copies_aloft: Int = 0,
+  pub readonly copies_wanted: Int,
   pub readonly is_retired: Bool = false,  // its echoes are dropped as they come home
 }
 
@@ -28,6 +31,8 @@ pub fn Entry.berths(self) -> List<Berth> { @blocks.flat_map(block => block.berth
 
 // Records where a block's copies belong.
 pub fn Entry.place(edit self, index: u16, take berths: Berths) { @blocks[index].berths = berths }
+
+pub fn Entry.has_lost(self, index: u16) -> Bool { @blocks[index].is_lost() }
 
 pub fn Entry.is_aloft(self, index: u16, berth: Berth) -> Bool {
   @blocks[index].aloft & @blocks[index].bit(berth) != 0
@@ -63,11 +68,17 @@ pub fn Directory.entry(self, version: Version) -> edit Entry? { @entries.get(ver
 
 pub fn Directory.versions(self, name: Str) -> List<Version> { @by_name.get(name) else [] }
 
-pub fn Directory.add(edit self, label: Label) {
+pub fn Directory.has_live(self, name: Str) -> Bool {
+  @versions(name).any(version => @entries.get(version)?.is_retired == false)
+}
+
+pub fn Directory.has_retired(self) -> Bool { @entries.any((_, entry) => entry.is_retired) }
+
+pub fn Directory.add(edit self, label: Label, copies_per_block: Int) {
   require not @entries.has(label.version)
 
   blocks = List.filled(frame.block_count(label.size), Block {})
-  @entries[label.version] = Entry { label, blocks }
+  @entries[label.version] = Entry { label, blocks, copies_wanted: blocks.size * copies_per_block }
   @by_name.get_or_insert(label.name, []).push(label.version)
 }
 

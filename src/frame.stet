@@ -100,7 +100,7 @@ pub fn Intact.block(self) -> [u8] {
   @bytes[data_at..data_at + min(remaining, block_size)]
 }
 
-spec fn has_right_checksum(bytes: [u8]) -> Bool {
+pub spec fn has_right_checksum(bytes: [u8]) -> Bool {
   bytes.size == frame_size and crc.crc64_of(0, bytes[..checksum_at]) == bytes.load_le64(checksum_at)
 }
 

@@ -10,6 +10,7 @@ pub type Path {
   pub readonly echoes: Deque<Echo> = Deque(),  // in order of arrival
   pub readonly free_at: Micros = 0,            // when the transmitter finishes its last frame
   slot_time: Micros,                           // the body's, kept to save a division for each echo
+  garbled_until: Micros = -1,
 }
   claim @slot_time == @body.slot_time()
   // The bytes in flight never exceed the delay times the bandwidth.
@@ -51,3 +52,8 @@ pub fn Path.receive(edit self, now: Micros) -> Echo? {
 
   echo
 }
+
+// A flare garbles everything that's now in flight, and nothing that's sent later.
+pub fn Path.flare(edit self, now: Micros) { @garbled_until = now + @body.round_trip }
+
+pub fn Path.is_garbled(self, echo: Echo) -> Bool { echo.due <= @garbled_until }

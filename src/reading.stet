@@ -29,3 +29,8 @@ pub fn Reading.whole(self, version: Version) -> List<u8>? {
   draft = try @drafts.get(version)
   if draft.missing == 0 { draft.contents } else { none }
 }
+
+pub fn Reading.newest_whole(self) -> List<u8>? {
+  versions = @drafts.filter_map((version, draft) => if draft.missing == 0 { version } else { none })
+  @whole(try versions.max())
+}

@@ -2,13 +2,14 @@
 // through `hear`, as bytes.
 import ./clock { Micros }
 import ./directory { Directory }
+import ./events { Event }
 import ./frame { Label, Name, Version }
 import ./reading { Reading }
 import ./seating { Route, Seat, Seating, Shortage }
 import ./sky { Berth, Body }
 
 // A copy that's waiting for its berth's turn.
-pub data Spare { turn: Micros, berth: Berth, seat: Seat, bytes: List<u8> }
+pub data Spare { turn: Micros, berth: Berth, seat: Seat, bytes: List<u8>, is_replacement: Bool }
 
 fn is_sooner(a: Spare, b: Spare) -> Bool { a.turn < b.turn }
 
@@ -25,20 +26,56 @@ pub type Station {
 pub fn Station.new() -> Station { Station {} }
 
 // Handles an echo, and returns whether to send it out again.
-pub fn Station.hear(edit self, now: Micros, body: Body, bytes: [u8]) -> Bool {
-  echo = frame.verify(bytes) else return false
-  edit entry = @directory.entry(echo.version()) else panic("every echo is in the directory")
+pub fn Station.hear(
+  edit self,
+  now: Micros,
+  body: Body,
+  bytes: [u8],
+  edit events: List<Event>,
+) -> Bool {
+  // Nothing garbled is ever sent out again.
+  claim if result { frame.has_right_checksum(bytes) }
+
+  echo = frame.verify(bytes) else {
+    @note_garbled(now, body.berth_at(now), edit events)
+    return false
+  }
+
+  seat = Seat { version: echo.version(), index: echo.index() }
+  edit entry = @directory.entry(seat.version) else panic("every echo is in the directory")
   if edit @reading is some(reading) and reading.name == entry.label.name {
     if reading.gather(echo) { @milestones += 1 }
   }
 
   if entry.is_retired {
-    entry.set_aloft(echo.index(), body.berth_at(now), false)
-    @forget_if_gone(echo.version())
+    entry.set_aloft(seat.index, body.berth_at(now), false)
+    @forget_if_gone(seat.version)
     return false
   }
 
+  // A missing copy is replaced in its own berth, so the block stays staggered.
+  if entry.copies_aloft < entry.copies_wanted {
+    for berth in entry.claim_vacancies(seat.index) {
+      spare = Spare { turn: berth.next_turn(now), berth, seat, bytes, is_replacement: true }
+      @spares.push(spare, is_sooner)
+    }
+  }
+
   true
+}
+
+// A garbled echo's own header can't be trusted, so it's known only by the slot that it came in.
+fn Station.note_garbled(edit self, now: Micros, berth: Berth, edit events: List<Event>) {
+  seat = @seating.seat(berth) else panic("every echo has a seat")
+  edit entry = @directory.entry(seat.version) else panic("every seat is in the directory")
+  entry.set_aloft(seat.index, berth, false)
+  if entry.is_retired {
+    @forget_if_gone(seat.version)
+  } else if entry.has_lost(seat.index) {
+    name = entry.label.name
+    @retire(seat.version)
+    if not @directory.has_live(name) { events.push(Event { time: now, what: :lost(name) }) }
+  }
 }
 
 // Stops sending a version's echoes out again. They keep their slots until the last one is home.
@@ -59,12 +96,16 @@ pub fn Station.next_alarm(self) -> Micros? { @spares.peek()?.turn }
 
 // Returns a spare to send now, if there is one.
 pub fn Station.take_spare(edit self, now: Micros) -> Spare? {
-  if (try @spares.peek()).turn > now { return none }
-  spare = try @spares.pop(is_sooner)
-  edit entry = @directory.entry(spare.seat.version) else panic("every spare is in the directory")
-  entry.end_wait(spare.seat.index, spare.berth)
-  entry.set_aloft(spare.seat.index, spare.berth, true)
-  spare
+  while (try @next_alarm()) <= now {
+    spare = try @spares.pop(is_sooner)
+    edit entry = @directory.entry(spare.seat.version) else continue
+    entry.end_wait(spare.seat.index, spare.berth)
+    if entry.is_retired { continue }
+    entry.set_aloft(spare.seat.index, spare.berth, true)
+    return spare
+  }
+
+  none
 }
 
 pub fn Station.shortage(self, route: Route, file_size: Int) -> Shortage? {
@@ -78,7 +119,7 @@ pub data Launch { version: Version, ends: Micros }
 pub fn Station.launch(edit self, now: Micros, name: Name, contents: [u8], route: Route) -> Launch {
   label = Label { version: u64(now), name, size: u32(contents.size) }
   plan = @seating.book_file(label.version, frame.block_count(contents.size), route, now)
-  @directory.add(label)
+  @directory.add(label, route.size)
   var ends = now
   for index, berths in plan {
     edit entry = @directory.entry(label.version) else panic("it was just added")
@@ -86,8 +127,9 @@ pub fn Station.launch(edit self, now: Micros, name: Name, contents: [u8], route:
     seat = Seat { version: label.version, index: u16(index) }
     bytes = frame.encode(label, contents, seat.index, berths)
     for berth in entry.claim_vacancies(seat.index) {
-      @spares.push(Spare { turn: berth.next_turn(now), berth, seat, bytes }, is_sooner)
-      ends = max(ends, berth.next_turn(now))
+      turn = berth.next_turn(now)
+      @spares.push(Spare { turn, berth, seat, bytes, is_replacement: false }, is_sooner)
+      ends = max(ends, turn)
     }
   }
 
@@ -102,7 +144,8 @@ pub type Answer = contents(List<u8>) | nothing
 pub fn Station.finish_read(edit self) -> Answer? {
   reading = @reading else panic("a read has begun")
   answer: Answer = match @directory.versions(reading.name) {
-    [] => :nothing
+    // The file may have been lost only after each of its blocks had come home.
+    [] => if reading.newest_whole() is some(contents) { :contents(contents) } else { :nothing }
     [version] => :contents(try reading.whole(version))
     else => return none
   }

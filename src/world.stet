@@ -2,7 +2,9 @@
 // Each command runs the clock until it's done. Between commands, every event up to now has
 // happened.
 import ./clock { Micros }
+import ./events { Event }
 import ./frame { Name, Version }
+import ./noise { Chance, Noise }
 import ./path { Path }
 import ./seating { Route, Shortage }
 import ./sky { Body }
@@ -10,29 +12,45 @@ import ./station { Answer, Station }
 
 const never_due = Int.max_value()
 
-pub data Tally { caught: Int = 0 }
+pub data Tally { caught: Int = 0, garbled: Int = 0, replaced: Int = 0 }
 
 pub type World {
   pub readonly now: Micros = 0,
   pub readonly paths: List<Path> = Body.all.map(body => Path(body)),
   pub readonly station: Station = Station(),
   pub readonly tally: Tally = Tally {},
+  noise: Noise,
+  events: List<Event> = [],
 }
 
-pub fn World.new() -> World { World {} }
+pub fn World.new(seed: u64 = 0) -> World { World { noise: Noise(seed) } }
+
+// Returns what has happened since the last call.
+pub fn World.take_events(edit self) -> List<Event> { @events.take() }
+
+pub fn World.set_static(edit self, chance: Chance) { @noise.chance = chance }
+
+pub fn World.flare(edit self, body: Body) { @paths[Int(body)].flare(@now) }
 
 pub type WriteFailure = no_room(Shortage)
 
 // Returns when every copy has been sent, and the last echo of any older version is gone. The new
 // version goes up before the old one comes down, so it needs slots of its own.
 pub fn World.write(edit self, name: Name, contents: [u8], route: Route) {
-  if @station.shortage(route, contents.size) is some(shortage) {
-    fail WriteFailure.no_room(shortage)
-  }
-
+  @make_room(route, contents.size)
   launch = @station.launch(@now, name, contents, route)
   @run_until(launch.ends)
+
+  // The new version can't have been lost yet, since none of its farthest copies is home.
   @drain(@station.directory.versions(name).filter(version => version != launch.version))
+}
+
+// If slots are short, waits for those that the remains of lost files still hold.
+pub fn World.make_room(edit self, route: Route, file_size: Int) {
+  while @station.shortage(route, file_size) is some(shortage) {
+    if not @station.directory.has_retired() { fail WriteFailure.no_room(shortage) }
+    @run_to_milestone()
+  }
 }
 
 // Returns when the file's last echo is gone, or returns false if the station knows no such file.
@@ -81,12 +99,18 @@ fn World.step(edit self, limit: Micros) -> Bool {
   @now = now
 
   for edit path in @paths {
-    echo = path.receive(now) else continue
+    var echo = path.receive(now) else continue
     @tally.caught += 1
-    if @station.hear(now, path.body, echo.frame) { path.send(now, echo.frame) }
+    if path.is_garbled(echo) or @noise.strikes() {
+      @noise.garble(edit echo.frame)
+      @tally.garbled += 1
+    }
+
+    if @station.hear(now, path.body, echo.frame, edit @events) { path.send(now, echo.frame) }
   }
 
   while @station.take_spare(now) is some(spare) {
+    if spare.is_replacement { @tally.replaced += 1 }
     @paths[Int(spare.berth.body)].send(now, spare.bytes)
   }
 

@@ -1,4 +1,5 @@
 import ./clock { hour, second }
+import ./sky { longest_trip }
 
 const usual: Route = [:pip, :vesper, :thule]
 
@@ -73,4 +74,67 @@ test "an overwrite that doesn't fit leaves the old version" {
   world.write("a", "old", [:thule])
   expect world.write("a", pattern(12_000 * 256), [:thule]) fails :no_room(_)
   expect world.read("a") == holds("old")
+}
+
+fn World.happenings(edit self) -> List<events.Happening> { @take_events().map(event => event.what) }
+
+fn World.dues(self) -> List<List<Micros>> {
+  @paths.map(path => path.echoes.map(echo => echo.due % longest_trip))
+}
+
+test "garbled copies are replaced in their own slots" {
+  var world = World()
+  world.write("a", pattern(1000), usual)
+  before = world.dues()
+  world.flare(:pip)
+  world.flare(:thule)
+  world.wait(2 * longest_trip)
+  expect world.dues() == before
+  expect world.tally.garbled == 8 and world.tally.replaced == 8
+  expect world.read("a") == :contents(pattern(1000)) and world.happenings() == []
+}
+
+test "a file is lost when every copy of a block is garbled" {
+  var world = World()
+  world.write("a", pattern(1000), usual)
+  for body in usual { world.flare(body) }
+  expect world.read("a") == :nothing
+  expect world.happenings() == [:lost("a")]
+  expect world.echo_counts() == [0, 0, 0, 0, 0]
+}
+
+test "a block that came home during a read counts, even if it's lost before the read ends" {
+  var world = World()
+  world.write("a", pattern(1000), [:ochre])
+  world.station.begin_read("a")
+  world.wait(60 * second)
+  world.flare(:ochre)
+  world.wait(60 * second)
+  expect world.happenings() == [:lost("a")]
+  expect world.station.finish_read() == :contents(pattern(1000))
+}
+
+test "the old version doesn't stand in for a new one that static destroys" {
+  var world = World()
+  world.write("a", "old", [:thule])
+  world.write("a", "new", [:pip, :tallow])
+  world.set_static(noise.million)
+  expect world.read("a") == :nothing and world.happenings() == [:lost("a")]
+}
+
+test "a write waits for the slots that a lost file still holds" {
+  var world = World()
+  world.write("a", pattern(12_000 * 256), [:thule])
+  world.flare(:thule)
+  world.wait(1 * second)
+  world.write("b", "next", [:thule])
+  expect world.happenings() == [:lost("a")] and world.read("b") == holds("next")
+}
+
+test "replacement outruns light static" (seed: u64) {
+  var world = World(seed)
+  world.set_static(2000)
+  world.write("a", pattern(600), [:pip, :tallow, :ochre, :ochre, :vesper, :thule])
+  world.wait(hour)
+  expect world.read("a") == :contents(pattern(600))
 }
