@@ -5,9 +5,9 @@ import ./sky { Berth }
 
 // `aloft` and `waiting` have a bit for each berth.
 type Block {
-  berths: List<Berth> = [],
-  aloft: u8 = 0,    // its echo was intact when last seen
-  waiting: u8 = 0,  // a spare copy is waiting for its turn
+  berths: List<Berth> = [],  // empty after a cut, until the block is heard
+  aloft: u8 = 0,             // its echo was intact when last seen
+  waiting: u8 = 0,           // a spare copy is waiting for its turn
 }
 
 fn Block.bit(self, berth: Berth) -> u8 {
@@ -31,6 +31,10 @@ pub fn Entry.berths(self) -> List<Berth> { @blocks.flat_map(block => block.berth
 
 // Records where a block's copies belong.
 pub fn Entry.place(edit self, index: u16, take berths: Berths) { @blocks[index].berths = berths }
+
+pub fn Entry.is_placed(self, index: u16) -> Bool { not @blocks[index].berths.is_empty() }
+
+pub fn Entry.is_whole(self) -> Bool { not @blocks.any(block => block.is_lost()) }
 
 pub fn Entry.has_lost(self, index: u16) -> Bool { @blocks[index].is_lost() }
 
@@ -65,6 +69,8 @@ pub type Directory {
 pub fn Directory.new() -> Directory { Directory {} }
 
 pub fn Directory.entry(self, version: Version) -> edit Entry? { @entries.get(version) }
+
+pub fn Directory.names(self) -> List<Text> { @by_name.keys().sorted() }
 
 pub fn Directory.versions(self, name: Str) -> List<Version> { @by_name.get(name) else [] }
 

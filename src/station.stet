@@ -3,17 +3,24 @@
 import ./clock { Micros }
 import ./directory { Directory }
 import ./events { Event }
-import ./frame { Label, Name, Version }
+import ./frame { Intact, Label, Name, Version }
 import ./reading { Reading }
 import ./seating { Route, Seat, Seating, Shortage }
-import ./sky { Berth, Body }
+import ./sky { Berth, Body, longest_trip }
 
 // A copy that's waiting for its berth's turn.
 pub data Spare { turn: Micros, berth: Berth, seat: Seat, bytes: List<u8>, is_replacement: Bool }
 
 fn is_sooner(a: Spare, b: Spare) -> Bool { a.turn < b.turn }
 
+type Phase =
+  | listening(until: Micros)  // after a cut, there may be echoes that it hasn't heard yet
+  | replenishing
+  | steady
+
 pub type Station {
+  phase: Phase = :steady,
+  replaced: Int = 0,  // copies, since the power came on
   pub readonly directory: Directory = Directory(),
   seating: Seating = Seating(),
   spares: Heap<Spare> = Heap(),
@@ -23,7 +30,16 @@ pub type Station {
   pub readonly milestones: Int = 0,
 }
 
+// A station under a sky that's known to be empty.
 pub fn Station.new() -> Station { Station {} }
+
+// A station that knows nothing but the time. Whatever outlasted the cut will be home within the
+// longest round trip. Until then it relays and replaces, but can't say that anything is lost.
+pub fn Station.after_cut(now: Micros) -> Station {
+  Station { phase: :listening(now + longest_trip) }
+}
+
+pub fn Station.is_listening(self) -> Bool { @phase is :listening(_) }
 
 // Handles an echo, and returns whether to send it out again.
 pub fn Station.hear(
@@ -42,6 +58,7 @@ pub fn Station.hear(
   }
 
   seat = Seat { version: echo.version(), index: echo.index() }
+  if @is_listening() { @learn(echo, body.berth_at(now)) }
   edit entry = @directory.entry(seat.version) else panic("every echo is in the directory")
   if edit @reading is some(reading) and reading.name == entry.label.name {
     if reading.gather(echo) { @milestones += 1 }
@@ -64,14 +81,32 @@ pub fn Station.hear(
   true
 }
 
+// Rebuilds the part of the directory that this echo describes.
+fn Station.learn(edit self, echo: Intact, came_in: Berth) {
+  seat = Seat { version: echo.version(), index: echo.index() }
+  if @directory.entry(seat.version) is none { @directory.add(echo.label(), echo.berths().size) }
+  edit entry = @directory.entry(seat.version) else panic("it was just added")
+  if not entry.is_placed(seat.index) {
+    berths = echo.berths()
+    for berth in berths { @seating.book(berth, seat) }
+    entry.place(seat.index, berths)
+  }
+
+  entry.set_aloft(seat.index, came_in, true)
+}
+
 // A garbled echo's own header can't be trusted, so it's known only by the slot that it came in.
 fn Station.note_garbled(edit self, now: Micros, berth: Berth, edit events: List<Event>) {
-  seat = @seating.seat(berth) else panic("every echo has a seat")
+  seat = @seating.seat(berth) else {
+    if @is_listening() { return }
+    panic("every echo has a seat")
+  }
+
   edit entry = @directory.entry(seat.version) else panic("every seat is in the directory")
   entry.set_aloft(seat.index, berth, false)
   if entry.is_retired {
     @forget_if_gone(seat.version)
-  } else if entry.has_lost(seat.index) {
+  } else if entry.has_lost(seat.index) and @phase is not :listening(_) {
     name = entry.label.name
     @retire(seat.version)
     if not @directory.has_live(name) { events.push(Event { time: now, what: :lost(name) }) }
@@ -92,16 +127,58 @@ fn Station.forget_if_gone(edit self, version: Version) {
 }
 
 // When the station next has something to do, even if no echo comes.
-pub fn Station.next_alarm(self) -> Micros? { @spares.peek()?.turn }
+pub fn Station.next_alarm(self) -> Micros? {
+  turn = @spares.peek()?.turn
+  if @phase is :listening(until) { min(until, turn else until) } else { turn }
+}
+
+// Moves on to the next phase of recovery, if it's time.
+pub fn Station.review(edit self, now: Micros, edit events: List<Event>) {
+  if @phase is :listening(until) and until <= now {
+    @phase = :replenishing
+    @settle_directory(now, edit events)
+    @milestones += 1
+  }
+
+  if @phase is :replenishing and @spares.is_empty() {
+    @phase = :steady
+    if @replaced > 0 {
+      events.push(Event { time: now, what: :replenished(@replaced) })
+    }
+  }
+}
+
+// Keeps the newest whole version of each file, and retires all else.
+fn Station.settle_directory(edit self, now: Micros, edit events: List<Event>) {
+  var whole_files = 0
+  for name in @directory.names() {
+    versions = @directory.versions(name)
+    kept = versions.filter(version => @directory.entry(version)?.is_whole() == true).max()
+    for version in versions {
+      if version != kept { @retire(version) }
+    }
+
+    if kept is none {
+      events.push(Event { time: now, what: :lost(name) })
+    } else {
+      whole_files += 1
+    }
+  }
+
+  events.push(Event { time: now, what: :rebuilt(whole_files) })
+}
 
 // Returns a spare to send now, if there is one.
 pub fn Station.take_spare(edit self, now: Micros) -> Spare? {
-  while (try @next_alarm()) <= now {
+  while (try @spares.peek()).turn <= now {
     spare = try @spares.pop(is_sooner)
     edit entry = @directory.entry(spare.seat.version) else continue
     entry.end_wait(spare.seat.index, spare.berth)
-    if entry.is_retired { continue }
+
+    // After a cut, a copy that seemed to be missing may have come home since.
+    if entry.is_retired or entry.is_aloft(spare.seat.index, spare.berth) { continue }
     entry.set_aloft(spare.seat.index, spare.berth, true)
+    if spare.is_replacement { @replaced += 1 }
     return spare
   }
 
@@ -117,6 +194,8 @@ pub data Launch { version: Version, ends: Micros }
 
 // Makes a spare for each copy of each block. There must be room, and no other write at this time.
 pub fn Station.launch(edit self, now: Micros, name: Name, contents: [u8], route: Route) -> Launch {
+  require not @is_listening()
+
   label = Label { version: u64(now), name, size: u32(contents.size) }
   plan = @seating.book_file(label.version, frame.block_count(contents.size), route, now)
   @directory.add(label, route.size)
@@ -143,6 +222,7 @@ pub type Answer = contents(List<u8>) | nothing
 // Ends the read and returns its answer, or returns none if it has to go on listening.
 pub fn Station.finish_read(edit self) -> Answer? {
   reading = @reading else panic("a read has begun")
+  if @is_listening() { return none }
   answer: Answer = match @directory.versions(reading.name) {
     // The file may have been lost only after each of its blocks had come home.
     [] => if reading.newest_whole() is some(contents) { :contents(contents) } else { :nothing }

@@ -12,7 +12,7 @@ import ./station { Answer, Station }
 
 const never_due = Int.max_value()
 
-pub data Tally { caught: Int = 0, garbled: Int = 0, replaced: Int = 0 }
+pub data Tally { caught: Int = 0, garbled: Int = 0, missed: Int = 0, replaced: Int = 0 }
 
 pub type World {
   pub readonly now: Micros = 0,
@@ -47,6 +47,7 @@ pub fn World.write(edit self, name: Name, contents: [u8], route: Route) {
 
 // If slots are short, waits for those that the remains of lost files still hold.
 pub fn World.make_room(edit self, route: Route, file_size: Int) {
+  @finish_listening()
   while @station.shortage(route, file_size) is some(shortage) {
     if not @station.directory.has_retired() { fail WriteFailure.no_room(shortage) }
     @run_to_milestone()
@@ -55,6 +56,7 @@ pub fn World.make_room(edit self, route: Route, file_size: Int) {
 
 // Returns when the file's last echo is gone, or returns false if the station knows no such file.
 pub fn World.delete(edit self, name: Str) -> Bool {
+  @finish_listening()
   versions = @station.directory.versions(name)
   @drain(versions)
   not versions.is_empty()
@@ -78,6 +80,29 @@ pub fn World.read(edit self, name: Str) -> Answer {
 }
 
 pub fn World.wait(edit self, span: Micros) { @run_until(@now + span) }
+
+// Cuts the power, and returns when it's back. An echo that's due at that very moment is caught.
+pub fn World.cut(edit self, span: Micros) {
+  require span > 0
+
+  @events.push(Event { time: @now, what: :power_off })
+  @now += span
+  @station = Station.after_cut(@now)
+
+  var missed = 0
+  for edit path in @paths {
+    while path.receive(@now - 1) is not none { missed += 1 }
+  }
+
+  @tally.missed += missed
+  @events.push(Event { time: @now, what: :power_on(missed) })
+  @run_until(@now)
+}
+
+// Until it has heard everything, the station can't know which names and slots are in use.
+fn World.finish_listening(edit self) {
+  while @station.is_listening() { @run_to_milestone() }
+}
 
 fn World.run_until(edit self, end: Micros) {
   while @step(end) {}
@@ -114,5 +139,6 @@ fn World.step(edit self, limit: Micros) -> Bool {
     @paths[Int(spare.berth.body)].send(now, spare.bytes)
   }
 
+  @station.review(now, edit @events)
   true
 }
