@@ -219,7 +219,9 @@ pub fn Station.begin_read(edit self, name: Str) { @reading = Reading(name) }
 
 pub type Answer = contents(List<u8>) | nothing
 
-// Ends the read and returns its answer, or returns none if it has to go on listening.
+// Ends the read and returns its answer, or returns none if it has to go on listening. An
+// interrupted write can leave two versions. There's no answer until one is gone, or a later cut
+// could bring the other back after this read had shown it to be outdated.
 pub fn Station.finish_read(edit self) -> Answer? {
   reading = @reading else panic("a read has begun")
   if @is_listening() { return none }

@@ -14,12 +14,20 @@ const never_due = Int.max_value()
 
 pub data Tally { caught: Int = 0, garbled: Int = 0, missed: Int = 0, replaced: Int = 0 }
 
+data Cut { start: Micros, end: Micros }
+
+fn starts_sooner(a: Cut, b: Cut) -> Bool { a.start < b.start }
+
+// A cut came before the command was done. The power is back by the time that it fails with this.
+pub data Interrupted {}
+
 pub type World {
   pub readonly now: Micros = 0,
   pub readonly paths: List<Path> = Body.all.map(body => Path(body)),
   pub readonly station: Station = Station(),
   pub readonly tally: Tally = Tally {},
   noise: Noise,
+  cuts: Heap<Cut> = Heap(),
   events: List<Event> = [],
 }
 
@@ -79,14 +87,37 @@ pub fn World.read(edit self, name: Str) -> Answer {
   }
 }
 
-pub fn World.wait(edit self, span: Micros) { @run_until(@now + span) }
+// Cuts don't interrupt a wait. If it would end in the dark, it lasts until the power is back.
+pub fn World.wait(edit self, span: Micros) {
+  end = @now + span
+  loop {
+    @run_until(max(end, @now)) catch Interrupted(_) { continue }
+    return
+  }
+}
 
-// Cuts the power, and returns when it's back. An echo that's due at that very moment is caught.
+// Cuts the power now, and returns when it's back.
 pub fn World.cut(edit self, span: Micros) {
-  require span > 0
+  @plan_cut(span, 0)
+  @wait(0)
+}
 
-  @events.push(Event { time: @now, what: :power_off })
-  @now += span
+// Arranges a cut for later, which interrupts whatever command is running then.
+pub fn World.plan_cut(edit self, span: Micros, delay: Micros) {
+  require span > 0, delay >= 0
+
+  @cuts.push(Cut { start: @now + delay, end: @now + delay + span }, starts_sooner)
+}
+
+fn World.next_cut(self) -> Micros { @cuts.peek()?.start else never_due }
+
+// Goes through the next cut, and any that overlap it. An echo that's due at the very moment that
+// the power fails or returns is caught.
+fn World.black_out(edit self) {
+  first = @cuts.pop(starts_sooner) else panic("the station only waits for what's on its way")
+  @events.push(Event { time: first.start, what: :power_off })
+  @now = first.end
+  while @next_cut() < @now and @cuts.pop(starts_sooner) is some(cut) { @now = max(@now, cut.end) }
   @station = Station.after_cut(@now)
 
   var missed = 0
@@ -96,7 +127,7 @@ pub fn World.cut(edit self, span: Micros) {
 
   @tally.missed += missed
   @events.push(Event { time: @now, what: :power_on(missed) })
-  @run_until(@now)
+  _ = @step(@now)
 }
 
 // Until it has heard everything, the station can't know which names and slots are in use.
@@ -105,14 +136,24 @@ fn World.finish_listening(edit self) {
 }
 
 fn World.run_until(edit self, end: Micros) {
-  while @step(end) {}
+  limit = min(end, @next_cut())
+  while @step(limit) {}
+  if @next_cut() <= end {
+    @black_out()
+    fail Interrupted {}
+  }
+
   @now = end
 }
 
 fn World.run_to_milestone(edit self) {
   seen = @station.milestones
+  limit = @next_cut()
   while @station.milestones == seen {
-    if not @step(never_due - 1) { panic("the station only waits for what's on its way") }
+    if not @step(limit) {
+      @black_out()
+      fail Interrupted {}
+    }
   }
 }
 
@@ -120,7 +161,7 @@ fn World.run_to_milestone(edit self) {
 fn World.step(edit self, limit: Micros) -> Bool {
   var now = @station.next_alarm() else never_due
   for path in @paths { now = min(now, path.next_due() else never_due) }
-  if now > limit { return false }
+  if now > limit or now == never_due { return false }
   @now = now
 
   for edit path in @paths {

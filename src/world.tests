@@ -190,3 +190,49 @@ test "a write after a cut neither takes an unheard echo's slot nor leaves its ve
   world.cut(6 * second)
   expect world.read("a") == :nothing and world.read("b") == holds("kept")
 }
+
+test "an overwrite that's cut short leaves the old version or the new one" {
+  var world = World()
+  world.write("a", pattern(1000), [:thule, :thule])
+
+  // After 50 ms, only two of the four new blocks have left.
+  delay = each(50_000, 1 * second)
+  world.plan_cut(second, delay)
+  expect world.write("a", pattern(900), [:thule, :thule]) fails Interrupted {}
+  expect world.read("a") == :contents(pattern(if delay < second { 1000 } else { 900 }))
+  world.wait(longest_trip)
+  expect world.echo_counts() == [0, 0, 0, 0, 8]
+}
+
+test "once a read has shown the new version, no cut brings the old one back" {
+  var world = World()
+  world.write("a", "old", [:thule, :thule])
+  world.plan_cut(1000, second)
+  expect world.write("a", "new", [:pip]) fails Interrupted {}
+  expect world.read("a") == holds("new")
+  world.cut(6 * second)
+  expect world.read("a") == :nothing
+}
+
+test "a cut interrupts a read or a delete" {
+  var world = World()
+  world.write("a", "text", [:thule, :thule])
+  world.plan_cut(second, second)
+  if each(true, false) {
+    expect world.read("a") fails Interrupted {}
+  } else {
+    expect world.delete("a") fails Interrupted {}
+  }
+
+  expect world.read("a") == holds("text")
+}
+
+test "cuts that overlap are one, and a wait outlasts them" {
+  var world = World()
+  world.plan_cut(10 * second, 5 * second)
+  world.plan_cut(10 * second, 12 * second)
+  world.plan_cut(1 * second, 13 * second)
+  world.wait(6 * second)
+  expect world.now == 22 * second
+  expect world.happenings() == [:power_off, :power_on(0)]
+}
