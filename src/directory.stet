@@ -36,6 +36,8 @@ pub fn Entry.is_placed(self, index: u16) -> Bool { not @blocks[index].berths.is_
 
 pub fn Entry.is_whole(self) -> Bool { not @blocks.any(block => block.is_lost()) }
 
+pub fn Entry.has_spare(self, index: u16) -> Bool { @blocks[index].waiting != 0 }
+
 pub fn Entry.has_lost(self, index: u16) -> Bool { @blocks[index].is_lost() }
 
 pub fn Entry.is_aloft(self, index: u16, berth: Berth) -> Bool {

@@ -1,0 +1,88 @@
+import ./clock { second }
+import ./seating { Route }
+import ./sky { Body }
+
+fn flock_of(world: World) -> Flock { survey(world).get("a") else panic("the file is in the sky") }
+
+fn guarantee(route: Route) -> Micros {
+  var world = World()
+  world.write("a", "text", route)
+  flock_of(world).always_outlasts()
+}
+
+expect guarantee([:thule]) == 0
+expect guarantee([:pip, :thule]) == 2_500_000
+expect guarantee([:pip, :vesper, :thule]) == 60 * second
+expect guarantee([:thule, :thule, :thule]) == 160 * second
+
+fn survives(take world: World, delay: Micros, span: Micros) -> Bool {
+  world.wait(delay)
+  if span > 0 { world.cut(span) }
+  world.read("a") is :contents(_)
+}
+
+type FileSize = Int where 0 <= it <= 1000
+type Delay = Int where 0 <= it <= 2 * longest_trip
+
+test "a file outlasts the cut that's promised, and not one that's a microsecond longer" (
+  route: Route,
+  size: FileSize,
+  delay: Delay,
+) {
+  var world = World()
+  world.write("a", List.filled(size, u8(7)), route)
+  flock = flock_of(world)
+  span = flock.outlasts_from(world.now + delay)
+  expect survives(world, delay, span) and not survives(world, delay, span + 1)
+  expect survives(world, delay, flock.always_outlasts())
+}
+
+test "the guarantee is the shortest window that has an arrival of every copy" (
+  copies: List<(Body, Delay)>,
+) {
+  berths = copies.first_items(4).map(((body, time)) => body.berth_at(time))
+  var arrivals = List<(Micros, Int)>()
+  for number, berth in berths {
+    for trip in 0..2 * longest_trip / berth.body.round_trip {
+      arrivals.push(
+        (trip * berth.body.round_trip + Int(berth.slot) * berth.body.slot_time(), number)
+      )
+    }
+  }
+
+  arrivals.sort()
+  var windows = List<Micros>()
+  for first, (start, _) in arrivals {
+    var seen = Set<Int>()
+    for (end, number) in arrivals[first..] {
+      seen.add(number)
+      if seen.size == berths.size {
+        windows.push(end - start)
+        break
+      }
+    }
+  }
+
+  expect worst_endurance(berths) == (windows.min() else 0)
+}
+
+test "garbled echoes don't count" {
+  var world = World()
+  world.write("a", "text", [:pip, :vesper, :thule])
+  world.flare(:thule)
+  expect flock_of(world).echo_count() == 2
+  world.flare(:vesper)
+  expect flock_of(world).always_outlasts() == 0
+  world.flare(:pip)
+  expect survey(world).is_empty()
+}
+
+test "a file that lives only in a spare isn't lost, but outlasts nothing" {
+  var world = World()
+  world.write("a", "text", [:pip, :thule])
+  world.cut(6 * second)
+  world.wait(231_500_000)  // The copy from thule has just come home, and one for pip is waiting.
+  world.flare(:thule)
+  expect flock_of(world).outlasts_from(world.now) == 0
+  expect world.read("a") is :contents(_)
+}
