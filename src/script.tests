@@ -1,0 +1,60 @@
+fn complaint(source: [u8]) -> Text {
+  _ = parse(source) catch mistake { return "{mistake.line_number}: {mistake.message}" }
+  "no mistake"
+}
+
+test "every command" {
+  expect parse("write a 'x # y'") == [:write("a", :text("x # y"), default_route)]
+  expect parse("write \"a b\" via via pip pip") == [:write("a b", :text("via"), [:pip, :pip])]
+  expect parse("fill a 1.5kB via ochre") == [:write("a", :random_bytes(1500), [:ochre])]
+  expect parse("fill a 0") == [:write("a", :random_bytes(0), default_route)]
+  expect parse("read a\ndelete b") == [:read("a"), :delete("b")]
+  expect parse("wait 0.5h\ncut 7us") == [:wait(30 * minute), :cut(7)]
+  expect parse("cut 2m in 250ms") == [:plan_cut(120 * second, 250_000)]
+  expect parse("static 0.0001%\nflare thule") == [:set_static(1), :flare(:thule)]
+  expect parse("list\noutlast\nsky") == [:list, :outlast, :sky]
+}
+
+test "blank lines, comments and what Windows editors add" {
+  expect parse("\u{feff}# it's a start\r\n\r\n  list  # what's there\r\n") == [:list]
+  expect parse("") == []
+}
+
+test "a mistake is reported with its line" {
+  expect complaint("list\n\nread") == "3: usage: read NAME"
+  expect complaint("write a two words").starts_with("1: usage: write NAME TEXT")
+  expect complaint("fill a 1 via") == "1: usage: fill NAME SIZE [via BODY...]"
+  expect complaint("jump").starts_with("1: expected one of write, fill, read,")
+  expect complaint("flare mars")
+    == "1: expected one of pip, tallow, ochre, vesper, thule, but found \"mars\""
+  expect complaint("write a 'open") == "1: a quote is left open"
+  expect complaint([0xff]) == "1: the line isn't UTF-8"
+  expect complaint("cut 0s") == "1: expected a cut that lasts some time, but found \"0s\""
+}
+
+test "the limits of the block format" {
+  expect complaint("read {"n".repeat(36)}\nfill a 1 via{" pip".repeat(8)}") == "no mistake"
+  expect complaint("fill a 1 via{" pip".repeat(9)}") == "1: a block has at most 8 copies"
+  name = each("''", "n".repeat(37), "'a\tb'")
+  expect complaint("read {name}").starts_with("1: expected a printable name of 1 to 36 bytes")
+}
+
+test "numbers that are malformed, inexact or too large" {
+  time = each("5", "s", "-1s", "1.s", ".5s", "1.2.3s", "0.5us", "1e3s", "9223372036854775807s")
+  expect complaint("wait {time}").starts_with("1: expected a time")
+  expect complaint("static 100.0001%").starts_with("1: expected 0% to 100%")
+  expect complaint("fill a 1.5").starts_with("1: expected a size")
+}
+
+test "the clock can't be overflowed" {
+  expect complaint("wait 876000000h") == "no mistake"
+  expect complaint("wait 876000000h\ncut 1us")
+    == "2: the waits and cuts add up to over 100,000 years"
+  expect complaint("cut 9223372036854775807us in 9223372036854775807us").contains("years")
+}
+
+test "a damaged script is read or refused, without a panic" (position: u16, bytes: List<u8>) {
+  source = "write a 'b c' via pip\nfill d 1.5kB\ncut 1.25s in 3m # e\nstatic 0.5%\n".bytes
+  at = Int(position) % source.size
+  _ = complaint(concat([source[..at], bytes, source[at + 1..]]))
+}
