@@ -6,3 +6,18 @@ pub const millisecond = 1000
 pub const second = 1000 * millisecond
 pub const minute = 60 * second
 pub const hour = 60 * minute
+
+// A moment as a stopwatch shows it, to the last whole millisecond.
+pub fn stopwatch(time: Micros) -> Text {
+  seconds = "{(time % minute / second).zero_pad(2)}.{(time % second / millisecond).zero_pad(3)}"
+  "{time / hour}:{(time % hour / minute).zero_pad(2)}:{seconds}"
+}
+
+// A span in seconds. It's exact, so that it can be pasted into a script.
+pub fn exact_seconds(span: Micros) -> Text {
+  fraction = ".{(span % second).zero_pad(6)}"
+  "{span / second}{fraction.trim_end_chars("0").trim_suffix(".")}s"
+}
+
+expect stopwatch(25 * hour + 61_002_999) == "25:01:01.002"
+expect [0, 250, 59_990_000, 4 * minute].map(exact_seconds) == ["0s", "0.00025s", "59.99s", "240s"]
