@@ -45,3 +45,13 @@ test "a reader that goes away ends the tool with 3" with scenarios {
     expect process.wait_for_exit(1m) == 3
   })
 }
+
+const tour: [u8] = embed "../examples/tour.echo"
+const tour_output: [u8] = embed "../examples/tour.out"
+
+test "the tour" with scenarios {
+  with_tool(() => {
+    expect run_command("", input: tour.utf8_lossy())
+      == CommandResult { stdout: tour_output.utf8_lossy() }
+  })
+}

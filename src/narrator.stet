@@ -4,6 +4,7 @@ import random
 import ./clock { Micros, exact_seconds, stopwatch }
 import ./events { Happening }
 import ./frame { Name }
+import ./reports
 import ./script { Command, Contents }
 import ./seating { Route }
 import ./world { Interrupted, World, WriteFailure }
@@ -56,7 +57,15 @@ fn Narrator.perform(edit self, command: Command) -> Text? {
       count = @world.paths[Int(body)].echoes.size
       return "a flare garbles {counted(count, "echo", "echoes")} on the path to {body.name}"
     }
-    :list | :outlast | :sky => {}
+    :list => {
+      note = if @world.station.is_listening() { ", which it's still rebuilding" } else { "" }
+      return titled("the station's directory{note}", reports.directory_table(@world))
+    }
+    :outlast => {
+      rows = reports.outlast_table(@world, @names.keys().sorted())
+      return titled("the longest cut that each file outlasts", rows)
+    }
+    :sky => return titled("the sky", reports.sky_table(@world))
   }
 
   none
@@ -123,6 +132,11 @@ fn describe(happening: Happening) -> Text {
 }
 
 fn line(time: Micros, message: Str) -> Text { "{stopwatch(time)}  {message}\n" }
+
+// Indents a table to line up under its title.
+fn titled(title: Str, rows: Str) -> Text {
+  "{title}:" + rows.lines().map(row => "\n{" ".repeat(15)}{row}").join("")
+}
 
 fn counted(count: Int, one: Str, many: Str) -> Text {
   "{count.with_commas()} {if count == 1 { one } else { many }}"

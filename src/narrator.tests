@@ -46,3 +46,23 @@ test "a file that's too large is refused before it's made" {
 test "bytes that could upset a terminal aren't printed" {
   expect story("write a '\u{1b}[2J'\nread a")[1] == "read a: {fingerprint("\u{1b}[2J")}"
 }
+
+// Returns the words of the last line that a script prints.
+fn last_row(source: Str) -> Text { (story(source).last() else "").words().list().join(" ") }
+
+test "the directory shows what the station has noticed" {
+  start = "fill a 600 via pip thule\n"
+  expect last_row("{start}list") == "a 600 3 6 of 6 complete"
+  expect last_row("{start}flare pip\nwait 5s\nlist") == "a 600 3 3 of 6 short of copies"
+  expect last_row("{start}cut 1s\nlist") == "no files"
+  expect last_row("{start}cut 1s\nwait 5s\nlist") == "a 600 3 3 of 6 listening for more"
+  expect last_row("fill a 600 via thule\nflare thule\nwait 239.97s\nlist")
+    == "a 600 3 2 of 3 being cleared away"
+}
+
+test "one copy outlasts less and less, until it's home" {
+  expect last_row("write a b via thule\noutlast")
+    == "a 1 0s 240s █████▇▇▇▇▇▆▆▆▆▆▅▅▅▅▅▄▄▄▄▄▃▃▃▃▃▂▂▂▂▂▁▁▁▁▁"
+  expect last_row("write a b via thule\nflare thule\noutlast") == "a lost lost"
+  expect last_row("outlast") == "no files"
+}
