@@ -57,3 +57,9 @@ pub fn Path.receive(edit self, now: Micros) -> Echo? {
 pub fn Path.flare(edit self, now: Micros) { @garbled_until = now + @body.round_trip }
 
 pub fn Path.is_garbled(self, echo: Echo) -> Bool { echo.due <= @garbled_until }
+
+// A full sky doesn't fit in the processor's cache, so this fetches a frame before it's needed.
+pub fn Path.prefetch(self) {
+  echo = @echoes.get(2) else return
+  for at in 0..frame_size + 63 by 64 { echo.frame.prefetch(min(at, frame_size - 1)) }
+}

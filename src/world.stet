@@ -166,6 +166,7 @@ fn World.step(edit self, limit: Micros) -> Bool {
 
   for edit path in @paths {
     var echo = path.receive(now) else continue
+    path.prefetch()
     @tally.caught += 1
     if path.is_garbled(echo) or @noise.strikes() {
       @noise.garble(edit echo.frame)
