@@ -22,3 +22,27 @@
 5. No path carries more than its delay and its bandwidth allow.
 6. Given time and power, a file that survived gets all of its copies back.
 7. If I'm told that a file outlasts a cut, it does.
+
+## Other rules
+- Each command runs until it's done, and the next begins with the power on. A wait that would end in
+  the dark lasts until the power returns.
+- A write is done when its last copy has left and the old version is gone. Until then it needs slots
+  for both, so a very large file has to be deleted before it's rewritten.
+- A write that doesn't fit is refused and changes nothing, and the script goes on. It first waits for
+  any slots that the remains of lost files still hold.
+- A copy whose ideal slot is taken gets the next free one, so a sky that's crowded with different
+  routes staggers less well. `outlast` shows the real figures.
+- An echo arrives, and is sent out again, in an instant. One that's due at the very moment that the
+  power fails or returns is caught.
+- Cuts that overlap are one cut. A planned cut that's due after the script ends never happens.
+- The first power-on is under an empty sky. After each cut, reads, writes and deletes wait out the
+  four minutes of listening, and a read keeps the blocks that it hears meanwhile.
+- If several whole versions return after a cut, the newest is kept.
+- A file is lost as soon as one block has no copy left, and its other blocks are then cleared away.
+  Reads say that it's lost until it's deleted or rewritten. So does a read after an interrupted first
+  write or delete that left no whole version.
+- The station only learns that an echo is garbled when it arrives, so `list` can lag behind `outlast`.
+- Static and flares flip one burst of up to 64 bits in a frame. Nobody forges frames.
+- An empty file takes one block. A name can't have control characters.
+- A script with a mistake doesn't run at all. Its waits and cuts may add up to 100,000 years, so that
+  the clock can't overflow.
