@@ -109,11 +109,5 @@ pub proof fn damage_shows(bytes: [u8], at: Int, byte: u8) {
   require has_right_checksum(bytes), 0 <= at < frame_size, byte != bytes[at]
   claim not has_right_checksum(bytes.with_item_at(at, byte))
 
-  damaged = bytes.with_item_at(at, byte)
-  if at < checksum_at {
-    crc.crc64_shows_change(0, bytes[..checksum_at], at, byte)
-    prove damaged[..checksum_at] == bytes[..checksum_at].with_item_at(at, byte)
-  } else {
-    prove damaged[..checksum_at] == bytes[..checksum_at]
-  }
+  if at < checksum_at { crc.crc64_shows_change(0, bytes[..checksum_at], at, byte) }
 }
