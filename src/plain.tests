@@ -1,0 +1,60 @@
+// Compares all that the program prints with what the plain version in plain/ prints. That version
+// queues a separate frame for every echo, and catches, checks and relays each one in turn.
+import sim
+import ./narrator { Narrator }
+import ./plain/narrator as plain
+import ./script
+import ./sky { Body }
+
+fn expect_same(source: Str, seed: u64) {
+  var fast = Narrator(seed), slow = plain.Narrator(seed)
+  for command in script.parse(source) { expect fast.run(command) == slow.run(command) }
+  expect fast.summary() == slow.summary()
+}
+
+const tour: [u8] = embed "../examples/tour.echo"
+
+test "the tour, in static" {
+  expect_same("static {each("0", "0.01", "1", "30", "100")}%\n{tour.utf8_lossy()}", 7)
+}
+
+fn any_body() -> Str { sim.one_of(Body.all).name }
+
+// Most times are multiples of a slot, so that echoes often arrive just as a command or a cut ends.
+fn any_time() -> Text {
+  match Sim.below(6) {
+    0 => "{1 + Sim.below(100_000)}us"
+    1 => "{10 * (1 + Sim.below(20))}ms"
+    2 | 3 => "{500 * (1 + Sim.below(30))}ms"
+    else => "{2500 * (1 + Sim.below(110))}ms"
+  }
+}
+
+fn any_fill(name: Str) -> Text {
+  size = Sim.below(sim.one_of([300, 3000]))
+  if Sim.below(4) == 0 { return "fill {name} {size}" }
+  route = List.filled_by(1 + Sim.below(sim.one_of([3, 8])), _ => any_body())
+  "fill {name} {size} via {route.join(" ")}"
+}
+
+fn any_command() -> Text {
+  name = sim.one_of(["a", "b", "ç", "日本"])
+  match Sim.below(20) {
+    0..=4 => any_fill(name)
+    5 | 6 => "read {name}"
+    7 => "delete {name}"
+    8..=10 => "wait {any_time()}"
+    11 | 12 => "cut {any_time()}"
+    13 | 14 => "cut {any_time()} in {any_time()}"
+    15 => "static {sim.one_of(["0", "0.01", "0.3", "2", "10", "50"])}%"
+    16 => "flare {any_body()}"
+    17 => "list\nsky"
+    else => "outlast"
+  }
+}
+
+test "generated scripts" (seed: u64) {
+  source = List.filled_by(40, _ => any_command()).join("\n") + "\nlist\noutlast\nwait 9m\nlist"
+  trace(source)
+  expect_same(source, seed)
+}
