@@ -43,11 +43,28 @@ pub data Label { version: Version, name: Name, size: u32 }
 // An empty file has one block, or nothing would carry its name.
 pub fn block_count(file_size: Int) -> Int { max(file_size.ceil_div(block_size), 1) }
 
-// Returns the frame for one block of a file that has these contents.
-pub fn encode(label: Label, contents: [u8], index: u16, berths: Berths) -> List<u8> {
-  require contents.size == label.size, index < block_count(contents.size)
+// The frames for all of the blocks of one write. They never change, so each has the right checksum.
+pub type Batch { bytes: List<u8> }
 
-  var bytes = List.filled(frame_size, u8(0))
+// `berths` has those of the first block's copies, then the second's, and so on.
+pub fn encode(label: Label, contents: [u8], berths: [Berth]) -> Batch {
+  require contents.size == label.size, berths.size % block_count(contents.size) == 0
+
+  blocks = block_count(contents.size)
+  copies = berths.size / blocks
+  var bytes = List.filled(blocks * frame_size, u8(0))
+  for index in 0..blocks {
+    block = contents[index * block_size..].first_items(block_size)
+    seats = berths[index * copies..][..copies]
+    encode_block(edit bytes[index * frame_size..][..frame_size], label, u16(index), seats, block)
+  }
+
+  Batch { bytes }
+}
+
+fn encode_block(edit bytes: [u8], label: Label, index: u16, berths: [Berth], block: [u8]) {
+  require bytes.size == frame_size, 1 <= berths.size <= max_copies, block.size <= block_size
+
   bytes.store_le64(version_at, label.version)
   bytes.store_le32(file_size_at, label.size)
   bytes.store_le16(index_at, index)
@@ -60,14 +77,20 @@ pub fn encode(label: Label, contents: [u8], index: u16, berths: Berths) -> List<
   }
 
   bytes[name_at..name_at + label.name.size].copy_from(label.name)
-  block = contents[Int(index) * block_size..].first_items(block_size)
   bytes[data_at..data_at + block.size].copy_from(block)
   bytes.store_le64(checksum_at, crc.crc64(0, bytes[..checksum_at]))
-  bytes
 }
 
-// A frame whose checksum is right. Only `verify` makes one, and there's no other way to read a
-// frame's fields. The sky has accidents but no forgers, so these are fields that `encode` wrote.
+pub fn Batch.size(self) -> Int { @bytes.size / frame_size }
+
+pub fn Batch.copy_count(self) -> Int { @size() * @frame(0).copy_count() }
+
+pub inline fn Batch.frame(self, index: Int) -> Intact {
+  Intact { bytes: @bytes[index * frame_size..][..frame_size] }
+}
+
+// A frame whose checksum is right. Only a Batch or `verify` gives one, and there's no other way to
+// read a frame's fields. The sky has accidents but no forgers, so `encode` wrote these fields.
 pub type Intact { pub readonly bytes: [u8] } where bytes.size == frame_size
 
 pub fn verify(bytes: [u8]) -> Intact? {
@@ -87,12 +110,15 @@ pub fn Intact.label(self) -> Label {
   Label { version: @version(), name, size: @bytes.load_le32(file_size_at) }
 }
 
-pub fn Intact.berths(self) -> Berths {
-  List.filled_by(@bytes[copy_count_at], number => {
-    at = berths_at + number * berth_size
-    Berth { body: Body.all[@bytes[at]], slot: @bytes.load_le16(at + 1) }
-  })
+pub fn Intact.copy_count(self) -> Int { @bytes[copy_count_at] }
+
+// Returns where one of the block's copies belongs.
+pub inline fn Intact.berth(self, number: Int) -> Berth {
+  at = berths_at + number * berth_size
+  Berth { body: Body.all[@bytes[at]], slot: @bytes.load_le16(at + 1) }
 }
+
+pub fn Intact.berths(self) -> Berths { List.filled_by(@copy_count(), number => @berth(number)) }
 
 // The block's part of the file, without padding.
 pub fn Intact.block(self) -> [u8] {

@@ -1,6 +1,6 @@
 fn sample() -> List<u8> {
   berths = [Berth { body: :thule, slot: 0x0102 }, Berth { body: :pip, slot: 7 }]
-  encode(Label { version: 9, name: "ab", size: 2 }, "hi", 0, berths)
+  encode(Label { version: 9, name: "ab", size: 2 }, "hi", berths).frame(0).bytes
 }
 
 test "the format, worked by hand" {
@@ -20,9 +20,9 @@ test "a file's frames give back its label, berths and contents" (
   contents = List.filled_by(size, i => u8(i % 251))
   label = Label { version, name, size: u32(size) }
   var joined = List<u8>()
+  batch = encode(label, contents, List.filled(block_count(size), berths).flatten())
   for index in 0..block_count(size) {
-    bytes = encode(label, contents, u16(index), berths)
-    intact = verify(bytes) else panic("a new frame is intact")
+    intact = verify(batch.frame(index).bytes) else panic("a new frame is intact")
     expect intact.label() == label and intact.index() == index and intact.berths() == berths
     joined.extend(intact.block())
   }

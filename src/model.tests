@@ -1,5 +1,6 @@
 // Compares the world with plain models that share none of its code, on generated scripts.
 import ./clock { second }
+import ./echoes
 import ./seating { Route }
 import ./sky { Body }
 import ./station { Answer }
@@ -26,12 +27,8 @@ type Model { copies: List<Copy>, now: Int }
 
 // Starts from the echoes of a file that has just been written.
 fn Model.of(world: World) -> Model {
-  var copies = List<Copy>()
-  for path in world.paths {
-    for echo in path.echoes {
-      copies.push(Copy { block: echo.frame.load_le16(12), body: path.body, turn: echo.due })
-    }
-  }
+  copies = echoes.in_flight(world)
+    .map(echo => Copy { block: echo.frame.load_le16(12), body: echo.body, turn: echo.due })
 
   Model { copies, now: world.now }
 }
@@ -80,7 +77,7 @@ fn Model.dues(self) -> List<(Int, Int)> {
 }
 
 fn dues(world: World) -> List<(Int, Int)> {
-  world.paths.flat_map(path => path.echoes.map(echo => (Int(path.body), echo.due))).sorted()
+  echoes.in_flight(world).map(echo => (Int(echo.body), echo.due)).sorted()
 }
 
 type Weather = wait(Span) | cut(Span)
@@ -139,14 +136,12 @@ type Step =
 // frames' bytes for itself.
 fn is_whole_in_flight(world: World, file: File) -> Bool {
   var unseen = Map<u64, Set<Int>>()
-  for path in world.paths {
-    for echo in path.echoes {
-      if path.is_garbled(echo) or echo.frame[40] != file.name[0] { continue }
-      block_count = max((Int(echo.frame.load_le32(8)) + 255) / 256, 1)
-      edit blocks =
-        unseen.get_or_insert(echo.frame.load_le64(0), Set.of(List.filled_by(block_count, i => i)))
-      _ = blocks.swap_remove(echo.frame.load_le16(12))
-    }
+  for echo in echoes.in_flight(world) {
+    if echo.is_garbled or echo.frame[40] != file.name[0] { continue }
+    block_count = max((Int(echo.frame.load_le32(8)) + 255) / 256, 1)
+    edit blocks =
+      unseen.get_or_insert(echo.frame.load_le64(0), Set.of(List.filled_by(block_count, i => i)))
+    _ = blocks.swap_remove(echo.frame.load_le16(12))
   }
 
   unseen.any((_, blocks) => blocks.is_empty())

@@ -54,7 +54,7 @@ fn Narrator.perform(edit self, command: Command) -> Text? {
     }
     :flare(body) => {
       @world.flare(body)
-      count = @world.paths[Int(body)].echoes.size
+      count = @world.paths[Int(body)].echo_count()
       return "a flare garbles {counted(count, "echo", "echoes")} on the path to {body.name}"
     }
     :list => {

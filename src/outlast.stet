@@ -86,11 +86,14 @@ fn flocks_in_flight(world: World) -> Map<Version, Flock> {
   }
 
   for path in world.paths {
-    for echo in path.echoes {
-      if path.is_garbled(echo) { continue }
-      intact = frame.verify(echo.frame) else panic("only intact frames are sent")
+    var time = world.now
+    while path.next_due(time) is some(due) and due <= world.now + path.body.round_trip {
+      time = due
+      if path.is_garbled(due) { continue }
+      berth = path.body.berth_at(due)
+      intact = world.store.frame(berth)
       edit flock = flocks.get_or_insert_by(intact.version(), () => empty_flock(intact.label()))
-      flock.blocks[intact.index()].push(path.body.berth_at(echo.due))
+      flock.blocks[intact.index()].push(berth)
     }
   }
 

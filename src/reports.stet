@@ -17,7 +17,7 @@ pub fn sky_table(world: World) -> Text {
       exact_seconds(body.round_trip),
       "{(body.bytes_per_second / 1000).with_commas()} kB/s",
       body.slot_count().with_commas(),
-      path.echoes.size.with_commas(),
+      path.echo_count().with_commas(),
     ])
   }
 

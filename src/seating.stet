@@ -26,6 +26,8 @@ pub fn Seating.seat(self, berth: Berth) -> Seat? { try @seats.get(berth) }
 
 pub fn Seating.free_slots(self, body: Body) -> Int { body.slot_count() - @booked[Int(body)] }
 
+pub fn Seating.booked_count(self) -> Int { @booked.sum() }
+
 pub fn Seating.book(edit self, berth: Berth, seat: Seat) {
   require not @seats.has(berth)
 

@@ -3,6 +3,7 @@
 // The path to a body and back is a delay line. Its round trip is divided into slots, each as long
 // as one frame takes to transmit. An echo is sent out again the moment it's caught, so it keeps its
 // slot for life, and that slot's turn comes once in every round trip.
+import arrays
 import ./clock { Micros, second }
 
 // The bytes in one transmission. frame.stet has the layout.
@@ -55,6 +56,20 @@ pub fn Berth.next_turn(self, now: Micros) -> Micros {
 
   turn = now - now % @body.round_trip + Int(@slot) * @body.slot_time()
   if turn > now { turn } else { turn + @body.round_trip }
+}
+
+// A value for every berth in the sky.
+pub type BerthTable<T> { values: List<T> }
+
+const first_berths: [Int; 6] =
+  arrays.map([0, 1, 2, 3, 4, 5], count => Body.all[..count].sum(body => body.slot_count()))
+
+pub fn BerthTable.new<T: Plain>(value: T) -> BerthTable<T> {
+  BerthTable { values: List.filled(first_berths[Body.all.size], value) }
+}
+
+pub inline fn BerthTable.at(self, berth: Berth) -> edit T {
+  @values[first_berths[Int(berth.body)] + berth.slot]
 }
 
 expect Body.all.map(body => body.slot_count()) == [20_000, 15_000, 15_000, 12_000, 12_000]

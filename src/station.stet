@@ -1,15 +1,15 @@
 // The ground station. This type is its whole memory. It can't see the sky: all that it learns comes
-// through `hear`, as bytes.
+// through `hear` and `hear_garbled`.
 import ./clock { Micros }
 import ./directory { Directory }
 import ./events { Event }
-import ./frame { Intact, Label, Name, Version }
+import ./frame { Batch, Intact, Label, Name, Version }
 import ./reading { Reading }
 import ./seating { Route, Seat, Seating, Shortage }
 import ./sky { Berth, Body, longest_trip }
 
 // A copy that's waiting for its berth's turn.
-pub data Spare { turn: Micros, berth: Berth, seat: Seat, bytes: List<u8>, is_replacement: Bool }
+pub data Spare { turn: Micros, berth: Berth, seat: Seat, is_replacement: Bool }
 
 fn is_sooner(a: Spare, b: Spare) -> Bool { a.turn < b.turn }
 
@@ -42,21 +42,7 @@ pub fn Station.after_cut(now: Micros) -> Station {
 pub fn Station.is_listening(self) -> Bool { @phase is :listening(_) }
 
 // Handles an echo, and returns whether to send it out again.
-pub fn Station.hear(
-  edit self,
-  now: Micros,
-  body: Body,
-  bytes: [u8],
-  edit events: List<Event>,
-) -> Bool {
-  // Nothing garbled is ever sent out again.
-  claim if result { frame.has_right_checksum(bytes) }
-
-  echo = frame.verify(bytes) else {
-    @note_garbled(now, body.berth_at(now), edit events)
-    return false
-  }
-
+pub fn Station.hear(edit self, now: Micros, body: Body, echo: Intact) -> Bool {
   seat = Seat { version: echo.version(), index: echo.index() }
   if @is_listening() { @learn(echo, body.berth_at(now)) }
   edit entry = @directory.entry(seat.version) else panic("every echo is in the directory")
@@ -73,7 +59,7 @@ pub fn Station.hear(
   // A missing copy is replaced in its own berth, so the block stays staggered.
   if entry.copies_aloft < entry.copies_wanted {
     for berth in entry.claim_vacancies(seat.index) {
-      spare = Spare { turn: berth.next_turn(now), berth, seat, bytes, is_replacement: true }
+      spare = Spare { turn: berth.next_turn(now), berth, seat, is_replacement: true }
       @spares.push(spare, is_sooner)
     }
   }
@@ -96,7 +82,7 @@ fn Station.learn(edit self, echo: Intact, came_in: Berth) {
 }
 
 // A garbled echo's own header can't be trusted, so it's known only by the slot that it came in.
-fn Station.note_garbled(edit self, now: Micros, berth: Berth, edit events: List<Event>) {
+pub fn Station.hear_garbled(edit self, now: Micros, berth: Berth, edit events: List<Event>) {
   seat = @seating.seat(berth) else {
     if @is_listening() { return }
     panic("every echo has a seat")
@@ -185,12 +171,14 @@ pub fn Station.take_spare(edit self, now: Micros) -> Spare? {
   none
 }
 
+pub fn Station.booked_count(self) -> Int { @seating.booked_count() }
+
 pub fn Station.shortage(self, route: Route, file_size: Int) -> Shortage? {
   @seating.shortage(route, frame.block_count(file_size))
 }
 
 // A write that has begun. Its last copy leaves at `ends`.
-pub data Launch { version: Version, ends: Micros }
+pub data Launch { version: Version, ends: Micros, frames: Batch }
 
 // Makes a spare for each copy of each block. There must be room, and no other write at this time.
 pub fn Station.launch(edit self, now: Micros, name: Name, contents: [u8], route: Route) -> Launch {
@@ -204,15 +192,14 @@ pub fn Station.launch(edit self, now: Micros, name: Name, contents: [u8], route:
     edit entry = @directory.entry(label.version) else panic("it was just added")
     entry.place(u16(index), berths)
     seat = Seat { version: label.version, index: u16(index) }
-    bytes = frame.encode(label, contents, seat.index, berths)
     for berth in entry.claim_vacancies(seat.index) {
       turn = berth.next_turn(now)
-      @spares.push(Spare { turn, berth, seat, bytes, is_replacement: false }, is_sooner)
+      @spares.push(Spare { turn, berth, seat, is_replacement: false }, is_sooner)
       ends = max(ends, turn)
     }
   }
 
-  Launch { version: label.version, ends }
+  Launch { version: label.version, ends, frames: frame.encode(label, contents, plan.flatten()) }
 }
 
 pub fn Station.begin_read(edit self, name: Str) { @reading = Reading(name) }

@@ -7,8 +7,9 @@ import ./frame { Name, Version }
 import ./noise { Chance, Noise }
 import ./path { Path }
 import ./seating { Route, Shortage }
-import ./sky { Body }
-import ./station { Answer, Station }
+import ./sky { Berth, Body }
+import ./station { Answer, Launch, Station }
+import ./store { Store }
 
 const never_due = Int.max_value()
 
@@ -24,6 +25,7 @@ pub data Interrupted {}
 pub type World {
   pub readonly now: Micros = 0,
   pub readonly paths: List<Path> = Body.all.map(body => Path(body)),
+  pub readonly store: Store = Store(),
   pub readonly station: Station = Station(),
   pub readonly tally: Tally = Tally {},
   noise: Noise,
@@ -46,11 +48,22 @@ pub type WriteFailure = no_room(Shortage)
 // version goes up before the old one comes down, so it needs slots of its own.
 pub fn World.write(edit self, name: Name, contents: [u8], route: Route) {
   @make_room(route, contents.size)
-  launch = @station.launch(@now, name, contents, route)
-  @run_until(launch.ends)
+
+  // Looking for dead frames takes a while, so it waits until they're a fair share of the store.
+  if (@store.copy_count - @station.booked_count()) * 32 > @store.copy_count { @free_dead_frames() }
+  Launch { version, ends, frames } = take @station.launch(@now, name, contents, route)
+  @store.add(frames)
+  @run_until(ends)
 
   // The new version can't have been lost yet, since none of its farthest copies is home.
-  @drain(@station.directory.versions(name).filter(version => version != launch.version))
+  @drain(@station.directory.versions(name).filter(other => other != version))
+}
+
+// Once the station has heard everything, a version that it doesn't know has nothing in flight.
+fn World.free_dead_frames(edit self) {
+  require not @station.is_listening()
+
+  @store.retain(version => @station.directory.entry(version) is not none)
 }
 
 // If slots are short, waits for those that the remains of lost files still hold.
@@ -121,13 +134,10 @@ fn World.black_out(edit self) {
   @station = Station.after_cut(@now)
 
   var missed = 0
-  for edit path in @paths {
-    while path.receive(@now - 1) is not none { missed += 1 }
-  }
-
+  for edit path in @paths { missed += path.black_out(first.start, @now) }
   @tally.missed += missed
   @events.push(Event { time: @now, what: :power_on(missed) })
-  _ = @step(@now)
+  @handle(@now)
 }
 
 // Until it has heard everything, the station can't know which names and slots are in use.
@@ -160,27 +170,41 @@ fn World.run_to_milestone(edit self) {
 // Jumps to the next event and handles all that happens then, unless that's after `limit`.
 fn World.step(edit self, limit: Micros) -> Bool {
   var now = @station.next_alarm() else never_due
-  for path in @paths { now = min(now, path.next_due() else never_due) }
+  for path in @paths { now = min(now, path.next_due(@now) else never_due) }
   if now > limit or now == never_due { return false }
+  @handle(now)
+  true
+}
+
+// Handles all that happens at one instant.
+fn World.handle(edit self, now: Micros) {
   @now = now
-
-  for edit path in @paths {
-    var echo = path.receive(now) else continue
-    path.prefetch()
-    @tally.caught += 1
-    if path.is_garbled(echo) or @noise.strikes() {
-      @noise.garble(edit echo.frame)
-      @tally.garbled += 1
-    }
-
-    if @station.hear(now, path.body, echo.frame, edit @events) { path.send(now, echo.frame) }
+  for body in Body.all {
+    berth = body.berth_at(now)
+    if now % body.slot_time() == 0 and @paths[Int(body)].has_echo(berth.slot) { @catch_echo(berth) }
   }
 
   while @station.take_spare(now) is some(spare) {
     if spare.is_replacement { @tally.replaced += 1 }
-    @paths[Int(spare.berth.body)].send(now, spare.bytes)
+    @paths[Int(spare.berth.body)].send(spare.berth.slot)
   }
 
   @station.review(now, edit @events)
-  true
+}
+
+fn World.catch_echo(edit self, berth: Berth) {
+  edit path = @paths[Int(berth.body)]
+  echo = @store.frame(berth)
+  @tally.caught += 1
+  if path.is_garbled(@now) or @noise.strikes() {
+    var bytes = [u8(0); sky.frame_size]
+    bytes.copy_from(echo.bytes)
+    @noise.garble(edit bytes)
+    if frame.verify(bytes) is not none { panic("a CRC-64 catches any burst of up to 64 bits") }
+    @tally.garbled += 1
+    @station.hear_garbled(@now, berth, edit @events)
+    path.drop(berth.slot)
+  } else if not @station.hear(@now, berth.body, echo) {
+    path.drop(berth.slot)
+  }
 }

@@ -1,4 +1,5 @@
 import ./clock { hour, second }
+import ./echoes
 import ./sky { longest_trip }
 
 const usual: Route = [:pip, :vesper, :thule]
@@ -7,7 +8,7 @@ fn pattern(size: Int) -> List<u8> { List.filled_by(size, i => u8(i % 251)) }
 
 fn holds(text: Str) -> Answer { :contents(copy text.bytes) }
 
-fn World.echo_counts(self) -> List<Int> { @paths.map(path => path.echoes.size) }
+fn World.echo_counts(self) -> List<Int> { @paths.map(path => path.echo_count()) }
 
 test "a file reads back as it was written" {
   size = each(0, 1, 256, 257, 3000)
@@ -79,7 +80,7 @@ test "an overwrite that doesn't fit leaves the old version" {
 fn World.happenings(edit self) -> List<events.Happening> { @take_events().map(event => event.what) }
 
 fn World.dues(self) -> List<List<Micros>> {
-  @paths.map(path => path.echoes.map(echo => echo.due % longest_trip))
+  Body.all.map(body => echoes.on_path(self, body).map(echo => echo.due % longest_trip))
 }
 
 test "garbled copies are replaced in their own slots" {

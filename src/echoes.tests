@@ -1,0 +1,21 @@
+// Lists the echoes in flight, for other tests.
+import ./clock { Micros }
+import ./sky { Body }
+import ./world { World }
+
+pub data Echo { body: Body, due: Micros, frame: List<u8>, is_garbled: Bool }
+
+// Returns them in order of arrival.
+pub fn on_path(world: World, body: Body) -> List<Echo> {
+  path = world.paths[Int(body)]
+  var found = List<Echo>(), time = world.now
+  while path.next_due(time) is some(due) and due <= world.now + body.round_trip {
+    frame = world.store.frame(body.berth_at(due)).bytes
+    found.push(Echo { body, due, frame, is_garbled: path.is_garbled(due) })
+    time = due
+  }
+
+  found
+}
+
+pub fn in_flight(world: World) -> List<Echo> { Body.all.flat_map(body => on_path(world, body)) }

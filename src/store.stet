@@ -1,0 +1,50 @@
+// The bytes of the frames. Every copy of a block is the same, and stays so until it's garbled and
+// dropped. So a frame is stored once, for all of the echoes and spares in its block's berths. A
+// path says which berths have an echo, and the station which have a spare.
+import ./frame { Batch, Intact, Version }
+import ./sky { Berth, BerthTable }
+
+pub type Store {
+  batches: List<Batch?> = [],
+  vacancies: List<Int> = [],  // where `batches` has none
+  // A batch's position times `max_blocks`, plus a block's index.
+  frames: BerthTable<u32> = BerthTable(0),
+  pub readonly copy_count: Int = 0,
+}
+
+// There are fewer slots than this on any path, and fewer than four times as many in the sky.
+const max_blocks = 1 << 15
+
+pub fn Store.new() -> Store { Store {} }
+
+// Takes over the berths that the frames name, in which there mustn't be any echoes or spares.
+pub fn Store.add(edit self, take batch: Batch) {
+  position = @vacancies.pop() else @batches.size
+  for index in 0..batch.size() {
+    block = batch.frame(index)
+    for number in 0..block.copy_count() {
+      @frames.at(block.berth(number)) = u32(position * max_blocks + index)
+    }
+  }
+
+  @copy_count += batch.copy_count()
+  if position == @batches.size { @batches.push(batch) } else { @batches[position] = batch }
+}
+
+// Returns the frame of the echo or the spare in this berth.
+pub inline fn Store.frame(self, berth: Berth) -> Intact {
+  place = Int(@frames.at(berth))
+  batch = @batches[place / max_blocks] else panic("a batch is kept while it has echoes or spares")
+  batch.frame(place % max_blocks)
+}
+
+// Frees the frames of all other versions, which mustn't have any echoes or spares.
+pub fn Store.retain(edit self, is_needed: fn(Version) -> Bool) {
+  for position, edit place in @batches {
+    if place is some(batch) and not is_needed(batch.frame(0).version()) {
+      @copy_count -= batch.copy_count()
+      @vacancies.push(position)
+      place = none
+    }
+  }
+}
