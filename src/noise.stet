@@ -1,28 +1,83 @@
 // Static, which garbles echoes at random. The same seed gives the same damage.
-import random
+//
+// Each echo takes one draw from the generator. The draws don't depend on the echoes, so they're
+// searched in advance for the few that matter, and the others are only counted.
+import random { Rng }
+import ./lookahead { Chance, Mark, million }
 
-pub const million = 1_000_000
+pub type Noise {
+  chance: Chance = 0,
+  position: Int = 0,                // how many draws have been used
+  known: Mark,                      // at or before `position`
+  searched: Mark,                   // how far the search has got
+  suspects: Deque<Mark> = Deque(),  // what it has found from `position` on
+}
 
-// The chance that an echo is garbled on one trip, in parts per million.
-pub type Chance = Int where 0 <= it <= million
+pub fn Noise.new(seed: u64) -> Noise {
+  start = Mark { position: 0, rng: random.new(seed) }
+  Noise { known: start, searched: start }
+}
 
-pub type Noise { rng: random.Rng, pub chance: Chance = 0 }
+pub fn Noise.set_chance(edit self, chance: Chance) {
+  if chance == @chance { return }
+  @chance = chance
+  @known.advance_to(@position)
+  @searched = @known
+  @suspects.clear()
+}
 
-pub fn Noise.new(seed: u64) -> Noise { Noise { rng: random.new(seed) } }
+// Returns how many of the next `count` echoes are sure to be spared, before one that may not be.
+pub fn Noise.quiet_run(edit self, count: Int) -> Int {
+  if @chance == 0 { return count }
+  while @suspects.is_empty() {
+    if @searched.position - @position >= count { return count }
+    @search(@position + count)
+  }
 
-pub fn Noise.strikes(edit self) -> Bool { @chance > 0 and @rng.below(million) < @chance }
+  min(@suspects[0].position - @position, count)
+}
+
+fn Noise.search(edit self, end: Int) {
+  if lookahead.first_suspect(edit @searched, end, @chance) is some(suspect) {
+    @suspects.push_back(suspect)
+  }
+}
+
+// Lets this many echoes of a quiet run go by.
+pub fn Noise.pass(edit self, count: Int) {
+  if @chance > 0 { @position += count }
+}
+
+// Returns whether the next echo is garbled.
+pub fn Noise.strikes(edit self) -> Bool {
+  if @quiet_run(1) == 1 {
+    @pass(1)
+    return false
+  }
+
+  @known = @suspects[0]
+  chance = @chance
+  @draw((edit rng) => rng.below(million) < chance)
+}
 
 // Flips bits in one burst of up to 64, which a CRC-64 is certain to catch.
 pub fn Noise.garble(edit self, edit bytes: [u8]) {
   require bytes.size >= 8
 
-  at = @rng.below(bytes.size - 7)
-  burst = @rng.next() | u64(1) << @rng.below(64)
+  starts = bytes.size - 7
+  (at, burst) = @draw((edit rng) => (rng.below(starts), rng.next() | u64(1) << rng.below(64)))
   bytes.store_le64(at, bytes.load_le64(at) ^ burst)
 }
 
-test "garbling always changes something" (seed: u64) {
-  var noise = Noise(seed), bytes = List.filled(20, u8(0))
-  noise.garble(edit bytes)
-  expect 1 <= bytes.count(byte => byte != 0) <= 8
+// Lends the generator to `f`, and counts the draws that it takes.
+fn Noise.draw<T: Plain>(edit self, f: fn(edit Rng) -> T) -> T {
+  @known.advance_to(@position)
+  var rng = copy @known.rng
+  drawn = f(edit rng)
+  while @known.rng.stand_in() != rng.stand_in() { @known.advance_to(@known.position + 1) }
+
+  @position = @known.position
+  if @searched.position < @position { @searched = @known }
+  while @suspects.first() is some(first) and first.position < @position { @suspects.pop_front() }
+  drawn
 }

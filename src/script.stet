@@ -3,7 +3,7 @@
 import shlex
 import ./clock { Micros, hour, millisecond, minute, second }
 import ./frame { Name, max_copies, max_name_size }
-import ./noise { Chance, million }
+import ./lookahead { Chance, million }
 import ./seating { Route }
 import ./sky { Body }
 

@@ -4,7 +4,8 @@
 import ./clock { Micros }
 import ./events { Event }
 import ./frame { Name, Version }
-import ./noise { Chance, Noise }
+import ./lookahead { Chance }
+import ./noise { Noise }
 import ./path { Path }
 import ./seating { Route, Shortage }
 import ./sky { Berth, Body }
@@ -38,7 +39,7 @@ pub fn World.new(seed: u64 = 0) -> World { World { noise: Noise(seed) } }
 // Returns what has happened since the last call.
 pub fn World.take_events(edit self) -> List<Event> { @events.take() }
 
-pub fn World.set_static(edit self, chance: Chance) { @noise.chance = chance }
+pub fn World.set_static(edit self, chance: Chance) { @noise.set_chance(chance) }
 
 pub fn World.flare(edit self, body: Body) { @paths[Int(body)].flare(@now) }
 

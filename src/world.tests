@@ -119,7 +119,7 @@ test "the old version doesn't stand in for a new one that static destroys" {
   var world = World()
   world.write("a", "old", [:thule])
   world.write("a", "new", [:pip, :tallow])
-  world.set_static(noise.million)
+  world.set_static(lookahead.million)
   expect world.read("a") == :nothing and world.happenings() == [:lost("a")]
 }
 

@@ -1,0 +1,40 @@
+import sim
+import ./plain/noise as plain
+
+test "garbling always changes something" (seed: u64) {
+  var noise = Noise(seed), bytes = List.filled(20, u8(0))
+  noise.garble(edit bytes)
+  expect 1 <= bytes.count(byte => byte != 0) <= 8
+}
+
+fn expect_same_damage(edit fast: Noise, edit slow: plain.Noise) {
+  var fast_bytes = [u8(0); 340], slow_bytes = [u8(0); 340]
+  fast.garble(edit fast_bytes)
+  slow.garble(edit slow_bytes)
+  expect fast_bytes == slow_bytes
+}
+
+// Takes this many echoes past both, in quiet runs for the fast one.
+fn expect_same_strikes(edit fast: Noise, edit slow: plain.Noise, echoes: Int) {
+  var left = echoes
+  while left > 0 {
+    quiet = fast.quiet_run(left)
+    fast.pass(quiet)
+    for _ in 0..quiet { expect not slow.strikes() }
+    left -= quiet + 1
+    is_struck = fast.strikes()
+    expect is_struck == slow.strikes()
+    if is_struck { expect_same_damage(edit fast, edit slow) }
+  }
+}
+
+test "looking ahead strikes the echoes that a draw for each would" (seed: u64) {
+  var fast = Noise(seed), slow = plain.Noise(seed)
+  for _ in 0..8 {
+    slow.chance = sim.one_of([0, 1, 100, 3000, 400_000, million])
+    fast.set_chance(slow.chance)
+    _ = fast.quiet_run(Sim.below(3000))
+    if Sim.below(2) == 0 { expect_same_damage(edit fast, edit slow) }  // as in a flare
+    expect_same_strikes(edit fast, edit slow, Sim.below(2000))
+  }
+}
