@@ -7,6 +7,9 @@ pub const second = 1000 * millisecond
 pub const minute = 60 * second
 pub const hour = 60 * minute
 
+// Later than anything that happens.
+pub const never_due: Micros = Int.max_value()
+
 // A moment as a stopwatch shows it, to the last whole millisecond.
 pub fn stopwatch(time: Micros) -> Text {
   seconds = "{(time % minute / second).zero_pad(2)}.{(time % second / millisecond).zero_pad(3)}"

@@ -29,6 +29,8 @@ pub fn Entry.retire(edit self) { @is_retired = true }
 
 pub fn Entry.berths(self) -> List<Berth> { @blocks.flat_map(block => block.berths) }
 
+pub fn Entry.block_berths(self, index: u16) -> List<Berth> { @blocks[index].berths }
+
 // Records where a block's copies belong.
 pub fn Entry.place(edit self, index: u16, take berths: Berths) { @blocks[index].berths = berths }
 

@@ -3,7 +3,7 @@
 // changes only when an echo is added or lost.
 import ./clock { Micros, second }
 import ./sky { Berth, Body, frame_size }
-import ./slots { CountedSet, SlotSet }
+import ./slots { CountedSet, Slot, SlotSet }
 
 pub type Path {
   pub readonly body: Body,
@@ -18,6 +18,8 @@ pub fn Path.new(body: Body) -> Path { Path { body } }
 pub fn Path.echo_count(self) -> Int { @echoes.size }
 
 pub fn Path.slots_in_use(self) -> read SlotSet { @echoes.members }
+
+pub inline fn Path.count_below(self, slot: Slot) -> Int { @echoes.count_below(slot) }
 
 pub fn Path.has_echo(self, slot: u16) -> Bool { @echoes.members.has(slot) }
 
@@ -48,3 +50,10 @@ pub fn Path.black_out(edit self, start: Micros, end: Micros) -> Int {
 pub fn Path.flare(edit self, now: Micros) { @garbled_until = now + @body.round_trip }
 
 pub fn Path.is_garbled(self, due: Micros) -> Bool { due <= @garbled_until }
+
+// Returns when the first echo after `now` that a flare has garbled comes home.
+pub inline fn Path.next_garbled(self, now: Micros) -> Micros? {
+  if now >= @garbled_until { return none }
+  due = try @next_due(now)
+  if @is_garbled(due) { due } else { none }
+}

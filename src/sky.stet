@@ -19,10 +19,16 @@ pub table Body | kind: Str | round_trip: Micros | bytes_per_second: Int {
   thule        | "planet"  | 240 * second       | 17_000
 }
 
+pub const body_count = Body.all.size
+
+pub const shortest_trip: Micros = Body.pip.round_trip
+
 // The whole timetable repeats after this long, and any echo is home by then.
 pub const longest_trip: Micros = Body.thule.round_trip
 
-claim every body: Body { longest_trip % body.round_trip == 0 }
+claim every body: Body {
+  shortest_trip <= body.round_trip and longest_trip % body.round_trip == 0
+}
 
 // How long one frame takes to transmit.
 pub fn Body.slot_time(self) -> Micros {
@@ -65,7 +71,7 @@ const first_berths: [Int; 6] =
   arrays.map([0, 1, 2, 3, 4, 5], count => Body.all[..count].sum(body => body.slot_count()))
 
 pub fn BerthTable.new<T: Plain>(value: T) -> BerthTable<T> {
-  BerthTable { values: List.filled(first_berths[Body.all.size], value) }
+  BerthTable { values: List.filled(first_berths[body_count], value) }
 }
 
 pub inline fn BerthTable.at(self, berth: Berth) -> edit T {

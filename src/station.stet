@@ -1,5 +1,9 @@
 // The ground station. This type is its whole memory. It can't see the sky: all that it learns comes
 // through `hear` and `hear_garbled`.
+//
+// Most intact echoes tell it nothing new, and are simply relayed. It only has to hear those that
+// come in the berths that it watches.
+import ./agenda { Agenda }
 import ./clock { Micros }
 import ./directory { Directory }
 import ./events { Event }
@@ -7,6 +11,7 @@ import ./frame { Batch, Intact, Label, Name, Version }
 import ./reading { Reading }
 import ./seating { Route, Seat, Seating, Shortage }
 import ./sky { Berth, Body, longest_trip }
+import ./slots { SlotSet }
 
 // A copy that's waiting for its berth's turn.
 pub data Spare { turn: Micros, berth: Berth, seat: Seat, is_replacement: Bool }
@@ -24,7 +29,9 @@ pub type Station {
   pub readonly directory: Directory = Directory(),
   seating: Seating = Seating(),
   spares: Heap<Spare> = Heap(),
+  last_spare: Micros = 0,  // the latest turn that any spare has waited for
   reading: Reading? = none,
+  pub watched: Agenda = Agenda(),
   // Counts the changes that a command might be waiting for, so that it needn't look after each
   // echo.
   pub readonly milestones: Int = 0,
@@ -39,11 +46,21 @@ pub fn Station.after_cut(now: Micros) -> Station {
   Station { phase: :listening(now + longest_trip) }
 }
 
+// Has the station hear what comes in these slots, whatever it may be.
+pub fn Station.listen_to(edit self, body: Body, slots: SlotSet, now: Micros) {
+  @watched.set_all(body, slots, now)
+}
+
+fn Station.watch(edit self, berths: [Berth], now: Micros) {
+  for berth in berths { @watched.add(berth, berth.next_turn(now)) }
+}
+
 pub fn Station.is_listening(self) -> Bool { @phase is :listening(_) }
 
 // Handles an echo, and returns whether to send it out again.
 pub fn Station.hear(edit self, now: Micros, body: Body, echo: Intact) -> Bool {
   seat = Seat { version: echo.version(), index: echo.index() }
+  @watched.remove(body.berth_at(now))
   if @is_listening() { @learn(echo, body.berth_at(now)) }
   edit entry = @directory.entry(seat.version) else panic("every echo is in the directory")
   if edit @reading is some(reading) and reading.name == entry.label.name {
@@ -61,6 +78,7 @@ pub fn Station.hear(edit self, now: Micros, body: Body, echo: Intact) -> Bool {
     for berth in entry.claim_vacancies(seat.index) {
       spare = Spare { turn: berth.next_turn(now), berth, seat, is_replacement: true }
       @spares.push(spare, is_sooner)
+      @last_spare = max(@last_spare, spare.turn)
     }
   }
 
@@ -83,6 +101,7 @@ fn Station.learn(edit self, echo: Intact, came_in: Berth) {
 
 // A garbled echo's own header can't be trusted, so it's known only by the slot that it came in.
 pub fn Station.hear_garbled(edit self, now: Micros, berth: Berth, edit events: List<Event>) {
+  @watched.remove(berth)
   seat = @seating.seat(berth) else {
     if @is_listening() { return }
     panic("every echo has a seat")
@@ -94,28 +113,40 @@ pub fn Station.hear_garbled(edit self, now: Micros, berth: Berth, edit events: L
     @forget_if_gone(seat.version)
   } else if entry.has_lost(seat.index) and @phase is not :listening(_) {
     name = entry.label.name
-    @retire(seat.version)
+    @retire(seat.version, now)
     if not @directory.has_live(name) { events.push(Event { time: now, what: :lost(name) }) }
+  } else {
+    @watch(entry.block_berths(seat.index), now)  // for a copy to replace this one from
   }
 }
 
 // Stops sending a version's echoes out again. They keep their slots until the last one is home.
-pub fn Station.retire(edit self, version: Version) {
+pub fn Station.retire(edit self, version: Version, now: Micros) {
   edit entry = @directory.entry(version) else panic("only a known version is retired")
   entry.retire()
+  @watch(entry.berths(), now)
   @forget_if_gone(version)
 }
 
 fn Station.forget_if_gone(edit self, version: Version) {
   if @directory.entry(version)?.copies_aloft != 0 { return }
-  for berth in @directory.remove(version).berths() { @seating.release(berth) }
+  for berth in @directory.remove(version).berths() {
+    @seating.release(berth)
+    @watched.remove(berth)
+  }
+
   @milestones += 1
 }
 
-// When the station next has something to do, even if no echo comes.
-pub fn Station.next_alarm(self) -> Micros? {
-  turn = @spares.peek()?.turn
-  if @phase is :listening(until) { min(until, turn else until) } else { turn }
+pub fn Station.next_spare(self) -> Micros? { @spares.peek()?.turn }
+
+// When the phase of recovery may next change.
+pub fn Station.next_review(self) -> Micros? {
+  match @phase {
+    :listening(until) => until
+    :replenishing => @last_spare
+    :steady => none
+  }
 }
 
 // Moves on to the next phase of recovery, if it's time.
@@ -141,7 +172,7 @@ fn Station.settle_directory(edit self, now: Micros, edit events: List<Event>) {
     versions = @directory.versions(name)
     kept = versions.filter(version => @directory.entry(version)?.is_whole() == true).max()
     for version in versions {
-      if version != kept { @retire(version) }
+      if version != kept { @retire(version, now) }
     }
 
     if kept is none {
@@ -154,7 +185,7 @@ fn Station.settle_directory(edit self, now: Micros, edit events: List<Event>) {
   events.push(Event { time: now, what: :rebuilt(whole_files) })
 }
 
-// Returns a spare to send now, if there is one.
+// Returns a spare whose turn has come, if there is one.
 pub fn Station.take_spare(edit self, now: Micros) -> Spare? {
   while (try @spares.peek()).turn <= now {
     spare = try @spares.pop(is_sooner)
@@ -199,10 +230,16 @@ pub fn Station.launch(edit self, now: Micros, name: Name, contents: [u8], route:
     }
   }
 
+  @last_spare = max(@last_spare, ends)
   Launch { version: label.version, ends, frames: frame.encode(label, contents, plan.flatten()) }
 }
 
-pub fn Station.begin_read(edit self, name: Str) { @reading = Reading(name) }
+pub fn Station.begin_read(edit self, name: Str, now: Micros) {
+  @reading = Reading(name)
+  for version in @directory.versions(name) {
+    @watch(@directory.entry(version)?.berths() else [], now)
+  }
+}
 
 pub type Answer = contents(List<u8>) | nothing
 

@@ -1,18 +1,18 @@
 // The simulation: the sky, the station and the clock, which jumps from each event to the next.
 // Each command runs the clock until it's done. Between commands, every event up to now has
 // happened.
-import ./clock { Micros }
+import arrays
+import ./clock { Micros, never_due }
 import ./events { Event }
 import ./frame { Name, Version }
 import ./lookahead { Chance }
 import ./noise { Noise }
 import ./path { Path }
 import ./seating { Route, Shortage }
-import ./sky { Berth, Body }
+import ./sky { Berth, Body, body_count, shortest_trip }
 import ./station { Answer, Launch, Station }
 import ./store { Store }
-
-const never_due = Int.max_value()
+import ./traffic { Reading }
 
 pub data Tally { caught: Int = 0, garbled: Int = 0, missed: Int = 0, replaced: Int = 0 }
 
@@ -25,7 +25,7 @@ pub data Interrupted {}
 
 pub type World {
   pub readonly now: Micros = 0,
-  pub readonly paths: List<Path> = Body.all.map(body => Path(body)),
+  pub readonly paths: [Path; body_count] = arrays.map([0, 1, 2, 3, 4], at => Path(Body.all[at])),
   pub readonly store: Store = Store(),
   pub readonly station: Station = Station(),
   pub readonly tally: Tally = Tally {},
@@ -87,14 +87,14 @@ pub fn World.delete(edit self, name: Str) -> Bool {
 // After a cut, the station will believe any whole version that it hears. So a command isn't done
 // while the sky still has an echo of what it replaced.
 fn World.drain(edit self, versions: [Version]) {
-  for version in versions { @station.retire(version) }
+  for version in versions { @station.retire(version, @now) }
   for version in versions {
     while @station.directory.entry(version) is not none { @run_to_milestone() }
   }
 }
 
 pub fn World.read(edit self, name: Str) -> Answer {
-  @station.begin_read(name)
+  @station.begin_read(name, @now)
   loop {
     if @station.finish_read() is some(answer) { return answer }
     @run_to_milestone()
@@ -135,7 +135,11 @@ fn World.black_out(edit self) {
   @station = Station.after_cut(@now)
 
   var missed = 0
-  for edit path in @paths { missed += path.black_out(first.start, @now) }
+  for edit path in @paths {
+    missed += path.black_out(first.start, @now)
+    @station.listen_to(path.body, path.slots_in_use(), @now - 1)
+  }
+
   @tally.missed += missed
   @events.push(Event { time: @now, what: :power_on(missed) })
   @handle(@now)
@@ -148,33 +152,79 @@ fn World.finish_listening(edit self) {
 
 fn World.run_until(edit self, end: Micros) {
   limit = min(end, @next_cut())
-  while @step(limit) {}
+  while @now < limit { @advance(limit) }
   if @next_cut() <= end {
     @black_out()
     fail Interrupted {}
   }
-
-  @now = end
 }
 
 fn World.run_to_milestone(edit self) {
   seen = @station.milestones
   limit = @next_cut()
   while @station.milestones == seen {
-    if not @step(limit) {
+    if @now == limit {
       @black_out()
       fail Interrupted {}
     }
+
+    @advance(limit)
   }
 }
 
-// Jumps to the next event and handles all that happens then, unless that's after `limit`.
-fn World.step(edit self, limit: Micros) -> Bool {
-  var now = @station.next_alarm() else never_due
-  for path in @paths { now = min(now, path.next_due(@now) else never_due) }
-  if now > limit or now == never_due { return false }
-  @handle(now)
-  true
+// Moves the clock on, at most to `limit` or the next milestone. It glides as far as it can, and
+// then handles the next instant in full if an echo may be garbled there.
+fn World.advance(edit self, limit: Micros) {
+  first_event = min(@station.watched.first().1, @station.next_spare() else never_due)
+  var end = min(limit, @station.next_review() else never_due)
+  if first_event < end { end = min(end, first_event + shortest_trip - 1) }
+  if end == never_due { panic("the station only waits for what's on its way") }
+
+  var trouble = never_due
+  for path in @paths {
+    trouble = min(trouble, path.next_garbled(@now) else never_due)
+  }
+
+  end = min(end, trouble - 1)
+
+  from = Reading { time: @now, echoes: traffic.echoes_by(@paths, @now) }
+  to = Reading { time: end, echoes: traffic.echoes_by(@paths, end) }
+  quiet = @noise.quiet_run(to.echoes - from.echoes)
+  if from.echoes + quiet < to.echoes {
+    trouble = traffic.time_past(@paths, from.echoes + quiet, from, to)
+    end = trouble - 1
+  }
+
+  seen = @station.milestones
+  @glide(end)
+  if @now + 1 == trouble <= limit and @station.milestones == seen { @handle(trouble) }
+}
+
+// Moves the clock to `end`, or to a milestone before that, through a time in which no echo is
+// garbled. The echoes that the station isn't watching for are only counted.
+//
+// The spares are sent after all of the echoes have been heard. That's the same as doing both in
+// order, so long as none could be home again by `end`.
+fn World.glide(edit self, end: Micros) {
+  seen = @station.milestones
+  var stop = end, dropped = 0
+  loop {
+    (berth, turn) = @station.watched.first()
+    if turn > stop { break }
+    edit path = @paths[Int(berth.body)]
+    if path.has_echo(berth.slot) and not @station.hear(turn, berth.body, @store.frame(berth)) {
+      path.drop(berth.slot)
+      dropped += 1
+    }
+
+    @station.watched.pass(berth.body, turn)
+    if @station.milestones != seen { stop = turn }
+  }
+
+  caught = traffic.echoes_by(@paths, stop) - traffic.echoes_by(@paths, @now) + dropped
+  @tally.caught += caught
+  @noise.pass(caught)
+  @finish(stop)
 }
 
 // Handles all that happens at one instant.
@@ -183,8 +233,15 @@ fn World.handle(edit self, now: Micros) {
   for body in Body.all {
     berth = body.berth_at(now)
     if now % body.slot_time() == 0 and @paths[Int(body)].has_echo(berth.slot) { @catch_echo(berth) }
+    @station.watched.pass(body, now)
   }
 
+  @finish(now)
+}
+
+// Sends the spares whose turn has come, once the echoes up to this time have been heard.
+fn World.finish(edit self, now: Micros) {
+  @now = now
   while @station.take_spare(now) is some(spare) {
     if spare.is_replacement { @tally.replaced += 1 }
     @paths[Int(spare.berth.body)].send(spare.berth.slot)

@@ -107,7 +107,7 @@ test "a file is lost when every copy of a block is garbled" {
 test "a block that came home during a read counts, even if it's lost before the read ends" {
   var world = World()
   world.write("a", pattern(1000), [:ochre])
-  world.station.begin_read("a")
+  world.station.begin_read("a", world.now)
   world.wait(60 * second)
   world.flare(:ochre)
   world.wait(60 * second)

@@ -1,0 +1,66 @@
+// Berths whose next turn matters, in the order that those turns come.
+import ./clock { Micros, never_due }
+import ./sky { Berth, Body, body_count }
+import ./slots { SlotSet }
+
+// One path's part of an agenda. `turn` is that of `slot`, which is the first member to pass.
+type Lane { slots: SlotSet = SlotSet(), turn: Micros = never_due, slot: u16 = 0 }
+
+pub type Agenda { lanes: [Lane; body_count] = [Lane {}; body_count] }
+
+pub fn Agenda.new() -> Agenda { Agenda {} }
+
+// Replaces one path's berths. Their turns are the first ones after `now`.
+pub fn Agenda.set_all(edit self, body: Body, slots: SlotSet, now: Micros) {
+  passing = body.berth_at(now)
+  edit lane = @lanes[Int(body)]
+  lane.slots = slots
+  lane.slot = passing.slot
+  lane.turn = passing.next_turn(now) - body.round_trip
+  lane.advance(body)
+}
+
+// `turn` is the berth's next one.
+pub inline fn Agenda.add(edit self, berth: Berth, turn: Micros) {
+  edit lane = @lanes[Int(berth.body)]
+  lane.slots.add(berth.slot)
+  if turn < lane.turn { (lane.turn, lane.slot) = (turn, berth.slot) }
+}
+
+pub inline fn Agenda.remove(edit self, berth: Berth) {
+  edit lane = @lanes[Int(berth.body)]
+  lane.slots.remove(berth.slot)
+  if lane.slot == berth.slot and lane.turn != never_due { lane.advance(berth.body) }
+}
+
+// Returns the berth that's first on this path, and its turn, which is `never_due` if there is none.
+pub inline fn Agenda.first_on(self, body: Body) -> (Berth, Micros) {
+  (Berth { body, slot: @lanes[Int(body)].slot }, @lanes[Int(body)].turn)
+}
+
+// The same, for the whole sky. If there's a tie, the nearer body is first.
+pub inline fn Agenda.first(self) -> (Berth, Micros) {
+  var soonest = 0, turn = @lanes[0].turn
+  for at in 1..body_count {
+    soonest = if @lanes[at].turn < turn { at } else { soonest }
+    turn = min(turn, @lanes[at].turn)
+  }
+
+  @first_on(Body.all[soonest])
+}
+
+// If a berth's turn on this path is at `now`, leaves it for its next turn.
+pub inline fn Agenda.pass(edit self, body: Body, now: Micros) {
+  edit lane = @lanes[Int(body)]
+  if lane.turn == now { lane.advance(body) }
+}
+
+inline fn Lane.advance(edit self, body: Body) {
+  next = @slots.next_from(@slot + 1) else {
+    @turn = never_due
+    return
+  }
+
+  @turn += (next - @slot) * body.slot_time() + if next <= @slot { body.round_trip } else { 0 }
+  @slot = u16(next)
+}

@@ -1,0 +1,18 @@
+import arrays
+import ./sky { Berth, longest_trip }
+
+test "echoes are counted and found as if each were listed" (copies: List<(Body, u32)>, start: u32) {
+  var paths = arrays.map([0, 1, 2, 3, 4], at => Path(Body.all[at])), dues = List<Micros>()
+  end = start + longest_trip
+  for berth in Set.of(copies.first_items(8).map(((body, time)) => body.berth_at(time))) {
+    paths[Int(berth.body)].send(berth.slot)
+    for due in berth.next_turn(start)..=end by berth.body.round_trip { dues.push(due) }
+  }
+
+  from = Reading { time: start, echoes: echoes_by(paths, start) }
+  to = Reading { time: end, echoes: echoes_by(paths, end) }
+  expect to.echoes - from.echoes == dues.size
+  for earlier, due in dues.sorted() {
+    expect time_past(paths, from.echoes + earlier, from, to) == due
+  }
+}
