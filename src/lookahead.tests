@@ -27,3 +27,61 @@ test "a draw is a suspect just if it strikes or is drawn again" {
     expect is_suspect(draw, chance) == (is_struck or drawn.stand_in() != stepped.stand_in())
   }
 }
+
+fn expect_same_as_single_draws(start: Rng, chance: Chance) -> List<Int> {
+  var fast = Mark { position: 9, rng: start }, slow = Mark { position: 9, rng: start }
+  suspects = sweep(edit fast, chance)
+  for suspect in suspects {
+    expect first_suspect(edit slow, 9 + sweep_size, chance)?.parts() == suspect.parts()
+  }
+
+  expect first_suspect(edit slow, 9 + sweep_size, chance) is none
+  expect fast.parts() == slow.parts()
+  suspects.map(suspect => suspect.position - 9)
+}
+
+fn Mark.parts(self) -> (Int, (u64, u64, u64, u64)) { (@position, @rng.stand_in()) }
+
+test "a sweep finds the suspects that single draws do" {
+  chance = each(1, 100, max_sweep_chance)
+  _ = expect_same_as_single_draws(random.new(chance), chance)
+}
+
+fn step_back(rng: Rng) -> Rng {
+  (a, b, c, d) = rng.stand_in()
+  mix = d.rotate_right(45)
+  var old_b = b ^ c
+  old_b ^= old_b <<% 17
+  old_b ^= old_b <<% 34
+  generator(a ^ mix, old_b, b ^ old_b ^ a ^ mix, old_b ^ mix)
+}
+
+test "a sweep finds a rejected draw, and the last draw that strikes, wherever they are" {
+  position = each(0, 3 * stretch + 31, sweep_size - 1)
+  var rng = about_to_draw(each(draw_with_low_half(8618, 40), u64((i128(100) << 64) / million)))
+  for _ in 0..position { rng = step_back(rng) }
+  expect expect_same_as_single_draws(rng, 100).has(position)
+}
+
+fn gets_through_sieve(draw: u64, chance: Chance) -> Bool {
+  now = ~about_to_draw(draw).stand_in().1
+  u32.wrap(now) *% low_factor <= low_limit
+    or u32.wrap(now >> 32) *% high_factor <= high_limit(chance)
+}
+
+// The top six bits don't reach the low product, so two settings of them are enough.
+test "every rejected draw gets through the sieve" {
+  for low in 0..8619 {
+    for top in [0, 63] {
+      expect gets_through_sieve(draw_with_low_half(u64(low), u64(top)), 1)
+    }
+  }
+}
+
+type SweepChance = Int where 1 <= it <= max_sweep_chance
+
+test "a draw that strikes gets through the sieve" (chance: SweepChance, offset: u64) {
+  last_strike = u64(((i128(chance) << 64) - 1) / million)
+  expect gets_through_sieve(offset % last_strike, chance)
+  expect gets_through_sieve(last_strike - offset % last_strike, chance)
+}

@@ -3,11 +3,12 @@
 // Each echo takes one draw from the generator. The draws don't depend on the echoes, so they're
 // searched in advance for the few that matter, and the others are only counted.
 import random { Rng }
-import ./lookahead { Chance, Mark, million }
+import ./lookahead { Chance, Mark, max_sweep_chance, million, sweep_size }
 
 pub type Noise {
   chance: Chance = 0,
   position: Int = 0,                // how many draws have been used
+  chance_since: Int = 0,            // the position at which the chance was set
   known: Mark,                      // at or before `position`
   searched: Mark,                   // how far the search has got
   suspects: Deque<Mark> = Deque(),  // what it has found from `position` on
@@ -21,6 +22,7 @@ pub fn Noise.new(seed: u64) -> Noise {
 pub fn Noise.set_chance(edit self, chance: Chance) {
   if chance == @chance { return }
   @chance = chance
+  @chance_since = @position
   @known.advance_to(@position)
   @searched = @known
   @suspects.clear()
@@ -37,8 +39,12 @@ pub fn Noise.quiet_run(edit self, count: Int) -> Int {
   min(@suspects[0].position - @position, count)
 }
 
+// Searches further, on the way to `end`.
 fn Noise.search(edit self, end: Int) {
-  if lookahead.first_suspect(edit @searched, end, @chance) is some(suspect) {
+  // A sweep costs about as much as a sixth of its draws do singly, and a new chance would waste it.
+  if @chance <= max_sweep_chance and end - @chance_since > sweep_size / 6 {
+    for suspect in lookahead.sweep(edit @searched, @chance) { @suspects.push_back(suspect) }
+  } else if lookahead.first_suspect(edit @searched, end, @chance) is some(suspect) {
     @suspects.push_back(suspect)
   }
 }

@@ -38,3 +38,15 @@ test "looking ahead strikes the echoes that a draw for each would" (seed: u64) {
     expect_same_strikes(edit fast, edit slow, Sim.below(2000))
   }
 }
+
+test "the same, over several sweeps" {
+  var fast = Noise(5), slow = plain.Noise(5)
+  for chance in [each(1, 100), max_sweep_chance] {
+    slow.chance = chance
+    fast.set_chance(chance)
+    for _ in 0..3 {
+      expect_same_strikes(edit fast, edit slow, sweep_size / 2)
+      expect_same_damage(edit fast, edit slow)
+    }
+  }
+}
