@@ -105,9 +105,12 @@ pub fn Intact.version(self) -> Version { @bytes.load_le64(version_at) }
 
 pub fn Intact.index(self) -> u16 { @bytes.load_le16(index_at) }
 
+pub fn Intact.name(self) -> Str {
+  @bytes[name_at..name_at + @bytes[name_size_at]].utf8() else panic("a name is UTF-8")
+}
+
 pub fn Intact.label(self) -> Label {
-  name = @bytes[name_at..name_at + @bytes[name_size_at]].utf8() else panic("a name is UTF-8")
-  Label { version: @version(), name, size: @bytes.load_le32(file_size_at) }
+  Label { version: @version(), name: @name(), size: @bytes.load_le32(file_size_at) }
 }
 
 pub fn Intact.copy_count(self) -> Int { @bytes[copy_count_at] }

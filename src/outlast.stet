@@ -1,115 +1,137 @@
 // Works out which cuts each file can outlast. This looks at the sky itself, as the station can't.
 // It counts the intact echoes that are in flight now, and supposes that no more are garbled.
-import ./clock { Micros }
-import ./frame { Label, Version }
-import ./sky { Berth, longest_trip }
+import ./clock { Micros, second }
+import ./endurance { endurance, worst_endurance }
+import ./frame { Version, max_copies }
+import ./sky { Berth, Body, Dial, body_count, longest_trip }
+import ./store { Stored }
 import ./world { World }
 
-// The longest cut from `start` that one block outlasts, if it has copies in these berths.
-fn endurance(berths: [Berth], start: Micros) -> Micros {
-  // Some copy comes home after a cut of this length, and none after a longer one.
-  claim berths.is_empty() or any berth in berths { berth.next_turn(start) == start + result }
-  claim every berth in berths { berth.next_turn(start) <= start + result }
+// A chart has a bar for each starting time. A bar of 0 is no cut at all, and one of `full_bar` is a
+// cut of up to the longest round trip.
+const bar_step = 6 * second
+pub const bar_count = longest_trip / bar_step
+pub const full_bar = 8
 
-  var longest = 0
-  for at, berth in berths {
-    invariant every done in berths[..at] { done.next_turn(start) <= start + longest }
-    invariant if at == 0 {
-      longest == 0
-    } else {
-      any done in berths[..at] { done.next_turn(start) == start + longest }
+// The bars, padded to whole vectors.
+pub type Chart = [u8; 48]
+
+// The longest cuts that one version of a file outlasts.
+pub data Outlook {
+  version: Version,
+  echo_count: Int,
+  any_time: Micros,  // however badly the cut is timed
+  right_now: Micros,
+  chart: Chart,
+}
+
+// Gives each file's name and the outlook for each of its versions that the station could keep. It
+// will keep the newest. A version that's lost, or is bound to be, is left out.
+pub fn survey(world: World, add: fn(Str, Outlook)) {
+  dial = Dial(world.now)
+  for place in world.store.batches {
+    stored = place else continue
+    if assess(stored, world, dial) is some(outlook) { add(stored.batch.frame(0).name(), outlook) }
+  }
+}
+
+simd fn assess(stored: Stored, world: World, dial: Dial) -> Outlook? {
+  version = stored.batch.frame(0).version()
+  is_listening = world.station.is_listening()
+  entry = world.station.directory.entry(version)
+  if entry?.is_retired else (not is_listening) { return none }
+
+  var outlook = Outlook {
+    version,
+    echo_count: 0,
+    any_time: stored.guarantee,
+    right_now: longest_trip,
+    chart: [full_bar; 48],
+  }
+
+  var intact = [Berth { body: :pip, slot: 0 }; max_copies], last_shapes: u64? = none
+  for index in 0..stored.batch.size() {
+    block = stored.batch.frame(index)
+    var count = 0, shapes: u64 = 0
+    for number in 0..block.copy_count() {
+      berth = block.berth(number)
+      path = world.paths[Int(berth.body)]
+      wait = dial.wait_for(berth)
+      if not path.has_echo(berth.slot) or path.is_garbled(dial.now + wait) { continue }
+
+      // The station may not have heard yet that this is a dead version, whose berths others took.
+      if is_listening and world.store.frame(berth).version() != version { continue }
+      intact[count] = berth
+      count += 1
+      shapes = shapes << 8 | u64(shape_of(berth.body, wait))
     }
 
-    longest = max(longest, berth.next_turn(start) - start)
+    if count < block.copy_count() {
+      if count == 0 and entry?.has_spare(u16(index)) != true { return none }
+      outlook.any_time = min(outlook.any_time, worst_endurance(intact[..count]))
+    }
+
+    outlook.echo_count += count
+    outlook.right_now = min(outlook.right_now, endurance(intact[..count], dial))
+
+    // A file's blocks follow each other closely, so most have the same chart as the one before.
+    if shapes != last_shapes { lower(edit outlook.chart, shapes) }
+    last_shapes = shapes
   }
 
-  longest
+  outlook
 }
 
-// The longest cut that one block outlasts whenever it starts. The worst moment is just before one
-// of the copies arrives, and the timetable repeats, so there are few to try.
-fn worst_endurance(berths: [Berth]) -> Micros {
-  var worst: Micros? = none
-  for berth in berths {
-    var arrival = berth.next_turn(0)
-    while arrival <= longest_trip {
-      span = endurance(berths, arrival - 1) - 1
-      worst = min(span, worst else span)
-      arrival += berth.body.round_trip
+// Lowers a file's chart to that of one block. `shapes` has a byte for each of the block's copies.
+inline fn lower(edit chart: Chart, shapes: u64) {
+  var best: Chart = [0; 48], left = shapes
+  while left != 0 {
+    shape = shape_charts[Int(left & 0xff)]
+    for k in 0..48 { best[k] = max(best[k], shape[k]) }
+    left >>= 8
+  }
+
+  for k in 0..48 { chart[k] = min(chart[k], best[k]) }
+}
+
+// One copy's chart depends only on its body, and on the step in which it next comes home. The
+// charts are numbered from 1. A moon's bars are always the lowest, so each moon has just one.
+inline fn shape_of(body: Body, wait: Micros) -> Int {
+  (first, count) = shape_numbers[Int(body)]
+  first + min(Int(u32(wait - 1) / u32(bar_step)), count - 1)
+}
+
+const bar_height = longest_trip / full_bar
+
+claim bar_height % bar_step == 0
+
+claim every body: Body {
+  body.round_trip <= bar_height or body.round_trip % bar_step == 0
+}
+
+const shape_numbers: [(Int, Int); body_count] = {
+  var numbers = [(0, 0); body_count], first = 1
+  for body in Body.all {
+    count = if body.round_trip <= bar_height { 1 } else { body.round_trip / bar_step }
+    numbers[Int(body)] = (first, count)
+    first += count
+  }
+
+  numbers
+}
+
+const shape_charts: List<Chart> = {
+  var charts: List<Chart> = [[0; 48]]
+  for body in Body.all {
+    for step in 0..shape_numbers[Int(body)].1 {
+      var chart: Chart = [0; 48]
+      for k in 0..bar_count {
+        chart[k] = u8(((step - k) * bar_step).floor_mod(body.round_trip) / bar_height + 1)
+      }
+
+      charts.push(chart)
     }
   }
 
-  worst else 0
-}
-
-// One version of a file, with the berths of each block's intact echoes.
-pub type Flock { pub readonly label: Label, blocks: List<List<Berth>> }
-
-pub fn Flock.echo_count(self) -> Int { @blocks.sum(berths => berths.size) }
-
-// The longest cut that the file outlasts if it starts at this time, which is now or later.
-pub fn Flock.outlasts_from(self, start: Micros) -> Micros {
-  @weakest(berths => endurance(berths, start))
-}
-
-// The longest cut that the file outlasts however badly it's timed.
-pub fn Flock.always_outlasts(self) -> Micros { @weakest(berths => worst_endurance(berths)) }
-
-fn Flock.weakest(self, measure: fn([Berth]) -> Micros) -> Micros {
-  @blocks.map(berths => measure(berths)).min() else panic("even an empty file has a block")
-}
-
-// Returns the version that the station will keep of each file, by name. A file that's lost, or is
-// bound to be, is left out.
-pub fn survey(world: World) -> Map<Text, Flock> {
-  var by_name = Map<Text, Flock>()
-  for version, flock in flocks_in_flight(world) {
-    if not will_be_whole(flock, world) { continue }
-    if by_name.get(flock.label.name) is some(other) and other.label.version > version { continue }
-    by_name[flock.label.name] = flock
-  }
-
-  by_name
-}
-
-fn flocks_in_flight(world: World) -> Map<Version, Flock> {
-  var flocks = Map<Version, Flock>()
-
-  // A file that the station knows may have nothing in flight but garbled echoes, and still have
-  // spares.
-  directory = world.station.directory
-  for name in directory.names() {
-    for version in directory.versions(name) {
-      entry = directory.entry(version) else panic("every listed version has an entry")
-      flocks[version] = empty_flock(entry.label)
-    }
-  }
-
-  for path in world.paths {
-    var time = world.now
-    while path.next_due(time) is some(due) and due <= world.now + path.body.round_trip {
-      time = due
-      if path.is_garbled(due) { continue }
-      berth = path.body.berth_at(due)
-      intact = world.store.frame(berth)
-      edit flock = flocks.get_or_insert_by(intact.version(), () => empty_flock(intact.label()))
-      flock.blocks[intact.index()].push(berth)
-    }
-  }
-
-  flocks
-}
-
-fn empty_flock(label: Label) -> Flock {
-  Flock { label, blocks: List.filled(frame.block_count(label.size), List<Berth>()) }
-}
-
-fn will_be_whole(flock: Flock, world: World) -> Bool {
-  entry = world.station.directory.entry(flock.label.version)
-  if entry?.is_retired == true { return false }
-  for index, berths in flock.blocks {
-    if berths.is_empty() and entry?.has_spare(u16(index)) != true { return false }
-  }
-
-  true
+  charts
 }

@@ -2,12 +2,21 @@ import ./clock { second }
 import ./seating { Route }
 import ./sky { Body }
 
-fn flock_of(world: World) -> Flock { survey(world).get("a") else panic("the file is in the sky") }
+fn outlooks(world: World) -> List<Outlook> {
+  var found = List<Outlook>()
+  survey(world, (_, outlook) => found.push(outlook))
+  found
+}
+
+fn outlook_of(world: World) -> Outlook {
+  [outlook] = outlooks(world) else panic("one version of the file is in the sky")
+  outlook
+}
 
 fn guarantee(route: Route) -> Micros {
   var world = World()
   world.write("a", "text", route)
-  flock_of(world).always_outlasts()
+  outlook_of(world).any_time
 }
 
 expect guarantee([:thule]) == 0
@@ -31,10 +40,11 @@ test "a file outlasts the cut that's promised, and not one that's a microsecond 
 ) {
   var world = World()
   world.write("a", List.filled(size, u8(7)), route)
-  flock = flock_of(world)
-  span = flock.outlasts_from(world.now + delay)
+  var later = copy world
+  later.wait(delay)
+  span = outlook_of(later).right_now
   expect survives(world, delay, span) and not survives(world, delay, span + 1)
-  expect survives(world, delay, flock.always_outlasts())
+  expect survives(world, delay, outlook_of(world).any_time)
 }
 
 test "the guarantee is the shortest window that has an arrival of every copy" (
@@ -70,11 +80,11 @@ test "garbled echoes don't count" {
   var world = World()
   world.write("a", "text", [:pip, :vesper, :thule])
   world.flare(:thule)
-  expect flock_of(world).echo_count() == 2
+  expect outlook_of(world).echo_count == 2
   world.flare(:vesper)
-  expect flock_of(world).always_outlasts() == 0
+  expect outlook_of(world).any_time == 0
   world.flare(:pip)
-  expect survey(world).is_empty()
+  expect outlooks(world).is_empty()
 }
 
 test "a file that lives only in a spare isn't lost, but outlasts nothing" {
@@ -83,6 +93,18 @@ test "a file that lives only in a spare isn't lost, but outlasts nothing" {
   world.cut(6 * second)
   world.wait(231_500_000)  // The copy from thule has just come home, and one for pip is waiting.
   world.flare(:thule)
-  expect flock_of(world).outlasts_from(world.now) == 0
+  expect outlook_of(world).right_now == 0
   expect world.read("a") is :contents(_)
+}
+
+test "a lost version isn't made whole by the echoes of a file that took its berths" {
+  var world = World()
+  world.write("kept", List.filled(20_000, u8(7)), [:thule, :thule])
+  world.write("a", "text", [:pip])
+  world.wait(5 * second - 1)
+  expect world.delete("a")
+  world.wait(5 * second - 250)
+  world.write("b", "text", [:pip])
+  world.cut(1)
+  expect outlooks(world).size == 2 and world.store.batches.size == 3
 }

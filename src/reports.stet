@@ -1,9 +1,9 @@
 // The tables that `sky`, `list` and `outlast` print.
 import unicode { format_table }
-import ./clock { Micros, exact_seconds, second }
+import ./clock { Micros, exact_seconds }
 import ./directory { Entry }
-import ./outlast { Flock, survey }
-import ./sky { Body, longest_trip }
+import ./outlast { Outlook, bar_count, survey }
+import ./sky { Body }
 import ./world { World }
 import ./frame
 
@@ -53,38 +53,30 @@ fn state(entry: Entry, is_listening: Bool) -> Str {
 // Has a row for each of these names.
 pub fn outlast_table(world: World, names: [Text]) -> Text {
   if names.is_empty() { return "no files\n" }
-  flocks = survey(world)
+  var outlooks = Map<Text, Outlook>()
+  survey(world, (name, outlook) => {
+    if outlook.version >= (outlooks.get(name)?.version else 0) { outlooks[name] = outlook }
+  })
+
   var rows: List<List<Text>> = [
     ["file", "echoes", "any time", "right now", "over the next 4 minutes (█ is 240s)"],
   ]
   for name in names {
-    flock = flocks.get(name) else {
+    outlook = outlooks.get(name) else {
       rows.push([name, "", "lost", "lost"])
       continue
     }
 
     rows.push([
       name,
-      flock.echo_count().with_commas(),
-      exact_seconds(flock.always_outlasts()),
-      exact_seconds(flock.outlasts_from(world.now)),
-      forecast(flock, world.now),
+      outlook.echo_count.with_commas(),
+      exact_seconds(outlook.any_time),
+      exact_seconds(outlook.right_now),
+      outlook.chart[..bar_count].map(bar => bars[bar]).join(""),
     ])
   }
 
   format_table(rows, [:left, :right, :right, :right])
 }
 
-const forecast_step = 6 * second
-const bars: List<Text> = ["▁", "▂", "▃", "▄", "▅", "▆", "▇", "█"]
-
-// Has a bar for each starting time. A full bar is a cut of up to the longest round trip.
-fn forecast(flock: Flock, now: Micros) -> Text {
-  var chart = ""
-  for delay in 0..longest_trip by forecast_step {
-    span = flock.outlasts_from(now + delay)
-    chart.add(if span == 0 { " " } else { bars[(span - 1) * bars.size / longest_trip] })
-  }
-
-  chart
-}
+const bars: List<Text> = [" ", "▁", "▂", "▃", "▄", "▅", "▆", "▇", "█"]

@@ -21,6 +21,10 @@ pub table Body | kind: Str | round_trip: Micros | bytes_per_second: Int {
 
 pub const body_count = Body.all.size
 
+pub inline fn by_body<T: Copy>(f: fn(Body) -> T) -> [T; body_count] {
+  arrays.map([0, 1, 2, 3, 4], at => f(Body.all[at]))
+}
+
 pub const shortest_trip: Micros = Body.pip.round_trip
 
 // The whole timetable repeats after this long, and any echo is home by then.
@@ -36,6 +40,9 @@ pub fn Body.slot_time(self) -> Micros {
 
   frame_size * second / @bytes_per_second
 }
+
+// The same, to save a division.
+const slot_times: [Micros; body_count] = by_body(body => body.slot_time())
 
 pub fn Body.slot_count(self) -> Int {
   claim result * @slot_time() == @round_trip
@@ -53,6 +60,8 @@ pub fn Body.berth_at(self, time: Micros) -> Berth {
   Berth { body: self, slot: u16(time % @round_trip / @slot_time()) }
 }
 
+pub inline fn Berth.first_turn(self) -> Micros { Int(@slot) * slot_times[Int(@body)] }
+
 // Returns the first time after `now` at which this berth's echo is due, and a frame can be sent in
 // it.
 pub fn Berth.next_turn(self, now: Micros) -> Micros {
@@ -62,6 +71,26 @@ pub fn Berth.next_turn(self, now: Micros) -> Micros {
 
   turn = now - now % @body.round_trip + Int(@slot) * @body.slot_time()
   if turn > now { turn } else { turn + @body.round_trip }
+}
+
+// Where the timetable stands at one time. This finds many turns without a division for each.
+pub type Dial { pub readonly now: Micros, into_trip: [Micros; body_count] }
+  tested claim @now >= 0
+  tested claim every body: Body { @into_trip[Int(body)] == @now % body.round_trip }
+
+pub inline fn Dial.new(now: Micros) -> Dial {
+  require now >= 0
+
+  into_cycle = u32(now % longest_trip)
+  Dial { now, into_trip: by_body(body => Int(into_cycle % u32(body.round_trip))) }
+}
+
+// Returns how long it is until the berth's next turn.
+pub inline fn Dial.wait_for(self, berth: Berth) -> Micros {
+  require berth.first_turn() < berth.body.round_trip
+
+  wait = berth.first_turn() - @into_trip[Int(berth.body)]
+  wait + Int(wait <= 0) * berth.body.round_trip
 }
 
 // A value for every berth in the sky.
@@ -85,4 +114,10 @@ expect Berth { body: :pip, slot: 4 }.next_turn(1000) == 5_001_000
 test "a berth is passing at its own turn" (body: Body, time: u32, now: u32) {
   berth = body.berth_at(time)
   expect body.berth_at(berth.next_turn(now)) == berth
+}
+
+test "a dial gives the next turn" (body: Body, time: u32, now: u32) {
+  berth = body.berth_at(each(time, now))
+  start = each(Int(now), berth.next_turn(now))
+  expect start + Dial(start).wait_for(berth) == berth.next_turn(start)
 }

@@ -1,11 +1,16 @@
 // The bytes of the frames. Every copy of a block is the same, and stays so until it's garbled and
 // dropped. So a frame is stored once, for all of the echoes and spares in its block's berths. A
 // path says which berths have an echo, and the station which have a spare.
-import ./frame { Batch, Intact, Version }
-import ./sky { Berth, BerthTable }
+import ./clock { Micros }
+import ./endurance { worst_endurance }
+import ./frame { Batch, Intact, Version, max_copies }
+import ./sky { Berth, BerthTable, longest_trip }
+
+// `guarantee` is the longest cut that all of the blocks outlast, while they have every copy.
+pub data Stored { batch: Batch, guarantee: Micros }
 
 pub type Store {
-  batches: List<Batch?> = [],
+  pub readonly batches: List<Stored?> = [],
   vacancies: List<Int> = [],  // where `batches` has none
   // A batch's position times `max_blocks`, plus a block's index.
   frames: BerthTable<u32> = BerthTable(0),
@@ -20,29 +25,34 @@ pub fn Store.new() -> Store { Store {} }
 // Takes over the berths that the frames name, in which there mustn't be any echoes or spares.
 pub fn Store.add(edit self, take batch: Batch) {
   position = @vacancies.pop() else @batches.size
+  var guarantee = longest_trip, berths = [Berth { body: :pip, slot: 0 }; max_copies]
   for index in 0..batch.size() {
     block = batch.frame(index)
     for number in 0..block.copy_count() {
-      @frames.at(block.berth(number)) = u32(position * max_blocks + index)
+      berths[number] = block.berth(number)
+      @frames.at(berths[number]) = u32(position * max_blocks + index)
     }
+
+    guarantee = min(guarantee, worst_endurance(berths[..block.copy_count()]))
   }
 
   @copy_count += batch.copy_count()
-  if position == @batches.size { @batches.push(batch) } else { @batches[position] = batch }
+  if position == @batches.size { @batches.push(none) }
+  @batches[position] = Stored { batch, guarantee }
 }
 
 // Returns the frame of the echo or the spare in this berth.
 pub inline fn Store.frame(self, berth: Berth) -> Intact {
   place = Int(@frames.at(berth))
-  batch = @batches[place / max_blocks] else panic("a batch is kept while it has echoes or spares")
-  batch.frame(place % max_blocks)
+  stored = @batches[place / max_blocks] else panic("a batch is kept while it has echoes or spares")
+  stored.batch.frame(place % max_blocks)
 }
 
 // Frees the frames of all other versions, which mustn't have any echoes or spares.
 pub fn Store.retain(edit self, is_needed: fn(Version) -> Bool) {
   for position, edit place in @batches {
-    if place is some(batch) and not is_needed(batch.frame(0).version()) {
-      @copy_count -= batch.copy_count()
+    if place is some(stored) and not is_needed(stored.batch.frame(0).version()) {
+      @copy_count -= stored.batch.copy_count()
       @vacancies.push(position)
       place = none
     }

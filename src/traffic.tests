@@ -1,8 +1,7 @@
-import arrays
 import ./sky { Berth, longest_trip }
 
 test "echoes are counted and found as if each were listed" (copies: List<(Body, u32)>, start: u32) {
-  var paths = arrays.map([0, 1, 2, 3, 4], at => Path(Body.all[at])), dues = List<Micros>()
+  var paths = sky.by_body(body => Path(body)), dues = List<Micros>()
   end = start + longest_trip
   for berth in Set.of(copies.first_items(8).map(((body, time)) => body.berth_at(time))) {
     paths[Int(berth.body)].send(berth.slot)

@@ -1,7 +1,6 @@
 // The simulation: the sky, the station and the clock, which jumps from each event to the next.
 // Each command runs the clock until it's done. Between commands, every event up to now has
 // happened.
-import arrays
 import ./clock { Micros, never_due }
 import ./events { Event }
 import ./frame { Name, Version }
@@ -25,7 +24,7 @@ pub data Interrupted {}
 
 pub type World {
   pub readonly now: Micros = 0,
-  pub readonly paths: [Path; body_count] = arrays.map([0, 1, 2, 3, 4], at => Path(Body.all[at])),
+  pub readonly paths: [Path; body_count] = sky.by_body(body => Path(body)),
   pub readonly store: Store = Store(),
   pub readonly station: Station = Station(),
   pub readonly tally: Tally = Tally {},
