@@ -49,6 +49,12 @@ pub inline fn Agenda.first(self) -> (Berth, Micros) {
   @first_on(Body.all[soonest])
 }
 
+pub inline fn Agenda.first_turn(self) -> Micros {
+  var turn = never_due
+  for at in 0..body_count { turn = min(turn, @lanes[at].turn) }
+  turn
+}
+
 // If a berth's turn on this path is at `now`, leaves it for its next turn.
 pub inline fn Agenda.pass(edit self, body: Body, now: Micros) {
   edit lane = @lanes[Int(body)]

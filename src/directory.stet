@@ -1,101 +1,116 @@
-// What the station knows of each file: where its copies live, and which of them are in flight.
-// It holds none of a file's data.
-import ./frame { Berths, Label, Version }
+// What the station knows of each file: its versions, and where their copies belong. It holds none
+// of a file's data.
+import ./frame { Label, Version }
 import ./sky { Berth }
 
-// `aloft` and `waiting` have a bit for each berth.
-type Block {
-  berths: List<Berth> = [],  // empty after a cut, until the block is heard
-  aloft: u8 = 0,             // its echo was intact when last seen
-  waiting: u8 = 0,           // a spare copy is waiting for its turn
-}
-
-fn Block.bit(self, berth: Berth) -> u8 {
-  u8(1) << (@berths.find(berth) else panic("a copy stays in its block's berths"))
-}
-
-fn Block.is_lost(self) -> Bool { @aloft | @waiting == 0 }
+// An entry's position in the directory, which stays the same until it's removed.
+pub type EntryId = Int
 
 // One version of one file.
 pub type Entry {
   pub readonly label: Label,
-  blocks: List<Block>,
-  pub readonly copies_aloft: Int = 0,
-  pub readonly copies_wanted: Int,
-  pub readonly is_retired: Bool = false,  // its echoes are dropped as they come home
+  pub readonly copies_per_block: Int,
+  berths: List<Berth?>,  // block by block, and none after a cut until the block is heard
+  unplaced_blocks: Int,
+  has_lost_block: Bool = false,
+  // Once it's retired, its echoes are dropped as they come home, and this counts those that are
+  // left.
+  pub readonly echoes_left: Int? = none,
 }
 
-pub fn Entry.retire(edit self) { @is_retired = true }
+pub fn Entry.copies_wanted(self) -> Int { @berths.size }
 
-pub fn Entry.berths(self) -> List<Berth> { @blocks.flat_map(block => block.berths) }
+pub fn Entry.berths(self) -> [Berth?] { @berths }
 
-pub fn Entry.block_berths(self, index: u16) -> List<Berth> { @blocks[index].berths }
-
-// Records where a block's copies belong.
-pub fn Entry.place(edit self, index: u16, take berths: Berths) { @blocks[index].berths = berths }
-
-pub fn Entry.is_placed(self, index: u16) -> Bool { not @blocks[index].berths.is_empty() }
-
-pub fn Entry.is_whole(self) -> Bool { not @blocks.any(block => block.is_lost()) }
-
-pub fn Entry.has_spare(self, index: u16) -> Bool { @blocks[index].waiting != 0 }
-
-pub fn Entry.has_lost(self, index: u16) -> Bool { @blocks[index].is_lost() }
-
-pub fn Entry.is_aloft(self, index: u16, berth: Berth) -> Bool {
-  @blocks[index].aloft & @blocks[index].bit(berth) != 0
+pub inline fn Entry.block_berths(self, index: Int) -> [Berth?] {
+  @berths[index * @copies_per_block..][..@copies_per_block]
 }
 
-pub fn Entry.set_aloft(edit self, index: u16, berth: Berth, is_aloft: Bool) {
-  if @is_aloft(index, berth) == is_aloft { return }
-  @blocks[index].aloft ^= @blocks[index].bit(berth)
-  @copies_aloft += if is_aloft { 1 } else { -1 }
+// Records where each of a block's copies belongs.
+pub inline fn Entry.place(edit self, index: Int, berth_of: fn(Int) -> Berth) {
+  for number, edit berth in @berths[index * @copies_per_block..][..@copies_per_block] {
+    berth = berth_of(number)
+  }
+
+  @unplaced_blocks -= 1
 }
 
-// Returns the block's berths that have neither an echo nor a spare. The caller owes each a spare.
-pub fn Entry.claim_vacancies(edit self, index: u16) -> List<Berth> {
-  edit block = @blocks[index]
-  covered = block.aloft | block.waiting
-  vacant = block.berths.filter(berth => covered & block.bit(berth) == 0)
-  for berth in vacant { block.waiting |= block.bit(berth) }
-  vacant
-}
+pub fn Entry.lose_block(edit self) { @has_lost_block = true }
 
-pub fn Entry.end_wait(edit self, index: u16, berth: Berth) {
-  @blocks[index].waiting &= ~@blocks[index].bit(berth)
-}
+pub fn Entry.is_whole(self) -> Bool { @unplaced_blocks == 0 and not @has_lost_block }
+
+pub fn Entry.is_retired(self) -> Bool { @echoes_left is not none }
 
 pub type Directory {
-  entries: Map<Version, Entry> = Map(),
+  entries: List<Entry?> = [],
+  vacancies: List<EntryId> = [],  // where `entries` has none
+  by_version: Map<Version, EntryId> = Map(),
   by_name: Map<Text, List<Version>> = Map(),
+  retired_count: Int = 0,
 }
 
 pub fn Directory.new() -> Directory { Directory {} }
 
-pub fn Directory.entry(self, version: Version) -> edit Entry? { @entries.get(version) }
+// This keeps the room that the entries took, since about as many are likely to be added again.
+pub fn Directory.clear(edit self) {
+  @entries.clear()
+  @vacancies.clear()
+  @by_version.clear()
+  @by_name.clear()
+  @retired_count = 0
+}
+
+pub inline fn Directory.find(self, version: Version) -> EntryId? { try @by_version.get(version) }
+
+pub inline fn Directory.at(self, id: EntryId) -> edit Entry {
+  @entries[id] else panic("an id is only kept while its entry is")
+}
+
+pub fn Directory.entry(self, version: Version) -> read Entry? { @at(try @find(version)) }
 
 pub fn Directory.names(self) -> List<Text> { @by_name.keys().sorted() }
 
-pub fn Directory.versions(self, name: Str) -> List<Version> { @by_name.get(name) else [] }
+pub fn Directory.versions(self, name: Str) -> [Version] { (@by_name.get(name) else return [])[..] }
+
+pub fn Directory.each_file(self, visit: fn(Str, [Version])) {
+  for name, versions in @by_name { visit(name, versions) }
+}
 
 pub fn Directory.has_live(self, name: Str) -> Bool {
-  @versions(name).any(version => @entries.get(version)?.is_retired == false)
+  @versions(name).any(version => @entry(version)?.is_retired() == false)
 }
 
-pub fn Directory.has_retired(self) -> Bool { @entries.any((_, entry) => entry.is_retired) }
+pub fn Directory.has_retired(self) -> Bool { @retired_count > 0 }
 
-pub fn Directory.add(edit self, label: Label, copies_per_block: Int) {
-  require not @entries.has(label.version)
+pub fn Directory.add(edit self, take label: Label, copies_per_block: Int) -> EntryId {
+  require not @by_version.has(label.version)
 
-  blocks = List.filled(frame.block_count(label.size), Block {})
-  @entries[label.version] = Entry { label, blocks, copies_wanted: blocks.size * copies_per_block }
+  id = @vacancies.pop() else @entries.size
+  @by_version[label.version] = id
   @by_name.get_or_insert(label.name, []).push(label.version)
+  blocks = frame.block_count(label.size)
+  berths = List<Berth?>.filled(blocks * copies_per_block, none)
+  if id == @entries.size { @entries.push(none) }
+  @entries[id] = Entry { label, copies_per_block, berths, unplaced_blocks: blocks }
+  id
 }
 
-pub fn Directory.remove(edit self, version: Version) -> Entry {
-  entry = @entries.swap_remove(version) else panic("only a known version is removed")
+// Retires an entry, if it isn't retired yet, and records how many of its echoes are left.
+pub fn Directory.retire(edit self, id: EntryId, echoes_left: Int) {
+  if not @at(id).is_retired() { @retired_count += 1 }
+  @at(id).echoes_left = echoes_left
+}
+
+// Removes an entry that's retired.
+pub fn Directory.remove(edit self, id: EntryId) -> Entry {
+  require @at(id).is_retired()
+
+  entry = @entries[id].take() else panic("only a known version is removed")
+  @vacancies.push(id)
+  @retired_count -= 1
+  _ = @by_version.swap_remove(entry.label.version)
   edit versions = @by_name.get(entry.label.name) else panic("every entry is listed by name")
-  versions.retain(other => other != version)
+  versions.retain(other => other != entry.label.version)
   if versions.is_empty() { _ = @by_name.swap_remove(entry.label.name) }
   entry
 }

@@ -198,7 +198,7 @@ fn check_script(seed: u64, steps: [Step]) {
   for file in File.all {
     check_read(edit world, file, edit allowed[Int(file)], true)
     for version in world.station.directory.versions(file.name) {
-      copies += world.station.directory.entry(version)?.copies_wanted else 0
+      copies += world.station.directory.entry(version)?.copies_wanted() else 0
     }
   }
 

@@ -39,7 +39,7 @@ simd fn assess(stored: Stored, world: World, dial: Dial) -> Outlook? {
   version = stored.batch.frame(0).version()
   is_listening = world.station.is_listening()
   entry = world.station.directory.entry(version)
-  if entry?.is_retired else (not is_listening) { return none }
+  if entry?.is_retired() else (not is_listening) { return none }
 
   var outlook = Outlook {
     version,
@@ -67,7 +67,10 @@ simd fn assess(stored: Stored, world: World, dial: Dial) -> Outlook? {
     }
 
     if count < block.copy_count() {
-      if count == 0 and entry?.has_spare(u16(index)) != true { return none }
+      if count == 0 and not (entry is some(known) and world.station.has_spare(known, index)) {
+        return none
+      }
+
       outlook.any_time = min(outlook.any_time, worst_endurance(intact[..count]))
     }
 

@@ -31,12 +31,13 @@ pub fn directory_table(world: World) -> Text {
   for name in known.names() {
     for version in known.versions(name) {
       entry = known.entry(version) else panic("every listed version has an entry")
+      aloft = world.station.copies_aloft(entry)
       rows.push([
         name,
         Int(entry.label.size).with_commas(),
         frame.block_count(entry.label.size).with_commas(),
-        "{entry.copies_aloft.with_commas()} of {entry.copies_wanted.with_commas()}",
-        state(entry, world.station.is_listening()),
+        "{aloft.with_commas()} of {entry.copies_wanted().with_commas()}",
+        state(entry, aloft, world.station.is_listening()),
       ])
     }
   }
@@ -44,9 +45,9 @@ pub fn directory_table(world: World) -> Text {
   if rows.size == 1 { "no files\n" } else { format_table(rows, [:left, :right, :right, :right]) }
 }
 
-fn state(entry: Entry, is_listening: Bool) -> Str {
-  if entry.is_retired { return "being cleared away" }
-  if entry.copies_aloft == entry.copies_wanted { return "complete" }
+fn state(entry: Entry, aloft: Int, is_listening: Bool) -> Str {
+  if entry.is_retired() { return "being cleared away" }
+  if aloft == entry.copies_wanted() { return "complete" }
   if is_listening { "listening for more" } else { "short of copies" }
 }
 

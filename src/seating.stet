@@ -4,42 +4,62 @@
 // apart. Those on the farthest body are spread evenly around its round trip. So are those on each
 // nearer body, but shifted by half a step, which keeps them clear of the farthest copy's arrival.
 import ./clock { Micros }
-import ./frame { Berths, Version, max_copies }
-import ./sky { Berth, Body }
+import ./frame { max_copies }
+import ./sky { Berth, BerthTable, BlockId, Body, body_count }
 
 // The body for each copy of a file's blocks. A body may be named more than once.
 pub type Route = List<Body> where 1 <= it.size <= max_copies
 
-// The block that a berth is booked for.
-pub data Seat { version: Version, index: u16 }
-
 pub data Shortage { body: Body, needed: Int, free: Int }
 
+// What the station believes is in a berth, as bits. A berth that's free has none.
+pub const booked: u8 = 1
+pub const aloft: u8 = 2    // its echo was intact when last seen
+pub const waiting: u8 = 4  // a spare copy is waiting for its turn
+pub const maiden: u8 = 8   // and that spare is part of a write, and replaces nothing
+
 pub type Seating {
-  seats: Map<Berth, Seat> = Map(),
-  booked: List<Int> = List.filled(Body.all.size, 0),  // how many seats are on each body
+  states: BerthTable<u8> = BerthTable(0),
+  blocks: BerthTable<BlockId> = BerthTable(BlockId(0, 0)),  // only read for a berth that's booked
+  booked_on: [Int; body_count] = [0; body_count],
 }
 
 pub fn Seating.new() -> Seating { Seating {} }
 
-pub fn Seating.seat(self, berth: Berth) -> Seat? { try @seats.get(berth) }
+pub fn Seating.clear(edit self) {
+  @states.fill(0)
+  @booked_on = [0; body_count]
+}
 
-pub fn Seating.free_slots(self, body: Body) -> Int { body.slot_count() - @booked[Int(body)] }
+// Returns the block that the berth is booked for.
+pub inline fn Seating.block(self, berth: Berth) -> BlockId? {
+  if @has(berth, booked) { @blocks.at(berth) } else { none }
+}
 
-pub fn Seating.booked_count(self) -> Int { @booked.sum() }
+// Returns whether the berth has any of these bits.
+pub inline fn Seating.has(self, berth: Berth, bits: u8) -> Bool { @states.at(berth) & bits != 0 }
 
-pub fn Seating.book(edit self, berth: Berth, seat: Seat) {
-  require not @seats.has(berth)
+pub inline fn Seating.set(edit self, berth: Berth, bits: u8) { @states.at(berth) |= bits }
 
-  @seats[berth] = seat
-  @booked[Int(berth.body)] += 1
+pub inline fn Seating.unset(edit self, berth: Berth, bits: u8) { @states.at(berth) &= ~bits }
+
+pub fn Seating.free_slots(self, body: Body) -> Int { body.slot_count() - @booked_on[Int(body)] }
+
+pub fn Seating.booked_count(self) -> Int { @booked_on.sum() }
+
+pub inline fn Seating.book(edit self, berth: Berth, block: BlockId) {
+  require not @has(berth, booked)
+
+  @states.at(berth) = booked
+  @blocks.at(berth) = block
+  @booked_on[Int(berth.body)] += 1
 }
 
 pub fn Seating.release(edit self, berth: Berth) {
-  require @seats.has(berth)
+  require @has(berth, booked)
 
-  _ = @seats.swap_remove(berth)
-  @booked[Int(berth.body)] -= 1
+  @states.at(berth) = 0
+  @booked_on[Int(berth.body)] -= 1
 }
 
 // Names a body that has too few free slots for this many blocks, if there is one.
@@ -53,29 +73,26 @@ pub fn Seating.shortage(self, route: Route, block_count: Int) -> Shortage? {
   none
 }
 
-// Books staggered berths for every block of a new file, and returns them by block.
+// Books staggered berths for every block of a new file, and returns them block by block.
 pub fn Seating.book_file(
   edit self,
-  version: Version,
+  file: Int,
   block_count: Int,
   route: Route,
   now: Micros,
-) -> List<Berths> {
+) -> List<Berth> {
   require @shortage(route, block_count) is none
 
   stops = stagger(route)
   farthest = stops[0].body
-  var plan = List<Berths>(), lead_time = now
+  var plan = List<Berth>(), lead_time = now
   for index in 0..block_count {
     lead_time = @first_free(farthest, lead_time + farthest.slot_time()).next_turn(now)
-    var berths = List<Berth>()
     for stop in stops {
       berth = @first_free(stop.body, lead_time + stop.lag)
-      @book(berth, Seat { version, index: u16(index) })
-      berths.push(berth)
+      @book(berth, BlockId(file, index))
+      plan.push(berth)
     }
-
-    plan.push(berths)
   }
 
   plan
@@ -83,12 +100,13 @@ pub fn Seating.book_file(
 
 // Returns the berth that's passing at this time, or if that's booked, the next free one.
 fn Seating.first_free(self, body: Body, time: Micros) -> Berth {
-  require @free_slots(body) > 0
-
-  slot_count = body.slot_count()
-  var berth = body.berth_at(time)
-  while @seats.has(berth) { berth.slot = u16((Int(berth.slot) + 1) % slot_count) }
-  berth
+  states = @states.on(body)
+  passing = body.berth_at(time)
+  if states[passing.slot] == 0 { return passing }
+  slot = states[passing.slot..].find(0).map(ahead => passing.slot + ahead)
+    else states.find(0)
+    else panic("the file has room")
+  Berth { body, slot: u16(slot) }
 }
 
 // One copy's body, and how long after the first copy it should ideally come home.

@@ -12,14 +12,15 @@ test "no two copies share a berth, and each is on its route" (
   files: List<(Route, BlockCount, u32)>,
 ) {
   var seating = Seating.new(), seen = Set<Berth>()
-  for version, (route, block_count, now) in files {
-    plan = seating.book_file(u64(version), block_count, route, now)
+  for file, (route, block_count, now) in files {
+    booking = seating.book_file(file, block_count, route, now)
+    plan = booking.chunks(route.size).list()
     expect plan.size == block_count
     for index, berths in plan {
       expect berths.map(berth => Int(berth.body)).sorted() == route.map(body => Int(body)).sorted()
       for berth in berths {
         expect not seen.has(berth) and berth.slot < berth.body.slot_count()
-        expect seating.seat(berth) == Seat { version: u64(version), index: u16(index) }
+        expect seating.block(berth).map(block => (block.file(), block.index())) == (file, index)
         seen.add(berth)
       }
     }
@@ -29,8 +30,8 @@ test "no two copies share a berth, and each is on its route" (
 test "copies stay a minute apart until the last slot is booked" {
   route: Route = [:pip, :vesper, :thule]
   var seating = Seating.new()
-  for version in 0..12 {
-    for berths in seating.book_file(u64(version), 1000, route, version * 77 * second) {
+  for file in 0..12 {
+    for berths in seating.book_file(file, 1000, route, file * 77 * second).chunks(3) {
       lag = berths[1].next_turn(berths[0].next_turn(0)) - berths[0].next_turn(0)
       expect 60 * second <= lag <= 60 * second + Body.vesper.slot_time()
     }

@@ -4,19 +4,15 @@
 // Most intact echoes tell it nothing new, and are simply relayed. It only has to hear those that
 // come in the berths that it watches.
 import ./agenda { Agenda }
-import ./clock { Micros }
-import ./directory { Directory }
+import ./clock { Micros, never_due }
+import ./directory { Directory, Entry, EntryId }
 import ./events { Event }
 import ./frame { Batch, Intact, Label, Name, Version }
 import ./reading { Reading }
-import ./seating { Route, Seat, Seating, Shortage }
-import ./sky { Berth, Body, longest_trip }
+import ./seating { Route, Seating, Shortage, aloft, maiden, waiting }
+import ./sky { Berth, BlockId, Body, Dial, longest_trip }
 import ./slots { SlotSet }
-
-// A copy that's waiting for its berth's turn.
-pub data Spare { turn: Micros, berth: Berth, seat: Seat, is_replacement: Bool }
-
-fn is_sooner(a: Spare, b: Spare) -> Bool { a.turn < b.turn }
+import ./spares { Spares }
 
 type Phase =
   | listening(until: Micros)  // after a cut, there may be echoes that it hasn't heard yet
@@ -28,8 +24,7 @@ pub type Station {
   replaced: Int = 0,  // copies, since the power came on
   pub readonly directory: Directory = Directory(),
   seating: Seating = Seating(),
-  spares: Heap<Spare> = Heap(),
-  last_spare: Micros = 0,  // the latest turn that any spare has waited for
+  spares: Spares = Spares(),
   reading: Reading? = none,
   pub watched: Agenda = Agenda(),
   // Counts the changes that a command might be waiting for, so that it needn't look after each
@@ -40,10 +35,17 @@ pub type Station {
 // A station under a sky that's known to be empty.
 pub fn Station.new() -> Station { Station {} }
 
-// A station that knows nothing but the time. Whatever outlasted the cut will be home within the
-// longest round trip. Until then it relays and replaces, but can't say that anything is lost.
-pub fn Station.after_cut(now: Micros) -> Station {
-  Station { phase: :listening(now + longest_trip) }
+// Leaves the station knowing nothing but the time. Whatever outlasted the cut will be home within
+// the longest round trip. Until then it relays and replaces, but can't say that anything is lost.
+pub fn Station.restart(edit self, now: Micros) {
+  @phase = :listening(now + longest_trip)
+  @replaced = 0
+  @directory.clear()
+  @seating.clear()
+  @spares = Spares()
+  @reading = none
+  @watched = Agenda()
+  @milestones = 0
 }
 
 // Has the station hear what comes in these slots, whatever it may be.
@@ -51,86 +53,120 @@ pub fn Station.listen_to(edit self, body: Body, slots: SlotSet, now: Micros) {
   @watched.set_all(body, slots, now)
 }
 
-fn Station.watch(edit self, berths: [Berth], now: Micros) {
-  for berth in berths { @watched.add(berth, berth.next_turn(now)) }
-}
-
 pub fn Station.is_listening(self) -> Bool { @phase is :listening(_) }
 
-// Handles an echo, and returns whether to send it out again.
-pub fn Station.hear(edit self, now: Micros, body: Body, echo: Intact) -> Bool {
-  seat = Seat { version: echo.version(), index: echo.index() }
-  @watched.remove(body.berth_at(now))
-  if @is_listening() { @learn(echo, body.berth_at(now)) }
-  edit entry = @directory.entry(seat.version) else panic("every echo is in the directory")
+// Handles an intact echo, and returns whether to send it out again. The dial is as for
+// `Spares.add`.
+pub inline fn Station.hear(
+  edit self,
+  now: Micros,
+  came_in: Berth,
+  echo: Intact,
+  dial: Dial,
+) -> Bool {
+  block = @seating.block(came_in) else @learn(echo)
+  @seating.set(came_in, aloft)
+  entry = @directory.at(block.file())
   if edit @reading is some(reading) and reading.name == entry.label.name {
     if reading.gather(echo) { @milestones += 1 }
   }
 
-  if entry.is_retired {
-    entry.set_aloft(seat.index, body.berth_at(now), false)
-    @forget_if_gone(seat.version)
+  if entry.is_retired() {
+    @drop_retired(came_in, block.file())
     return false
   }
 
-  // A missing copy is replaced in its own berth, so the block stays staggered.
-  if entry.copies_aloft < entry.copies_wanted {
-    for berth in entry.claim_vacancies(seat.index) {
-      spare = Spare { turn: berth.next_turn(now), berth, seat, is_replacement: true }
-      @spares.push(spare, is_sooner)
-      @last_spare = max(@last_spare, spare.turn)
+  // A missing copy is replaced in its own berth, so the block stays staggered. Then the other
+  // copies have nothing to add, unless one is arriving at this very moment and hasn't been heard
+  // yet.
+  for number in 0..echo.copy_count() {
+    berth = echo.berth(number)
+    if not @seating.has(berth, aloft | waiting) {
+      @seating.set(berth, waiting)
+      if @spares.add(berth, now, dial) { continue }
     }
+
+    @watched.remove(berth)
   }
 
   true
 }
 
 // Rebuilds the part of the directory that this echo describes.
-fn Station.learn(edit self, echo: Intact, came_in: Berth) {
-  seat = Seat { version: echo.version(), index: echo.index() }
-  if @directory.entry(seat.version) is none { @directory.add(echo.label(), echo.berths().size) }
-  edit entry = @directory.entry(seat.version) else panic("it was just added")
-  if not entry.is_placed(seat.index) {
-    berths = echo.berths()
-    for berth in berths { @seating.book(berth, seat) }
-    entry.place(seat.index, berths)
-  }
+inline fn Station.learn(edit self, echo: Intact) -> BlockId {
+  require @is_listening()
 
-  entry.set_aloft(seat.index, came_in, true)
+  id = @directory.find(echo.version()) else @directory.add(echo.label(), echo.copy_count())
+  block = BlockId(id, echo.index())
+  @directory.at(id).place(block.index(), number => {
+    berth = echo.berth(number)
+    @seating.book(berth, block)
+    berth
+  })
+
+  block
 }
 
 // A garbled echo's own header can't be trusted, so it's known only by the slot that it came in.
-pub fn Station.hear_garbled(edit self, now: Micros, berth: Berth, edit events: List<Event>) {
-  @watched.remove(berth)
-  seat = @seating.seat(berth) else {
+pub fn Station.hear_garbled(edit self, now: Micros, came_in: Berth, edit events: List<Event>) {
+  @watched.remove(came_in)
+  block = @seating.block(came_in) else {
     if @is_listening() { return }
     panic("every echo has a seat")
   }
 
-  edit entry = @directory.entry(seat.version) else panic("every seat is in the directory")
-  entry.set_aloft(seat.index, berth, false)
-  if entry.is_retired {
-    @forget_if_gone(seat.version)
-  } else if entry.has_lost(seat.index) and @phase is not :listening(_) {
-    name = entry.label.name
-    @retire(seat.version, now)
-    if not @directory.has_live(name) { events.push(Event { time: now, what: :lost(name) }) }
-  } else {
-    @watch(entry.block_berths(seat.index), now)  // for a copy to replace this one from
+  id = block.file()
+  if @directory.at(id).is_retired() { return @drop_retired(came_in, id) }
+  @seating.unset(came_in, aloft)
+
+  // Any other copy can replace this one.
+  dial = Dial(now)
+  var is_lost = true
+  for place in @directory.at(id).block_berths(block.index()) {
+    berth = place else panic("a block that's booked is placed")
+    if not @seating.has(berth, aloft | waiting) { continue }
+    is_lost = false
+    @watched.add(berth, dial.next_turn(berth))
+  }
+
+  if not is_lost { return }
+  @directory.at(id).lose_block()
+  if @is_listening() { return }
+  label = @directory.at(id).label
+  @retire(label.version, now)
+  if not @directory.has_live(label.name) {
+    events.push(Event { time: now, what: :lost(label.name) })
   }
 }
 
 // Stops sending a version's echoes out again. They keep their slots until the last one is home.
 pub fn Station.retire(edit self, version: Version, now: Micros) {
-  edit entry = @directory.entry(version) else panic("only a known version is retired")
-  entry.retire()
-  @watch(entry.berths(), now)
-  @forget_if_gone(version)
+  require not @is_listening()
+
+  id = @directory.find(version) else panic("only a known version is retired")
+  dial = Dial(now)
+  for place in @directory.at(id).berths() {
+    berth = place else continue
+    if @seating.has(berth, waiting) { @spares.remove(berth) }
+    @seating.unset(berth, waiting | maiden)
+    if @seating.has(berth, aloft) { @watched.add(berth, dial.next_turn(berth)) }
+  }
+
+  @count_down(id, @copies_aloft(@directory.at(id)))
 }
 
-fn Station.forget_if_gone(edit self, version: Version) {
-  if @directory.entry(version)?.copies_aloft != 0 { return }
-  for berth in @directory.remove(version).berths() {
+fn Station.drop_retired(edit self, berth: Berth, id: EntryId) {
+  @seating.unset(berth, aloft)
+  @watched.remove(berth)
+  @count_down(id, (@directory.at(id).echoes_left else panic("the version is retired")) - 1)
+}
+
+// Forgets a retired version once it has no echoes left.
+fn Station.count_down(edit self, id: EntryId, echoes_left: Int) {
+  @directory.retire(id, echoes_left)
+  if echoes_left > 0 { return }
+  for place in @directory.remove(id).berths() {
+    berth = place else continue
     @seating.release(berth)
     @watched.remove(berth)
   }
@@ -138,14 +174,23 @@ fn Station.forget_if_gone(edit self, version: Version) {
   @milestones += 1
 }
 
-pub fn Station.next_spare(self) -> Micros? { @spares.peek()?.turn }
+pub fn Station.copies_aloft(self, entry: Entry) -> Int {
+  entry.berths().count(place => place is some(berth) and @seating.has(berth, aloft))
+}
+
+pub fn Station.has_spare(self, entry: Entry, index: Int) -> Bool {
+  entry.block_berths(index).any(place => place is some(berth) and @seating.has(berth, waiting))
+}
+
+// When the station next has an echo to hear or a spare to send.
+pub inline fn Station.next_event(self) -> Micros { min(@watched.first_turn(), @spares.next_turn()) }
 
 // When the phase of recovery may next change.
-pub fn Station.next_review(self) -> Micros? {
+pub fn Station.next_review(self) -> Micros {
   match @phase {
     :listening(until) => until
-    :replenishing => @last_spare
-    :steady => none
+    :replenishing => @spares.last_turn
+    :steady => never_due
   }
 }
 
@@ -157,7 +202,7 @@ pub fn Station.review(edit self, now: Micros, edit events: List<Event>) {
     @milestones += 1
   }
 
-  if @phase is :replenishing and @spares.is_empty() {
+  if @phase is :replenishing and @spares.last_turn <= now {
     @phase = :steady
     if @replaced > 0 {
       events.push(Event { time: now, what: :replenished(@replaced) })
@@ -167,39 +212,38 @@ pub fn Station.review(edit self, now: Micros, edit events: List<Event>) {
 
 // Keeps the newest whole version of each file, and retires all else.
 fn Station.settle_directory(edit self, now: Micros, edit events: List<Event>) {
-  var whole_files = 0
-  for name in @directory.names() {
-    versions = @directory.versions(name)
-    kept = versions.filter(version => @directory.entry(version)?.is_whole() == true).max()
+  var whole_files = 0, lost = List<Text>(), unwanted = List<Version>()
+  @directory.each_file((name, versions) => {
+    var kept: Version? = none
     for version in versions {
-      if version != kept { @retire(version, now) }
+      if @directory.entry(version)?.is_whole() == true { kept = max(version, kept else version) }
     }
 
-    if kept is none {
-      events.push(Event { time: now, what: :lost(name) })
-    } else {
-      whole_files += 1
+    for version in versions {
+      if version != kept { unwanted.push(version) }
     }
-  }
 
+    if kept is none { lost.push(name) } else { whole_files += 1 }
+  })
+
+  for version in unwanted { @retire(version, now) }
+  for name in lost.sorted() { events.push(Event { time: now, what: :lost(name) }) }
   events.push(Event { time: now, what: :rebuilt(whole_files) })
 }
 
-// Returns a spare whose turn has come, if there is one.
-pub fn Station.take_spare(edit self, now: Micros) -> Spare? {
-  while (try @spares.peek()).turn <= now {
-    spare = try @spares.pop(is_sooner)
-    edit entry = @directory.entry(spare.seat.version) else continue
-    entry.end_wait(spare.seat.index, spare.berth)
+// Offers each spare whose turn has come to `send`, which returns false if the berth has an echo in
+// it already. That happens after a cut, when a copy that seemed to be missing comes home. Returns
+// how many lost copies were replaced.
+pub inline fn Station.send_spares(edit self, now: Micros, send: fn(Berth) -> Bool) -> Int {
+  var replaced = 0
+  @spares.take_due(now, berth => {
+    if send(berth) and not @seating.has(berth, maiden) { replaced += 1 }
+    @seating.unset(berth, waiting | maiden)
+    @seating.set(berth, aloft)
+  })
 
-    // After a cut, a copy that seemed to be missing may have come home since.
-    if entry.is_retired or entry.is_aloft(spare.seat.index, spare.berth) { continue }
-    entry.set_aloft(spare.seat.index, spare.berth, true)
-    if spare.is_replacement { @replaced += 1 }
-    return spare
-  }
-
-  none
+  @replaced += replaced
+  replaced
 }
 
 pub fn Station.booked_count(self) -> Int { @seating.booked_count() }
@@ -216,28 +260,32 @@ pub fn Station.launch(edit self, now: Micros, name: Name, contents: [u8], route:
   require not @is_listening()
 
   label = Label { version: u64(now), name, size: u32(contents.size) }
-  plan = @seating.book_file(label.version, frame.block_count(contents.size), route, now)
-  @directory.add(label, route.size)
-  var ends = now
-  for index, berths in plan {
-    edit entry = @directory.entry(label.version) else panic("it was just added")
-    entry.place(u16(index), berths)
-    seat = Seat { version: label.version, index: u16(index) }
-    for berth in entry.claim_vacancies(seat.index) {
-      turn = berth.next_turn(now)
-      @spares.push(Spare { turn, berth, seat, is_replacement: false }, is_sooner)
-      ends = max(ends, turn)
-    }
+  id = @directory.add(label, route.size)
+  blocks = frame.block_count(contents.size)
+  plan = @seating.book_file(id, blocks, route, now)
+  for index in 0..blocks {
+    @directory.at(id).place(index, number => plan[index * route.size + number])
   }
 
-  @last_spare = max(@last_spare, ends)
-  Launch { version: label.version, ends, frames: frame.encode(label, contents, plan.flatten()) }
+  dial = Dial(now)
+  var ends = now
+  for berth in plan {
+    @seating.set(berth, waiting | maiden)
+    _ = @spares.add(berth, now, dial)
+    ends = max(ends, dial.next_turn(berth))
+  }
+
+  Launch { version: label.version, ends, frames: frame.encode(label, contents, plan) }
 }
 
 pub fn Station.begin_read(edit self, name: Str, now: Micros) {
   @reading = Reading(name)
+  dial = Dial(now)
   for version in @directory.versions(name) {
-    @watch(@directory.entry(version)?.berths() else [], now)
+    entry = @directory.entry(version) else panic("every listed version has an entry")
+    for place in entry.berths() {
+      if place is some(berth) { @watched.add(berth, dial.next_turn(berth)) }
+    }
   }
 }
 

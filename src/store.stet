@@ -4,7 +4,7 @@
 import ./clock { Micros }
 import ./endurance { worst_endurance }
 import ./frame { Batch, Intact, Version, max_copies }
-import ./sky { Berth, BerthTable, longest_trip }
+import ./sky { Berth, BerthTable, BlockId, longest_trip }
 
 // `guarantee` is the longest cut that all of the blocks outlast, while they have every copy.
 pub data Stored { batch: Batch, guarantee: Micros }
@@ -12,13 +12,9 @@ pub data Stored { batch: Batch, guarantee: Micros }
 pub type Store {
   pub readonly batches: List<Stored?> = [],
   vacancies: List<Int> = [],  // where `batches` has none
-  // A batch's position times `max_blocks`, plus a block's index.
-  frames: BerthTable<u32> = BerthTable(0),
+  frames: BerthTable<BlockId> = BerthTable(BlockId(0, 0)),
   pub readonly copy_count: Int = 0,
 }
-
-// There are fewer slots than this on any path, and fewer than four times as many in the sky.
-const max_blocks = 1 << 15
 
 pub fn Store.new() -> Store { Store {} }
 
@@ -30,7 +26,7 @@ pub fn Store.add(edit self, take batch: Batch) {
     block = batch.frame(index)
     for number in 0..block.copy_count() {
       berths[number] = block.berth(number)
-      @frames.at(berths[number]) = u32(position * max_blocks + index)
+      @frames.at(berths[number]) = BlockId(position, index)
     }
 
     guarantee = min(guarantee, worst_endurance(berths[..block.copy_count()]))
@@ -43,9 +39,9 @@ pub fn Store.add(edit self, take batch: Batch) {
 
 // Returns the frame of the echo or the spare in this berth.
 pub inline fn Store.frame(self, berth: Berth) -> Intact {
-  place = Int(@frames.at(berth))
-  stored = @batches[place / max_blocks] else panic("a batch is kept while it has echoes or spares")
-  stored.batch.frame(place % max_blocks)
+  block = @frames.at(berth)
+  stored = @batches[block.file()] else panic("a batch is kept while it has echoes or spares")
+  stored.batch.frame(block.index())
 }
 
 // Frees the frames of all other versions, which mustn't have any echoes or spares.

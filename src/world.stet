@@ -8,7 +8,7 @@ import ./lookahead { Chance }
 import ./noise { Noise }
 import ./path { Path }
 import ./seating { Route, Shortage }
-import ./sky { Berth, Body, body_count, shortest_trip }
+import ./sky { Berth, Body, Dial, body_count, shortest_trip }
 import ./station { Answer, Launch, Station }
 import ./store { Store }
 import ./traffic { Reading }
@@ -78,7 +78,7 @@ pub fn World.make_room(edit self, route: Route, file_size: Int) {
 // Returns when the file's last echo is gone, or returns false if the station knows no such file.
 pub fn World.delete(edit self, name: Str) -> Bool {
   @finish_listening()
-  versions = @station.directory.versions(name)
+  versions = copy @station.directory.versions(name)
   @drain(versions)
   not versions.is_empty()
 }
@@ -131,7 +131,7 @@ fn World.black_out(edit self) {
   @events.push(Event { time: first.start, what: :power_off })
   @now = first.end
   while @next_cut() < @now and @cuts.pop(starts_sooner) is some(cut) { @now = max(@now, cut.end) }
-  @station = Station.after_cut(@now)
+  @station.restart(@now)
 
   var missed = 0
   for edit path in @paths {
@@ -174,8 +174,8 @@ fn World.run_to_milestone(edit self) {
 // Moves the clock on, at most to `limit` or the next milestone. It glides as far as it can, and
 // then handles the next instant in full if an echo may be garbled there.
 fn World.advance(edit self, limit: Micros) {
-  first_event = min(@station.watched.first().1, @station.next_spare() else never_due)
-  var end = min(limit, @station.next_review() else never_due)
+  first_event = @station.next_event()
+  var end = min(limit, @station.next_review())
   if first_event < end { end = min(end, first_event + shortest_trip - 1) }
   if end == never_due { panic("the station only waits for what's on its way") }
 
@@ -206,12 +206,13 @@ fn World.advance(edit self, limit: Micros) {
 // order, so long as none could be home again by `end`.
 fn World.glide(edit self, end: Micros) {
   seen = @station.milestones
+  dial = Dial(min(@station.next_event() - 1, end))
   var stop = end, dropped = 0
   loop {
     (berth, turn) = @station.watched.first()
     if turn > stop { break }
     edit path = @paths[Int(berth.body)]
-    if path.has_echo(berth.slot) and not @station.hear(turn, berth.body, @store.frame(berth)) {
+    if path.has_echo(berth.slot) and not @station.hear(turn, berth, @store.frame(berth), dial) {
       path.drop(berth.slot)
       dropped += 1
     }
@@ -241,10 +242,12 @@ fn World.handle(edit self, now: Micros) {
 // Sends the spares whose turn has come, once the echoes up to this time have been heard.
 fn World.finish(edit self, now: Micros) {
   @now = now
-  while @station.take_spare(now) is some(spare) {
-    if spare.is_replacement { @tally.replaced += 1 }
-    @paths[Int(spare.berth.body)].send(spare.berth.slot)
-  }
+  @tally.replaced += @station.send_spares(now, berth => {
+    edit path = @paths[Int(berth.body)]
+    if path.has_echo(berth.slot) { return false }
+    path.send(berth.slot)
+    true
+  })
 
   @station.review(now, edit @events)
 }
@@ -261,7 +264,7 @@ fn World.catch_echo(edit self, berth: Berth) {
     @tally.garbled += 1
     @station.hear_garbled(@now, berth, edit @events)
     path.drop(berth.slot)
-  } else if not @station.hear(@now, berth.body, echo) {
+  } else if not @station.hear(@now, berth, echo, Dial(@now - 1)) {
     path.drop(berth.slot)
   }
 }
