@@ -12,8 +12,16 @@ pub const never_due: Micros = Int.max_value()
 
 // A moment as a stopwatch shows it, to the last whole millisecond.
 pub fn stopwatch(time: Micros) -> Text {
-  seconds = "{(time % minute / second).zero_pad(2)}.{(time % second / millisecond).zero_pad(3)}"
-  "{time / hour}:{(time % hour / minute).zero_pad(2)}:{seconds}"
+  var text = ""
+  text.reserve(32)
+  text.add_int(time / hour)
+  text.push(':')
+  text.add_padded(time % hour / minute, 2)
+  text.push(':')
+  text.add_padded(time % minute / second, 2)
+  text.push('.')
+  text.add_padded(time % second / millisecond, 3)
+  text
 }
 
 // A span in seconds. It's exact, so that it can be pasted into a script.

@@ -29,6 +29,8 @@ data Options {
 
 Options is cli.Cli { script as "SCRIPT" }
 
+const flush_size = 32 * 1024
+
 fn run(options: Options) {
   source = io.reader_or_stdin(options.script?.path()).read_all() catch e {
     fail Failure.unreadable("{e}")
@@ -38,10 +40,19 @@ fn run(options: Options) {
     fail Failure.mistake("line {mistake.line_number}: {mistake.message}")
   }
 
-  var story = Narrator(options.seed)
+  var story = Narrator(options.seed), output = List<u8>()
   {
-    for command in commands { io.write_stdout(story.run(command)) }
-    io.write_stdout(story.summary())
+    for command in commands {
+      if output.size >= flush_size or command.may_be_slow() {
+        io.write_stdout(output)
+        output.clear()
+      }
+
+      story.run(command, edit output)
+    }
+
+    output.extend(story.summary())
+    io.write_stdout(output)
   } catch e {
     fail Failure.unwritable("the output is incomplete: {e}")
   }

@@ -4,6 +4,7 @@ import random
 import ./clock { Micros, exact_seconds, stopwatch }
 import ./events { Happening }
 import ./frame { Name }
+import ./outlast_table
 import ./reports
 import ./script { Command, Contents }
 import ./seating { Route }
@@ -15,19 +16,23 @@ pub type Narrator {
   // The files that should exist. This only tells "lost" from "no such file", and the station never
   // sees it.
   names: Set<Text> = Set(),
+  are_names_sorted: Bool = true,
 }
 
 pub fn Narrator.new(seed: u64) -> Narrator {
   Narrator { world: World(seed), filler: random.stream(seed, 1) }
 }
 
-// Returns the lines to print: what happened meanwhile, and then the command's own outcome.
-pub fn Narrator.run(edit self, command: Command) -> Text {
+// Adds the lines to print: what happened meanwhile, and then the command's own outcome.
+pub fn Narrator.run(edit self, command: Command, edit output: List<u8>) {
   outcome = @perform(command)
-  var output = ""
-  for event in @world.take_events() { output.add(line(event.time, describe(event.what))) }
-  if outcome is some(message) { output.add(line(@world.now, message)) }
-  output
+  for event in @world.take_events() { output.extend(line(event.time, describe(event.what))) }
+  if outcome is some(message) { output.extend(line(@world.now, message)) }
+  if command is :outlast and not @names.is_empty() {
+    if not @are_names_sorted { @names = Set.of(@names.keys().sorted()) }
+    @are_names_sorted = true
+    outlast_table.add_rows(edit output, @world, @names, margin)
+  }
 }
 
 pub fn Narrator.summary(self) -> Text {
@@ -62,8 +67,11 @@ fn Narrator.perform(edit self, command: Command) -> Text? {
       return titled("the station's directory{note}", reports.directory_table(@world))
     }
     :outlast => {
-      rows = reports.outlast_table(@world, @names.keys().sorted())
-      return titled("the longest cut that each file outlasts", rows)
+      // `run` adds the rows.
+      return titled(
+        "the longest cut that each file outlasts",
+        if @names.is_empty() { "no files" } else { "" },
+      )
     }
     :sky => return titled("the sky", reports.sky_table(@world))
   }
@@ -84,7 +92,7 @@ fn Narrator.write(edit self, name: Name, contents: Contents, route: Route) -> Te
       :random_bytes(size) => @filler.bytes(size)
     }
 
-    @names.add(name)
+    if @names.add(name) { @are_names_sorted = false }
     @world.write(name, bytes, route)
     "wrote {name} via {route.map(body => body.name).join(" ")}: {fingerprint(bytes)}"
   } catch failure {
@@ -118,6 +126,7 @@ fn Narrator.delete(edit self, name: Name) -> Text {
   if not @names.has(name) { return "can't delete {name}: no such file" }
   _ = @world.delete(name) catch Interrupted(_) { return "the cut interrupted the delete of {name}" }
   _ = @names.swap_remove(name)
+  @are_names_sorted = false
   "deleted {name}"
 }
 
@@ -133,9 +142,11 @@ fn describe(happening: Happening) -> Text {
 
 fn line(time: Micros, message: Str) -> Text { "{stopwatch(time)}  {message}\n" }
 
+const margin: Text = " ".repeat(15)
+
 // Indents a table to line up under its title.
 fn titled(title: Str, rows: Str) -> Text {
-  "{title}:" + rows.lines().map(row => "\n{" ".repeat(15)}{row}").join("")
+  "{title}:" + rows.lines().map(row => "\n{margin}{row}").join("")
 }
 
 fn counted(count: Int, one: Str, many: Str) -> Text {

@@ -1,8 +1,8 @@
 // Returns what a script prints, without the times.
 fn story(source: Str) -> List<Text> {
-  var teller = Narrator(0), output = ""
-  for command in script.parse(source) { output.add(teller.run(command)) }
-  output.lines().map(line => copy (line.cut_text("  ").1 else line))
+  var teller = Narrator(0), output = List<u8>()
+  for command in script.parse(source) { teller.run(command, edit output) }
+  output.utf8_lossy().lines().map(line => copy (line.cut_text("  ").1 else line))
 }
 
 test "a file that leaves no trace is still reported lost" {

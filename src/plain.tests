@@ -8,7 +8,12 @@ import ./sky { Body }
 
 fn expect_same(source: Str, seed: u64) {
   var fast = Narrator(seed), slow = plain.Narrator(seed)
-  for command in script.parse(source) { expect fast.run(command) == slow.run(command) }
+  for command in script.parse(source) {
+    var output = List<u8>()
+    fast.run(command, edit output)
+    expect output.utf8() == slow.run(command)
+  }
+
   expect fast.summary() == slow.summary()
 }
 
@@ -16,6 +21,12 @@ const tour: [u8] = embed "../examples/tour.echo"
 
 test "the tour, in static" {
   expect_same("static {each("0", "0.01", "1", "30", "100")}%\n{tour.utf8_lossy()}", 7)
+}
+
+test "the outlast table, with odd names and a file that lives only in a spare" {
+  name = each("a", " a ", "日本", "e\u{301}", "👨‍👩‍👧", "\u{301}", "|  |", "\u{a0}")
+  expect_same("fill '{name}' 300\nfill wide_name 1 via pip\noutlast\ncut 6s\noutlast", 0)
+  expect_same("fill '{name}' 1 via pip thule\ncut 6s\nwait 231.5s\nflare thule\noutlast", 0)
 }
 
 fn any_body() -> Str { sim.one_of(Body.all).name }

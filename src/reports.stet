@@ -1,8 +1,7 @@
-// The tables that `sky`, `list` and `outlast` print.
+// The tables that `sky` and `list` print.
 import unicode { format_table }
-import ./clock { Micros, exact_seconds }
+import ./clock { exact_seconds }
 import ./directory { Entry }
-import ./outlast { Outlook, bar_count, survey }
 import ./sky { Body }
 import ./world { World }
 import ./frame
@@ -50,34 +49,3 @@ fn state(entry: Entry, aloft: Int, is_listening: Bool) -> Str {
   if aloft == entry.copies_wanted() { return "complete" }
   if is_listening { "listening for more" } else { "short of copies" }
 }
-
-// Has a row for each of these names.
-pub fn outlast_table(world: World, names: [Text]) -> Text {
-  if names.is_empty() { return "no files\n" }
-  var outlooks = Map<Text, Outlook>()
-  survey(world, (name, outlook) => {
-    if outlook.version >= (outlooks.get(name)?.version else 0) { outlooks[name] = outlook }
-  })
-
-  var rows: List<List<Text>> = [
-    ["file", "echoes", "any time", "right now", "over the next 4 minutes (█ is 240s)"],
-  ]
-  for name in names {
-    outlook = outlooks.get(name) else {
-      rows.push([name, "", "lost", "lost"])
-      continue
-    }
-
-    rows.push([
-      name,
-      outlook.echo_count.with_commas(),
-      exact_seconds(outlook.any_time),
-      exact_seconds(outlook.right_now),
-      outlook.chart[..bar_count].map(bar => bars[bar]).join(""),
-    ])
-  }
-
-  format_table(rows, [:left, :right, :right, :right])
-}
-
-const bars: List<Text> = [" ", "▁", "▂", "▃", "▄", "▅", "▆", "▇", "█"]

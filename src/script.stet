@@ -31,6 +31,9 @@ pub type Command =
   | outlast
   | sky
 
+// Only a long wait in static can take long enough that a reader wants the lines before it.
+pub fn Command.may_be_slow(self) -> Bool { self is :wait(span) and span > hour }
+
 pub data Mistake { line_number: Int, message: Text }
 
 data Problem { message: Text }
