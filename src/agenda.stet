@@ -10,14 +10,8 @@ pub type Agenda { lanes: [Lane; body_count] = [Lane {}; body_count] }
 
 pub fn Agenda.new() -> Agenda { Agenda {} }
 
-// Replaces one path's berths. Their turns are the first ones after `now`.
-pub fn Agenda.set_all(edit self, body: Body, slots: SlotSet, now: Micros) {
-  passing = body.berth_at(now)
-  edit lane = @lanes[Int(body)]
-  lane.slots = slots
-  lane.slot = passing.slot
-  lane.turn = passing.next_turn(now) - body.round_trip
-  lane.advance(body)
+pub inline fn Agenda.has(self, berth: Berth) -> Bool {
+  @lanes[Int(berth.body)].slots.has(berth.slot)
 }
 
 // `turn` is the berth's next one.
@@ -59,6 +53,19 @@ pub inline fn Agenda.first_turn(self) -> Micros {
 pub inline fn Agenda.pass(edit self, body: Body, now: Micros) {
   edit lane = @lanes[Int(body)]
   if lane.turn == now { lane.advance(body) }
+}
+
+// Removes and visits each berth whose turn has come by `now`, a path at a time.
+pub inline fn Agenda.take_due(edit self, now: Micros, visit: fn(Berth)) {
+  for body in Body.all {
+    edit lane = @lanes[Int(body)]
+    if lane.turn > now { continue }
+    body.each_run(lane.turn - 1, now, (first, after, _) => {
+      lane.slots.take_each(first, after, slot => visit(Berth { body, slot: u16(slot) }))
+    })
+
+    lane.advance(body)
+  }
 }
 
 inline fn Lane.advance(edit self, body: Body) {

@@ -1,7 +1,8 @@
 // What the station knows of each file: its versions, and where their copies belong. It holds none
 // of a file's data.
+import ./clock { Micros, never_due }
 import ./frame { Label, Version }
-import ./sky { Berth }
+import ./sky { Berth, Body }
 
 // An entry's position in the directory, which stays the same until it's removed.
 pub type EntryId = Int
@@ -12,6 +13,8 @@ pub type Entry {
   pub readonly copies_per_block: Int,
   berths: List<Berth?>,  // block by block, and none after a cut until the block is heard
   unplaced_blocks: Int,
+  // When its first echo came after a cut, and from which body.
+  known_since: (Micros, Int) = (never_due, 0),
   has_lost_block: Bool = false,
   // Once it's retired, its echoes are dropped as they come home, and this counts those that are
   // left.
@@ -33,6 +36,10 @@ pub inline fn Entry.place(edit self, index: Int, berth_of: fn(Int) -> Berth) {
   }
 
   @unplaced_blocks -= 1
+}
+
+pub inline fn Entry.note_arrival(edit self, time: Micros, body: Body) {
+  if (time, Int(body)) < @known_since { @known_since = (time, Int(body)) }
 }
 
 pub fn Entry.lose_block(edit self) { @has_lost_block = true }
@@ -71,6 +78,11 @@ pub fn Directory.entry(self, version: Version) -> read Entry? { @at(try @find(ve
 pub fn Directory.names(self) -> List<Text> { @by_name.keys().sorted() }
 
 pub fn Directory.versions(self, name: Str) -> [Version] { (@by_name.get(name) else return [])[..] }
+
+// Returns them in the order that the station came to know them.
+pub fn Directory.versions_in_order(self, name: Str) -> List<Version> {
+  @versions(name).sorted_by(version => @entry(version)?.known_since else panic("it's listed"))
+}
 
 pub fn Directory.each_file(self, visit: fn(Str, [Version])) {
   for name, versions in @by_name { visit(name, versions) }

@@ -3,7 +3,7 @@
 // changes only when an echo is added or lost.
 import ./clock { Micros, second }
 import ./sky { Berth, Body, frame_size }
-import ./slots { CountedSet, Slot, SlotSet }
+import ./slots { CountedSet, Slot }
 
 pub type Path {
   pub readonly body: Body,
@@ -17,14 +17,12 @@ pub fn Path.new(body: Body) -> Path { Path { body } }
 
 pub fn Path.echo_count(self) -> Int { @echoes.size }
 
-pub fn Path.slots_in_use(self) -> read SlotSet { @echoes.members }
-
 pub inline fn Path.count_below(self, slot: Slot) -> Int { @echoes.count_below(slot) }
 
 pub fn Path.has_echo(self, slot: u16) -> Bool { @echoes.members.has(slot) }
 
 // Sends a frame in the slot that's passing, which has to be empty.
-pub fn Path.send(edit self, slot: u16) {
+pub inline fn Path.send(edit self, slot: u16) {
   require slot < @body.slot_count(), @echoes.size < @body.slot_count()
 
   @echoes.add(slot)
@@ -39,10 +37,20 @@ pub fn Path.next_due(self, now: Micros) -> Micros? {
   Berth { body: @body, slot: u16(slot) }.next_turn(now)
 }
 
+// Visits the echoes that next come home after `start` and by `end`, with the time of each.
+pub inline fn Path.each_due(self, start: Micros, end: Micros, visit: fn(Berth, Micros)) {
+  @body.each_run(start, end, (first, after, trip_start) => {
+    @echoes.members.each(first, after, slot => {
+      berth = Berth { body: @body, slot: u16(slot) }
+      visit(berth, trip_start + berth.first_turn())
+    })
+  })
+}
+
 // Drops the echoes that are due after `start` and before `end`, and returns how many there were.
 pub fn Path.black_out(edit self, start: Micros, end: Micros) -> Int {
   before = @echoes.size
-  while @next_due(start) is some(due) and due < end { @drop(@body.berth_at(due).slot) }
+  @body.each_run(start, end - 1, (first, after, _) => @echoes.remove_all(first, after))
   before - @echoes.size
 }
 

@@ -29,6 +29,11 @@ test "the outlast table, with odd names and a file that lives only in a spare" {
   expect_same("fill '{name}' 1 via pip thule\ncut 6s\nwait 231.5s\nflare thule\noutlast", 0)
 }
 
+test "a file's versions are listed in the order that they came home" {
+  start = "fill a 7504 via ochre\nfill a 28844 via tallow ochre tallow\n"
+  expect_same("{start}cut 200ms in 9s\nfill a 13015\nwait 11.5s\nlist", 0)
+}
+
 fn any_body() -> Str { sim.one_of(Body.all).name }
 
 // Most times are multiples of a slot, so that echoes often arrive just as a command or a cut ends.

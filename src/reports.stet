@@ -28,7 +28,7 @@ pub fn directory_table(world: World) -> Text {
   known = world.station.directory
   var rows: List<List<Text>> = [["file", "bytes", "blocks", "copies", "state"]]
   for name in known.names() {
-    for version in known.versions(name) {
+    for version in known.versions_in_order(name) {
       entry = known.entry(version) else panic("every listed version has an entry")
       aloft = world.station.copies_aloft(entry)
       rows.push([

@@ -15,8 +15,8 @@ pub data Shortage { body: Body, needed: Int, free: Int }
 // What the station believes is in a berth, as bits. A berth that's free has none.
 pub const booked: u8 = 1
 pub const aloft: u8 = 2    // its echo was intact when last seen
-pub const waiting: u8 = 4  // a spare copy is waiting for its turn
-pub const maiden: u8 = 8   // and that spare is part of a write, and replaces nothing
+pub const covered: u8 = 4  // it's aloft, or a spare is waiting for it
+pub const maiden: u8 = 8   // its spare is part of a write, and replaces nothing
 
 pub type Seating {
   states: BerthTable<u8> = BerthTable(0),
@@ -47,10 +47,10 @@ pub fn Seating.free_slots(self, body: Body) -> Int { body.slot_count() - @booked
 
 pub fn Seating.booked_count(self) -> Int { @booked_on.sum() }
 
-pub inline fn Seating.book(edit self, berth: Berth, block: BlockId) {
+pub inline fn Seating.book(edit self, berth: Berth, block: BlockId, bits: u8) {
   require not @has(berth, booked)
 
-  @states.at(berth) = booked
+  @states.at(berth) = booked | bits
   @blocks.at(berth) = block
   @booked_on[Int(berth.body)] += 1
 }
@@ -73,7 +73,7 @@ pub fn Seating.shortage(self, route: Route, block_count: Int) -> Shortage? {
   none
 }
 
-// Books staggered berths for every block of a new file, and returns them block by block.
+// Books staggered berths for the spares of a new file, and returns them block by block.
 pub fn Seating.book_file(
   edit self,
   file: Int,
@@ -90,7 +90,7 @@ pub fn Seating.book_file(
     lead_time = @first_free(farthest, lead_time + farthest.slot_time()).next_turn(now)
     for stop in stops {
       berth = @first_free(stop.body, lead_time + stop.lag)
-      @book(berth, BlockId(file, index))
+      @book(berth, BlockId(file, index), covered | maiden)
       plan.push(berth)
     }
   }

@@ -35,19 +35,34 @@ claim every body: Body {
 }
 
 // How long one frame takes to transmit.
-pub fn Body.slot_time(self) -> Micros {
-  claim result * @bytes_per_second == frame_size * second
+pub inline fn Body.slot_time(self) -> Micros {
+  tested claim result * @bytes_per_second == frame_size * second
 
-  frame_size * second / @bytes_per_second
+  slot_times[Int(self)]
 }
 
-// The same, to save a division.
-const slot_times: [Micros; body_count] = by_body(body => body.slot_time())
+pub inline fn Body.slot_count(self) -> Int {
+  tested claim result * @slot_time() == @round_trip
 
-pub fn Body.slot_count(self) -> Int {
-  claim result * @slot_time() == @round_trip
+  slot_counts[Int(self)]
+}
 
-  @round_trip / @slot_time()
+const slot_times = by_body(body => frame_size * second / body.bytes_per_second)
+const slot_counts = by_body(body => body.round_trip / body.slot_time())
+
+// Visits the slots whose next turn after `start` comes by `end`, in at most two runs. It passes the
+// first slot of a run, the one after its last, and when slot 0 had its turn on that trip.
+pub inline fn Body.each_run(self, start: Micros, end: Micros, visit: fn(Int, Int, Micros)) {
+  require start >= 0
+
+  turns_before = start / @slot_time() + 1
+  var left = min(end / @slot_time() + 1 - turns_before, @slot_count())
+  var first = turns_before % @slot_count(), trip_start = (turns_before - first) * @slot_time()
+  while left > 0 {
+    count = min(left, @slot_count() - first)
+    visit(first, first + count, trip_start)
+    (first, left, trip_start) = (0, left - count, trip_start + @round_trip)
+  }
 }
 
 // One slot on one path, which is where one copy of a block lives.
@@ -60,7 +75,7 @@ pub fn Body.berth_at(self, time: Micros) -> Berth {
   Berth { body: self, slot: u16(time % @round_trip / @slot_time()) }
 }
 
-pub inline fn Berth.first_turn(self) -> Micros { Int(@slot) * slot_times[Int(@body)] }
+pub inline fn Berth.first_turn(self) -> Micros { Int(@slot) * @body.slot_time() }
 
 // Returns the first time after `now` at which this berth's echo is due, and a frame can be sent in
 // it.
@@ -145,4 +160,21 @@ test "a dial gives the next turn" (body: Body, time: u32, now: u32) {
   berth = body.berth_at(each(time, now))
   start = each(Int(now), berth.next_turn(now))
   expect Dial(start).next_turn(berth) == berth.next_turn(start)
+}
+
+test "runs have the slots whose turn comes in a span" (
+  body: Body,
+  time: u32,
+  start: u32,
+  span: u32,
+) {
+  berth = body.berth_at(each(time, start))
+  turn = berth.next_turn(start)
+  end = each(Int(start) + span / 16, turn - 1, turn)
+  var turns = List<Micros>()
+  body.each_run(start, end, (first, after, trip_start) => {
+    if first <= berth.slot < after { turns.push(trip_start + berth.first_turn()) }
+  })
+
+  expect turns == if turn <= end { [turn] } else { [] }
 }

@@ -6,9 +6,12 @@ pub const slot_limit = 64 * word_count
 
 pub type Slot = Int where 0 <= it < slot_limit
 
+// A bit for each word that isn't 0.
+type UsedWords = [u64; word_count / 64]
+
 pub type SlotSet {
   words: [u64; word_count] = [0; word_count],
-  used_words: [u64; word_count / 64] = [0; word_count / 64],  // a bit for each word that isn't 0
+  used_words: UsedWords = [0; word_count / 64],
 }
 
 pub fn SlotSet.new() -> SlotSet { SlotSet {} }
@@ -25,10 +28,57 @@ pub inline fn SlotSet.add(edit self, slot: Slot) {
   @used_words[word / 64] |= bit(word)
 }
 
-pub inline fn SlotSet.remove(edit self, slot: Slot) {
-  word = slot / 64
-  @words[word] &= ~bit(slot)
+pub inline fn SlotSet.remove(edit self, slot: Slot) { @remove_bits(slot / 64, bit(slot)) }
+
+inline fn SlotSet.remove_bits(edit self, word: Size, bits: u64) {
+  @words[word] &= ~bits
   @used_words[word / 64] &= ~(u64(Int(@words[word] == 0)) << (word % 64))
+}
+
+// The bits of a word for the positions from `start` to before `end`, which may lie outside it.
+inline fn bits_between(start: Int, end: Int) -> u64 {
+  require start < 64, end > 0
+
+  u64.max_value() <<% max(start, 0) & u64.max_value() >> max(64 - end, 0)
+}
+
+// Visits the words that have the slots from `start` to before `end`, with those slots' bits. It
+// passes over the words that aren't in `used_words`.
+inline fn each_word(used_words: UsedWords, start: Slot, end: Int, visit: fn(Size, u64)) {
+  require start < end <= slot_limit
+
+  first = start / 64
+  last = (end - 1) / 64
+  for group in first / 64..=last / 64 {
+    var used = used_words[group] & bits_between(first - 64 * group, last + 1 - 64 * group)
+    while used != 0 {
+      word = 64 * group + used.trailing_zeros()
+      used &= used - 1
+      visit(word, bits_between(start - 64 * word, end - 64 * word))
+    }
+  }
+}
+
+inline fn each_bit(word: Size, bits: u64, visit: fn(Slot)) {
+  var left = bits
+  while left != 0 {
+    visit(64 * word + left.trailing_zeros())
+    left &= left - 1
+  }
+}
+
+// Visits the members from `start` to before `end`, in order.
+pub inline fn SlotSet.each(self, start: Slot, end: Int, visit: fn(Slot)) {
+  each_word(@used_words, start, end, (word, bits) => each_bit(word, @words[word] & bits, visit))
+}
+
+// The same, and removes them.
+pub inline fn SlotSet.take_each(edit self, start: Slot, end: Int, visit: fn(Slot)) {
+  each_word(copy @used_words, start, end, (word, bits) => {
+    taken = @words[word] & bits
+    @remove_bits(word, bits)
+    each_bit(word, taken, visit)
+  })
 }
 
 // Returns the first member from `start` on, going around to slot 0 if it has to.
@@ -51,44 +101,59 @@ pub inline fn SlotSet.next_from(self, start: Slot) -> Slot? {
   none
 }
 
+// A row is as many counts as fit in one vector.
+const row_size = 16
+
 // A set that can count its members below any slot, in a few steps.
-//
-// `counts` has the members before each word. A change would alter all of the later counts, so
-// those after the word `gap` are kept less the set's size, and a change at the gap alters none.
-// Slots change as they pass the station, so the gap seldom has far to move.
 pub type CountedSet {
   pub readonly members: SlotSet = SlotSet {},
   pub readonly size: Int = 0,
-  counts: [i16; word_count] = [0; word_count],
-  gap: Int = 0,
+  before_row: [i16; 2 * row_size] = [0; 2 * row_size],  // the members before each row of words
+  within_row: [i16; word_count] = [0; word_count],      // and those in its row before each word
 }
 
 pub fn CountedSet.new() -> CountedSet { CountedSet {} }
 
 pub inline fn CountedSet.count_below(self, slot: Slot) -> Int {
   word = slot / 64
-  before = Int(@counts[word]) + Int(word > @gap) * @size
+  before = Int(@before_row[word / row_size]) + Int(@within_row[word])
   before + (@members.words[word] & ~bits_from(slot)).count_ones()
 }
 
 pub inline fn CountedSet.add(edit self, slot: Slot) {
   require not @members.has(slot)
 
-  @move_gap(slot / 64)
   @members.add(slot)
-  @size += 1
+  @count(slot / 64, 1)
 }
 
 pub inline fn CountedSet.remove(edit self, slot: Slot) {
   require @members.has(slot)
 
-  @move_gap(slot / 64)
   @members.remove(slot)
-  @size -= 1
+  @count(slot / 64, -1)
 }
 
-inline fn CountedSet.move_gap(edit self, word: Int) {
-  change = i16(if word > @gap { @size } else { -@size })
-  for edit count in @counts[min(word, @gap) + 1..max(word, @gap) + 1] { count += change }
-  @gap = word
+// Removes the members from `start` to before `end`.
+pub fn CountedSet.remove_all(edit self, start: Slot, end: Int) {
+  each_word(copy @members.used_words, start, end, (word, bits) => {
+    @count(word, -i16((@members.words[word] & bits).count_ones()))
+    @members.remove_bits(word, bits)
+  })
+}
+
+// No count is over `slot_limit`, so these sums can't wrap.
+inline fn CountedSet.count(edit self, word: Size, change: i16) {
+  require word < word_count
+
+  row = word / row_size
+  for k in 0..2 * row_size {
+    @before_row[k] +%= if i16(k) > i16(row) { change } else { 0 }
+  }
+
+  for k in 0..row_size {
+    @within_row[row * row_size + k] +%= if i16(k) > i16(word % row_size) { change } else { 0 }
+  }
+
+  @size += change
 }

@@ -4,7 +4,7 @@
 // spare can be made for a berth that has passed since the last batch, and has to miss the next.
 import ./agenda { Agenda }
 import ./clock { Micros }
-import ./sky { Berth, Body, Dial }
+import ./sky { Berth }
 
 pub type Spares {
   queued: Agenda = Agenda(),
@@ -16,20 +16,20 @@ pub fn Spares.new() -> Spares { Spares {} }
 
 pub fn Spares.next_turn(self) -> Micros { @queued.first_turn() }
 
-// Adds a spare that's made at `now`, and returns whether it's held over. The dial is set to when
-// spares were last sent, or a later time before which none was due, less than a round trip ago.
-pub inline fn Spares.add(edit self, berth: Berth, now: Micros, dial: Dial) -> Bool {
-  var turn = dial.next_turn(berth)
-  has_passed = turn <= now
-  if has_passed {
-    turn += berth.body.round_trip
-    @held_over.push((berth, turn))
-  } else {
-    @queued.add(berth, turn)
-  }
+pub fn Spares.has(self, berth: Berth) -> Bool {
+  @queued.has(berth) or @held_over.any(((other, _)) => other == berth)
+}
 
-  @last_turn = max(@last_turn, turn)
-  has_passed
+// Adds a spare that's made at `now`. `turn` is the berth's first since the last batch, or since a
+// later time before which no spare was due. That time has to be less than a round trip ago.
+pub inline fn Spares.add(edit self, berth: Berth, now: Micros, turn: Micros) {
+  if turn > now {
+    @queued.add(berth, turn)
+    @last_turn = max(@last_turn, turn)
+  } else {
+    @held_over.push((berth, turn + berth.body.round_trip))
+    @last_turn = max(@last_turn, turn + berth.body.round_trip)
+  }
 }
 
 pub fn Spares.remove(edit self, berth: Berth) {
@@ -39,15 +39,7 @@ pub fn Spares.remove(edit self, berth: Berth) {
 
 // Removes each spare whose turn has come by `now`, and passes its berth to `send`.
 pub inline fn Spares.take_due(edit self, now: Micros, send: fn(Berth)) {
-  for body in Body.all {
-    loop {
-      (berth, turn) = @queued.first_on(body)
-      if turn > now { break }
-      @queued.remove(berth)
-      send(berth)
-    }
-  }
-
+  @queued.take_due(now, send)
   for (berth, turn) in @held_over { @queued.add(berth, turn) }
   @held_over.clear()
 }
@@ -56,7 +48,8 @@ test "a spare whose berth has passed waits for its next turn" {
   berth = Berth { body: :pip, slot: 4 }
   made = each(999, 1000)
   var spares = Spares(), sent = List<Berth>()
-  expect spares.add(berth, made, Dial(0)) == (made == 1000)
+  spares.add(berth, made, 1000)
+  expect spares.has(berth)
   spares.take_due(2000, due => sent.push(due))
   expect sent == if made == 1000 { [] } else { [berth] }
   expect spares.next_turn() == if made == 1000 { 5_001_000 } else { clock.never_due }

@@ -1,17 +1,16 @@
 // The ground station. This type is its whole memory. It can't see the sky: all that it learns comes
-// through `hear` and `hear_garbled`.
+// through its three ways to hear an echo.
 //
 // Most intact echoes tell it nothing new, and are simply relayed. It only has to hear those that
-// come in the berths that it watches.
+// come in the berths that it watches, and the first in each berth after a cut.
 import ./agenda { Agenda }
 import ./clock { Micros, never_due }
 import ./directory { Directory, Entry, EntryId }
 import ./events { Event }
-import ./frame { Batch, Intact, Label, Name, Version }
+import ./frame { Batch, Intact, Label, Name, Version, max_copies }
 import ./reading { Reading }
-import ./seating { Route, Seating, Shortage, aloft, maiden, waiting }
-import ./sky { Berth, BlockId, Body, Dial, longest_trip }
-import ./slots { SlotSet }
+import ./seating { Route, Seating, Shortage, aloft, covered, maiden }
+import ./sky { Berth, BlockId, Dial, longest_trip }
 import ./spares { Spares }
 
 type Phase =
@@ -48,63 +47,78 @@ pub fn Station.restart(edit self, now: Micros) {
   @milestones = 0
 }
 
-// Has the station hear what comes in these slots, whatever it may be.
-pub fn Station.listen_to(edit self, body: Body, slots: SlotSet, now: Micros) {
-  @watched.set_all(body, slots, now)
-}
-
 pub fn Station.is_listening(self) -> Bool { @phase is :listening(_) }
 
-// Handles an intact echo, and returns whether to send it out again. The dial is as for
-// `Spares.add`.
-pub inline fn Station.hear(
-  edit self,
-  now: Micros,
-  came_in: Berth,
-  echo: Intact,
-  dial: Dial,
-) -> Bool {
-  block = @seating.block(came_in) else @learn(echo)
-  @seating.set(came_in, aloft)
-  entry = @directory.at(block.file())
-  if edit @reading is some(reading) and reading.name == entry.label.name {
-    if reading.gather(echo) { @milestones += 1 }
-  }
+// When the power came back, if the station is still listening.
+pub fn Station.listening_since(self) -> Micros? {
+  if @phase is :listening(until) { until - longest_trip } else { none }
+}
 
-  if entry.is_retired() {
+// Handles an intact echo, and returns whether to send it out again. The dial is set to the time
+// that `Spares.add` counts from.
+pub fn Station.hear(edit self, now: Micros, came_in: Berth, echo: Intact, dial: Dial) -> Bool {
+  @hear_first(now, came_in, echo, dial, _ => false)
+  block = @seating.block(came_in) else panic("the echo has just been heard")
+  @gather(echo, block)
+  if @directory.at(block.file()).is_retired() {
     @drop_retired(came_in, block.file())
     return false
   }
 
   // A missing copy is replaced in its own berth, so the block stays staggered. Then the other
-  // copies have nothing to add, unless one is arriving at this very moment and hasn't been heard
-  // yet.
+  // copies have nothing to add.
   for number in 0..echo.copy_count() {
     berth = echo.berth(number)
-    if not @seating.has(berth, aloft | waiting) {
-      @seating.set(berth, waiting)
-      if @spares.add(berth, now, dial) { continue }
-    }
-
     @watched.remove(berth)
+    if @seating.has(berth, covered) { continue }
+    @seating.set(berth, covered)
+    @spares.add(berth, now, dial.next_turn(berth))
   }
 
   true
 }
 
-// Rebuilds the part of the directory that this echo describes.
-inline fn Station.learn(edit self, echo: Intact) -> BlockId {
-  require @is_listening()
+inline fn Station.gather(edit self, echo: Intact, block: BlockId) {
+  if edit @reading is some(reading) and reading.name == @directory.at(block.file()).label.name {
+    if reading.gather(echo) { @milestones += 1 }
+  }
+}
+
+// Handles an intact echo that may be the first in its berth since a cut. If its block is new, this
+// rebuilds that part of the directory, and makes a spare for each other copy in case it's missing.
+//
+// The echoes since the dial's time may be delivered in any order. `is_coming` says whether a berth
+// has one, so that a block is learned from the copy that really came first. An echo that's passed
+// over for that reason is found in its berth when its spare's turn comes, in the same batch.
+pub inline fn Station.hear_first(
+  edit self,
+  now: Micros,
+  came_in: Berth,
+  echo: Intact,
+  dial: Dial,
+  is_coming: fn(Berth) -> Bool,
+) {
+  if @seating.has(came_in, seating.booked) { return @seating.set(came_in, aloft) }
+  var berths = [came_in; max_copies], turns = [0; max_copies]
+  for number in 0..echo.copy_count() {
+    berth = echo.berth(number)
+    (berths[number], turns[number]) = (berth, dial.next_turn(berth))
+    if turns[number] < now and is_coming(berth) { return }
+  }
 
   id = @directory.find(echo.version()) else @directory.add(echo.label(), echo.copy_count())
   block = BlockId(id, echo.index())
-  @directory.at(id).place(block.index(), number => {
-    berth = echo.berth(number)
-    @seating.book(berth, block)
+  edit entry = @directory.at(id)
+  entry.note_arrival(now, came_in.body)
+  entry.place(block.index(), number => {
+    berth = berths[number]
+    @seating.book(berth, block, covered)
+    if berth != came_in { @spares.add(berth, now, turns[number]) }
     berth
   })
 
-  block
+  @seating.set(came_in, aloft)
+  @gather(echo, block)
 }
 
 // A garbled echo's own header can't be trusted, so it's known only by the slot that it came in.
@@ -117,14 +131,14 @@ pub fn Station.hear_garbled(edit self, now: Micros, came_in: Berth, edit events:
 
   id = block.file()
   if @directory.at(id).is_retired() { return @drop_retired(came_in, id) }
-  @seating.unset(came_in, aloft)
+  @seating.unset(came_in, if @spares.has(came_in) { aloft } else { aloft | covered })
 
   // Any other copy can replace this one.
   dial = Dial(now)
   var is_lost = true
   for place in @directory.at(id).block_berths(block.index()) {
     berth = place else panic("a block that's booked is placed")
-    if not @seating.has(berth, aloft | waiting) { continue }
+    if not @seating.has(berth, covered) { continue }
     is_lost = false
     @watched.add(berth, dial.next_turn(berth))
   }
@@ -147,8 +161,7 @@ pub fn Station.retire(edit self, version: Version, now: Micros) {
   dial = Dial(now)
   for place in @directory.at(id).berths() {
     berth = place else continue
-    if @seating.has(berth, waiting) { @spares.remove(berth) }
-    @seating.unset(berth, waiting | maiden)
+    @spares.remove(berth)
     if @seating.has(berth, aloft) { @watched.add(berth, dial.next_turn(berth)) }
   }
 
@@ -179,7 +192,7 @@ pub fn Station.copies_aloft(self, entry: Entry) -> Int {
 }
 
 pub fn Station.has_spare(self, entry: Entry, index: Int) -> Bool {
-  entry.block_berths(index).any(place => place is some(berth) and @seating.has(berth, waiting))
+  entry.block_berths(index).any(place => place is some(berth) and @spares.has(berth))
 }
 
 // When the station next has an echo to hear or a spare to send.
@@ -237,8 +250,8 @@ fn Station.settle_directory(edit self, now: Micros, edit events: List<Event>) {
 pub inline fn Station.send_spares(edit self, now: Micros, send: fn(Berth) -> Bool) -> Int {
   var replaced = 0
   @spares.take_due(now, berth => {
-    if send(berth) and not @seating.has(berth, maiden) { replaced += 1 }
-    @seating.unset(berth, waiting | maiden)
+    if send(berth) { replaced += Int(not @seating.has(berth, maiden)) }
+    @seating.unset(berth, maiden)
     @seating.set(berth, aloft)
   })
 
@@ -270,8 +283,7 @@ pub fn Station.launch(edit self, now: Micros, name: Name, contents: [u8], route:
   dial = Dial(now)
   var ends = now
   for berth in plan {
-    @seating.set(berth, waiting | maiden)
-    _ = @spares.add(berth, now, dial)
+    @spares.add(berth, now, dial.next_turn(berth))
     ends = max(ends, dial.next_turn(berth))
   }
 

@@ -134,11 +134,7 @@ fn World.black_out(edit self) {
   @station.restart(@now)
 
   var missed = 0
-  for edit path in @paths {
-    missed += path.black_out(first.start, @now)
-    @station.listen_to(path.body, path.slots_in_use(), @now - 1)
-  }
-
+  for edit path in @paths { missed += path.black_out(first.start, @now) }
   @tally.missed += missed
   @events.push(Event { time: @now, what: :power_on(missed) })
   @handle(@now)
@@ -174,7 +170,7 @@ fn World.run_to_milestone(edit self) {
 // Moves the clock on, at most to `limit` or the next milestone. It glides as far as it can, and
 // then handles the next instant in full if an echo may be garbled there.
 fn World.advance(edit self, limit: Micros) {
-  first_event = @station.next_event()
+  first_event = @next_event()
   var end = min(limit, @station.next_review())
   if first_event < end { end = min(end, first_event + shortest_trip - 1) }
   if end == never_due { panic("the station only waits for what's on its way") }
@@ -199,6 +195,19 @@ fn World.advance(edit self, limit: Micros) {
   if @now + 1 == trouble <= limit and @station.milestones == seen { @handle(trouble) }
 }
 
+// When the station next has an echo to hear or a spare to send.
+inline fn World.next_event(self) -> Micros {
+  var time = @station.next_event()
+  power_on = @station.listening_since() else return time
+  for path in @paths {
+    if path.next_due(@now) is some(due) and due < power_on + path.body.round_trip {
+      time = min(time, due)
+    }
+  }
+
+  time
+}
+
 // Moves the clock to `end`, or to a milestone before that, through a time in which no echo is
 // garbled. The echoes that the station isn't watching for are only counted.
 //
@@ -206,7 +215,7 @@ fn World.advance(edit self, limit: Micros) {
 // order, so long as none could be home again by `end`.
 fn World.glide(edit self, end: Micros) {
   seen = @station.milestones
-  dial = Dial(min(@station.next_event() - 1, end))
+  dial = Dial(min(@next_event() - 1, end))
   var stop = end, dropped = 0
   loop {
     (berth, turn) = @station.watched.first()
@@ -221,10 +230,27 @@ fn World.glide(edit self, end: Micros) {
     if @station.milestones != seen { stop = turn }
   }
 
+  if @station.listening_since() is some(power_on) { @deliver_first_echoes(power_on, stop, dial) }
+
   caught = traffic.echoes_by(@paths, stop) - traffic.echoes_by(@paths, @now) + dropped
   @tally.caught += caught
   @noise.pass(caught)
   @finish(stop)
+}
+
+// Delivers the echoes by `end` that are the first in their berths since the power came on.
+fn World.deliver_first_echoes(edit self, power_on: Micros, end: Micros, dial: Dial) {
+  for path in @paths {
+    path.each_due(dial.now, min(end, power_on + path.body.round_trip - 1), (berth, due) => {
+      @station.hear_first(
+        due,
+        berth,
+        @store.frame(berth),
+        dial,
+        other => @paths[Int(other.body)].has_echo(other.slot),
+      )
+    })
+  }
 }
 
 // Handles all that happens at one instant.
