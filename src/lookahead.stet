@@ -1,5 +1,6 @@
 // Searches the generator's coming draws for suspects. A draw is a suspect if `rng.below(million)`
 // would make it a number below the chance, or would reject it and draw again.
+import parallel
 import random { Rng }
 import ./leap { Leap, generator, leap_each }
 
@@ -153,4 +154,37 @@ pub simd fn sweep(edit from: Mark, chance: Chance) -> List<Mark> {
   from = Mark { position: from.position + sweep_size, rng: state.rng(lanes - 1) }
   suspects.sort_by(suspect => suspect.position)
   suspects
+}
+
+// A job for other cores. It holds all that it needs, so the simulation can go on meanwhile.
+pub data Search { chance: Chance, start: Mark, sweeps: Int }
+
+pub data Findings { chance: Chance, start: Int, suspects: List<Mark>, end: Mark }
+
+const sweep_leap = Leap(sweep_size)
+
+pub fn Search.run(self) -> Findings {
+  require @sweeps >= 1
+
+  var starts: List<Mark> = [@start]
+  while starts.size < @sweeps {
+    last = starts[starts.size - 1]
+    starts.push(Mark {
+      position: last.position + sweep_size,
+      rng: leap_each(last.rng, [sweep_leap])[0],
+    })
+  }
+
+  parts = parallel.map(starts, start => {
+    var end = start
+    suspects = sweep(edit end, @chance)
+    (suspects, end)
+  })
+
+  Findings {
+    chance: @chance,
+    start: @start.position,
+    suspects: parts.flat_map(part => part.0),
+    end: parts[@sweeps - 1].1,
+  }
 }

@@ -29,8 +29,6 @@ data Options {
 
 Options is cli.Cli { script as "SCRIPT" }
 
-const flush_size = 32 * 1024
-
 fn run(options: Options) {
   source = io.reader_or_stdin(options.script?.path()).read_all() catch e {
     fail Failure.unreadable("{e}")
@@ -42,17 +40,14 @@ fn run(options: Options) {
 
   var story = Narrator(options.seed), output = List<u8>()
   {
-    for command in commands {
-      if output.size >= flush_size or command.may_be_slow() {
-        io.write_stdout(output)
-        output.clear()
-      }
-
-      story.run(command, edit output)
+    var done = 0
+    while done < commands.size {
+      done += story.run_some(commands[done..], edit output)
+      io.write_stdout(output)
+      output.clear()
     }
 
-    output.extend(story.summary())
-    io.write_stdout(output)
+    io.write_stdout(story.summary())
   } catch e {
     fail Failure.unwritable("the output is incomplete: {e}")
   }

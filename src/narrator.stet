@@ -1,5 +1,6 @@
 // Runs a script's commands in the world, and tells what happened.
 import crc
+import parallel
 import random
 import ./clock { Micros, exact_seconds, stopwatch }
 import ./events { Happening }
@@ -21,6 +22,30 @@ pub type Narrator {
 
 pub fn Narrator.new(seed: u64) -> Narrator {
   Narrator { world: World(seed), filler: random.stream(seed, 1) }
+}
+
+const batch_bytes = 32 * 1024
+const batch_echoes = 8_000_000
+
+// Runs the first few of these commands, and returns how many. Meanwhile, other cores search the
+// static for the commands after those.
+pub fn Narrator.run_some(edit self, commands: [Command], edit output: List<u8>) -> Int {
+  search = @world.noise.plan_search() else return @run_batch(commands, edit output)
+  (count, findings) =
+    parallel.both_complete(() => @run_batch(commands, edit output), () => search.run())
+  @world.noise.add_findings(findings)
+  count
+}
+
+fn Narrator.run_batch(edit self, commands: [Command], edit output: List<u8>) -> Int {
+  caught = @world.tally.caught
+  for count, command in commands {
+    is_full = output.size >= batch_bytes or @world.tally.caught - caught >= batch_echoes
+    if count > 0 and (is_full or command.may_be_slow()) { return count }
+    @run(command, edit output)
+  }
+
+  commands.size
 }
 
 // Adds the lines to print: what happened meanwhile, and then the command's own outcome.

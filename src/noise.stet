@@ -3,12 +3,16 @@
 // Each echo takes one draw from the generator. The draws don't depend on the echoes, so they're
 // searched in advance for the few that matter, and the others are only counted.
 import random { Rng }
-import ./lookahead { Chance, Mark, max_sweep_chance, million, sweep_size }
+import ./lookahead { Chance, Findings, Mark, Search, max_sweep_chance, million, sweep_size }
+
+const max_sweeps = 48
+const max_suspects = 2000
 
 pub type Noise {
   chance: Chance = 0,
   position: Int = 0,                // how many draws have been used
   chance_since: Int = 0,            // the position at which the chance was set
+  planned_at: Int = 0,              // the position at the last `plan_search`
   known: Mark,                      // at or before `position`
   searched: Mark,                   // how far the search has got
   suspects: Deque<Mark> = Deque(),  // what it has found from `position` on
@@ -23,6 +27,7 @@ pub fn Noise.set_chance(edit self, chance: Chance) {
   if chance == @chance { return }
   @chance = chance
   @chance_since = @position
+  @planned_at = @position
   @known.advance_to(@position)
   @searched = @known
   @suspects.clear()
@@ -43,10 +48,44 @@ pub fn Noise.quiet_run(edit self, count: Int) -> Int {
 fn Noise.search(edit self, end: Int) {
   // A sweep costs about as much as a sixth of its draws do singly, and a new chance would waste it.
   if @chance <= max_sweep_chance and end - @chance_since > sweep_size / 6 {
-    for suspect in lookahead.sweep(edit @searched, @chance) { @suspects.push_back(suspect) }
+    @add_findings(@next_search((@position - @chance_since) / 4).run())
   } else if lookahead.first_suspect(edit @searched, end, @chance) is some(suspect) {
     @suspects.push_back(suspect)
   }
+}
+
+// Returns a search of about this many draws. It's kept small enough that its suspects take little
+// memory.
+fn Noise.next_search(self, draws: Int) -> Search {
+  most = (max_suspects * million / @chance / sweep_size).clamp(4, max_sweeps)
+  Search { chance: @chance, start: @searched, sweeps: draws.ceil_div(sweep_size).clamp(1, most) }
+}
+
+// Returns a search that's worth running alongside the next commands. It guesses what they'll need
+// from the draws that have been taken since the last call.
+pub fn Noise.plan_search(edit self) -> Search? {
+  used = @position - replace(edit @planned_at, @position)
+  if not 0 < @chance <= max_sweep_chance or used < sweep_size { return none }
+
+  // Commands that ran out of draws would repeat the search for themselves, so some are kept in
+  // hand.
+  reserve = min(3 * used, max_sweeps * sweep_size)
+  if @searched.position - @position < reserve / 2 { @add_findings(@next_search(reserve).run()) }
+  missing = @position + reserve + used - @searched.position
+  if missing > 0 { @next_search(min(missing, used + used / 4)) } else { none }
+}
+
+// Keeps whatever part of a planned search is still of use.
+pub fn Noise.add_findings(edit self, findings: Findings) {
+  if findings.chance != @chance or findings.end.position <= @searched.position { return }
+
+  // The chance has been changed and changed back.
+  if findings.start > @searched.position { return }
+  for suspect in findings.suspects {
+    if suspect.position >= @searched.position { @suspects.push_back(suspect) }
+  }
+
+  @searched = findings.end
 }
 
 // Lets this many echoes of a quiet run go by.

@@ -50,3 +50,27 @@ test "the same, over several sweeps" {
     }
   }
 }
+
+test "a search that ran alongside is only used where it fits" {
+  var fast = Noise(5), slow = plain.Noise(5)
+  slow.chance = 100
+  fast.set_chance(100)
+  expect_same_strikes(edit fast, edit slow, 100)
+  _ = fast.quiet_run(sweep_size / 8)
+  fast.search(sweep_size)
+  search = fast.next_search(2 * sweep_size)
+
+  // Meanwhile the commands may search part or all of it for themselves, or change the chance.
+  (chances, echoes) = each(
+    ([100, 100], 0),
+    ([100, 100], sweep_size * 3 / 2),
+    ([100, 100], 4 * sweep_size),
+    ([100, 300], 0),
+    ([300, 100], 0),
+  )
+  for chance in chances { fast.set_chance(chance) }
+  slow.chance = chances[1]
+  expect_same_strikes(edit fast, edit slow, echoes)
+  fast.add_findings(search.run())
+  expect_same_strikes(edit fast, edit slow, 2 * sweep_size)
+}

@@ -28,7 +28,7 @@ pub type World {
   pub readonly store: Store = Store(),
   pub readonly station: Station = Station(),
   pub readonly tally: Tally = Tally {},
-  noise: Noise,
+  pub noise: Noise,
   cuts: Heap<Cut> = Heap(),
   events: List<Event> = [],
 }
