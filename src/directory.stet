@@ -1,7 +1,7 @@
 // What the station knows of each file: its versions, and where their copies belong. It holds none
 // of a file's data.
 import ./clock { Micros, never_due }
-import ./frame { Label, Version }
+import ./frame { Intact, Label, Version }
 import ./sky { Berth, Body }
 
 // An entry's position in the directory, which stays the same until it's removed.
@@ -54,6 +54,9 @@ pub type Directory {
   by_version: Map<Version, EntryId> = Map(),
   by_name: Map<Text, List<Version>> = Map(),
   retired_count: Int = 0,
+  // Two versions that were found lately. A path's neighbouring slots are mostly shared by a few
+  // files.
+  recent: [(Version, EntryId)?; 2] = [none; 2],
 }
 
 pub fn Directory.new() -> Directory { Directory {} }
@@ -65,6 +68,7 @@ pub fn Directory.clear(edit self) {
   @by_version.clear()
   @by_name.clear()
   @retired_count = 0
+  @recent = [none; 2]
 }
 
 pub inline fn Directory.find(self, version: Version) -> EntryId? { try @by_version.get(version) }
@@ -107,6 +111,17 @@ pub fn Directory.add(edit self, take label: Label, copies_per_block: Int) -> Ent
   id
 }
 
+// Returns the entry for this echo's version.
+pub inline fn Directory.find_or_add(edit self, echo: Intact) -> EntryId {
+  for seen in @recent {
+    if seen is some((version, id)) and version == echo.version() { return id }
+  }
+
+  id = @find(echo.version()) else @add(echo.label(), echo.copy_count())
+  @recent = [(echo.version(), id), @recent[0]]
+  id
+}
+
 // Retires an entry, if it isn't retired yet, and records how many of its echoes are left.
 pub fn Directory.retire(edit self, id: EntryId, echoes_left: Int) {
   if not @at(id).is_retired() { @retired_count += 1 }
@@ -120,6 +135,7 @@ pub fn Directory.remove(edit self, id: EntryId) -> Entry {
   entry = @entries[id].take() else panic("only a known version is removed")
   @vacancies.push(id)
   @retired_count -= 1
+  @recent = [none; 2]
   _ = @by_version.swap_remove(entry.label.version)
   edit versions = @by_name.get(entry.label.name) else panic("every entry is listed by name")
   versions.retain(other => other != entry.label.version)

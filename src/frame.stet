@@ -35,7 +35,6 @@ claim checksum_at + 8 == frame_size
 
 pub type Version = u64
 pub type Name = Text where 1 <= it.size <= max_name_size
-pub type Berths = List<Berth> where 1 <= it.size <= max_copies
 
 // What every block of one write has in common.
 pub data Label { version: Version, name: Name, size: u32 }
@@ -120,8 +119,6 @@ pub inline fn Intact.berth(self, number: Int) -> Berth {
   at = berths_at + number * berth_size
   Berth { body: Body.all[@bytes[at]], slot: @bytes.load_le16(at + 1) }
 }
-
-pub fn Intact.berths(self) -> Berths { List.filled_by(@copy_count(), number => @berth(number)) }
 
 // The block's part of the file, without padding.
 pub fn Intact.block(self) -> [u8] {

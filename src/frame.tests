@@ -11,6 +11,10 @@ test "the format, worked by hand" {
   expect bytes.load_le64(332) == crc.crc64(0, bytes[..332])
 }
 
+type Berths = List<Berth> where 1 <= it.size <= max_copies
+
+fn Intact.berths(self) -> Berths { List.filled_by(@copy_count(), number => @berth(number)) }
+
 test "a file's frames give back its label, berths and contents" (
   version: Version,
   name: Name,

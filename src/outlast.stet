@@ -1,5 +1,6 @@
 // Works out which cuts each file can outlast. This looks at the sky itself, as the station can't.
 // It counts the intact echoes that are in flight now, and supposes that no more are garbled.
+import parallel
 import ./clock { Micros, second }
 import ./endurance { endurance, worst_endurance }
 import ./frame { Version, max_copies }
@@ -29,9 +30,12 @@ pub data Outlook {
 // will keep the newest. A version that's lost, or is bound to be, is left out.
 pub fn survey(world: World, add: fn(Str, Outlook)) {
   dial = Dial(world.now)
-  for place in world.store.batches {
-    stored = place else continue
-    if assess(stored, world, dial) is some(outlook) { add(stored.batch.frame(0).name(), outlook) }
+  batches = world.store.batches
+  outlooks = parallel.map(batches, place => assess(try place, world, dial))
+  for at, place in batches {
+    if place is some(stored) and outlooks[at] is some(outlook) {
+      add(stored.batch.frame(0).name(), outlook)
+    }
   }
 }
 

@@ -89,7 +89,7 @@ pub fn Berth.next_turn(self, now: Micros) -> Micros {
 }
 
 // Where the timetable stands at one time. This finds many turns without a division for each.
-pub type Dial { pub readonly now: Micros, into_trip: [Micros; body_count] }
+pub type Dial { pub readonly now: Micros, into_trip: [u32; body_count] }
   tested claim @now >= 0
   tested claim every body: Body { @into_trip[Int(body)] == @now % body.round_trip }
 
@@ -97,7 +97,7 @@ pub inline fn Dial.new(now: Micros) -> Dial {
   require now >= 0
 
   into_cycle = u32(now % longest_trip)
-  Dial { now, into_trip: by_body(body => Int(into_cycle % u32(body.round_trip))) }
+  Dial { now, into_trip: by_body(body => into_cycle % u32(body.round_trip)) }
 }
 
 // Returns how long it is until the berth's next turn.
@@ -105,7 +105,7 @@ pub inline fn Dial.wait_for(self, berth: Berth) -> Micros {
   require berth.first_turn() < berth.body.round_trip
 
   wait = berth.first_turn() - @into_trip[Int(berth.body)]
-  wait + Int(wait <= 0) * berth.body.round_trip
+  wait + if wait > 0 { 0 } else { berth.body.round_trip }
 }
 
 pub inline fn Dial.next_turn(self, berth: Berth) -> Micros { @now + @wait_for(berth) }

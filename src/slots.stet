@@ -59,17 +59,22 @@ inline fn each_word(used_words: UsedWords, start: Slot, end: Int, visit: fn(Size
   }
 }
 
-inline fn each_bit(word: Size, bits: u64, visit: fn(Slot)) {
+pub inline fn each_bit(bits: u64, visit: fn(Size)) {
   var left = bits
   while left != 0 {
-    visit(64 * word + left.trailing_zeros())
+    visit(left.trailing_zeros())
     left &= left - 1
   }
 }
 
 // Visits the members from `start` to before `end`, in order.
 pub inline fn SlotSet.each(self, start: Slot, end: Int, visit: fn(Slot)) {
-  each_word(@used_words, start, end, (word, bits) => each_bit(word, @words[word] & bits, visit))
+  each_word(
+    @used_words,
+    start,
+    end,
+    (word, bits) => each_bit(@words[word] & bits, at => visit(64 * word + at)),
+  )
 }
 
 // The same, and removes them.
@@ -77,7 +82,7 @@ pub inline fn SlotSet.take_each(edit self, start: Slot, end: Int, visit: fn(Slot
   each_word(copy @used_words, start, end, (word, bits) => {
     taken = @words[word] & bits
     @remove_bits(word, bits)
-    each_bit(word, taken, visit)
+    each_bit(taken, at => visit(64 * word + at))
   })
 }
 

@@ -7,10 +7,11 @@ import ./agenda { Agenda }
 import ./clock { Micros, never_due }
 import ./directory { Directory, Entry, EntryId }
 import ./events { Event }
-import ./frame { Batch, Intact, Label, Name, Version, max_copies }
+import ./frame { Batch, Intact, Label, Name, Version }
 import ./reading { Reading }
 import ./seating { Route, Seating, Shortage, aloft, covered, maiden }
 import ./sky { Berth, BlockId, Dial, longest_trip }
+import ./slots { each_bit }
 import ./spares { Spares }
 
 type Phase =
@@ -88,8 +89,7 @@ inline fn Station.gather(edit self, echo: Intact, block: BlockId) {
 // rebuilds that part of the directory, and makes a spare for each other copy in case it's missing.
 //
 // The echoes since the dial's time may be delivered in any order. `is_coming` says whether a berth
-// has one, so that a block is learned from the copy that really came first. An echo that's passed
-// over for that reason is found in its berth when its spare's turn comes, in the same batch.
+// has one, so that the spares are made when the block's first copy really came home.
 pub inline fn Station.hear_first(
   edit self,
   now: Micros,
@@ -99,24 +99,38 @@ pub inline fn Station.hear_first(
   is_coming: fn(Berth) -> Bool,
 ) {
   if @seating.has(came_in, seating.booked) { return @seating.set(came_in, aloft) }
-  var berths = [came_in; max_copies], turns = [0; max_copies]
-  for number in 0..echo.copy_count() {
-    berth = echo.berth(number)
-    (berths[number], turns[number]) = (berth, dial.next_turn(berth))
-    if turns[number] < now and is_coming(berth) { return }
-  }
-
-  id = @directory.find(echo.version()) else @directory.add(echo.label(), echo.copy_count())
-  block = BlockId(id, echo.index())
-  edit entry = @directory.at(id)
-  entry.note_arrival(now, came_in.body)
+  block = BlockId(@directory.find_or_add(echo), echo.index())
+  edit entry = @directory.at(block.file())
+  var passed: u64 = 0
   entry.place(block.index(), number => {
-    berth = berths[number]
+    berth = echo.berth(number)
     @seating.book(berth, block, covered)
-    if berth != came_in { @spares.add(berth, now, turns[number]) }
+    turn = dial.next_turn(berth)
+    if turn > now {
+      @spares.add(berth, now, turn)
+    } else if berth != came_in {
+      passed |= u64(1) << number
+    }
+
     berth
   })
 
+  // Of the other copies whose berths have passed by now, one may have come home first.
+  var first = came_in, heard = now
+  each_bit(passed, number => {
+    berth = echo.berth(number)
+    turn = dial.next_turn(berth)
+    if is_coming(berth) and (turn, Int(berth.body)) < (heard, Int(first.body)) {
+      (first, heard) = (berth, turn)
+    }
+  })
+
+  each_bit(passed, number => {
+    berth = echo.berth(number)
+    if berth != first { @spares.add(berth, heard, dial.next_turn(berth)) }
+  })
+
+  entry.note_arrival(heard, first.body)
   @seating.set(came_in, aloft)
   @gather(echo, block)
 }

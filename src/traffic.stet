@@ -10,7 +10,7 @@ claim every body: Body { body.slot_time() % tick == 0 }
 
 // Returns how many echoes would have come home by this time, had the paths always been as they are.
 // So only the difference between two times means anything.
-pub simd fn echoes_by(paths: [Path; body_count], time: Micros) -> Int { count_by(paths, time) }
+pub fn echoes_by(paths: [Path; body_count], time: Micros) -> Int { count_by(paths, time) }
 
 inline fn count_by(paths: [Path; body_count], time: Micros) -> Int {
   // These are written out so that each division is by a constant.
@@ -31,18 +31,13 @@ inline fn count_on(paths: [Path; body_count], body: Body, time: Micros) -> Int {
 // A time, and what `echoes_by` gives for it.
 pub data Reading { time: Micros, echoes: Int }
 
-// Returns the first time at which `echoes_by` is over `echoes`, which is between these two.
-pub simd fn time_past(
-  paths: [Path; body_count],
-  echoes: Int,
-  from: Reading,
-  to: Reading,
-) -> Micros {
+// Returns the last time at which `echoes_by` isn't over `echoes`, which is between these two.
+pub fn last_before(paths: [Path; body_count], echoes: Int, from: Reading, to: Reading) -> Reading {
   require from.echoes <= echoes < to.echoes
 
   // Echoes come at a fairly even rate, so a few guesses from that get close, and halving finishes.
   ticks_per_echo = F64((to.time - from.time) / tick) / F64(to.echoes - from.echoes)
-  var low = from.time / tick, high = to.time / tick
+  var low = from.time / tick, high = to.time / tick, at_low = from.echoes
   var guess = low, short_by = echoes - from.echoes, guesses_left = 12
   while high - low > 1 {
     leap = ((F64(short_by) + 0.5) * ticks_per_echo).to_int_clamped(low - high, high - low)
@@ -50,8 +45,8 @@ pub simd fn time_past(
     if guesses_left <= 0 or not low < guess < high { guess = low + (high - low) / 2 }
     guesses_left -= 1
     short_by = echoes - count_by(paths, guess * tick)
-    if short_by < 0 { high = guess } else { low = guess }
+    if short_by < 0 { high = guess } else { (low, at_low) = (guess, echoes - short_by) }
   }
 
-  high * tick
+  Reading { time: high * tick - 1, echoes: at_low }
 }

@@ -12,6 +12,7 @@ test "echoes are counted and found as if each were listed" (copies: List<(Body, 
   to = Reading { time: end, echoes: echoes_by(paths, end) }
   expect to.echoes - from.echoes == dues.size
   for earlier, due in dues.sorted() {
-    expect time_past(paths, from.echoes + earlier, from, to) == due
+    expect last_before(paths, from.echoes + earlier, from, to)
+      == Reading { time: due - 1, echoes: from.echoes + dues.count(other => other < due) }
   }
 }

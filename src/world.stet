@@ -183,15 +183,15 @@ fn World.advance(edit self, limit: Micros) {
   end = min(end, trouble - 1)
 
   from = Reading { time: @now, echoes: traffic.echoes_by(@paths, @now) }
-  to = Reading { time: end, echoes: traffic.echoes_by(@paths, end) }
+  var to = Reading { time: end, echoes: traffic.echoes_by(@paths, end) }
   quiet = @noise.quiet_run(to.echoes - from.echoes)
   if from.echoes + quiet < to.echoes {
-    trouble = traffic.time_past(@paths, from.echoes + quiet, from, to)
-    end = trouble - 1
+    to = traffic.last_before(@paths, from.echoes + quiet, from, to)
+    trouble = to.time + 1
   }
 
   seen = @station.milestones
-  @glide(end)
+  @glide(first_event, to.time, to.echoes - from.echoes)
   if @now + 1 == trouble <= limit and @station.milestones == seen { @handle(trouble) }
 }
 
@@ -209,13 +209,14 @@ inline fn World.next_event(self) -> Micros {
 }
 
 // Moves the clock to `end`, or to a milestone before that, through a time in which no echo is
-// garbled. The echoes that the station isn't watching for are only counted.
+// garbled. `echoes` come home by `end`, and those that the station isn't watching for are only
+// counted.
 //
 // The spares are sent after all of the echoes have been heard. That's the same as doing both in
 // order, so long as none could be home again by `end`.
-fn World.glide(edit self, end: Micros) {
+fn World.glide(edit self, first_event: Micros, end: Micros, echoes: Int) {
   seen = @station.milestones
-  dial = Dial(min(@next_event() - 1, end))
+  dial = Dial(min(first_event - 1, end))
   var stop = end, dropped = 0
   loop {
     (berth, turn) = @station.watched.first()
@@ -232,7 +233,12 @@ fn World.glide(edit self, end: Micros) {
 
   if @station.listening_since() is some(power_on) { @deliver_first_echoes(power_on, stop, dial) }
 
-  caught = traffic.echoes_by(@paths, stop) - traffic.echoes_by(@paths, @now) + dropped
+  caught = if stop == end {
+    echoes
+  } else {
+    traffic.echoes_by(@paths, stop) - traffic.echoes_by(@paths, @now) + dropped
+  }
+
   @tally.caught += caught
   @noise.pass(caught)
   @finish(stop)
