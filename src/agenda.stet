@@ -10,6 +10,12 @@ pub type Agenda { lanes: [Lane; body_count] = [Lane {}; body_count] }
 
 pub fn Agenda.new() -> Agenda { Agenda {} }
 
+pub fn Agenda.clear(edit self) {
+  for edit lane in @lanes {
+    if lane.turn != never_due { lane = Lane {} }
+  }
+}
+
 pub inline fn Agenda.has(self, berth: Berth) -> Bool {
   @lanes[Int(berth.body)].slots.has(berth.slot)
 }

@@ -42,26 +42,48 @@ pub data Label { version: Version, name: Name, size: u32 }
 // An empty file has one block, or nothing would carry its name.
 pub fn block_count(file_size: Int) -> Int { max(file_size.ceil_div(block_size), 1) }
 
-// The frames for all of the blocks of one write. They never change, so each has the right checksum.
-pub type Batch { bytes: List<u8> }
+pub type FrameId = u32
 
-// `berths` has those of the first block's copies, then the second's, and so on.
-pub fn encode(label: Label, contents: [u8], berths: [Berth]) -> Batch {
-  require contents.size == label.size, berths.size % block_count(contents.size) == 0
+// Frames, end to end. Only `encode` writes one, so each has the right checksum.
+pub type Pool { bytes: List<u8> = [], vacancies: List<FrameId> = [] }
 
-  blocks = block_count(contents.size)
-  copies = berths.size / blocks
-  var bytes = List.filled(blocks * frame_size, u8(0))
-  for index in 0..blocks {
-    block = contents[index * block_size..].first_items(block_size)
-    seats = berths[index * copies..][..copies]
-    encode_block(edit bytes[index * frame_size..][..frame_size], label, u16(index), seats, block)
+pub fn Pool.new() -> Pool { Pool {} }
+
+// Adds the frame for one block of a file that has these contents.
+pub fn Pool.encode(
+  edit self,
+  label: Label,
+  contents: [u8],
+  index: u16,
+  berths: [Berth],
+) -> FrameId {
+  require contents.size == label.size, index < block_count(contents.size)
+
+  var bytes = [u8(0); frame_size]
+  encode(
+    edit bytes,
+    label,
+    index,
+    berths,
+    contents[Int(index) * block_size..].first_items(block_size),
+  )
+  if @vacancies.pop() is some(id) {
+    @bytes[Int(id) * frame_size..][..frame_size].copy_from(bytes)
+    return id
   }
 
-  Batch { bytes }
+  @bytes.extend(bytes)
+  FrameId(@bytes.size / frame_size - 1)
 }
 
-fn encode_block(edit bytes: [u8], label: Label, index: u16, berths: [Berth], block: [u8]) {
+pub fn Pool.free(edit self, id: FrameId) { @vacancies.push(id) }
+
+pub inline fn Pool.frame(self, id: FrameId) -> Intact {
+  Intact { bytes: @bytes[Int(id) * frame_size..][..frame_size] }
+}
+
+// `bytes` starts as zeros.
+fn encode(edit bytes: [u8], label: Label, index: u16, berths: [Berth], block: [u8]) {
   require bytes.size == frame_size, 1 <= berths.size <= max_copies, block.size <= block_size
 
   bytes.store_le64(version_at, label.version)
@@ -80,15 +102,7 @@ fn encode_block(edit bytes: [u8], label: Label, index: u16, berths: [Berth], blo
   bytes.store_le64(checksum_at, crc.crc64(0, bytes[..checksum_at]))
 }
 
-pub fn Batch.size(self) -> Int { @bytes.size / frame_size }
-
-pub fn Batch.copy_count(self) -> Int { @size() * @frame(0).copy_count() }
-
-pub inline fn Batch.frame(self, index: Int) -> Intact {
-  Intact { bytes: @bytes[index * frame_size..][..frame_size] }
-}
-
-// A frame whose checksum is right. Only a Batch or `verify` gives one, and there's no other way to
+// A frame whose checksum is right. Only a Pool or `verify` gives one, and there's no other way to
 // read a frame's fields. The sky has accidents but no forgers, so `encode` wrote these fields.
 pub type Intact { pub readonly bytes: [u8] } where bytes.size == frame_size
 

@@ -1,6 +1,8 @@
 fn sample() -> List<u8> {
   berths = [Berth { body: :thule, slot: 0x0102 }, Berth { body: :pip, slot: 7 }]
-  encode(Label { version: 9, name: "ab", size: 2 }, "hi", berths).frame(0).bytes
+  var pool = Pool()
+  id = pool.encode(Label { version: 9, name: "ab", size: 2 }, "hi", 0, berths)
+  pool.frame(id).bytes
 }
 
 test "the format, worked by hand" {
@@ -24,11 +26,13 @@ test "a file's frames give back its label, berths and contents" (
   contents = List.filled_by(size, i => u8(i % 251))
   label = Label { version, name, size: u32(size) }
   var joined = List<u8>()
-  batch = encode(label, contents, List.filled(block_count(size), berths).flatten())
+  var pool = Pool()
   for index in 0..block_count(size) {
-    intact = verify(batch.frame(index).bytes) else panic("a new frame is intact")
+    id = pool.encode(label, contents, u16(index), berths)
+    intact = verify(pool.frame(id).bytes) else panic("a new frame is intact")
     expect intact.label() == label and intact.index() == index and intact.berths() == berths
     joined.extend(intact.block())
+    if index == 1 { pool.free(id) }  // The next frame takes its place.
   }
 
   expect joined == contents

@@ -27,7 +27,7 @@ inline fn is_suspect(draw: u64, chance: Chance) -> Bool {
 }
 
 // Moves `from` past the first suspect and returns that, or moves it to `end` if there is none.
-pub inline fn first_suspect(edit from: Mark, end: Int, chance: Chance) -> Mark? {
+pub fn first_suspect(edit from: Mark, end: Int, chance: Chance) -> Mark? {
   var rng = from.rng
   for position in from.position..end {
     before = rng

@@ -5,7 +5,7 @@ import ./clock { Micros, second }
 import ./endurance { endurance, worst_endurance }
 import ./frame { Version, max_copies }
 import ./sky { Berth, Body, Dial, body_count, longest_trip }
-import ./store { Stored }
+import ./store { Batch }
 import ./world { World }
 
 // A chart has a bar for each starting time. A bar of 0 is no cut at all, and one of `full_bar` is a
@@ -31,16 +31,16 @@ pub data Outlook {
 pub fn survey(world: World, add: fn(Str, Outlook)) {
   dial = Dial(world.now)
   batches = world.store.batches
-  outlooks = parallel.map(batches, place => assess(try place, world, dial))
-  for at, place in batches {
-    if place is some(stored) and outlooks[at] is some(outlook) {
-      add(stored.batch.frame(0).name(), outlook)
+  outlooks = parallel.map(batches, batch => assess(batch, world, dial))
+  for at, batch in batches {
+    if outlooks[at] is some(outlook) {
+      add(world.store.pool.frame(batch.frames[0]).name(), outlook)
     }
   }
 }
 
-simd fn assess(stored: Stored, world: World, dial: Dial) -> Outlook? {
-  version = stored.batch.frame(0).version()
+simd fn assess(batch: Batch, world: World, dial: Dial) -> Outlook? {
+  version = batch.version
   is_listening = world.station.is_listening()
   entry = world.station.directory.entry(version)
   if entry?.is_retired() else (not is_listening) { return none }
@@ -48,14 +48,14 @@ simd fn assess(stored: Stored, world: World, dial: Dial) -> Outlook? {
   var outlook = Outlook {
     version,
     echo_count: 0,
-    any_time: stored.guarantee,
+    any_time: batch.guarantee,
     right_now: longest_trip,
     chart: [full_bar; 48],
   }
 
   var intact = [Berth { body: :pip, slot: 0 }; max_copies], last_shapes: u64? = none
-  for index in 0..stored.batch.size() {
-    block = stored.batch.frame(index)
+  for index, id in batch.frames {
+    block = world.store.pool.frame(id)
     var count = 0, shapes: u64 = 0
     for number in 0..block.copy_count() {
       berth = block.berth(number)

@@ -5,10 +5,26 @@
 // nearer body, but shifted by half a step, which keeps them clear of the farthest copy's arrival.
 import ./clock { Micros }
 import ./frame { max_copies }
-import ./sky { Berth, BerthTable, BlockId, Body, body_count }
+import ./sky { Berth, BerthTable, Body, body_count }
 
 // The body for each copy of a file's blocks. A body may be named more than once.
 pub type Route = List<Body> where 1 <= it.size <= max_copies
+
+// One block of the file that's at some position in the directory. This fits in 32 bits, since a
+// file has no more blocks than a path has slots, and there are no more files than berths.
+pub type BlockId { bits: u32 }
+
+const block_limit = 1 << 15
+
+pub inline fn BlockId.new(file: Int, index: Int) -> BlockId {
+  require 0 <= index < block_limit
+
+  BlockId { bits: u32(file * block_limit + index) }
+}
+
+pub inline fn BlockId.file(self) -> Int { @bits / block_limit }
+
+pub inline fn BlockId.index(self) -> Int { @bits % block_limit }
 
 pub data Shortage { body: Body, needed: Int, free: Int }
 
@@ -27,7 +43,10 @@ pub type Seating {
 pub fn Seating.new() -> Seating { Seating {} }
 
 pub fn Seating.clear(edit self) {
-  @states.fill(0)
+  for body in Body.all {
+    if @booked_on[Int(body)] > 0 { @states.on(body).fill(0) }
+  }
+
   @booked_on = [0; body_count]
 }
 

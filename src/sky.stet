@@ -110,22 +110,6 @@ pub inline fn Dial.wait_for(self, berth: Berth) -> Micros {
 
 pub inline fn Dial.next_turn(self, berth: Berth) -> Micros { @now + @wait_for(berth) }
 
-// One block of the file that's at some position in a list. This fits in 32 bits, since a file has
-// no more blocks than a path has slots, and there are no more files than berths.
-pub type BlockId { bits: u32 }
-
-const block_limit = 1 << 15
-
-pub inline fn BlockId.new(file: Int, index: Int) -> BlockId {
-  require 0 <= index < block_limit
-
-  BlockId { bits: u32(file * block_limit + index) }
-}
-
-pub inline fn BlockId.file(self) -> Int { @bits / block_limit }
-
-pub inline fn BlockId.index(self) -> Int { @bits % block_limit }
-
 // A value for every berth in the sky.
 pub type BerthTable<T> { values: List<T> }
 
@@ -141,11 +125,9 @@ pub inline fn BerthTable.at(self, berth: Berth) -> edit T {
 }
 
 // Returns the values for one path, by slot.
-pub fn BerthTable.on(self, body: Body) -> [T] {
+pub fn BerthTable.on(self, body: Body) -> edit [T] {
   @values[first_berths[Int(body)]..first_berths[Int(body) + 1]]
 }
-
-pub fn BerthTable.fill<T: Plain>(edit self, value: T) { @values.fill(value) }
 
 expect Body.all.map(body => body.slot_count()) == [20_000, 15_000, 15_000, 12_000, 12_000]
 expect Berth { body: :pip, slot: 4 }.next_turn(999) == 1000

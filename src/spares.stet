@@ -14,6 +14,12 @@ pub type Spares {
 
 pub fn Spares.new() -> Spares { Spares {} }
 
+pub fn Spares.clear(edit self) {
+  @queued.clear()
+  @held_over.clear()
+  @last_turn = 0
+}
+
 pub fn Spares.next_turn(self) -> Micros { @queued.first_turn() }
 
 pub fn Spares.has(self, berth: Berth) -> Bool {

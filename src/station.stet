@@ -7,10 +7,10 @@ import ./agenda { Agenda }
 import ./clock { Micros, never_due }
 import ./directory { Directory, Entry, EntryId }
 import ./events { Event }
-import ./frame { Batch, Intact, Label, Name, Version }
+import ./frame { Intact, Label, Name, Version }
 import ./reading { Reading }
-import ./seating { Route, Seating, Shortage, aloft, covered, maiden }
-import ./sky { Berth, BlockId, Dial, longest_trip }
+import ./seating { BlockId, Route, Seating, Shortage, aloft, covered, maiden }
+import ./sky { Berth, Dial, longest_trip }
 import ./slots { each_bit }
 import ./spares { Spares }
 
@@ -42,9 +42,9 @@ pub fn Station.restart(edit self, now: Micros) {
   @replaced = 0
   @directory.clear()
   @seating.clear()
-  @spares = Spares()
+  @spares.clear()
   @reading = none
-  @watched = Agenda()
+  @watched.clear()
   @milestones = 0
 }
 
@@ -279,16 +279,16 @@ pub fn Station.shortage(self, route: Route, file_size: Int) -> Shortage? {
   @seating.shortage(route, frame.block_count(file_size))
 }
 
-// A write that has begun. Its last copy leaves at `ends`.
-pub data Launch { version: Version, ends: Micros, frames: Batch }
+// A write that has begun. It has its berths block by block, and its last copy leaves at `ends`.
+pub data Launch { label: Label, berths: List<Berth>, ends: Micros }
 
 // Makes a spare for each copy of each block. There must be room, and no other write at this time.
-pub fn Station.launch(edit self, now: Micros, name: Name, contents: [u8], route: Route) -> Launch {
+pub fn Station.launch(edit self, now: Micros, name: Name, size: Int, route: Route) -> Launch {
   require not @is_listening()
 
-  label = Label { version: u64(now), name, size: u32(contents.size) }
+  label = Label { version: u64(now), name, size: u32(size) }
   id = @directory.add(label, route.size)
-  blocks = frame.block_count(contents.size)
+  blocks = frame.block_count(size)
   plan = @seating.book_file(id, blocks, route, now)
   for index in 0..blocks {
     @directory.at(id).place(index, number => plan[index * route.size + number])
@@ -301,7 +301,7 @@ pub fn Station.launch(edit self, now: Micros, name: Name, contents: [u8], route:
     ends = max(ends, dial.next_turn(berth))
   }
 
-  Launch { version: label.version, ends, frames: frame.encode(label, contents, plan) }
+  Launch { label, berths: plan, ends }
 }
 
 pub fn Station.begin_read(edit self, name: Str, now: Micros) {

@@ -3,54 +3,49 @@
 // path says which berths have an echo, and the station which have a spare.
 import ./clock { Micros }
 import ./endurance { worst_endurance }
-import ./frame { Batch, Intact, Version, max_copies }
-import ./sky { Berth, BerthTable, BlockId, longest_trip }
+import ./frame { FrameId, Intact, Label, Pool, Version }
+import ./sky { Berth, BerthTable, longest_trip }
 
-// `guarantee` is the longest cut that all of the blocks outlast, while they have every copy.
-pub data Stored { batch: Batch, guarantee: Micros }
+// The frames of one write, by block. `guarantee` is the longest cut that all of the blocks outlast,
+// while they have every copy.
+pub data Batch { version: Version, frames: List<FrameId>, guarantee: Micros }
 
 pub type Store {
-  pub readonly batches: List<Stored?> = [],
-  vacancies: List<Int> = [],  // where `batches` has none
-  frames: BerthTable<BlockId> = BerthTable(BlockId(0, 0)),
+  pub readonly pool: Pool = Pool(),
+  pub readonly batches: List<Batch> = [],
+  by_berth: BerthTable<FrameId> = BerthTable(0),
   pub readonly copy_count: Int = 0,
 }
 
 pub fn Store.new() -> Store { Store {} }
 
-// Takes over the berths that the frames name, in which there mustn't be any echoes or spares.
-pub fn Store.add(edit self, take batch: Batch) {
-  position = @vacancies.pop() else @batches.size
-  var guarantee = longest_trip, berths = [Berth { body: :pip, slot: 0 }; max_copies]
-  for index in 0..batch.size() {
-    block = batch.frame(index)
-    for number in 0..block.copy_count() {
-      berths[number] = block.berth(number)
-      @frames.at(berths[number]) = BlockId(position, index)
-    }
+// `berths` has those of the first block's copies, then the second's, and so on. There mustn't be
+// any echoes or spares of another write in them.
+pub fn Store.add(edit self, label: Label, contents: [u8], berths: [Berth]) {
+  blocks = frame.block_count(contents.size)
+  copies = berths.size / blocks
+  var guarantee = longest_trip
+  frames = List.filled_by(blocks, index => {
+    own = berths[index * copies..][..copies]
+    id = @pool.encode(label, contents, u16(index), own)
+    for berth in own { @by_berth.at(berth) = id }
+    guarantee = min(guarantee, worst_endurance(own))
+    id
+  })
 
-    guarantee = min(guarantee, worst_endurance(berths[..block.copy_count()]))
-  }
-
-  @copy_count += batch.copy_count()
-  if position == @batches.size { @batches.push(none) }
-  @batches[position] = Stored { batch, guarantee }
+  @batches.push(Batch { version: label.version, frames, guarantee })
+  @copy_count += berths.size
 }
 
 // Returns the frame of the echo or the spare in this berth.
-pub inline fn Store.frame(self, berth: Berth) -> Intact {
-  block = @frames.at(berth)
-  stored = @batches[block.file()] else panic("a batch is kept while it has echoes or spares")
-  stored.batch.frame(block.index())
-}
+pub inline fn Store.frame(self, berth: Berth) -> Intact { @pool.frame(@by_berth.at(berth)) }
 
 // Frees the frames of all other versions, which mustn't have any echoes or spares.
 pub fn Store.retain(edit self, is_needed: fn(Version) -> Bool) {
-  for position, edit place in @batches {
-    if place is some(stored) and not is_needed(stored.batch.frame(0).version()) {
-      @copy_count -= stored.batch.copy_count()
-      @vacancies.push(position)
-      place = none
-    }
+  for at in reverse 0..@batches.size {
+    if is_needed(@batches[at].version) { continue }
+    frames = @batches.swap_remove(at).frames
+    @copy_count -= frames.size * @pool.frame(frames[0]).copy_count()
+    for id in reverse frames { @pool.free(id) }
   }
 }

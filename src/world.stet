@@ -9,7 +9,7 @@ import ./noise { Noise }
 import ./path { Path }
 import ./seating { Route, Shortage }
 import ./sky { Berth, Body, Dial, body_count, shortest_trip }
-import ./station { Answer, Launch, Station }
+import ./station { Answer, Station }
 import ./store { Store }
 import ./traffic { Reading }
 
@@ -51,12 +51,12 @@ pub fn World.write(edit self, name: Name, contents: [u8], route: Route) {
 
   // Looking for dead frames takes a while, so it waits until they're a fair share of the store.
   if (@store.copy_count - @station.booked_count()) * 32 > @store.copy_count { @free_dead_frames() }
-  Launch { version, ends, frames } = take @station.launch(@now, name, contents, route)
-  @store.add(frames)
-  @run_until(ends)
+  launch = @station.launch(@now, name, contents.size, route)
+  @store.add(launch.label, contents, launch.berths)
+  @run_until(launch.ends)
 
   // The new version can't have been lost yet, since none of its farthest copies is home.
-  @drain(@station.directory.versions(name).filter(other => other != version))
+  @drain(@station.directory.versions(name).filter(version => version != launch.label.version))
 }
 
 // Once the station has heard everything, a version that it doesn't know has nothing in flight.
