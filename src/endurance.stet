@@ -6,12 +6,21 @@ import ./sky { Berth, Dial }
 // The longest cut from the dial's time that a block outlasts, if it has copies in these berths.
 pub inline fn endurance(berths: [Berth], dial: Dial) -> Micros {
   // Some copy comes home after a cut of this length, and none after a longer one.
-  tested claim berths.is_empty()
-    or any berth in berths { berth.next_turn(dial.now) == dial.now + result }
-  tested claim every berth in berths { berth.next_turn(dial.now) <= dial.now + result }
+  claim berths.is_empty() or any berth in berths { berth.next_turn(dial.now) == dial.now + result }
+  claim every berth in berths { berth.next_turn(dial.now) <= dial.now + result }
 
   var longest = 0
-  for berth in berths { longest = max(longest, dial.wait_for(berth)) }
+  for at, berth in berths {
+    invariant every done in berths[..at] { done.next_turn(dial.now) <= dial.now + longest }
+    invariant if at == 0 {
+      longest == 0
+    } else {
+      any done in berths[..at] { done.next_turn(dial.now) == dial.now + longest }
+    }
+
+    longest = max(longest, dial.wait_for(berth))
+  }
+
   longest
 }
 

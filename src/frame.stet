@@ -85,6 +85,7 @@ pub inline fn Pool.frame(self, id: FrameId) -> Intact {
 // `bytes` starts as zeros.
 fn encode(edit bytes: [u8], label: Label, index: u16, berths: [Berth], block: [u8]) {
   require bytes.size == frame_size, 1 <= berths.size <= max_copies, block.size <= block_size
+  claim has_right_checksum(bytes)
 
   bytes.store_le64(version_at, label.version)
   bytes.store_le32(file_size_at, label.size)

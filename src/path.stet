@@ -11,7 +11,7 @@ pub type Path {
   garbled_until: Micros = -1,
 }
   // The bytes in flight never exceed the delay times the bandwidth.
-  tested claim @echoes.size * frame_size * second <= @body.round_trip * @body.bytes_per_second
+  claim @echoes.size * frame_size * second <= @body.round_trip * @body.bytes_per_second
 
 pub fn Path.new(body: Body) -> Path { Path { body } }
 
@@ -33,6 +33,8 @@ pub fn Path.drop(edit self, slot: u16) { @echoes.remove(slot) }
 
 // Returns when the first echo after `now` comes home.
 pub fn Path.next_due(self, now: Micros) -> Micros? {
+  claim if result is some(due) { now < due <= now + @body.round_trip }
+
   slot = try @echoes.members.next_from(@body.berth_at(now).slot + 1)
   Berth { body: @body, slot: u16(slot) }.next_turn(now)
 }

@@ -36,13 +36,13 @@ claim every body: Body {
 
 // How long one frame takes to transmit.
 pub inline fn Body.slot_time(self) -> Micros {
-  tested claim result * @bytes_per_second == frame_size * second
+  claim result * @bytes_per_second == frame_size * second
 
   slot_times[Int(self)]
 }
 
 pub inline fn Body.slot_count(self) -> Int {
-  tested claim result * @slot_time() == @round_trip
+  claim result * @slot_time() == @round_trip
 
   slot_counts[Int(self)]
 }
@@ -90,11 +90,11 @@ pub fn Berth.next_turn(self, now: Micros) -> Micros {
 
 // Where the timetable stands at one time. This finds many turns without a division for each.
 pub type Dial { pub readonly now: Micros, into_trip: [u32; body_count] }
-  tested claim @now >= 0
-  tested claim every body: Body { @into_trip[Int(body)] == @now % body.round_trip }
+  claim 0 <= @now <= Int.max_value() - longest_trip
+  claim every body: Body { @into_trip[Int(body)] == @now % body.round_trip }
 
 pub inline fn Dial.new(now: Micros) -> Dial {
-  require now >= 0
+  require 0 <= now <= Int.max_value() - longest_trip
 
   into_cycle = u32(now % longest_trip)
   Dial { now, into_trip: by_body(body => into_cycle % u32(body.round_trip)) }
@@ -103,6 +103,7 @@ pub inline fn Dial.new(now: Micros) -> Dial {
 // Returns how long it is until the berth's next turn.
 pub inline fn Dial.wait_for(self, berth: Berth) -> Micros {
   require berth.first_turn() < berth.body.round_trip
+  claim @now + result == berth.next_turn(@now)
 
   wait = berth.first_turn() - @into_trip[Int(berth.body)]
   wait + if wait > 0 { 0 } else { berth.body.round_trip }

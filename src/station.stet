@@ -9,7 +9,7 @@ import ./directory { Directory, Entry, EntryId }
 import ./events { Event }
 import ./frame { Intact, Label, Name, Version }
 import ./reading { Reading }
-import ./seating { BlockId, Route, Seating, Shortage, aloft, covered, maiden }
+import ./seating { BlockId, Route, Seating, Shortage, aloft, booked, covered, maiden }
 import ./sky { Berth, Dial, longest_trip }
 import ./slots { each_bit }
 import ./spares { Spares }
@@ -98,7 +98,8 @@ pub inline fn Station.hear_first(
   dial: Dial,
   is_coming: fn(Berth) -> Bool,
 ) {
-  if @seating.has(came_in, seating.booked) { return @seating.set(came_in, aloft) }
+  if @seating.has(came_in, booked) { return @seating.set(came_in, aloft) }
+  if not @is_listening() { panic("every echo has a seat") }
   block = BlockId(@directory.find_or_add(echo), echo.index())
   edit entry = @directory.at(block.file())
   var passed: u64 = 0

@@ -29,10 +29,10 @@ inline fn count_on(paths: [Path; body_count], body: Body, time: Micros) -> Int {
 }
 
 // A time, and what `echoes_by` gives for it.
-pub data Reading { time: Micros, echoes: Int }
+pub data Count { time: Micros, echoes: Int }
 
 // Returns the last time at which `echoes_by` isn't over `echoes`, which is between these two.
-pub fn last_before(paths: [Path; body_count], echoes: Int, from: Reading, to: Reading) -> Reading {
+pub fn last_before(paths: [Path; body_count], echoes: Int, from: Count, to: Count) -> Count {
   require from.echoes <= echoes < to.echoes
 
   // Echoes come at a fairly even rate, so a few guesses from that get close, and halving finishes.
@@ -48,5 +48,5 @@ pub fn last_before(paths: [Path; body_count], echoes: Int, from: Reading, to: Re
     if short_by < 0 { high = guess } else { (low, at_low) = (guess, echoes - short_by) }
   }
 
-  Reading { time: high * tick - 1, echoes: at_low }
+  Count { time: high * tick - 1, echoes: at_low }
 }

@@ -8,11 +8,11 @@ test "echoes are counted and found as if each were listed" (copies: List<(Body, 
     for due in berth.next_turn(start)..=end by berth.body.round_trip { dues.push(due) }
   }
 
-  from = Reading { time: start, echoes: echoes_by(paths, start) }
-  to = Reading { time: end, echoes: echoes_by(paths, end) }
+  from = Count { time: start, echoes: echoes_by(paths, start) }
+  to = Count { time: end, echoes: echoes_by(paths, end) }
   expect to.echoes - from.echoes == dues.size
   for earlier, due in dues.sorted() {
     expect last_before(paths, from.echoes + earlier, from, to)
-      == Reading { time: due - 1, echoes: from.echoes + dues.count(other => other < due) }
+      == Count { time: due - 1, echoes: from.echoes + dues.count(other => other < due) }
   }
 }

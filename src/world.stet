@@ -11,7 +11,7 @@ import ./seating { Route, Shortage }
 import ./sky { Berth, Body, Dial, body_count, shortest_trip }
 import ./station { Answer, Station }
 import ./store { Store }
-import ./traffic { Reading }
+import ./traffic { Count }
 
 pub data Tally { caught: Int = 0, garbled: Int = 0, missed: Int = 0, replaced: Int = 0 }
 
@@ -182,8 +182,8 @@ fn World.advance(edit self, limit: Micros) {
 
   end = min(end, trouble - 1)
 
-  from = Reading { time: @now, echoes: traffic.echoes_by(@paths, @now) }
-  var to = Reading { time: end, echoes: traffic.echoes_by(@paths, end) }
+  from = Count { time: @now, echoes: traffic.echoes_by(@paths, @now) }
+  var to = Count { time: end, echoes: traffic.echoes_by(@paths, end) }
   quiet = @noise.quiet_run(to.echoes - from.echoes)
   if from.echoes + quiet < to.echoes {
     to = traffic.last_before(@paths, from.echoes + quiet, from, to)
