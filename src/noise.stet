@@ -5,6 +5,9 @@
 import random { Rng }
 import ./lookahead { Chance, Findings, Mark, Search, max_sweep_chance, million, sweep_size }
 
+// The search keeps no further ahead than this, so that its suspects take little memory. It always
+// has enough sweeps to share among a few cores.
+const min_sweeps = 4
 const max_sweeps = 48
 const max_suspects = 2000
 
@@ -54,11 +57,14 @@ fn Noise.search(edit self, end: Int) {
   }
 }
 
-// Returns a search of about this many draws. It's kept small enough that its suspects take little
-// memory.
+fn Noise.max_lead(self) -> Int {
+  (max_suspects * million / @chance).clamp(min_sweeps * sweep_size, max_sweeps * sweep_size)
+}
+
+// Returns a search of about this many draws, if that isn't too many.
 fn Noise.next_search(self, draws: Int) -> Search {
-  most = (max_suspects * million / @chance / sweep_size).clamp(4, max_sweeps)
-  Search { chance: @chance, start: @searched, sweeps: draws.ceil_div(sweep_size).clamp(1, most) }
+  sweeps = draws.clamp(1, @max_lead()).ceil_div(sweep_size)
+  Search { chance: @chance, start: @searched, sweeps }
 }
 
 // Returns a search that's worth running alongside the next commands. It guesses what they'll need
@@ -69,9 +75,9 @@ pub fn Noise.plan_search(edit self) -> Search? {
 
   // Commands that ran out of draws would repeat the search for themselves, so some are kept in
   // hand.
-  reserve = min(3 * used, max_sweeps * sweep_size)
+  reserve = min(3 * used, @max_lead())
   if @searched.position - @position < reserve / 2 { @add_findings(@next_search(reserve).run()) }
-  missing = @position + reserve + used - @searched.position
+  missing = @position + reserve + min(used, reserve) - @searched.position
   if missing > 0 { @next_search(min(missing, used + used / 4)) } else { none }
 }
 

@@ -34,6 +34,20 @@ test "a file's versions are listed in the order that they came home" {
   expect_same("{start}cut 200ms in 9s\nfill a 13015\nwait 11.5s\nlist", 0)
 }
 
+test "a crowded sky, whose static is searched alongside the commands" {
+  set_time_limit(120s)
+  var source = "fill a 300kB\nfill b 100kB via pip pip tallow\nfill c 50kB\nstatic 0.05%\n"
+  for round in 1..=3 {
+    source.add("wait 9m\ncut {round}s\nread a\nfill c 40kB\noutlast\n")
+  }
+
+  commands = script.parse(source)
+  var fast = Narrator(1), slow = plain.Narrator(1), output = List<u8>(), expected = ""
+  for batch in commands.chunks(5) { expect fast.run_some(batch, edit output) == batch.size }
+  for command in commands { expected.add(slow.run(command)) }
+  expect output.utf8() == expected and fast.summary() == slow.summary()
+}
+
 fn any_body() -> Str { sim.one_of(Body.all).name }
 
 // Most times are multiples of a slot, so that echoes often arrive just as a command or a cut ends.

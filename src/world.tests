@@ -53,6 +53,21 @@ test "an empty sky takes no work" {
   expect world.now == 1_000_000 * hour
 }
 
+test "a calm sky takes no work either, and every echo is counted" {
+  var world = World()
+  world.write("a", pattern(512), usual)
+  before = world.tally.caught
+  world.wait(800_000_000 * hour)
+  expect world.tally.caught - before == 800_000_000 * 15 * 2 * (48 + 2 + 1)
+  expect world.read("a") == :contents(pattern(512))
+}
+
+test "the frames of overwritten files are freed" {
+  var world = World()
+  for _ in 0..20 { world.write("a", pattern(1000), usual) }
+  expect world.store.batches.size == 2
+}
+
 test "an overwrite leaves no echo of the old version" {
   var world = World()
   world.write("a", pattern(1000), usual)

@@ -27,6 +27,8 @@ awk '
   }
 ' > script
 
-timeout 60 "$PROGRAM" script > out
-tail -n 1 out
-test "$(cksum < out)" = "2229011386 1956679"
+# The answers mustn't depend on how many cores search the static.
+for cores in 1 2 4; do
+  STET_CORES=$cores timeout 60 "$PROGRAM" script > out
+  test "$(cksum < out)" = "2229011386 1956679"
+done

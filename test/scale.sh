@@ -1,5 +1,5 @@
 #!/bin/sh
-# Runs millions of echoes through the built program, $PROGRAM. Each run takes about two seconds.
+# Runs millions of echoes through the built program, $PROGRAM.
 set -eu
 
 # Runs the file `script`, and checks that this many files were written and all read back the same.
