@@ -3,7 +3,6 @@
 // The path to a body and back is a delay line. Its round trip is divided into slots, each as long
 // as one frame takes to transmit. An echo is sent out again the moment it's caught, so it keeps its
 // slot for life, and that slot's turn comes once in every round trip.
-import arrays
 import ./clock { Micros, second }
 
 // The bytes in one transmission. frame.stet has the layout.
@@ -22,7 +21,7 @@ pub table Body | kind: Str | round_trip: Micros | bytes_per_second: Int {
 pub const body_count = Body.all.size
 
 pub inline fn by_body<T: Copy>(f: fn(Body) -> T) -> [T; body_count] {
-  arrays.map([0, 1, 2, 3, 4], at => f(Body.all[at]))
+  [f(:pip), f(:tallow), f(:ochre), f(:vesper), f(:thule)]
 }
 
 pub const shortest_trip: Micros = Body.pip.round_trip
@@ -114,11 +113,10 @@ pub inline fn Dial.next_turn(self, berth: Berth) -> Micros { @now + @wait_for(be
 // A value for every berth in the sky.
 pub type BerthTable<T> { values: List<T> }
 
-const first_berths: [Int; 6] =
-  arrays.map([0, 1, 2, 3, 4, 5], count => Body.all[..count].sum(body => body.slot_count()))
+const first_berths = by_body(body => Body.all[..Int(body)].sum(nearer => nearer.slot_count()))
 
 pub fn BerthTable.new<T: Plain>(value: T) -> BerthTable<T> {
-  BerthTable { values: List.filled(first_berths[body_count], value) }
+  BerthTable { values: List.filled(Body.all.sum(body => body.slot_count()), value) }
 }
 
 pub inline fn BerthTable.at(self, berth: Berth) -> edit T {
@@ -127,7 +125,7 @@ pub inline fn BerthTable.at(self, berth: Berth) -> edit T {
 
 // Returns the values for one path, by slot.
 pub fn BerthTable.on(self, body: Body) -> edit [T] {
-  @values[first_berths[Int(body)]..first_berths[Int(body) + 1]]
+  @values[first_berths[Int(body)]..][..body.slot_count()]
 }
 
 expect Body.all.map(body => body.slot_count()) == [20_000, 15_000, 15_000, 12_000, 12_000]
