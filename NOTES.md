@@ -37,7 +37,8 @@
 - Cuts that overlap are one cut. A planned cut that's due after the script ends never happens.
 - The first power-on is under an empty sky. After each cut, reads, writes and deletes wait out the
   four minutes of listening, and a read keeps the blocks that it hears meanwhile.
-- If several whole versions return after a cut, the newest is kept.
+- If several whole versions return after a cut, the newest is kept. If that one is garbled but
+  won't come home until the listening is over, the older ones go with it, and `outlast` says "lost".
 - A file is lost as soon as one block has no copy left, and its other blocks are then cleared away.
   Reads say that it's lost until it's deleted or rewritten. So does a read after an interrupted first
   write or delete that left no whole version.

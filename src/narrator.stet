@@ -12,7 +12,7 @@ import ./seating { Route }
 import ./world { Interrupted, World, WriteFailure }
 
 pub type Narrator {
-  world: World,
+  pub readonly world: World,
   filler: random.Rng,
   // The files that should exist. This only tells "lost" from "no such file", and the station never
   // sees it.

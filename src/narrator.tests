@@ -66,3 +66,16 @@ test "one copy outlasts less and less, until it's home" {
   expect last_row("write a b via thule\nflare thule\noutlast") == "a lost lost"
   expect last_row("outlast") == "no files"
 }
+
+test "nothing is promised of an old version that a garbled new one is about to displace" {
+  // The power returns after 45 s, and the new version comes home 195 s later and is relayed.
+  start = "fill a 1\ncut 1us in 45s\nfill a 2 via thule\nwait 197.5s\nflare thule\n"
+  expect last_row("{start}outlast") == "a lost lost"
+  expect last_row("{start}wait 5m\nread a") == "can't read a: it's lost"
+}
+
+test "an old version is kept if the station learns in time that the new one is garbled" {
+  start = "fill a 1\ncut 1us in 45s\nfill a 2 via ochre\nwait 20s\nflare ochre\n"
+  expect last_row("{start}outlast").starts_with("a 2 60s")
+  expect last_row("{start}wait 4m\nread a").starts_with("read a: 1 byte,")
+}

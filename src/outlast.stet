@@ -33,10 +33,39 @@ pub fn survey(world: World, add: fn(Str, Outlook)) {
   batches = world.store.batches
   outlooks = parallel.map(batches, batch => assess(batch, world, dial))
   for at, batch in batches {
-    if outlooks[at] is some(outlook) {
-      add(world.store.pool.frame(batch.frames[0]).name(), outlook)
-    }
+    outlook = outlooks[at] else continue
+    name = world.store.pool.frame(batch.frames[0]).name()
+    if not will_be_displaced(name, batch.version, world, dial) { add(name, outlook) }
   }
+}
+
+// When it stops listening, the station keeps the newest version that seems whole. That one may be
+// garbled already, and then the older ones are lost with it.
+fn will_be_displaced(name: Str, version: Version, world: World, dial: Dial) -> Bool {
+  power_on = world.station.listening_since() else return false
+  world.station.directory.versions(name)
+    .any(other => other > version and will_seem_whole(other, power_on + longest_trip, world, dial))
+}
+
+// Whether the station will still know of a copy of each block at `time`.
+fn will_seem_whole(version: Version, time: Micros, world: World, dial: Dial) -> Bool {
+  entry = world.station.directory.entry(version) else return false
+  batch = world.store.batches.first_where(batch => batch.version == version)
+    else panic("a version that the station knows is stored")
+  for index, id in batch.frames {
+    block = world.store.pool.frame(id)
+    var has_copy = world.station.has_spare(entry, index)
+    for number in 0..block.copy_count() {
+      berth = block.berth(number)
+      path = world.paths[Int(berth.body)]
+      due = dial.next_turn(berth)
+      if path.has_echo(berth.slot) and (due > time or not path.is_garbled(due)) { has_copy = true }
+    }
+
+    if not has_copy { return false }
+  }
+
+  true
 }
 
 simd fn assess(batch: Batch, world: World, dial: Dial) -> Outlook? {

@@ -4,7 +4,7 @@ import sim
 import ./narrator { Narrator }
 import ./plain/narrator as plain
 import ./script
-import ./sky { Body }
+import ./stories { any_command, any_torn_overwrite }
 
 fn expect_same(source: Str, seed: u64) {
   var fast = Narrator(seed), slow = plain.Narrator(seed)
@@ -48,43 +48,15 @@ test "a crowded sky, whose static is searched alongside the commands" {
   expect output.utf8() == expected and fast.summary() == slow.summary()
 }
 
-fn any_body() -> Str { sim.one_of(Body.all).name }
-
-// Most times are multiples of a slot, so that echoes often arrive just as a command or a cut ends.
-fn any_time() -> Text {
-  match Sim.below(6) {
-    0 => "{1 + Sim.below(100_000)}us"
-    1 => "{10 * (1 + Sim.below(20))}ms"
-    2 | 3 => "{500 * (1 + Sim.below(30))}ms"
-    else => "{2500 * (1 + Sim.below(110))}ms"
-  }
-}
-
-fn any_fill(name: Str) -> Text {
-  size = Sim.below(sim.one_of([300, 3000]))
-  if Sim.below(4) == 0 { return "fill {name} {size}" }
-  route = List.filled_by(1 + Sim.below(sim.one_of([3, 8])), _ => any_body())
-  "fill {name} {size} via {route.join(" ")}"
-}
-
-fn any_command() -> Text {
-  name = sim.one_of(["a", "b", "ç", "日本"])
-  match Sim.below(20) {
-    0..=4 => any_fill(name)
-    5 | 6 => "read {name}"
-    7 => "delete {name}"
-    8..=10 => "wait {any_time()}"
-    11 | 12 => "cut {any_time()}"
-    13 | 14 => "cut {any_time()} in {any_time()}"
-    15 => "static {sim.one_of(["0", "0.01", "0.3", "2", "10", "50"])}%"
-    16 => "flare {any_body()}"
-    17 => "list\nsky"
-    else => "outlast"
-  }
-}
-
 test "generated scripts" (seed: u64) {
-  source = List.filled_by(40, _ => any_command()).join("\n") + "\nlist\noutlast\nwait 9m\nlist"
+  commands = List.filled_by(40, _ => any_command(sim.one_of(["a", "b", "ç", "日本"])))
+  source = commands.join("\n") + "\nlist\noutlast\nwait 9m\nlist"
+  trace(source)
+  expect_same(source, seed)
+}
+
+test "generated overwrites that are cut short" (seed: u64) {
+  source = List.filled_by(4, _ => "{any_torn_overwrite("a")}\noutlast\nlist\n").join("")
   trace(source)
   expect_same(source, seed)
 }

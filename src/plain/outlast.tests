@@ -49,8 +49,10 @@ fn Flock.weakest(self, measure: fn([Berth]) -> Micros) -> Micros {
 // bound to be, is left out.
 pub fn survey(world: World) -> Map<Text, Flock> {
   var by_name = Map<Text, Flock>()
-  for version, flock in flocks_in_flight(world) {
+  flocks = flocks_in_flight(world)
+  for version, flock in flocks {
     if not will_be_whole(flock, world) { continue }
+    if flocks.any((_, other) => displaces(other, flock, world)) { continue }
     if by_name.get(flock.label.name) is some(other) and other.label.version > version { continue }
     by_name[flock.label.name] = flock
   }
@@ -95,4 +97,25 @@ fn will_be_whole(flock: Flock, world: World) -> Bool {
   }
 
   true
+}
+
+// Whether the station will choose `newer` when it stops listening. It takes a garbled echo for a
+// copy until that comes home.
+fn displaces(newer: Flock, flock: Flock, world: World) -> Bool {
+  until = world.station.listening_until() else return false
+  if newer.label.name != flock.label.name or newer.label.version <= flock.label.version {
+    return false
+  }
+
+  var hopeful = copy newer
+  for path in world.paths {
+    for echo in path.echoes {
+      sent = frame.verify(echo.frame) else panic("only intact frames are sent")
+      if sent.version() == newer.label.version and echo.due > until {
+        hopeful.blocks[sent.index()].push(path.body.berth_at(echo.due))
+      }
+    }
+  }
+
+  will_be_whole(hopeful, world)
 }

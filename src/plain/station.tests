@@ -41,6 +41,10 @@ pub fn Station.after_cut(now: Micros) -> Station {
 
 pub fn Station.is_listening(self) -> Bool { @phase is :listening(_) }
 
+pub fn Station.listening_until(self) -> Micros? {
+  if @phase is :listening(until) { until } else { none }
+}
+
 // Handles an echo, and returns whether to send it out again.
 pub fn Station.hear(
   edit self,

@@ -1,0 +1,43 @@
+// Generates scripts, for other tests.
+import sim
+import ./sky { Body }
+
+pub fn any_body() -> Str { sim.one_of(Body.all).name }
+
+// Most times are multiples of a slot, so that echoes often arrive just as a command or a cut ends.
+pub fn any_time() -> Text {
+  match Sim.below(6) {
+    0 => "{1 + Sim.below(100_000)}us"
+    1 => "{10 * (1 + Sim.below(20))}ms"
+    2 | 3 => "{500 * (1 + Sim.below(30))}ms"
+    else => "{2500 * (1 + Sim.below(110))}ms"
+  }
+}
+
+pub fn any_fill(name: Str) -> Text {
+  size = Sim.below(sim.one_of([300, 3000]))
+  if Sim.below(4) == 0 { return "fill {name} {size}" }
+  route = List.filled_by(1 + Sim.below(sim.one_of([3, 8])), _ => any_body())
+  "fill {name} {size} via {route.join(" ")}"
+}
+
+pub fn any_command(name: Str) -> Text {
+  match Sim.below(20) {
+    0..=4 => any_fill(name)
+    5 | 6 => "read {name}"
+    7 => "delete {name}"
+    8..=10 => "wait {any_time()}"
+    11 | 12 => "cut {any_time()}"
+    13 | 14 => "cut {any_time()} in {any_time()}"
+    15 => "static {sim.one_of(["0", "0.01", "0.3", "2", "10", "50"])}%"
+    16 => "flare {any_body()}"
+    17 => "list\nsky"
+    else => "outlast"
+  }
+}
+
+// An overwrite that's cut short, and then damage while the station may be hearing both versions.
+pub fn any_torn_overwrite(name: Str) -> Text {
+  cut = "cut {sim.one_of(["1us", "1s", any_time()])} in {any_time()}"
+  "{any_fill(name)}\n{cut}\n{any_fill(name)}\nwait {any_time()}\nflare {any_body()}"
+}
