@@ -4,7 +4,8 @@ import sim
 import ./narrator { Narrator }
 import ./plain/narrator as plain
 import ./script
-import ./stories { any_command, any_torn_overwrite }
+import ./sky { Body }
+import ./stories { any_command, any_torn_overwrite, crowded_sky, many_files }
 
 fn expect_same(source: Str, seed: u64) {
   var fast = Narrator(seed), slow = plain.Narrator(seed)
@@ -57,6 +58,21 @@ test "generated scripts" (seed: u64) {
 
 test "generated overwrites that are cut short" (seed: u64) {
   source = List.filled_by(4, _ => "{any_torn_overwrite("a")}\noutlast\nlist\n").join("")
+  trace(source)
+  expect_same(source, seed)
+}
+
+test "generated scripts of many files" (seed: u64) {
+  set_time_limit(120s)
+  source = many_files(60, 150)
+  trace(source)
+  expect_same(source, seed)
+}
+
+// The plain version takes too long over a crowded moon. crowds.tests has those.
+test "generated scripts in which a planet's path is crowded or full" (seed: u64) {
+  set_time_limit(120s)
+  source = crowded_sky([sim.one_of([Body.vesper, :thule])], 10)
   trace(source)
   expect_same(source, seed)
 }

@@ -41,3 +41,38 @@ pub fn any_torn_overwrite(name: Str) -> Text {
   cut = "cut {sim.one_of(["1us", "1s", any_time()])} in {any_time()}"
   "{any_fill(name)}\n{cut}\n{any_fill(name)}\nwait {any_time()}\nflare {any_body()}"
 }
+
+// Writes this many files, and then has commands about any of them.
+pub fn many_files(file_count: Int, command_count: Int) -> Text {
+  fills = List.filled_by(file_count, number => any_fill("f{number}"))
+  commands = List.filled_by(command_count, _ => any_command("f{Sim.below(file_count)}"))
+  (fills + commands).join("\n") + "\nlist\noutlast\nwait 9m\nlist"
+}
+
+// Leaves few free slots or none on these paths, so that writes are refused, wait for room or take
+// the berths that others have just left.
+pub fn crowded_sky(bodies: [Body], command_count: Int) -> Text {
+  var lines = List<Text>(), names: List<Text> = ["a", "b", "c"]
+  for body in bodies {
+    var free = body.slot_count() - sim.one_of([0, 4, 40])
+    for part in reverse 0..3 {
+      copies = sim.one_of([1, 2, 4])
+      blocks = if part == 0 { free / copies } else { 4 + 4 * Sim.below(free / 8 / copies) }
+      route = List.filled(copies, body.name).join(" ")
+      names.push("{body.name}{part}")
+      lines.push("fill {body.name}{part} {256 * blocks} via {route}")
+      free -= blocks * copies
+    }
+  }
+
+  for _ in 0..command_count {
+    name = sim.one_of(names)
+    body = sim.one_of(bodies).name
+    lines.push(match Sim.below(4) {
+      0 => "fill {name} {Sim.below(sim.one_of([600, 6000, 600_000]))} via {body} {any_body()}"
+      else => any_command(name)
+    })
+  }
+
+  lines.join("\n") + "\nlist\noutlast\nsky"
+}
