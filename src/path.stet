@@ -11,11 +11,11 @@ pub type Path {
   garbled_until: Micros = -1,
 }
   // The bytes in flight never exceed the delay times the bandwidth.
-  claim @echoes.size * frame_size * second <= @body.round_trip * @body.bytes_per_second
+  claim @echoes.size() * frame_size * second <= @body.round_trip * @body.bytes_per_second
 
 pub fn Path.new(body: Body) -> Path { Path { body } }
 
-pub fn Path.echo_count(self) -> Int { @echoes.size }
+pub fn Path.echo_count(self) -> Int { @echoes.size() }
 
 pub inline fn Path.count_below(self, slot: Slot) -> Int { @echoes.count_below(slot) }
 
@@ -23,7 +23,7 @@ pub fn Path.has_echo(self, slot: u16) -> Bool { @echoes.members.has(slot) }
 
 // Sends a frame in the slot that's passing, which has to be empty.
 pub inline fn Path.send(edit self, slot: u16) {
-  require slot < @body.slot_count(), @echoes.size < @body.slot_count()
+  require slot < @body.slot_count(), @echoes.size() < @body.slot_count(), not @has_echo(slot)
 
   @echoes.add(slot)
 }
@@ -51,9 +51,9 @@ pub inline fn Path.each_due(self, start: Micros, end: Micros, visit: fn(Berth, M
 
 // Drops the echoes that are due after `start` and before `end`, and returns how many there were.
 pub fn Path.black_out(edit self, start: Micros, end: Micros) -> Int {
-  before = @echoes.size
+  before = @echoes.size()
   @body.each_run(start, end - 1, (first, after, _) => @echoes.remove_all(first, after))
-  before - @echoes.size
+  before - @echoes.size()
 }
 
 // A flare garbles everything that's now in flight, and nothing that's sent later.

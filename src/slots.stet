@@ -1,4 +1,5 @@
 // Sets of the slots on one path, with a bit for each.
+part proofs/slots
 
 // This is enough for the path that has the most slots.
 const word_count = 320
@@ -13,24 +14,62 @@ pub type SlotSet {
   words: [u64; word_count] = [0; word_count],
   used_words: UsedWords = [0; word_count / 64],
 }
+  claim every word in 0..word_count { is_set(@used_words, word) == (@words[word] != 0) }
 
-pub fn SlotSet.new() -> SlotSet { SlotSet {} }
+spec fn is_set(words: [u64], at: Int) -> Bool {
+  0 <= at < 64 * words.size and has_bit(words[at / 64], at % 64)
+}
 
-inline fn bit(position: Size) -> u64 { u64(1) << (position % 64) }
+// Whether a number is a member. The claims about a set are all in these terms.
+pub spec fn SlotSet.holds(self, slot: Int) -> Bool { is_set(@words, slot) }
 
-inline fn bits_from(position: Size) -> u64 { u64.max_value() <<% (position % 64) }
+pub fn SlotSet.new() -> SlotSet {
+  claim every slot: Int { not result.holds(slot) }
 
-pub inline fn SlotSet.has(self, slot: Slot) -> Bool { @words[slot / 64] & bit(slot) != 0 }
+  SlotSet {}
+}
+
+inline fn bit(position: Size) -> u64 {
+  claim every k in 0..64 { has_bit(result, k) == (k == position % 64) }
+
+  u64(1) << (position % 64)
+}
+
+inline fn bits_from(position: Size) -> u64 {
+  claim every k in 0..64 { has_bit(result, k) == (k >= position % 64) }
+
+  u64.max_value() <<% (position % 64)
+}
+
+pub inline fn SlotSet.has(self, slot: Slot) -> Bool {
+  claim result == @holds(slot)
+
+  @words[slot / 64] & bit(slot) != 0
+}
 
 pub inline fn SlotSet.add(edit self, slot: Slot) {
+  claim every other: Int { @holds(other) == ((old self).holds(other) or other == slot) }
+  claim @words == (old @words).with_item_at(slot / 64, (old @words)[slot / 64] | bit(slot))
+
   word = slot / 64
   @words[word] |= bit(slot)
   @used_words[word / 64] |= bit(word)
 }
 
-pub inline fn SlotSet.remove(edit self, slot: Slot) { @remove_bits(slot / 64, bit(slot)) }
+pub inline fn SlotSet.remove(edit self, slot: Slot) {
+  claim every other: Int { @holds(other) == ((old self).holds(other) and other != slot) }
+
+  @remove_bits(slot / 64, bit(slot))
+}
 
 inline fn SlotSet.remove_bits(edit self, word: Size, bits: u64) {
+  claim every slot: Int {
+    @holds(slot)
+      == ((old self).holds(slot) and not (slot / 64 == word and has_bit(bits, slot % 64)))
+  }
+
+  claim @words == (old @words).with_item_at(word, (old @words)[word] & ~bits)
+
   @words[word] &= ~bits
   @used_words[word / 64] &= ~(u64(Int(@words[word] == 0)) << (word % 64))
 }
@@ -38,25 +77,69 @@ inline fn SlotSet.remove_bits(edit self, word: Size, bits: u64) {
 // The bits of a word for the positions from `start` to before `end`, which may lie outside it.
 inline fn bits_between(start: Int, end: Int) -> u64 {
   require start < 64, end > 0
+  claim every k in 0..64 { has_bit(result, k) == (start <= k < end) }
 
   u64.max_value() <<% max(start, 0) & u64.max_value() >> max(64 - end, 0)
 }
 
-// Visits the words that have the slots from `start` to before `end`, with those slots' bits. It
-// passes over the words that aren't in `used_words`.
-inline fn each_word(used_words: UsedWords, start: Slot, end: Int, visit: fn(Size, u64)) {
-  require start < end <= slot_limit
+// Returns the first word from `from` on that has any members, or `word_count` if there is none.
+inline fn SlotSet.next_word(self, from: Size) -> Size {
+  require from <= word_count
+  claim from <= result <= word_count, result == word_count or @words[result] != 0
+  claim every word in from..result { @words[word] == 0 }
 
-  first = start / 64
-  last = (end - 1) / 64
-  for group in first / 64..=last / 64 {
-    var used = used_words[group] & bits_between(first - 64 * group, last + 1 - 64 * group)
-    while used != 0 {
-      word = 64 * group + used.trailing_zeros()
-      used &= used - 1
-      visit(word, bits_between(start - 64 * word, end - 64 * word))
+  var at = from
+  while at < word_count {
+    invariant from <= at <= word_count, every word in from..at { @words[word] == 0 }
+
+    used = @used_words[at / 64] & bits_from(at)
+    proof lowest_bit(used)
+    prove every k in 0..64 {
+      has_bit(used, k) == (k >= at % 64 and @words[at / 64 * 64 + k] != 0)
     }
+
+    if used != 0 { return at / 64 * 64 + used.trailing_zeros() }
+    at = at / 64 * 64 + 64
   }
+
+  word_count
+}
+
+// Returns the first member from `start` on, or `slot_limit` if there is none.
+pub inline fn SlotSet.first_from(self, start: Size) -> Size {
+  require start < slot_limit
+  claim start <= result <= slot_limit, result == slot_limit or @holds(result)
+  claim every slot in start..result { not @holds(slot) }
+
+  nearby = @words[start / 64] & bits_from(start)
+  proof lowest_bit(nearby)
+  prove every k in 0..64 {
+    has_bit(nearby, k) == (k >= start % 64 and @holds(start / 64 * 64 + k))
+  }
+
+  if nearby != 0 { return start / 64 * 64 + nearby.trailing_zeros() }
+
+  word = @next_word(start / 64 + 1)
+  if word == word_count { return slot_limit }
+  proof lowest_bit(@words[word])
+  word * 64 + @words[word].trailing_zeros()
+}
+
+// Returns the first member from `start` on, going around to slot 0 if it has to.
+pub inline fn SlotSet.next_from(self, start: Slot) -> Slot? {
+  claim if result is some(next) {
+    @holds(next) and every slot in 0..slot_limit {
+      if @holds(slot) {
+        if next >= start { not start <= slot < next } else { next <= slot < start }
+      }
+    }
+  } else {
+    every slot in 0..slot_limit { not @holds(slot) }
+  }
+
+  ahead = @first_from(start)
+  if ahead < slot_limit { return ahead }
+  Slot.of(@first_from(0))
 }
 
 pub inline fn each_bit(bits: u64, visit: fn(Size)) {
@@ -67,96 +150,209 @@ pub inline fn each_bit(bits: u64, visit: fn(Size)) {
   }
 }
 
+// Every visit goes through this, so that claims can say which are made.
+inline fn offer(slot: Slot, visit: fn(Slot)) { visit(slot) }
+
+// Visits the slots that these bits of a word stand for.
+inline fn offer_bits(word: Size, bits: u64, visit: fn(Slot)) {
+  require word < word_count
+  claim before offer(slot, _) { slot / 64 == word and has_bit(bits, slot % 64) }
+  claim every k in 0..64 {
+    if has_bit(bits, k) { offer(64 * word + k) called }
+  }
+
+  var left = bits
+  while left != 0 {
+    invariant every k in 0..64 {
+      if has_bit(left, k) { has_bit(bits, k) }
+    }
+
+    invariant every k in 0..64 {
+      has_bit(left, k) or not has_bit(bits, k) or offer(64 * word + k) called
+    }
+
+    proof lowest_bit(left)
+    offer(64 * word + left.trailing_zeros(), visit)
+    left &= left - 1
+  }
+}
+
 // Visits the members from `start` to before `end`, in order.
 pub inline fn SlotSet.each(self, start: Slot, end: Int, visit: fn(Slot)) {
-  each_word(
-    @used_words,
-    start,
-    end,
-    (word, bits) => each_bit(@words[word] & bits, at => visit(64 * word + at)),
-  )
+  require start < end <= slot_limit
+  claim before offer(slot, _) { start <= slot < end and @holds(slot) }
+  claim every slot in start..end {
+    if @holds(slot) { offer(slot) called }
+  }
+
+  var word = @next_word(start / 64)
+  while 64 * word < end {
+    invariant start / 64 <= word <= word_count
+    invariant every slot in start..min(64 * word, end) {
+      if @holds(slot) { offer(slot) called }
+    }
+
+    offer_bits(word, @words[word] & bits_between(start - 64 * word, end - 64 * word), visit)
+    word = @next_word(word + 1)
+  }
 }
 
 // The same, and removes them.
 pub inline fn SlotSet.take_each(edit self, start: Slot, end: Int, visit: fn(Slot)) {
-  each_word(copy @used_words, start, end, (word, bits) => {
-    taken = @words[word] & bits
-    @remove_bits(word, bits)
-    each_bit(taken, at => visit(64 * word + at))
-  })
-}
-
-// Returns the first member from `start` on, going around to slot 0 if it has to.
-pub inline fn SlotSet.next_from(self, start: Slot) -> Slot? {
-  nearby = @words[start / 64] & bits_from(start)
-  if nearby != 0 { return start / 64 * 64 + nearby.trailing_zeros() }
-
-  after = (start / 64 + 1) % word_count
-  var group = after / 64, used = @used_words[group] & bits_from(after)
-  for _ in 0..=@used_words.size {
-    if used != 0 {
-      word = group * 64 + used.trailing_zeros()
-      return word * 64 + @words[word].trailing_zeros()
-    }
-
-    group = if group + 1 == @used_words.size { 0 } else { group + 1 }
-    used = @used_words[group]
+  require start < end <= slot_limit
+  claim every slot: Int {
+    @holds(slot) == ((old self).holds(slot) and not start <= slot < end)
   }
 
-  none
+  claim before offer(slot, _) { start <= slot < end and (old self).holds(slot) }
+  claim every slot in start..end {
+    if (old self).holds(slot) { offer(slot) called }
+  }
+
+  var word = @next_word(start / 64)
+  while 64 * word < end {
+    invariant start / 64 <= word <= word_count
+    invariant every slot: Int {
+      @holds(slot) == ((old self).holds(slot) and not start <= slot < min(64 * word, end))
+    }
+
+    invariant every slot in start..min(64 * word, end) {
+      if (old self).holds(slot) { offer(slot) called }
+    }
+
+    bits = bits_between(start - 64 * word, end - 64 * word)
+    taken = @words[word] & bits
+    @remove_bits(word, bits)
+    offer_bits(word, taken, visit)
+    word = @next_word(word + 1)
+  }
+}
+
+// How many members are below a slot.
+pub spec fn SlotSet.rank(self, slot: Int) -> Int {
+  claim 0 <= result <= max(slot, 0)
+
+  if slot <= 0 { 0 } else { @rank(slot - 1) + Int(@holds(slot - 1)) }
 }
 
 // A row is as many counts as fit in one vector.
 const row_size = 16
 
-// A set that can count its members below any slot, in a few steps.
-pub type CountedSet {
-  pub readonly members: SlotSet = SlotSet {},
-  pub readonly size: Int = 0,
+// Running totals of a set's members, by word.
+type Totals {
+  size: Int = 0,
   before_row: [i16; 2 * row_size] = [0; 2 * row_size],  // the members before each row of words
   within_row: [i16; word_count] = [0; word_count],      // and those in its row before each word
 }
 
-pub fn CountedSet.new() -> CountedSet { CountedSet {} }
+// A set that can count its members below any slot, in a few steps.
+pub type CountedSet { pub readonly members: SlotSet = SlotSet {}, totals: Totals = Totals {} }
+  claim @totals.match_up(@members.words)
+
+pub fn CountedSet.new() -> CountedSet {
+  claim every slot: Int { not result.members.holds(slot) }
+
+  set = CountedSet {}
+  proof no_ones(set.members.words)
+  set
+}
+
+pub inline fn CountedSet.size(self) -> Int {
+  claim result == @members.rank(slot_limit) by { rank_by_words(@members, word_count) }
+
+  @totals.size
+}
 
 pub inline fn CountedSet.count_below(self, slot: Slot) -> Int {
+  claim result == @members.rank(slot) by {
+    rank_by_words(@members, slot / 64)
+    rank_in_word(@members, slot / 64, slot % 64)
+  }
+
   word = slot / 64
-  before = Int(@before_row[word / row_size]) + Int(@within_row[word])
+  before = Int(@totals.before_row[word / row_size]) + Int(@totals.within_row[word])
   before + (@members.words[word] & ~bits_from(slot)).count_ones()
 }
 
 pub inline fn CountedSet.add(edit self, slot: Slot) {
-  require not @members.has(slot)
+  proved require not @members.holds(slot)
+  claim every other: Int {
+    @members.holds(other) == ((old @members).holds(other) or other == slot)
+  }
 
+  claim @size() == (old self).size() + 1
+
+  spec before = self
   @members.add(slot)
-  @count(slot / 64, 1)
-}
-
-pub inline fn CountedSet.remove(edit self, slot: Slot) {
-  require @members.has(slot)
-
-  @members.remove(slot)
-  @count(slot / 64, -1)
+  @totals.count(slot / 64, 1)
+  proof one_bit_more(before.members.words[slot / 64], slot % 64)
+  proof totals_follow(before.totals, before.members.words, @totals, @members.words, slot / 64, 1)
 }
 
 // Removes the members from `start` to before `end`.
 pub fn CountedSet.remove_all(edit self, start: Slot, end: Int) {
-  each_word(copy @members.used_words, start, end, (word, bits) => {
-    @count(word, -i16((@members.words[word] & bits).count_ones()))
-    @members.remove_bits(word, bits)
-  })
+  require start < end <= slot_limit
+  claim every slot: Int {
+    @members.holds(slot) == ((old @members).holds(slot) and not start <= slot < end)
+  }
+
+  var word = @members.next_word(start / 64)
+  while 64 * word < end {
+    invariant start / 64 <= word <= word_count
+    invariant every slot: Int {
+      @members.holds(slot)
+        == ((old @members).holds(slot) and not start <= slot < min(64 * word, end))
+    }
+
+    @remove_bits(word, bits_between(start - 64 * word, end - 64 * word))
+    word = @members.next_word(word + 1)
+  }
 }
 
-// No count is over `slot_limit`, so these sums can't wrap.
-inline fn CountedSet.count(edit self, word: Size, change: i16) {
+pub inline fn CountedSet.remove(edit self, slot: Slot) {
+  claim every other: Int {
+    @members.holds(other) == ((old @members).holds(other) and other != slot)
+  }
+
+  @remove_bits(slot / 64, bit(slot))
+}
+
+inline fn CountedSet.remove_bits(edit self, word: Size, bits: u64) {
   require word < word_count
+  claim every slot: Int {
+    @members.holds(slot)
+      == ((old @members).holds(slot) and not (slot / 64 == word and has_bit(bits, slot % 64)))
+  }
+
+  spec before = self
+  change = -i16((@members.words[word] & bits).count_ones())
+  @totals.count(word, change)
+  @members.remove_bits(word, bits)
+  proof fewer_bits(before.members.words[word], bits)
+  proof totals_follow(before.totals, before.members.words, @totals, @members.words, word, change)
+}
+
+// Records that a word's members have changed by this many. No total is over `slot_limit`, so these
+// sums can't wrap.
+inline fn Totals.count(edit self, word: Size, change: i16) {
+  require word < word_count
+  claim @follow(old self, word, change)
 
   row = word / row_size
   for k in 0..2 * row_size {
+    invariant every r in 0..2 * row_size {
+      @before_row[r] == (old @before_row)[r] +% if row < r < k { change } else { 0 }
+    }
+
     @before_row[k] +%= if i16(k) > i16(row) { change } else { 0 }
   }
 
   for k in 0..row_size {
+    invariant every w in 0..word_count {
+      @within_row[w]
+        == (old @within_row)[w] +% if word < w < row * row_size + k { change } else { 0 }
+    }
+
     @within_row[row * row_size + k] +%= if i16(k) > i16(word % row_size) { change } else { 0 }
   }
 

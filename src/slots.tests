@@ -9,7 +9,7 @@ test "a set agrees with a list of its members" (changes: List<Slot>, probes: Lis
       members.push(slot)
     }
 
-    expect set.size == members.size
+    expect set.size() == members.size
     for probe in probes.first_items(5).map(p => p) + [0, slot, (slot + 1) % slot_limit] {
       expect set.members.has(probe) == members.has(probe)
       expect set.count_below(probe) == members.count(other => other < probe)
@@ -32,7 +32,7 @@ test "a range of members is visited or removed" (slots: List<Slot>, a: Slot, b: 
   rest.take_each(start, end, slot => taken.push(slot))
   set.remove_all(start, end)
   expect visited == inside and taken == inside
-  expect set.members == rest and set.size == members.size - inside.size
+  expect set.members == rest and set.size() == members.size - inside.size
   for at, slot in members.filter(slot => not inside.has(slot)) {
     expect rest.has(slot) and set.count_below(slot) == at
   }
