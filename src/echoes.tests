@@ -10,7 +10,7 @@ pub fn on_path(world: World, body: Body) -> List<Echo> {
   path = world.paths[Int(body)]
   var found = List<Echo>(), time = world.now
   while path.next_due(time) is some(due) and due <= world.now + body.round_trip {
-    frame = world.store.frame(body.berth_at(due)).bytes
+    frame = world.store.frame(body.berth_at(due)).bytes[..]
     found.push(Echo { body, due, frame, is_garbled: path.is_garbled(due) })
     time = due
   }

@@ -42,103 +42,112 @@ pub data Label { version: Version, name: Name, size: u32 }
 // An empty file has one block, or nothing would carry its name.
 pub fn block_count(file_size: Int) -> Int { max(file_size.ceil_div(block_size), 1) }
 
-pub type FrameId = u32
+// Where the copies of one block belong.
+pub type Berths { pub readonly all: [Berth] }
+  claim 1 <= @all.size <= max_copies
 
-// Frames, end to end. Only `encode` writes one, so each has the right checksum.
-pub type Pool { bytes: List<u8> = [], vacancies: List<FrameId> = [] }
+pub inline fn Berths.new(all: [Berth]) -> Berths {
+  proved require 1 <= all.size <= max_copies
 
-pub fn Pool.new() -> Pool { Pool {} }
+  Berths { all }
+}
 
-// Adds the frame for one block of a file that has these contents.
-pub fn Pool.encode(
-  edit self,
-  label: Label,
-  contents: [u8],
-  index: u16,
-  berths: [Berth],
-) -> FrameId {
+// A frame whose checksum is right. Only `encode` makes one, and nothing can change it. There's no
+// other way to read a frame's fields.
+pub type Intact { pub readonly bytes: [u8; frame_size] }
+  claim has_right_checksum(@bytes)
+  claim 1 <= @bytes[copy_count_at] <= max_copies
+
+// Returns the frame for one block of a file that has these contents.
+pub fn encode(label: Label, contents: [u8], index: u16, berths: Berths) -> Intact {
   require contents.size == label.size, index < block_count(contents.size)
+  claim result.version() == label.version, result.index() == index
+  claim result.is_part_of(label.name, contents)
+  claim result.lists(berths.all)
 
   var bytes = [u8(0); frame_size]
-  encode(
-    edit bytes,
-    label,
-    index,
-    berths,
-    contents[Int(index) * block_size..].first_items(block_size),
-  )
-  if @vacancies.pop() is some(id) {
-    @bytes[Int(id) * frame_size..][..frame_size].copy_from(bytes)
-    return id
-  }
+  for number, berth in berths.all {
+    invariant every done in 0..number { is_berth_at(bytes, done, berths.all[done]) }
 
-  @bytes.extend(bytes)
-  FrameId(@bytes.size / frame_size - 1)
-}
-
-pub fn Pool.free(edit self, id: FrameId) { @vacancies.push(id) }
-
-pub inline fn Pool.frame(self, id: FrameId) -> Intact {
-  Intact { bytes: @bytes[Int(id) * frame_size..][..frame_size] }
-}
-
-// `bytes` starts as zeros.
-fn encode(edit bytes: [u8], label: Label, index: u16, berths: [Berth], block: [u8]) {
-  require bytes.size == frame_size, 1 <= berths.size <= max_copies, block.size <= block_size
-  claim has_right_checksum(bytes)
-
-  bytes.store_le64(version_at, label.version)
-  bytes.store_le32(file_size_at, label.size)
-  bytes.store_le16(index_at, index)
-  bytes[copy_count_at] = u8(berths.size)
-  bytes[name_size_at] = u8(label.name.size)
-  for number, berth in berths {
     at = berths_at + number * berth_size
     bytes[at] = u8(Int(berth.body))
     bytes.store_le16(at + 1, berth.slot)
   }
 
+  spec seated = bytes
+  bytes.store_le64(version_at, label.version)
+  bytes.store_le32(file_size_at, label.size)
+  bytes.store_le16(index_at, index)
+  bytes[copy_count_at] = u8(berths.all.size)
+  bytes[name_size_at] = u8(label.name.size)
+
+  block = contents[Int(index) * block_size..].first_items(block_size)
   bytes[name_at..name_at + label.name.size].copy_from(label.name)
   bytes[data_at..data_at + block.size].copy_from(block)
   bytes.store_le64(checksum_at, crc.crc64(0, bytes[..checksum_at]))
+  prove every at in berths_at..name_at { bytes[at] == seated[at] }
+  Intact { bytes }
 }
 
-// A frame whose checksum is right. Only a Pool or `verify` gives one, and there's no other way to
-// read a frame's fields. The sky has accidents but no forgers, so `encode` wrote these fields.
-pub type Intact { pub readonly bytes: [u8] } where bytes.size == frame_size
+pub fn is_intact(bytes: [u8]) -> Bool {
+  claim result == has_right_checksum(bytes)
 
-pub fn verify(bytes: [u8]) -> Intact? {
-  claim (result is not none) == has_right_checksum(bytes)
-
-  if bytes.size != frame_size { return none }
-  if crc.crc64(0, bytes[..checksum_at]) != bytes.load_le64(checksum_at) { return none }
-  Intact { bytes }
+  bytes.size == frame_size and crc.crc64(0, bytes[..checksum_at]) == bytes.load_le64(checksum_at)
 }
 
 pub fn Intact.version(self) -> Version { @bytes.load_le64(version_at) }
 
 pub fn Intact.index(self) -> u16 { @bytes.load_le16(index_at) }
 
-pub fn Intact.name(self) -> Str {
-  @bytes[name_at..name_at + @bytes[name_size_at]].utf8() else panic("a name is UTF-8")
-}
+pub fn Intact.file_size(self) -> u32 { @bytes.load_le32(file_size_at) }
+
+pub fn Intact.name_bytes(self) -> [u8] { @bytes[name_at..name_at + @bytes[name_size_at]] }
+
+pub fn Intact.name(self) -> Str { @name_bytes().utf8() else panic("a name is UTF-8") }
 
 pub fn Intact.label(self) -> Label {
-  Label { version: @version(), name: @name(), size: @bytes.load_le32(file_size_at) }
+  Label { version: @version(), name: @name(), size: @file_size() }
 }
 
 pub fn Intact.copy_count(self) -> Int { @bytes[copy_count_at] }
 
 // Returns where one of the block's copies belongs.
 pub inline fn Intact.berth(self, number: Int) -> Berth {
+  claim is_berth_at(@bytes, number, result)
+
   at = berths_at + number * berth_size
   Berth { body: Body.all[@bytes[at]], slot: @bytes.load_le16(at + 1) }
 }
 
 // The block's part of the file, without padding.
 pub fn Intact.block(self) -> [u8] {
-  remaining = Int(@bytes.load_le32(file_size_at)) - Int(@index()) * block_size
+  remaining = Int(@file_size()) - Int(@index()) * block_size
   @bytes[data_at..data_at + min(remaining, block_size)]
+}
+
+// Whether the frame has this file's name and size, and the right bytes for its place in the file.
+pub spec fn Intact.is_part_of(self, name: [u8], contents: [u8]) -> Bool {
+  start = Int(@index()) * block_size
+  @bytes[name_size_at] <= max_name_size
+    and @name_bytes() == name
+    and @file_size() == contents.size
+    and (start < contents.size or start == 0)
+    and every at in start..min(start + block_size, contents.size) {
+      @bytes[data_at + at - start] == contents[at]
+    }
+}
+
+// Whether these are the berths of the block's copies.
+pub spec fn Intact.lists(self, berths: [Berth]) -> Bool {
+  @copy_count() == berths.size
+    and every number, berth in berths { is_berth_at(@bytes, number, berth) }
+}
+
+pub spec fn is_berth_at(bytes: [u8; frame_size], number: Int, berth: Berth) -> Bool {
+  at = berths_at + number * berth_size
+  0 <= at <= frame_size - berth_size
+    and bytes[at] == Int(berth.body)
+    and bytes.load_le16(at + 1) == berth.slot
 }
 
 pub spec fn has_right_checksum(bytes: [u8]) -> Bool {

@@ -1,8 +1,8 @@
+import ./pool { Pool }
+
 fn sample() -> List<u8> {
   berths = [Berth { body: :thule, slot: 0x0102 }, Berth { body: :pip, slot: 7 }]
-  var pool = Pool()
-  id = pool.encode(Label { version: 9, name: "ab", size: 2 }, "hi", 0, berths)
-  pool.frame(id).bytes
+  copy encode(Label { version: 9, name: "ab", size: 2 }, "hi", 0, Berths(berths)).bytes[..]
 }
 
 test "the format, worked by hand" {
@@ -13,14 +13,14 @@ test "the format, worked by hand" {
   expect bytes.load_le64(332) == crc.crc64(0, bytes[..332])
 }
 
-type Berths = List<Berth> where 1 <= it.size <= max_copies
+type BerthList = List<Berth> where 1 <= it.size <= max_copies
 
-fn Intact.berths(self) -> Berths { List.filled_by(@copy_count(), number => @berth(number)) }
+fn Intact.berths(self) -> BerthList { List.filled_by(@copy_count(), number => @berth(number)) }
 
 test "a file's frames give back its label, berths and contents" (
   version: Version,
   name: Name,
-  berths: Berths,
+  berths: BerthList,
 ) {
   size = each(0, 1, 255, 256, 257, 512, 700)
   contents = List.filled_by(size, i => u8(i % 251))
@@ -28,8 +28,9 @@ test "a file's frames give back its label, berths and contents" (
   var joined = List<u8>()
   var pool = Pool()
   for index in 0..block_count(size) {
-    id = pool.encode(label, contents, u16(index), berths)
-    intact = verify(pool.frame(id).bytes) else panic("a new frame is intact")
+    id = pool.add(encode(label, contents, u16(index), Berths(berths)))
+    intact = pool.frame(id)
+    expect is_intact(intact.bytes)
     expect intact.label() == label and intact.index() == index and intact.berths() == berths
     joined.extend(intact.block())
     if index == 1 { pool.free(id) }  // The next frame takes its place.
@@ -43,11 +44,11 @@ test "a burst of up to 64 bits is refused wherever it lands" (noise: u64) {
   for at in 0..=frame_size - 8 {
     var bytes = sample()
     bytes.store_le64(at, bytes.load_le64(at) ^ noise)
-    expect verify(bytes) is none
+    expect not is_intact(bytes)
   }
 }
 
 test "silence, and a frame of the wrong size, are refused" {
-  expect verify(List.filled(frame_size, u8(0))) is none
-  expect verify(sample()[1..]) is none
+  expect not is_intact(List.filled(frame_size, u8(0)))
+  expect not is_intact(sample()[1..])
 }

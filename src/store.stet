@@ -3,7 +3,9 @@
 // path says which berths have an echo, and the station which have a spare.
 import ./clock { Micros }
 import ./endurance { worst_endurance }
-import ./frame { FrameId, Intact, Label, Pool, Version }
+import ./frame { Berths, Intact, Label, Version }
+import ./pool { FrameId, Pool }
+import ./seating { Route }
 import ./sky { Berth, BerthTable, longest_trip }
 
 // The frames of one write, by block. `guarantee` is the longest cut that all of the blocks outlast,
@@ -21,13 +23,13 @@ pub fn Store.new() -> Store { Store {} }
 
 // `berths` has those of the first block's copies, then the second's, and so on. There mustn't be
 // any echoes or spares of another write in them.
-pub fn Store.add(edit self, label: Label, contents: [u8], berths: [Berth]) {
+pub fn Store.add(edit self, label: Label, contents: [u8], route: Route, berths: [Berth]) {
   blocks = frame.block_count(contents.size)
-  copies = berths.size / blocks
+  copies = route.size
   var guarantee = longest_trip
   frames = List.filled_by(blocks, index => {
     own = berths[index * copies..][..copies]
-    id = @pool.encode(label, contents, u16(index), own)
+    id = @pool.add(frame.encode(label, contents, u16(index), Berths(own)))
     for berth in own { @by_berth.at(berth) = id }
     guarantee = min(guarantee, worst_endurance(own))
     id
@@ -38,7 +40,7 @@ pub fn Store.add(edit self, label: Label, contents: [u8], berths: [Berth]) {
 }
 
 // Returns the frame of the echo or the spare in this berth.
-pub inline fn Store.frame(self, berth: Berth) -> Intact { @pool.frame(@by_berth.at(berth)) }
+pub inline fn Store.frame(self, berth: Berth) -> read Intact { @pool.frame(@by_berth.at(berth)) }
 
 // Frees the frames of all other versions, which mustn't have any echoes or spares.
 pub fn Store.retain(edit self, is_needed: fn(Version) -> Bool) {

@@ -52,7 +52,7 @@ pub fn World.write(edit self, name: Name, contents: [u8], route: Route) {
   // Looking for dead frames takes a while, so it waits until they're a fair share of the store.
   if (@store.copy_count - @station.booked_count()) * 32 > @store.copy_count { @free_dead_frames() }
   launch = @station.launch(@now, name, contents.size, route)
-  @store.add(launch.label, contents, launch.berths)
+  @store.add(launch.label, contents, route, launch.berths)
   @run_until(launch.ends)
 
   // The new version can't have been lost yet, since none of its farthest copies is home.
@@ -289,10 +289,9 @@ fn World.catch_echo(edit self, berth: Berth) {
   echo = @store.frame(berth)
   @tally.caught += 1
   if path.is_garbled(@now) or @noise.strikes() {
-    var bytes = [u8(0); sky.frame_size]
-    bytes.copy_from(echo.bytes)
+    var bytes = copy echo.bytes
     @noise.garble(edit bytes)
-    if frame.verify(bytes) is not none { panic("a CRC-64 catches any burst of up to 64 bits") }
+    if frame.is_intact(bytes) { panic("a CRC-64 catches any burst of up to 64 bits") }
     @tally.garbled += 1
     @station.hear_garbled(@now, berth, edit @events)
     path.drop(berth.slot)
