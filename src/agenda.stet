@@ -7,12 +7,21 @@ import ./slots { SlotSet }
 type Lane { slots: SlotSet = SlotSet(), turn: Micros = never_due, slot: u16 = 0 }
 
 pub type Agenda { lanes: [Lane; body_count] = [Lane {}; body_count] }
+  claim every body: Body { @lanes[Int(body)].is_on(body) }
+
+spec fn Lane.is_on(self, body: Body) -> Bool {
+  @slot < body.slot_count()
+    and (every slot: Int {
+      if @slots.holds(slot) { slot < body.slot_count() }
+    })
+    and (@turn == never_due or @turn >= 0 and @turn % body.round_trip == @slot * body.slot_time())
+}
 
 pub fn Agenda.new() -> Agenda { Agenda {} }
 
 pub fn Agenda.clear(edit self) {
-  for edit lane in @lanes {
-    if lane.turn != never_due { lane = Lane {} }
+  for at in 0..body_count {
+    if @lanes[at].turn != never_due { @lanes[at] = Lane {} }
   }
 }
 
@@ -22,6 +31,8 @@ pub inline fn Agenda.has(self, berth: Berth) -> Bool {
 
 // `turn` is the berth's next one.
 pub inline fn Agenda.add(edit self, berth: Berth, turn: Micros) {
+  proved require turn >= 0, berth.is_turn(turn)
+
   edit lane = @lanes[Int(berth.body)]
   lane.slots.add(berth.slot)
   if turn < lane.turn { (lane.turn, lane.slot) = (turn, berth.slot) }
@@ -35,11 +46,15 @@ pub inline fn Agenda.remove(edit self, berth: Berth) {
 
 // Returns the berth that's first on this path, and its turn, which is `never_due` if there is none.
 pub inline fn Agenda.first_on(self, body: Body) -> (Berth, Micros) {
-  (Berth { body, slot: @lanes[Int(body)].slot }, @lanes[Int(body)].turn)
+  claim result.1 == never_due or result.0.is_turn(result.1)
+
+  (Berth(body, @lanes[Int(body)].slot), @lanes[Int(body)].turn)
 }
 
 // The same, for the whole sky. If there's a tie, the nearer body is first.
 pub inline fn Agenda.first(self) -> (Berth, Micros) {
+  claim result.1 == never_due or result.0.is_turn(result.1)
+
   var soonest = 0, turn = @lanes[0].turn
   for at in 1..body_count {
     soonest = if @lanes[at].turn < turn { at } else { soonest }
@@ -58,23 +73,36 @@ pub inline fn Agenda.first_turn(self) -> Micros {
 // If a berth's turn on this path is at `now`, leaves it for its next turn.
 pub inline fn Agenda.pass(edit self, body: Body, now: Micros) {
   edit lane = @lanes[Int(body)]
-  if lane.turn == now { lane.advance(body) }
+  if lane.turn == now and now != never_due { lane.advance(body) }
 }
 
 // Removes and visits each berth whose turn has come by `now`, a path at a time.
 pub inline fn Agenda.take_due(edit self, now: Micros, visit: fn(Berth)) {
   for body in Body.all {
     edit lane = @lanes[Int(body)]
-    if lane.turn > now { continue }
-    body.each_run(lane.turn - 1, now, (first, after, _) => {
-      lane.slots.take_each(first, after, slot => visit(Berth { body, slot: u16(slot) }))
-    })
+    if lane.turn > now or lane.turn == never_due { continue }
+    for run in body.runs(lane.turn - 1, now) {
+      invariant lane.is_on(body), lane.turn != never_due
+
+      if run.first == run.after { continue }
+      var slot = lane.slots.first_from(run.first)
+      while slot < run.after {
+        invariant lane.is_on(body), lane.turn != never_due
+
+        lane.slots.remove(slot)
+        visit(Berth(body, slot))
+        slot = lane.slots.first_from(slot)
+      }
+    }
 
     lane.advance(body)
   }
 }
 
 inline fn Lane.advance(edit self, body: Body) {
+  proved require @is_on(body), @turn != never_due
+  claim @is_on(body) by { cases body }
+
   next = @slots.next_from(@slot + 1) else {
     @turn = never_due
     return

@@ -16,9 +16,9 @@ data Sighting { berth: Berth, due: Micros, version: u64, index: u16 }
 fn sightings(world: World) -> List<Sighting> {
   var stored = Map<u64, List<u32>>(), found = List<Sighting>()
   for batch in world.store.batches { stored[batch.version] = batch.frames }
-  for path in world.paths {
+  for path in world.paths.all {
     for slot in 0..path.body.slot_count() {
-      berth = Berth { body: path.body, slot: u16(slot) }
+      berth = Berth(path.body, slot)
       if not path.has_echo(berth.slot) { continue }
       echo = world.store.frame(berth)
       var is_named = false

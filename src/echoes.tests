@@ -7,7 +7,7 @@ pub data Echo { body: Body, due: Micros, frame: List<u8>, is_garbled: Bool }
 
 // Returns them in order of arrival.
 pub fn on_path(world: World, body: Body) -> List<Echo> {
-  path = world.paths[Int(body)]
+  path = world.paths.to(body)
   var found = List<Echo>(), time = world.now
   while path.next_due(time) is some(due) and due <= world.now + body.round_trip {
     frame = world.store.frame(body.berth_at(due)).bytes[..]

@@ -57,6 +57,7 @@ pub inline fn Berths.new(all: [Berth]) -> Berths {
 pub type Intact { pub readonly bytes: [u8; frame_size] }
   claim has_right_checksum(@bytes)
   claim 1 <= @bytes[copy_count_at] <= max_copies
+  claim every number in 0..max_copies { has_berth_at(@bytes, number) }
 
 // Returns the frame for one block of a file that has these contents.
 pub fn encode(label: Label, contents: [u8], index: u16, berths: Berths) -> Intact {
@@ -68,6 +69,7 @@ pub fn encode(label: Label, contents: [u8], index: u16, berths: Berths) -> Intac
   var bytes = [u8(0); frame_size]
   for number, berth in berths.all {
     invariant every done in 0..number { is_berth_at(bytes, done, berths.all[done]) }
+    invariant every at in berths_at + number * berth_size..name_at { bytes[at] == 0 }
 
     at = berths_at + number * berth_size
     bytes[at] = u8(Int(berth.body))
@@ -113,10 +115,12 @@ pub fn Intact.copy_count(self) -> Int { @bytes[copy_count_at] }
 
 // Returns where one of the block's copies belongs.
 pub inline fn Intact.berth(self, number: Int) -> Berth {
+  require 0 <= number < max_copies
   claim is_berth_at(@bytes, number, result)
 
   at = berths_at + number * berth_size
-  Berth { body: Body.all[@bytes[at]], slot: @bytes.load_le16(at + 1) }
+  prove has_berth_at(@bytes, number)
+  Berth(Body.all[@bytes[at]], @bytes.load_le16(at + 1))
 }
 
 // The block's part of the file, without padding.
@@ -148,6 +152,13 @@ pub spec fn is_berth_at(bytes: [u8; frame_size], number: Int, berth: Berth) -> B
   0 <= at <= frame_size - berth_size
     and bytes[at] == Int(berth.body)
     and bytes.load_le16(at + 1) == berth.slot
+}
+
+spec fn has_berth_at(bytes: [u8; frame_size], number: Int) -> Bool {
+  at = berths_at + number * berth_size
+  0 <= at <= frame_size - berth_size
+    and bytes[at] < Body.all.size
+    and bytes.load_le16(at + 1) < Body.all[bytes[at]].slot_count()
 }
 
 pub spec fn has_right_checksum(bytes: [u8]) -> Bool {

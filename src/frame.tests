@@ -1,7 +1,7 @@
 import ./pool { Pool }
 
 fn sample() -> List<u8> {
-  berths = [Berth { body: :thule, slot: 0x0102 }, Berth { body: :pip, slot: 7 }]
+  berths = [Berth(:thule, 0x0102), Berth(:pip, 7)]
   copy encode(Label { version: 9, name: "ab", size: 2 }, "hi", 0, Berths(berths)).bytes[..]
 }
 

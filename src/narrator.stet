@@ -84,7 +84,7 @@ fn Narrator.perform(edit self, command: Command) -> Text? {
     }
     :flare(body) => {
       @world.flare(body)
-      count = @world.paths[Int(body)].echo_count()
+      count = @world.paths.to(body).echo_count()
       return "a flare garbles {counted(count, "echo", "echoes")} on the path to {body.name}"
     }
     :list => {

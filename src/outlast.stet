@@ -57,7 +57,7 @@ fn will_seem_whole(version: Version, time: Micros, world: World, dial: Dial) -> 
     var has_copy = world.station.has_spare(entry, index)
     for number in 0..block.copy_count() {
       berth = block.berth(number)
-      path = world.paths[Int(berth.body)]
+      path = world.paths.to(berth.body)
       due = dial.next_turn(berth)
       if path.has_echo(berth.slot) and (due > time or not path.is_garbled(due)) { has_copy = true }
     }
@@ -82,13 +82,13 @@ simd fn assess(batch: Batch, world: World, dial: Dial) -> Outlook? {
     chart: [full_bar; 48],
   }
 
-  var intact = [Berth { body: :pip, slot: 0 }; max_copies], last_shapes: u64? = none
+  var intact = [Berth(:pip, 0); max_copies], last_shapes: u64? = none
   for index, id in batch.frames {
     block = world.store.pool.frame(id)
     var count = 0, shapes: u64 = 0
     for number in 0..block.copy_count() {
       berth = block.berth(number)
-      path = world.paths[Int(berth.body)]
+      path = world.paths.to(berth.body)
       wait = dial.wait_for(berth)
       if not path.has_echo(berth.slot) or path.is_garbled(dial.now + wait) { continue }
 

@@ -1,7 +1,7 @@
 test "an echo comes home after one round trip, and no sooner" (body: Body) {
   var path = Path.new(body)
   sent = 7 * body.slot_time()
-  path.send(7)
+  expect path.send(7)
   expect path.next_due(sent) == sent + body.round_trip
   expect path.black_out(sent, sent + body.round_trip) == 0
   expect path.black_out(sent, sent + body.round_trip + 1) == 1
@@ -10,10 +10,11 @@ test "an echo comes home after one round trip, and no sooner" (body: Body) {
 
 test "a full path has room only when an echo comes home" {
   var path = Path.new(:thule)
-  for slot in 0..12_000 { path.send(u16(slot)) }
+  for slot in 0..12_000 { expect path.send(u16(slot)) }
   expect path.next_due(240 * second - 20_000) == 240 * second
 
+  expect not path.send(0)
   path.drop(0)
-  path.send(0)
+  expect path.send(0)
   expect path.echo_count() == 12_000
 }

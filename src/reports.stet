@@ -8,7 +8,7 @@ import ./frame
 
 pub fn sky_table(world: World) -> Text {
   var rows: List<List<Text>> = [["body", "kind", "round trip", "bandwidth", "slots", "in flight"]]
-  for path in world.paths {
+  for path in world.paths.all {
     body = path.body
     rows.push([
       body.name,

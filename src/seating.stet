@@ -125,7 +125,7 @@ fn Seating.first_free(self, body: Body, time: Micros) -> Berth {
   slot = states[passing.slot..].find(0).map(ahead => passing.slot + ahead)
     else states.find(0)
     else panic("the file has room")
-  Berth { body, slot: u16(slot) }
+  Berth(body, slot)
 }
 
 // One copy's body, and how long after the first copy it should ideally come home.

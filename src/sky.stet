@@ -49,42 +49,91 @@ pub inline fn Body.slot_count(self) -> Int {
 const slot_times = by_body(body => frame_size * second / body.bytes_per_second)
 const slot_counts = by_body(body => body.round_trip / body.slot_time())
 
-// Visits the slots whose next turn after `start` comes by `end`, in at most two runs. It passes the
-// first slot of a run, the one after its last, and when slot 0 had its turn on that trip.
-pub inline fn Body.each_run(self, start: Micros, end: Micros, visit: fn(Int, Int, Micros)) {
-  require start >= 0
+// One slot on one path, which is where one copy of a block lives.
+pub type Berth { pub readonly body: Body, pub readonly slot: u16 }
+  claim @slot < @body.slot_count()
 
-  turns_before = start / @slot_time() + 1
-  var left = min(end / @slot_time() + 1 - turns_before, @slot_count())
-  var first = turns_before % @slot_count(), trip_start = (turns_before - first) * @slot_time()
-  while left > 0 {
-    count = min(left, @slot_count() - first)
-    visit(first, first + count, trip_start)
-    (first, left, trip_start) = (0, left - count, trip_start + @round_trip)
-  }
+pub inline fn Berth.new(body: Body, slot: Int) -> Berth {
+  proved require 0 <= slot < body.slot_count()
+
+  Berth { body, slot: u16(slot) }
 }
 
-// One slot on one path, which is where one copy of a block lives.
-pub data Berth { body: Body, slot: u16 }
+// Whether the berth is passing the station at this time, so that its echo comes home and a frame
+// can be sent in it.
+pub spec fn Berth.is_turn(self, time: Micros) -> Bool {
+  time % @body.round_trip == @slot * @body.slot_time()
+}
+
+// The first turn of a slot after `now`.
+pub spec fn Body.turn_after(self, slot: Int, now: Micros) -> Micros {
+  turn = now - now % @round_trip + slot * @slot_time()
+  if turn > now { turn } else { turn + @round_trip }
+}
+
+// What's sent at one turn is due exactly a round trip later, and at no time before that.
+pub proof fn one_trip_later(berth: Berth, sent: Micros, now: Micros) {
+  require 0 <= sent <= now < sent + berth.body.round_trip, berth.is_turn(sent)
+  claim berth.body.turn_after(berth.slot, now) == sent + berth.body.round_trip by {
+    cases berth.body
+  }
+
+  claim now == sent or not berth.is_turn(now) by { cases berth.body }
+}
 
 // Returns the berth whose slot is passing the station at this time.
 pub fn Body.berth_at(self, time: Micros) -> Berth {
   require time >= 0
+  claim result.body == self, result.is_turn(time - time % @slot_time()) by { cases self }
 
-  Berth { body: self, slot: u16(time % @round_trip / @slot_time()) }
+  Berth(self, time % @round_trip / @slot_time())
 }
 
 pub inline fn Berth.first_turn(self) -> Micros { Int(@slot) * @body.slot_time() }
 
-// Returns the first time after `now` at which this berth's echo is due, and a frame can be sent in
-// it.
+// Returns the berth's first turn after `now`.
 pub fn Berth.next_turn(self, now: Micros) -> Micros {
-  require now >= 0, @slot < @body.slot_count()
+  require now >= 0
   claim now < result <= now + @body.round_trip
-  claim result % @body.round_trip == @slot * @body.slot_time()
+  claim @is_turn(result)
+  claim result == @body.turn_after(@slot, now)
 
   turn = now - now % @body.round_trip + Int(@slot) * @body.slot_time()
   if turn > now { turn } else { turn + @body.round_trip }
+}
+
+// The slots from `first` to before `after`, on the trip in which slot 0 passes at `trip_start`.
+pub data Run { first: Int, after: Int, trip_start: Micros }
+
+pub spec fn Run.has(self, slot: Int) -> Bool { @first <= slot < @after }
+
+// Returns the slots whose next turn after `start` comes by `end`. Either run may be empty.
+pub inline fn Body.runs(self, start: Micros, end: Micros) -> [Run; 2] {
+  require start >= 0
+  claim every run in result { 0 <= run.first <= run.after <= @slot_count() } by { cases self }
+  claim every slot in 0..@slot_count() {
+    (result[0].has(slot) or result[1].has(slot)) == (@turn_after(slot, start) <= end)
+  } by {
+    cases self
+  }
+
+  claim every run in result {
+    every slot in run.first..run.after {
+      run.trip_start + slot * @slot_time() == @turn_after(slot, start)
+    }
+  } by {
+    cases self
+  }
+
+  turns_before = start / @slot_time() + 1
+  count = min(max(end, start) / @slot_time() + 1 - turns_before, @slot_count())
+  first = turns_before % @slot_count()
+  trip_start = (turns_before - first) * @slot_time()
+  after = min(first + count, @slot_count())
+  [
+    Run { first, after, trip_start },
+    Run { first: 0, after: first + count - after, trip_start: trip_start + @round_trip },
+  ]
 }
 
 // Where the timetable stands at one time. This finds many turns without a division for each.
@@ -101,14 +150,17 @@ pub inline fn Dial.new(now: Micros) -> Dial {
 
 // Returns how long it is until the berth's next turn.
 pub inline fn Dial.wait_for(self, berth: Berth) -> Micros {
-  require berth.first_turn() < berth.body.round_trip
   claim @now + result == berth.next_turn(@now)
 
   wait = berth.first_turn() - @into_trip[Int(berth.body)]
   wait + if wait > 0 { 0 } else { berth.body.round_trip }
 }
 
-pub inline fn Dial.next_turn(self, berth: Berth) -> Micros { @now + @wait_for(berth) }
+pub inline fn Dial.next_turn(self, berth: Berth) -> Micros {
+  claim result == berth.next_turn(@now), berth.is_turn(result)
+
+  @now + @wait_for(berth)
+}
 
 // A value for every berth in the sky.
 pub type BerthTable<T> { values: List<T> }
@@ -129,8 +181,8 @@ pub fn BerthTable.on(self, body: Body) -> edit [T] {
 }
 
 expect Body.all.map(body => body.slot_count()) == [20_000, 15_000, 15_000, 12_000, 12_000]
-expect Berth { body: :pip, slot: 4 }.next_turn(999) == 1000
-expect Berth { body: :pip, slot: 4 }.next_turn(1000) == 5_001_000
+expect Berth(:pip, 4).next_turn(999) == 1000
+expect Berth(:pip, 4).next_turn(1000) == 5_001_000
 
 test "a berth is passing at its own turn" (body: Body, time: u32, now: u32) {
   berth = body.berth_at(time)
@@ -153,9 +205,9 @@ test "runs have the slots whose turn comes in a span" (
   turn = berth.next_turn(start)
   end = each(Int(start) + span / 16, turn - 1, turn)
   var turns = List<Micros>()
-  body.each_run(start, end, (first, after, trip_start) => {
-    if first <= berth.slot < after { turns.push(trip_start + berth.first_turn()) }
-  })
+  for run in body.runs(start, end) {
+    if run.first <= berth.slot < run.after { turns.push(run.trip_start + berth.first_turn()) }
+  }
 
   expect turns == if turn <= end { [turn] } else { [] }
 }

@@ -150,89 +150,19 @@ pub inline fn each_bit(bits: u64, visit: fn(Size)) {
   }
 }
 
-// Every visit goes through this, so that claims can say which are made.
-inline fn offer(slot: Slot, visit: fn(Slot)) { visit(slot) }
-
-// Visits the slots that these bits of a word stand for.
-inline fn offer_bits(word: Size, bits: u64, visit: fn(Slot)) {
-  require word < word_count
-  claim before offer(slot, _) { slot / 64 == word and has_bit(bits, slot % 64) }
-  claim every k in 0..64 {
-    if has_bit(bits, k) { offer(64 * word + k) called }
-  }
-
-  var left = bits
-  while left != 0 {
-    invariant every k in 0..64 {
-      if has_bit(left, k) { has_bit(bits, k) }
-    }
-
-    invariant every k in 0..64 {
-      has_bit(left, k) or not has_bit(bits, k) or offer(64 * word + k) called
-    }
-
-    proof lowest_bit(left)
-    offer(64 * word + left.trailing_zeros(), visit)
-    left &= left - 1
-  }
-}
-
-// Visits the members from `start` to before `end`, in order.
-pub inline fn SlotSet.each(self, start: Slot, end: Int, visit: fn(Slot)) {
-  require start < end <= slot_limit
-  claim before offer(slot, _) { start <= slot < end and @holds(slot) }
-  claim every slot in start..end {
-    if @holds(slot) { offer(slot) called }
-  }
-
-  var word = @next_word(start / 64)
-  while 64 * word < end {
-    invariant start / 64 <= word <= word_count
-    invariant every slot in start..min(64 * word, end) {
-      if @holds(slot) { offer(slot) called }
-    }
-
-    offer_bits(word, @words[word] & bits_between(start - 64 * word, end - 64 * word), visit)
-    word = @next_word(word + 1)
-  }
-}
-
-// The same, and removes them.
-pub inline fn SlotSet.take_each(edit self, start: Slot, end: Int, visit: fn(Slot)) {
-  require start < end <= slot_limit
-  claim every slot: Int {
-    @holds(slot) == ((old self).holds(slot) and not start <= slot < end)
-  }
-
-  claim before offer(slot, _) { start <= slot < end and (old self).holds(slot) }
-  claim every slot in start..end {
-    if (old self).holds(slot) { offer(slot) called }
-  }
-
-  var word = @next_word(start / 64)
-  while 64 * word < end {
-    invariant start / 64 <= word <= word_count
-    invariant every slot: Int {
-      @holds(slot) == ((old self).holds(slot) and not start <= slot < min(64 * word, end))
-    }
-
-    invariant every slot in start..min(64 * word, end) {
-      if (old self).holds(slot) { offer(slot) called }
-    }
-
-    bits = bits_between(start - 64 * word, end - 64 * word)
-    taken = @words[word] & bits
-    @remove_bits(word, bits)
-    offer_bits(word, taken, visit)
-    word = @next_word(word + 1)
-  }
-}
-
 // How many members are below a slot.
 pub spec fn SlotSet.rank(self, slot: Int) -> Int {
   claim 0 <= result <= max(slot, 0)
 
   if slot <= 0 { 0 } else { @rank(slot - 1) + Int(@holds(slot - 1)) }
+}
+
+pub proof fn same_rank_over_gap(set: SlotSet, start: Int, end: Int) {
+  require 0 <= start <= end, every slot in start..end { not set.holds(slot) }
+  decreases end - start
+  claim set.rank(end) == set.rank(start)
+
+  if end > start { same_rank_over_gap(set, start, end - 1) }
 }
 
 // A row is as many counts as fit in one vector.
@@ -291,7 +221,7 @@ pub inline fn CountedSet.add(edit self, slot: Slot) {
 
 // Removes the members from `start` to before `end`.
 pub fn CountedSet.remove_all(edit self, start: Slot, end: Int) {
-  require start < end <= slot_limit
+  require start <= end <= slot_limit
   claim every slot: Int {
     @members.holds(slot) == ((old @members).holds(slot) and not start <= slot < end)
   }

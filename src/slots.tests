@@ -24,14 +24,19 @@ test "a range of members is visited or removed" (slots: List<Slot>, a: Slot, b: 
   edges = [start - 1, start, end - 1, end].filter(slot => 0 <= slot < slot_limit)
   members = Set.of(slots.map(slot => Int(slot)) + edges).keys().sorted()
   inside = members.filter(slot => start <= slot < end)
-  var set = CountedSet(), visited = List<Int>(), taken = List<Int>()
+  var set = CountedSet(), visited = List<Int>()
   for slot in members { set.add(slot) }
 
   var rest = copy set.members
-  rest.each(start, end, slot => visited.push(slot))
-  rest.take_each(start, end, slot => taken.push(slot))
+  var next = rest.first_from(start)
+  while next < end {
+    visited.push(next)
+    rest.remove(next)
+    next = rest.first_from(next)
+  }
+
   set.remove_all(start, end)
-  expect visited == inside and taken == inside
+  expect visited == inside
   expect set.members == rest and set.size() == members.size - inside.size
   for at, slot in members.filter(slot => not inside.has(slot)) {
     expect rest.has(slot) and set.count_below(slot) == at

@@ -11,6 +11,7 @@ pub type Spares {
   held_over: List<(Berth, Micros)> = [],
   pub readonly last_turn: Micros = 0,  // the latest that any spare has waited for
 }
+  claim every (berth, turn) in @held_over { turn >= 0 and berth.is_turn(turn) }
 
 pub fn Spares.new() -> Spares { Spares {} }
 
@@ -29,6 +30,8 @@ pub fn Spares.has(self, berth: Berth) -> Bool {
 // Adds a spare that's made at `now`. `turn` is the berth's first since the last batch, or since a
 // later time before which no spare was due. That time has to be less than a round trip ago.
 pub inline fn Spares.add(edit self, berth: Berth, now: Micros, turn: Micros) {
+  proved require turn >= 0, berth.is_turn(turn)
+
   if turn > now {
     @queued.add(berth, turn)
     @last_turn = max(@last_turn, turn)
@@ -51,7 +54,7 @@ pub inline fn Spares.take_due(edit self, now: Micros, send: fn(Berth)) {
 }
 
 test "a spare whose berth has passed waits for its next turn" {
-  berth = Berth { body: :pip, slot: 4 }
+  berth = Berth(:pip, 4)
   made = each(999, 1000)
   var spares = Spares(), sent = List<Berth>()
   spares.add(berth, made, 1000)

@@ -58,6 +58,8 @@ pub fn Station.listening_since(self) -> Micros? {
 // Handles an intact echo, and returns whether to send it out again. The dial is set to the time
 // that `Spares.add` counts from.
 pub fn Station.hear(edit self, now: Micros, came_in: Berth, echo: Intact, dial: Dial) -> Bool {
+  proved require came_in.is_turn(now)
+
   @hear_first(now, came_in, echo, dial, _ => false)
   block = @seating.block(came_in) else panic("the echo has just been heard")
   @gather(echo, block)
@@ -98,6 +100,8 @@ pub inline fn Station.hear_first(
   dial: Dial,
   is_coming: fn(Berth) -> Bool,
 ) {
+  proved require came_in.is_turn(now)
+
   if @seating.has(came_in, booked) { return @seating.set(came_in, aloft) }
   if not @is_listening() { panic("every echo has a seat") }
   block = BlockId(@directory.find_or_add(echo), echo.index())
@@ -138,6 +142,8 @@ pub inline fn Station.hear_first(
 
 // A garbled echo's own header can't be trusted, so it's known only by the slot that it came in.
 pub fn Station.hear_garbled(edit self, now: Micros, came_in: Berth, edit events: List<Event>) {
+  proved require came_in.is_turn(now)
+
   @watched.remove(came_in)
   block = @seating.block(came_in) else {
     if @is_listening() { return }

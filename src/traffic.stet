@@ -1,7 +1,7 @@
 // Counts the echoes that come home on all of the paths, supposing that each is relayed.
 import ./clock { Micros }
-import ./path { Path }
-import ./sky { Body, body_count }
+import ./path { Paths }
+import ./sky { Body }
 
 // Every turn is at a multiple of this.
 const tick: Micros = Body.pip.slot_time()
@@ -10,9 +10,9 @@ claim every body: Body { body.slot_time() % tick == 0 }
 
 // Returns how many echoes would have come home by this time, had the paths always been as they are.
 // So only the difference between two times means anything.
-pub fn echoes_by(paths: [Path; body_count], time: Micros) -> Int { count_by(paths, time) }
+pub fn echoes_by(paths: Paths, time: Micros) -> Int { count_by(paths, time) }
 
-inline fn count_by(paths: [Path; body_count], time: Micros) -> Int {
+inline fn count_by(paths: Paths, time: Micros) -> Int {
   // These are written out so that each division is by a constant.
   count_on(paths, :pip, time)
     + count_on(paths, :tallow, time)
@@ -21,10 +21,10 @@ inline fn count_by(paths: [Path; body_count], time: Micros) -> Int {
     + count_on(paths, :thule, time)
 }
 
-inline fn count_on(paths: [Path; body_count], body: Body, time: Micros) -> Int {
+inline fn count_on(paths: Paths, body: Body, time: Micros) -> Int {
   turns = u64(time) / u64(body.slot_time()) + 1
   slots = u64(body.slot_count())
-  path = paths[Int(body)]
+  path = paths.to(body)
   Int(turns / slots) * path.echo_count() + path.count_below(Int(turns % slots))
 }
 
@@ -32,8 +32,9 @@ inline fn count_on(paths: [Path; body_count], body: Body, time: Micros) -> Int {
 pub data Count { time: Micros, echoes: Int }
 
 // Returns the last time at which `echoes_by` isn't over `echoes`, which is between these two.
-pub fn last_before(paths: [Path; body_count], echoes: Int, from: Count, to: Count) -> Count {
+pub fn last_before(paths: Paths, echoes: Int, from: Count, to: Count) -> Count {
   require from.echoes <= echoes < to.echoes
+  claim result.time < to.time
 
   // Echoes come at a fairly even rate, so a few guesses from that get close, and halving finishes.
   ticks_per_echo = F64((to.time - from.time) / tick) / F64(to.echoes - from.echoes)

@@ -1,10 +1,10 @@
 import ./sky { Berth, longest_trip }
 
 test "echoes are counted and found as if each were listed" (copies: List<(Body, u32)>, start: u32) {
-  var paths = sky.by_body(body => Path(body)), dues = List<Micros>()
+  var paths = Paths(), dues = List<Micros>()
   end = start + longest_trip
   for berth in Set.of(copies.first_items(8).map(((body, time)) => body.berth_at(time))) {
-    paths[Int(berth.body)].send(berth.slot)
+    expect paths.send(berth)
     for due in berth.next_turn(start)..=end by berth.body.round_trip { dues.push(due) }
   }
 

@@ -6,9 +6,9 @@ import ./events { Event }
 import ./frame { Name, Version }
 import ./lookahead { Chance }
 import ./noise { Noise }
-import ./path { Path }
+import ./path { Paths }
 import ./seating { Route, Shortage }
-import ./sky { Berth, Body, Dial, body_count, shortest_trip }
+import ./sky { Berth, Body, Dial, shortest_trip }
 import ./station { Answer, Station }
 import ./store { Store }
 import ./traffic { Count }
@@ -24,7 +24,7 @@ pub data Interrupted {}
 
 pub type World {
   pub readonly now: Micros = 0,
-  pub readonly paths: [Path; body_count] = sky.by_body(body => Path(body)),
+  pub readonly paths: Paths = Paths(),
   pub readonly store: Store = Store(),
   pub readonly station: Station = Station(),
   pub readonly tally: Tally = Tally {},
@@ -40,7 +40,7 @@ pub fn World.take_events(edit self) -> List<Event> { @events.take() }
 
 pub fn World.set_static(edit self, chance: Chance) { @noise.set_chance(chance) }
 
-pub fn World.flare(edit self, body: Body) { @paths[Int(body)].flare(@now) }
+pub fn World.flare(edit self, body: Body) { @paths.flare(body, @now) }
 
 pub type WriteFailure = no_room(Shortage)
 
@@ -133,8 +133,7 @@ fn World.black_out(edit self) {
   while @next_cut() < @now and @cuts.pop(starts_sooner) is some(cut) { @now = max(@now, cut.end) }
   @station.restart(@now)
 
-  var missed = 0
-  for edit path in @paths { missed += path.black_out(first.start, @now) }
+  missed = @paths.black_out(first.start, @now)
   @tally.missed += missed
   @events.push(Event { time: @now, what: :power_on(missed) })
   @handle(@now)
@@ -176,7 +175,7 @@ fn World.advance(edit self, limit: Micros) {
   if end == never_due { panic("the station only waits for what's on its way") }
 
   var trouble = never_due
-  for path in @paths {
+  for path in @paths.all {
     trouble = min(trouble, path.next_garbled(@now) else never_due)
   }
 
@@ -199,7 +198,7 @@ fn World.advance(edit self, limit: Micros) {
 inline fn World.next_event(self) -> Micros {
   var time = @station.next_event()
   power_on = @station.listening_since() else return time
-  for path in @paths {
+  for path in @paths.all {
     if path.next_due(@now) is some(due) and due < power_on + path.body.round_trip {
       time = min(time, due)
     }
@@ -215,15 +214,18 @@ inline fn World.next_event(self) -> Micros {
 // The spares are sent after all of the echoes have been heard. That's the same as doing both in
 // order, so long as none could be home again by `end`.
 fn World.glide(edit self, first_event: Micros, end: Micros, echoes: Int) {
+  proved require end < never_due
+
   seen = @station.milestones
   dial = Dial(min(first_event - 1, end))
   var stop = end, dropped = 0
   loop {
+    invariant stop <= end
+
     (berth, turn) = @station.watched.first()
     if turn > stop { break }
-    edit path = @paths[Int(berth.body)]
-    if path.has_echo(berth.slot) and not @station.hear(turn, berth, @store.frame(berth), dial) {
-      path.drop(berth.slot)
+    if @paths.has_echo(berth) and not @station.hear(turn, berth, @store.frame(berth), dial) {
+      @paths.drop(berth)
       dropped += 1
     }
 
@@ -246,15 +248,9 @@ fn World.glide(edit self, first_event: Micros, end: Micros, echoes: Int) {
 
 // Delivers the echoes by `end` that are the first in their berths since the power came on.
 fn World.deliver_first_echoes(edit self, power_on: Micros, end: Micros, dial: Dial) {
-  for path in @paths {
+  for path in @paths.all {
     path.each_due(dial.now, min(end, power_on + path.body.round_trip - 1), (berth, due) => {
-      @station.hear_first(
-        due,
-        berth,
-        @store.frame(berth),
-        dial,
-        other => @paths[Int(other.body)].has_echo(other.slot),
-      )
+      @station.hear_first(due, berth, @store.frame(berth), dial, other => @paths.has_echo(other))
     })
   }
 }
@@ -264,7 +260,7 @@ fn World.handle(edit self, now: Micros) {
   @now = now
   for body in Body.all {
     berth = body.berth_at(now)
-    if now % body.slot_time() == 0 and @paths[Int(body)].has_echo(berth.slot) { @catch_echo(berth) }
+    if now % body.slot_time() == 0 and @paths.has_echo(berth) { @catch_echo(berth) }
     @station.watched.pass(body, now)
   }
 
@@ -274,28 +270,23 @@ fn World.handle(edit self, now: Micros) {
 // Sends the spares whose turn has come, once the echoes up to this time have been heard.
 fn World.finish(edit self, now: Micros) {
   @now = now
-  @tally.replaced += @station.send_spares(now, berth => {
-    edit path = @paths[Int(berth.body)]
-    if path.has_echo(berth.slot) { return false }
-    path.send(berth.slot)
-    true
-  })
-
+  @tally.replaced += @station.send_spares(now, berth => @paths.send(berth))
   @station.review(now, edit @events)
 }
 
 fn World.catch_echo(edit self, berth: Berth) {
-  edit path = @paths[Int(berth.body)]
+  proved require berth.is_turn(@now)
+
   echo = @store.frame(berth)
   @tally.caught += 1
-  if path.is_garbled(@now) or @noise.strikes() {
+  if @paths.to(berth.body).is_garbled(@now) or @noise.strikes() {
     var bytes = copy echo.bytes
     @noise.garble(edit bytes)
     if frame.is_intact(bytes) { panic("a CRC-64 catches any burst of up to 64 bits") }
     @tally.garbled += 1
     @station.hear_garbled(@now, berth, edit @events)
-    path.drop(berth.slot)
+    @paths.drop(berth)
   } else if not @station.hear(@now, berth, echo, Dial(@now - 1)) {
-    path.drop(berth.slot)
+    @paths.drop(berth)
   }
 }

@@ -8,7 +8,7 @@ fn pattern(size: Int) -> List<u8> { List.filled_by(size, i => u8(i % 251)) }
 
 fn holds(text: Str) -> Answer { :contents(copy text.bytes) }
 
-fn World.echo_counts(self) -> List<Int> { @paths.map(path => path.echo_count()) }
+fn World.echo_counts(self) -> List<Int> { @paths.all.map(path => path.echo_count()) }
 
 test "a file reads back as it was written" {
   size = each(0, 1, 256, 257, 3000)

@@ -72,7 +72,7 @@ pub fn Intact.label(self) -> Label {
 pub fn Intact.berths(self) -> Berths {
   List.filled_by(@bytes[copy_count_at], number => {
     at = berths_at + number * berth_size
-    Berth { body: Body.all[@bytes[at]], slot: @bytes.load_le16(at + 1) }
+    Berth(Body.all[@bytes[at]], @bytes.load_le16(at + 1))
   })
 }
 

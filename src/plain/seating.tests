@@ -85,7 +85,10 @@ fn Seating.first_free(self, body: Body, time: Micros) -> Berth {
 
   slot_count = body.slot_count()
   var berth = body.berth_at(time)
-  while @seats.has(berth) { berth.slot = u16((Int(berth.slot) + 1) % slot_count) }
+  while @seats.has(berth) {
+    berth = Berth(berth.body, (Int(berth.slot) + 1) % slot_count)
+  }
+
   berth
 }
 

@@ -6,10 +6,6 @@ proof fn lowest_bit(bits: u64) {
   claim every k in 0..64 {
     if has_bit(bits, k) { bits != 0 and bits.trailing_zeros() <= k }
   }
-
-  claim every k in 0..64 {
-    has_bit(bits & (bits -% 1), k) == (has_bit(bits, k) and k != bits.trailing_zeros())
-  }
 }
 
 proof fn one_bit_more(bits: u64, k: Int) {
