@@ -141,6 +141,18 @@ pub spec fn Intact.is_part_of(self, name: [u8], contents: [u8]) -> Bool {
     }
 }
 
+// All that has ever been written, which only proofs remember.
+pub data Write { name: Name, contents: List<u8> }
+pub type History = SpecMap<Version, Write>
+
+pub spec fn Intact.is_from(self, history: History) -> Bool {
+  history.get(@version()) is some(write) and @is_part_of(write.name, write.contents)
+}
+
+pub spec fn Intact.belongs_in(self, berth: Berth) -> Bool {
+  any number in 0..@copy_count() { is_berth_at(@bytes, number, berth) }
+}
+
 // Whether these are the berths of the block's copies.
 pub spec fn Intact.lists(self, berths: [Berth]) -> Bool {
   @copy_count() == berths.size

@@ -164,11 +164,32 @@ pub inline fn Dial.next_turn(self, berth: Berth) -> Micros {
 
 // A value for every berth in the sky.
 pub type BerthTable<T> { values: List<T> }
+  claim @values.size == berth_count
 
+const berth_count = Body.all.sum(body => body.slot_count())
 const first_berths = by_body(body => Body.all[..Int(body)].sum(nearer => nearer.slot_count()))
 
 pub fn BerthTable.new<T: Plain>(value: T) -> BerthTable<T> {
-  BerthTable { values: List.filled(Body.all.sum(body => body.slot_count()), value) }
+  claim every berth: Berth { identical(result.value(berth), value) }
+
+  BerthTable { values: List.filled(berth_count, value) }
+}
+
+spec fn Berth.position(self) -> Int {
+  claim 0 <= result < berth_count by { cases @body }
+
+  first_berths[Int(@body)] + @slot
+}
+
+pub spec fn BerthTable.value(self, berth: Berth) -> T { @values[berth.position()] }
+
+pub inline fn BerthTable.set<T: Plain>(edit self, berth: Berth, value: T) {
+  claim every other: Berth {
+    identical(@value(other), if other == berth { value } else { (old self).value(other) })
+  }
+
+  prove every other: Berth { other == berth or other.position() != berth.position() }
+  @at(berth) = value
 }
 
 pub inline fn BerthTable.at(self, berth: Berth) -> edit T {

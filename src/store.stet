@@ -3,7 +3,8 @@
 // path says which berths have an echo, and the station which have a spare.
 import ./clock { Micros }
 import ./endurance { worst_endurance }
-import ./frame { Berths, Intact, Label, Version }
+import ./frame { Berths, History, Intact, Label, Version, Write }
+import ./path { Paths }
 import ./pool { FrameId, Pool }
 import ./seating { Route }
 import ./sky { Berth, BerthTable, longest_trip }
@@ -15,39 +16,133 @@ pub data Batch { version: Version, frames: List<FrameId>, guarantee: Micros }
 pub type Store {
   pub readonly pool: Pool = Pool(),
   pub readonly batches: List<Batch> = [],
-  by_berth: BerthTable<FrameId> = BerthTable(0),
+  by_berth: BerthTable<FrameId?> = BerthTable(none),
   pub readonly copy_count: Int = 0,
+  next_version: Version = 0,
+  pub readonly history: ProofOnly<History> = proof_only(History()),
 }
+  // A berth never leads to a frame that has been freed, or to one that belongs in other berths.
+  claim every berth: Berth {
+    if @by_berth.value(berth) is some(id) {
+      @pool.is_live(id) and @pool.frames[id].belongs_in(berth)
+    }
+  }
+  // Every frame holds a block of what was written as its version.
+  claim every stored in @pool.frames { stored.is_from(@history) }
+  claim every version: Version {
+    if @history.has(version) { version < @next_version }
+  }
 
 pub fn Store.new() -> Store { Store {} }
 
+// Whether each berth that has an echo still has the frame that it had before.
+spec fn Store.keeps_echoes_of(self, before: Store, paths: Paths) -> Bool {
+  every berth: Berth {
+    if paths.carry(berth) and before.by_berth.value(berth) is some(id) {
+      @by_berth.value(berth) == id and @pool.frames.get(id) == before.pool.frames.get(id)
+    }
+  }
+}
+
 // `berths` has those of the first block's copies, then the second's, and so on. There mustn't be
 // any echoes or spares of another write in them.
-pub fn Store.add(edit self, label: Label, contents: [u8], route: Route, berths: [Berth]) {
+pub fn Store.add(
+  edit self,
+  label: Label,
+  contents: [u8],
+  route: Route,
+  berths: [Berth],
+  paths: Paths,
+) {
+  require label.version >= @next_version
+  claim @keeps_echoes_of(old self, paths)
+  claim @history == (old @history).with_entry(label.version, Write { name: label.name, contents })
+
+  @next_version = label.version + 1
+  @history = proof_only(@history.with_entry(label.version, Write { name: label.name, contents }))
+  spec history = @history
   blocks = frame.block_count(contents.size)
-  copies = route.size
-  var guarantee = longest_trip
-  frames = List.filled_by(blocks, index => {
-    own = berths[index * copies..][..copies]
-    id = @pool.add(frame.encode(label, contents, u16(index), Berths(own)))
-    for berth in own { @by_berth.at(berth) = id }
+  var guarantee = longest_trip, frames = List<FrameId>()
+  frames.reserve(blocks)
+  for index in 0..blocks {
+    invariant @keeps_echoes_of(old self, paths), @history == history
+
+    own = berths[index * route.size..][..route.size]
+    frames.push(@put(frame.encode(label, contents, u16(index), Berths(own)), own, paths))
     guarantee = min(guarantee, worst_endurance(own))
-    id
-  })
+  }
 
   @batches.push(Batch { version: label.version, frames, guarantee })
   @copy_count += berths.size
 }
 
+inline fn Store.put(edit self, take block: Intact, berths: [Berth], paths: Paths) -> FrameId {
+  proved require block.lists(berths), block.is_from(@history)
+  claim @keeps_echoes_of(old self, paths), @history == old @history
+
+  id = @pool.add(block)
+  for number, berth in berths {
+    invariant every other: Berth {
+      @by_berth.value(other) == (old @by_berth).value(other)
+        or @by_berth.value(other) == id
+          and not paths.carry(other)
+          and @pool.frames[id].belongs_in(other)
+    }
+
+    if paths.has_echo(berth) { panic("a write only takes berths that are empty") }
+    prove frame.is_berth_at(@pool.frames[id].bytes, number, berth)
+    @by_berth.set(berth, id)
+  }
+
+  id
+}
+
 // Returns the frame of the echo or the spare in this berth.
-pub inline fn Store.frame(self, berth: Berth) -> read Intact { @pool.frame(@by_berth.at(berth)) }
+pub inline fn Store.frame(self, berth: Berth) -> read Intact {
+  claim result.belongs_in(berth), result.is_from(@history)
+
+  @pool.frame(@by_berth.at(berth) else panic("an echo has a frame"))
+}
 
 // Frees the frames of all other versions, which mustn't have any echoes or spares.
-pub fn Store.retain(edit self, is_needed: fn(Version) -> Bool) {
+pub fn Store.retain(edit self, paths: Paths, is_needed: fn(Version) -> Bool) {
+  claim @keeps_echoes_of(old self, paths), @history == old @history
+
   for at in reverse 0..@batches.size {
+    invariant @keeps_echoes_of(old self, paths), @history == old @history
+
     if is_needed(@batches[at].version) { continue }
     frames = @batches.swap_remove(at).frames
     @copy_count -= frames.size * @pool.frame(frames[0]).copy_count()
-    for id in reverse frames { @pool.free(id) }
+    for id in reverse frames {
+      invariant @keeps_echoes_of(old self, paths), @history == old @history
+
+      @free(id, paths)
+    }
   }
+}
+
+fn Store.free(edit self, id: FrameId, paths: Paths) {
+  claim @keeps_echoes_of(old self, paths), @history == old @history
+
+  block = @pool.frame(id)
+  for number in 0..block.copy_count() {
+    invariant every other: Berth {
+      @by_berth.value(other) == (old @by_berth).value(other)
+        or @by_berth.value(other) is none and not paths.carry(other)
+    }
+
+    invariant every other: Berth {
+      every done in 0..number {
+        if frame.is_berth_at(block.bytes, done, other) { @by_berth.value(other) != id }
+      }
+    }
+
+    berth = block.berth(number)
+    if @by_berth.at(berth) != id { continue }  // A later write has taken it.
+    if paths.has_echo(berth) { panic("a frame is only freed once its echoes are gone") }
+    @by_berth.set(berth, none)
+  }
+
+  @pool.free(id)
 }

@@ -52,7 +52,7 @@ pub fn World.write(edit self, name: Name, contents: [u8], route: Route) {
   // Looking for dead frames takes a while, so it waits until they're a fair share of the store.
   if (@store.copy_count - @station.booked_count()) * 32 > @store.copy_count { @free_dead_frames() }
   launch = @station.launch(@now, name, contents.size, route)
-  @store.add(launch.label, contents, route, launch.berths)
+  @store.add(launch.label, contents, route, launch.berths, @paths)
   @run_until(launch.ends)
 
   // The new version can't have been lost yet, since none of its farthest copies is home.
@@ -63,7 +63,7 @@ pub fn World.write(edit self, name: Name, contents: [u8], route: Route) {
 fn World.free_dead_frames(edit self) {
   require not @station.is_listening()
 
-  @store.retain(version => @station.directory.entry(version) is not none)
+  @store.retain(@paths, version => @station.directory.entry(version) is not none)
 }
 
 // If slots are short, waits for those that the remains of lost files still hold.
