@@ -1,7 +1,9 @@
 // How long a cut one block outlasts, given the berths of its copies.
+part proofs/endurance
+
 import ./clock { Micros }
 import ./frame { max_copies }
-import ./sky { Berth, Dial }
+import ./sky { Berth, Dial, longest_trip }
 
 // The longest cut from the dial's time that a block outlasts, if it has copies in these berths.
 pub inline fn endurance(berths: [Berth], dial: Dial) -> Micros {
@@ -30,22 +32,56 @@ pub inline fn endurance(berths: [Berth], dial: Dial) -> Micros {
 pub fn worst_endurance(berths: [Berth]) -> Micros {
   require berths.size <= max_copies
 
+  // Whenever a cut of this length starts, some copy comes home after it.
+  claim berths.is_empty() or every start: Micros { start < 0 or outlasts(berths, start, result) }
+
+  // And there's a moment from which every copy is home within a microsecond more.
+  claim any start: Micros { start >= 0 and not outlasts(berths, start, result + 1) }
+
+  prove not berths.is_empty() or not outlasts(berths, 0, 1)
   farthest = berths.max_by(berth => Int(berth.body)) else return 0
   var before = [0; max_copies]
   for at, berth in berths {
+    invariant every done in 0..at { before[done] == lead(berths[done], farthest) }
+
     before[at] = (farthest.first_turn() - berth.first_turn()).floor_mod(berth.body.round_trip)
   }
 
   var shortest = Int.max_value()
-  for reach_back in before[..berths.size] {
+  spec var best = 0
+  for choice, reach_back in before[..berths.size] {
+    invariant every done in 0..choice { needs(berths, farthest, before[done], shortest) }
+    invariant if choice == 0 {
+      shortest == Int.max_value()
+    } else {
+      0 <= best <= longest_trip and fits(berths, farthest, best, shortest)
+    }
+
     var reach_on = 0
     for at, berth in berths {
+      invariant 0 <= reach_on <= longest_trip
+      invariant every done in berths[..at] { lag(done, farthest, reach_back) <= reach_on }
+      invariant reach_on == 0
+        or any done in berths[..at] { lag(done, farthest, reach_back) == reach_on }
+
       after = if before[at] > reach_back { berth.body.round_trip - before[at] } else { 0 }
       reach_on = max(reach_on, after)
     }
 
+    spec best = if reach_back + reach_on < shortest { reach_back } else { best }
     shortest = min(shortest, reach_back + reach_on)
   }
 
+  prove every berth in berths { needs(berths, farthest, lead(berth, farthest), shortest) }
+  prove every start: Micros { start < 0 or outlasts(berths, start, shortest) } by {
+    if start >= 0 { no_window_is_shorter(berths, farthest, shortest, start) }
+  }
+
+  proof window_has_every_copy(berths, farthest, best, shortest)
   shortest
+}
+
+// Whether a copy is still on its way when a cut from `start` has lasted for `span`.
+pub spec fn outlasts(berths: [Berth], start: Micros, span: Micros) -> Bool {
+  any berth in berths { berth.body.turn_after(berth.slot, start) > start + span }
 }

@@ -55,6 +55,13 @@ pub fn Store.add(
   paths: Paths,
 ) {
   require label.version >= @next_version
+
+  // The guarantee is no longer than any block outlasts.
+  claim @batches.last() is some(batch) and every index in 0..frame.block_count(contents.size) {
+    (index + 1) * route.size <= berths.size
+      and batch.guarantee <= worst_endurance(berths[index * route.size..][..route.size])
+  }
+
   claim @keeps_echoes_of(old self, paths)
   claim @history == (old @history).with_entry(label.version, Write { name: label.name, contents })
 
@@ -66,6 +73,10 @@ pub fn Store.add(
   frames.reserve(blocks)
   for index in 0..blocks {
     invariant @keeps_echoes_of(old self, paths), @history == history
+    invariant every done in 0..index {
+      (done + 1) * route.size <= berths.size
+        and guarantee <= worst_endurance(berths[done * route.size..][..route.size])
+    }
 
     own = berths[index * route.size..][..route.size]
     frames.push(@put(frame.encode(label, contents, u16(index), Berths(own)), own, paths))
