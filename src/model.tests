@@ -3,8 +3,7 @@ import ./clock { second }
 import ./echoes
 import ./seating { Route }
 import ./sky { Body }
-import ./station { Answer }
-import ./world { Interrupted, World }
+import ./world { Answer, Interrupted, World }
 
 // Times are multiples of half a second, or of 10 ms to land among one file's blocks, so that echoes
 // often arrive at the very edge of a cut.

@@ -79,22 +79,8 @@ pub fn Path.next_due(self, now: Micros) -> Micros? {
   Berth(@body, slot).next_turn(now)
 }
 
-// Visits the echoes that next come home after `start` and by `end`, with the time of each.
-pub inline fn Path.each_due(self, start: Micros, end: Micros, visit: fn(Berth, Micros)) {
-  for run in @body.runs(start, end) {
-    if run.first == run.after { continue }
-    var slot = @echoes.members.first_from(run.first)
-    while slot < run.after {
-      invariant run.first <= slot
-
-      berth = Berth(@body, slot)
-      due = run.trip_start + berth.first_turn()
-      prove due == berth.next_turn(start)
-      visit(berth, due)
-      slot = @echoes.members.first_from(slot + 1)
-    }
-  }
-}
+// Returns the first slot from `start` on that has an echo, or one that's past the end of the path.
+pub inline fn Path.first_from(self, start: Slot) -> Size { @echoes.members.first_from(start) }
 
 // Drops the echoes that are due after `start` and before `end`, and returns how many there were.
 pub fn Path.black_out(edit self, start: Micros, end: Micros) -> Int {
@@ -115,6 +101,13 @@ pub fn Path.black_out(edit self, start: Micros, end: Micros) -> Int {
 pub fn Path.flare(edit self, now: Micros) { @garbled_until = now + @body.round_trip }
 
 pub fn Path.is_garbled(self, due: Micros) -> Bool { due <= @garbled_until }
+
+// Whether no echo that a flare has garbled comes home after `start` and by `end`.
+pub spec fn Path.is_clear(self, start: Micros, end: Micros) -> Bool {
+  every slot in 0..@body.slot_count() {
+    not @carries(slot) or @body.turn_after(slot, start) > min(end, @garbled_until)
+  }
+}
 
 // Returns when the first echo after `now` that a flare has garbled comes home.
 pub inline fn Path.next_garbled(self, now: Micros) -> Micros? {

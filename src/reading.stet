@@ -1,36 +1,90 @@
 // A read in progress, which pieces a file together from its echoes as they come home.
-import ./frame { Intact, Version, block_size }
+import ./frame { History, Intact, Version, block_size }
 
 type Draft { contents: List<u8>, has_block: List<Bool>, missing: Int }
 
-// Each version has a draft of its own, so blocks from different writes are never mixed.
-pub type Reading { pub readonly name: Text, drafts: Map<Version, Draft> = Map() }
+// Whether the blocks that it has are those of this file.
+spec fn Draft.agrees_with(self, written: [u8]) -> Bool {
+  @contents.size == written.size
+    and @has_block.size * block_size >= written.size
+    and @missing == @has_block.count(has => not has)
+    and every at in 0..written.size {
+      not @has_block[at / block_size] or @contents[at] == written[at]
+    }
+}
 
-pub fn Reading.new(name: Str) -> Reading { Reading { name } }
+inline fn Draft.new(size: u32) -> Draft {
+  claim result.contents.size == size, result.has_block.size * block_size >= size
+  claim result.missing == result.has_block.count(has => not has)
+  claim every has in result.has_block { not has }
 
-// Keeps the echo's block. Returns true if it's the last one that its version needed.
-pub fn Reading.gather(edit self, echo: Intact) -> Bool {
-  edit draft = @drafts.get_or_insert_by(echo.version(), () => {
-    size = echo.label().size
-    missing = frame.block_count(size)
-    Draft { contents: List.filled(size, u8(0)), has_block: List.filled(missing, false), missing }
-  })
+  missing = frame.block_count(size)
+  Draft { contents: List.filled(size, u8(0)), has_block: List.filled(missing, false), missing }
+}
 
-  if draft.has_block[echo.index()] { return false }
+// Returns true if this block is the last one that it needed.
+inline fn Draft.fill(edit self, echo: Intact, write: ProofOnly<frame.Write>) -> Bool {
+  proved require @agrees_with(write.contents), echo.is_part_of(write.name, write.contents)
+  claim @agrees_with(write.contents)
+
+  if @has_block[echo.index()] { return false }
   start = Int(echo.index()) * block_size
-  draft.contents[start..start + echo.block().size].copy_from(echo.block())
-  draft.has_block[echo.index()] = true
-  draft.missing -= 1
-  draft.missing == 0
+  block = echo.block()
+  prove start + block.size == min(start + block_size, write.contents.size)
+  prove every at in start..start + block.size { block[at - start] == write.contents[at] }
+  @contents[start..start + block.size].copy_from(block)
+  @has_block[echo.index()] = true
+  @missing -= 1
+  @missing == 0
 }
 
-// Returns this version's contents, if every block has come home.
-pub fn Reading.whole(self, version: Version) -> List<u8>? {
+// Each version has a draft of its own, so blocks from different writes are never mixed.
+pub type Reading {
+  pub readonly name: Text,
+  pub readonly history: ProofOnly<History>,
+  drafts: Map<Version, Draft> = Map(),
+}
+  claim every version, draft in @drafts {
+    @history.get(version) is some(write)
+      and write.name == @name
+      and draft.agrees_with(write.contents)
+  }
+
+pub fn Reading.new(name: Str, history: ProofOnly<History>) -> Reading { Reading { name, history } }
+
+// Keeps the echo's block, if it's part of this file. Returns true if it's the last one that its
+// version needed.
+pub fn Reading.gather(edit self, echo: Intact) -> Bool {
+  proved require echo.is_from(@history)
+  claim @name == old @name, identical(@history, old @history)
+
+  if echo.name_bytes() != @name.bytes { return false }
+  if not @drafts.has(echo.version()) { @drafts[echo.version()] = Draft(echo.file_size()) }
+  @drafts[echo.version()].fill(echo, proof_only(@history[echo.version()]))
+}
+
+// One version of a file, in full.
+pub data Found { version: Version, contents: List<u8> }
+
+pub spec fn Found.was_written(self, name: Str, history: History) -> Bool {
+  history.get(@version) is some(write) and write.name == name and write.contents == @contents
+}
+
+// Returns this version, if every block has come home.
+pub fn Reading.whole(self, version: Version) -> Found? {
+  claim if result is some(found) {
+    found.version == version and found.was_written(@name, @history)
+  }
+
   draft = try @drafts.get(version)
-  if draft.missing == 0 { draft.contents } else { none }
+  if draft.missing != 0 { return none }
+  prove every has in draft.has_block { has }
+  Found { version, contents: draft.contents }
 }
 
-pub fn Reading.newest_whole(self) -> List<u8>? {
+pub fn Reading.newest_whole(self) -> Found? {
+  claim if result is some(found) { found.was_written(@name, @history) }
+
   versions = @drafts.filter_map((version, draft) => if draft.missing == 0 { version } else { none })
   @whole(try versions.max())
 }

@@ -7,8 +7,8 @@ import ./agenda { Agenda }
 import ./clock { Micros, never_due }
 import ./directory { Directory, Entry, EntryId }
 import ./events { Event }
-import ./frame { Intact, Label, Name, Version }
-import ./reading { Reading }
+import ./frame { History, Intact, Label, Name, Version }
+import ./reading { Found, Reading }
 import ./seating { BlockId, Route, Seating, Shortage, aloft, booked, covered, maiden }
 import ./sky { Berth, Dial, longest_trip }
 import ./slots { each_bit }
@@ -25,11 +25,23 @@ pub type Station {
   pub readonly directory: Directory = Directory(),
   seating: Seating = Seating(),
   spares: Spares = Spares(),
-  reading: Reading? = none,
+  pub readonly reading: Reading? = none,
   pub watched: Agenda = Agenda(),
   // Counts the changes that a command might be waiting for, so that it needn't look after each
   // echo.
   pub readonly milestones: Int = 0,
+}
+  // A read may end, but it stays a read of the same file.
+  claim every method except [begin_read] { continues(@reading, old @reading) }
+
+pub spec fn continues(later: Reading?, earlier: Reading?) -> Bool {
+  now = later else return true
+  earlier is some(then) and now.name == then.name and identical(now.history, then.history)
+}
+
+// Whether the echo was written before any read that's in progress began.
+pub spec fn Station.can_gather(self, echo: Intact) -> Bool {
+  if @reading is some(reading) { echo.is_from(reading.history) } else { true }
 }
 
 // A station under a sky that's known to be empty.
@@ -58,11 +70,11 @@ pub fn Station.listening_since(self) -> Micros? {
 // Handles an intact echo, and returns whether to send it out again. The dial is set to the time
 // that `Spares.add` counts from.
 pub fn Station.hear(edit self, now: Micros, came_in: Berth, echo: Intact, dial: Dial) -> Bool {
-  proved require came_in.is_turn(now)
+  proved require came_in.is_turn(now), @can_gather(echo)
 
   @hear_first(now, came_in, echo, dial, _ => false)
   block = @seating.block(came_in) else panic("the echo has just been heard")
-  @gather(echo, block)
+  @gather(echo)
   if @directory.at(block.file()).is_retired() {
     @drop_retired(came_in, block.file())
     return false
@@ -81,10 +93,10 @@ pub fn Station.hear(edit self, now: Micros, came_in: Berth, echo: Intact, dial: 
   true
 }
 
-inline fn Station.gather(edit self, echo: Intact, block: BlockId) {
-  if edit @reading is some(reading) and reading.name == @directory.at(block.file()).label.name {
-    if reading.gather(echo) { @milestones += 1 }
-  }
+inline fn Station.gather(edit self, echo: Intact) {
+  proved require @can_gather(echo)
+
+  if edit @reading is some(reading) and reading.gather(echo) { @milestones += 1 }
 }
 
 // Handles an intact echo that may be the first in its berth since a cut. If its block is new, this
@@ -100,7 +112,7 @@ pub inline fn Station.hear_first(
   dial: Dial,
   is_coming: fn(Berth) -> Bool,
 ) {
-  proved require came_in.is_turn(now)
+  proved require came_in.is_turn(now), @can_gather(echo)
 
   if @seating.has(came_in, booked) { return @seating.set(came_in, aloft) }
   if not @is_listening() { panic("every echo has a seat") }
@@ -137,7 +149,7 @@ pub inline fn Station.hear_first(
 
   entry.note_arrival(heard, first.body)
   @seating.set(came_in, aloft)
-  @gather(echo, block)
+  @gather(echo)
 }
 
 // A garbled echo's own header can't be trusted, so it's known only by the slot that it came in.
@@ -291,7 +303,7 @@ pub data Launch { label: Label, berths: List<Berth>, ends: Micros }
 
 // Makes a spare for each copy of each block. There must be room, and no other write at this time.
 pub fn Station.launch(edit self, now: Micros, name: Name, size: Int, route: Route) -> Launch {
-  require not @is_listening()
+  require not @is_listening(), @reading is none
 
   label = Label { version: u64(now), name, size: u32(size) }
   id = @directory.add(label, route.size)
@@ -311,8 +323,10 @@ pub fn Station.launch(edit self, now: Micros, name: Name, size: Int, route: Rout
   Launch { label, berths: plan, ends }
 }
 
-pub fn Station.begin_read(edit self, name: Str, now: Micros) {
-  @reading = Reading(name)
+pub fn Station.begin_read(edit self, name: Str, now: Micros, history: ProofOnly<History>) {
+  claim @reading is some(reading) and reading.name == name and identical(reading.history, history)
+
+  @reading = Reading(name, history)
   dial = Dial(now)
   for version in @directory.versions(name) {
     entry = @directory.entry(version) else panic("every listed version has an entry")
@@ -322,21 +336,25 @@ pub fn Station.begin_read(edit self, name: Str, now: Micros) {
   }
 }
 
-pub type Answer = contents(List<u8>) | nothing
+pub type Outcome = found(Found) | nothing
 
 // Ends the read and returns its answer, or returns none if it has to go on listening. An
 // interrupted write can leave two versions. There's no answer until one is gone, or a later cut
 // could bring the other back after this read had shown it to be outdated.
-pub fn Station.finish_read(edit self) -> Answer? {
+pub fn Station.finish_read(edit self) -> Outcome? {
+  claim if result is some(:found(found)) {
+    old @reading is some(reading) and found.was_written(reading.name, reading.history)
+  }
+
   reading = @reading else panic("a read has begun")
   if @is_listening() { return none }
-  answer: Answer = match @directory.versions(reading.name) {
+  outcome: Outcome = match @directory.versions(reading.name) {
     // The file may have been lost only after each of its blocks had come home.
-    [] => if reading.newest_whole() is some(contents) { :contents(contents) } else { :nothing }
-    [version] => :contents(try reading.whole(version))
+    [] => if reading.newest_whole() is some(found) { :found(found) } else { :nothing }
+    [version] => :found(try reading.whole(version))
     else => return none
   }
 
   @reading = none
-  answer
+  outcome
 }

@@ -18,7 +18,7 @@ pub type Store {
   pub readonly batches: List<Batch> = [],
   by_berth: BerthTable<FrameId?> = BerthTable(none),
   pub readonly copy_count: Int = 0,
-  next_version: Version = 0,
+  pub readonly next_version: Version = 0,
   pub readonly history: ProofOnly<History> = proof_only(History()),
 }
   // A berth never leads to a frame that has been freed, or to one that belongs in other berths.
@@ -56,6 +56,8 @@ pub fn Store.add(
 ) {
   require label.version >= @next_version
 
+  claim @next_version == label.version + 1
+
   // The guarantee is no longer than any block outlasts.
   claim @batches.last() is some(batch) and every index in 0..frame.block_count(contents.size) {
     (index + 1) * route.size <= berths.size
@@ -72,7 +74,9 @@ pub fn Store.add(
   var guarantee = longest_trip, frames = List<FrameId>()
   frames.reserve(blocks)
   for index in 0..blocks {
-    invariant @keeps_echoes_of(old self, paths), @history == history
+    invariant @keeps_echoes_of(old self, paths),
+      @history == history,
+      @next_version == label.version + 1
     invariant every done in 0..index {
       (done + 1) * route.size <= berths.size
         and guarantee <= worst_endurance(berths[done * route.size..][..route.size])

@@ -9,7 +9,7 @@ import ./noise { Noise }
 import ./path { Paths }
 import ./seating { Route, Shortage }
 import ./sky { Berth, Body, Dial, shortest_trip }
-import ./station { Answer, Station }
+import ./station { Station }
 import ./store { Store }
 import ./traffic { Count }
 
@@ -31,7 +31,12 @@ pub type World {
   pub noise: Noise,
   cuts: Heap<Cut> = Heap(),
   events: List<Event> = [],
+  // For each name, the versions before this one have been overwritten or deleted. The station never
+  // sees it, and it only serves to check each read's answer.
+  outdated_before: Map<Text, Version> = Map(),
 }
+  claim if @station.reading is some(reading) { identical(reading.history, @store.history) }
+  claim every method except [read] { station.continues(@station.reading, old @station.reading) }
 
 pub fn World.new(seed: u64 = 0) -> World { World { noise: Noise(seed) } }
 
@@ -47,6 +52,15 @@ pub type WriteFailure = no_room(Shortage)
 // Returns when every copy has been sent, and the last echo of any older version is gone. The new
 // version goes up before the old one comes down, so it needs slots of its own.
 pub fn World.write(edit self, name: Name, contents: [u8], route: Route) {
+  // The write is on record, and every other write to this name is outdated.
+  claim if succeeds {
+    @outdated_before.get(name) is some(version)
+      and @store.history.get(version) is some(write)
+      and write.name == name
+      and write.contents == contents
+      and every other: Version { other <= version or not @store.history.has(other) }
+  }
+
   @make_room(route, contents.size)
 
   // Looking for dead frames takes a while, so it waits until they're a fair share of the store.
@@ -57,6 +71,7 @@ pub fn World.write(edit self, name: Name, contents: [u8], route: Route) {
 
   // The new version can't have been lost yet, since none of its farthest copies is home.
   @drain(@station.directory.versions(name).filter(version => version != launch.label.version))
+  @outdated_before[name] = launch.label.version
 }
 
 // Once the station has heard everything, a version that it doesn't know has nothing in flight.
@@ -77,9 +92,16 @@ pub fn World.make_room(edit self, route: Route, file_size: Int) {
 
 // Returns when the file's last echo is gone, or returns false if the station knows no such file.
 pub fn World.delete(edit self, name: Str) -> Bool {
+  // Every write to this name is outdated.
+  claim if succeeds {
+    @outdated_before.get(name) is some(version)
+      and every other: Version { other < version or not @store.history.has(other) }
+  }
+
   @finish_listening()
   versions = copy @station.directory.versions(name)
   @drain(versions)
+  @outdated_before[name] = @store.next_version
   not versions.is_empty()
 }
 
@@ -92,11 +114,34 @@ fn World.drain(edit self, versions: [Version]) {
   }
 }
 
+pub type Answer = contents(List<u8>) | nothing
+
 pub fn World.read(edit self, name: Str) -> Answer {
-  @station.begin_read(name, @now)
+  // Any bytes are exactly those of one write to this name, which isn't outdated.
+  claim if succeeds and result is :contents(contents) {
+    any version: Version {
+      @store.history.get(version) is some(write)
+        and write.name == name
+        and write.contents == contents
+        and version >= (@outdated_before.get(name) else 0)
+    }
+  }
+
+  @station.begin_read(name, @now, @store.history)
   loop {
-    if @station.finish_read() is some(answer) { return answer }
-    @run_to_milestone()
+    invariant if @station.reading is some(reading) { reading.name == name }
+
+    match @station.finish_read() {
+      some(:found(found)) => {
+        if found.version < (@outdated_before.get(name) else 0) {
+          panic("what has been overwritten or deleted never comes back")
+        }
+
+        return :contents(found.contents)
+      }
+      some(:nothing) => return :nothing
+      none => @run_to_milestone()
+    }
   }
 }
 
@@ -127,6 +172,15 @@ fn World.next_cut(self) -> Micros { @cuts.peek()?.start else never_due }
 // Goes through the next cut, and any that overlap it. An echo that's due at the very moment that
 // the power fails or returns is caught.
 fn World.black_out(edit self) {
+  // The dark lasts from the start of the cut until the station restarts.
+  claim Paths.black_out.calls.size == 1
+  claim before Paths.black_out(_, start, end) {
+    (old @cuts).peek() is some(cut)
+      and start == cut.start
+      and end >= cut.end
+      and any Station.restart(_, power_on) returned _ { power_on == end }
+  }
+
   first = @cuts.pop(starts_sooner) else panic("the station only waits for what's on its way")
   @events.push(Event { time: first.start, what: :power_off })
   @now = first.end
@@ -175,7 +229,9 @@ fn World.advance(edit self, limit: Micros) {
   if end == never_due { panic("the station only waits for what's on its way") }
 
   var trouble = never_due
-  for path in @paths.all {
+  for at, path in @paths.all {
+    invariant every done in @paths.all[..at] { done.is_clear(@now, trouble - 1) }
+
     trouble = min(trouble, path.next_garbled(@now) else never_due)
   }
 
@@ -216,6 +272,9 @@ inline fn World.next_event(self) -> Micros {
 fn World.glide(edit self, first_event: Micros, end: Micros, echoes: Int) {
   proved require end < never_due
 
+  // No echo that a flare has garbled is counted as relayed.
+  proved require every path in @paths.all { path.is_clear(@now, end) }
+
   seen = @station.milestones
   dial = Dial(min(first_event - 1, end))
   var stop = end, dropped = 0
@@ -249,9 +308,19 @@ fn World.glide(edit self, first_event: Micros, end: Micros, echoes: Int) {
 // Delivers the echoes by `end` that are the first in their berths since the power came on.
 fn World.deliver_first_echoes(edit self, power_on: Micros, end: Micros, dial: Dial) {
   for path in @paths.all {
-    path.each_due(dial.now, min(end, power_on + path.body.round_trip - 1), (berth, due) => {
-      @station.hear_first(due, berth, @store.frame(berth), dial, other => @paths.has_echo(other))
-    })
+    for run in path.body.runs(dial.now, min(end, power_on + path.body.round_trip - 1)) {
+      if run.first == run.after { continue }
+      var slot = path.first_from(run.first)
+      while slot < run.after {
+        invariant run.first <= slot
+
+        berth = Berth(path.body, slot)
+        due = run.trip_start + berth.first_turn()
+        prove due == berth.next_turn(dial.now)
+        @station.hear_first(due, berth, @store.frame(berth), dial, other => @paths.has_echo(other))
+        slot = path.first_from(slot + 1)
+      }
+    }
   }
 }
 
@@ -276,6 +345,12 @@ fn World.finish(edit self, now: Micros) {
 
 fn World.catch_echo(edit self, berth: Berth) {
   proved require berth.is_turn(@now)
+
+  // Nothing with a wrong checksum is relayed, and the station doesn't hear what it says.
+  claim if Noise.garble called { not @paths.carry(berth) }
+  claim Noise.garble never called or Station.hear never called
+  claim if (old @paths).to(berth.body).is_garbled(old @now) { Noise.garble called }
+  claim Noise.garble called or not Noise.strikes returned true
 
   echo = @store.frame(berth)
   @tally.caught += 1

@@ -122,12 +122,12 @@ test "a file is lost when every copy of a block is garbled" {
 test "a block that came home during a read counts, even if it's lost before the read ends" {
   var world = World()
   world.write("a", pattern(1000), [:ochre])
-  world.station.begin_read("a", world.now)
+  world.station.begin_read("a", world.now, world.store.history)
   world.wait(60 * second)
   world.flare(:ochre)
   world.wait(60 * second)
   expect world.happenings() == [:lost("a")]
-  expect world.station.finish_read() == :contents(pattern(1000))
+  expect world.station.finish_read() is some(:found(found)) and found.contents == pattern(1000)
 }
 
 test "the old version doesn't stand in for a new one that static destroys" {
