@@ -4,8 +4,8 @@ import ./clock { Micros, second }
 import ./narrator { Narrator }
 import ./outlast { Outlook, survey }
 import ./script
-import ./sky { longest_trip }
-import ./stories { any_command, any_torn_overwrite }
+import ./sky { Body, longest_trip }
+import ./stories { any_command, any_torn_overwrite, crowded_sky }
 import ./world { World }
 
 // The contents of one version of a file, from the store.
@@ -54,13 +54,14 @@ fn try_promises(world: World) {
   }
 }
 
-// Tries the promises after each command, unless a planned cut is still to come.
-fn try_throughout(source: Str, seed: u64) {
+// Tries the promises after each command, unless a planned cut is still to come. It passes over
+// the first `skipped` commands.
+fn try_throughout(source: Str, seed: u64, skipped: Int = 0) {
   var teller = Narrator(seed), output = List<u8>(), last_cut = -1
-  for command in script.parse(source) {
+  for number, command in script.parse(source) {
     if command is :plan_cut(_, delay) { last_cut = max(last_cut, teller.world.now + delay) }
     teller.run(command, edit output)
-    if last_cut < teller.world.now { try_promises(teller.world) }
+    if number >= skipped and last_cut < teller.world.now { try_promises(teller.world) }
   }
 }
 
@@ -74,4 +75,14 @@ test "promises hold while the station is choosing between two versions" (seed: u
   source = List.filled_by(3, _ => any_torn_overwrite("a")).join("\n")
   trace(source)
   try_throughout(source, seed)
+}
+
+// Copies that miss their ideal slots are staggered less well, so the figures aren't the usual ones.
+test "promises hold for files that are squeezed into a crowded path" (seed: u64) {
+  set_time_limit(120s)
+  body = sim.one_of(Body.all)
+  squeezed = "fill a 700 via {body.name} {body.name} {stories.any_body()}"
+  source = "{crowded_sky([body], 3)}\n{squeezed}"
+  trace(source)
+  try_throughout(source, seed, script.parse(source).size - 1)
 }
