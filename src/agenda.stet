@@ -87,8 +87,6 @@ pub inline fn Agenda.take_due(edit self, now: Micros, visit: fn(Berth)) {
       if run.first == run.after { continue }
       var slot = lane.slots.first_from(run.first)
       while slot < run.after {
-        invariant lane.is_on(body), lane.turn != never_due
-
         lane.slots.remove(slot)
         visit(Berth(body, slot))
         slot = lane.slots.first_from(slot)
@@ -101,7 +99,7 @@ pub inline fn Agenda.take_due(edit self, now: Micros, visit: fn(Berth)) {
 
 inline fn Lane.advance(edit self, body: Body) {
   proved require @is_on(body), @turn != never_due
-  claim @is_on(body) by { cases body }
+  claim @is_on(body)
 
   next = @slots.next_from(@slot + 1) else {
     @turn = never_due

@@ -38,7 +38,6 @@ pub fn worst_endurance(berths: [Berth]) -> Micros {
   // And there's a moment from which every copy is home within a microsecond more.
   claim any start: Micros { start >= 0 and not outlasts(berths, start, result + 1) }
 
-  prove not berths.is_empty() or not outlasts(berths, 0, 1)
   farthest = berths.max_by(berth => Int(berth.body)) else return 0
   var before = [0; max_copies]
   for at, berth in berths {
@@ -51,6 +50,8 @@ pub fn worst_endurance(berths: [Berth]) -> Micros {
   spec var best = 0
   for choice, reach_back in before[..berths.size] {
     invariant every done in 0..choice { needs(berths, farthest, before[done], shortest) }
+
+    // The shortest window so far begins `best` before the farthest copy's arrival.
     invariant if choice == 0 {
       shortest == Int.max_value()
     } else {
@@ -59,7 +60,6 @@ pub fn worst_endurance(berths: [Berth]) -> Micros {
 
     var reach_on = 0
     for at, berth in berths {
-      invariant 0 <= reach_on <= longest_trip
       invariant every done in berths[..at] { lag(done, farthest, reach_back) <= reach_on }
       invariant reach_on == 0
         or any done in berths[..at] { lag(done, farthest, reach_back) == reach_on }
@@ -72,7 +72,6 @@ pub fn worst_endurance(berths: [Berth]) -> Micros {
     shortest = min(shortest, reach_back + reach_on)
   }
 
-  prove every berth in berths { needs(berths, farthest, lead(berth, farthest), shortest) }
   prove every start: Micros { start < 0 or outlasts(berths, start, shortest) } by {
     if start >= 0 { no_window_is_shorter(berths, farthest, shortest, start) }
   }

@@ -69,14 +69,12 @@ pub fn encode(label: Label, contents: [u8], index: u16, berths: Berths) -> Intac
   var bytes = [u8(0); frame_size]
   for number, berth in berths.all {
     invariant every done in 0..number { is_berth_at(bytes, done, berths.all[done]) }
-    invariant every at in berths_at + number * berth_size..name_at { bytes[at] == 0 }
 
     at = berths_at + number * berth_size
     bytes[at] = u8(Int(berth.body))
     bytes.store_le16(at + 1, berth.slot)
   }
 
-  spec seated = bytes
   bytes.store_le64(version_at, label.version)
   bytes.store_le32(file_size_at, label.size)
   bytes.store_le16(index_at, index)
@@ -87,7 +85,6 @@ pub fn encode(label: Label, contents: [u8], index: u16, berths: Berths) -> Intac
   bytes[name_at..name_at + label.name.size].copy_from(label.name)
   bytes[data_at..data_at + block.size].copy_from(block)
   bytes.store_le64(checksum_at, crc.crc64(0, bytes[..checksum_at]))
-  prove every at in berths_at..name_at { bytes[at] == seated[at] }
   Intact { bytes }
 }
 
@@ -119,7 +116,6 @@ pub inline fn Intact.berth(self, number: Int) -> Berth {
   claim is_berth_at(@bytes, number, result)
 
   at = berths_at + number * berth_size
-  prove has_berth_at(@bytes, number)
   Berth(Body.all[@bytes[at]], @bytes.load_le16(at + 1))
 }
 

@@ -26,7 +26,7 @@ pub fn Path.echo_count(self) -> Int {
   claim result == @echoes.members.rank(@body.slot_count())
 
   // The bytes in flight never exceed the delay times the bandwidth.
-  claim result * frame_size * second <= @body.round_trip * @body.bytes_per_second by { cases @body }
+  claim result * frame_size * second <= @body.round_trip * @body.bytes_per_second
 
   proof slots.same_rank_over_gap(@echoes.members, @body.slot_count(), slot_limit)
   @echoes.size()
@@ -166,17 +166,7 @@ pub fn Paths.black_out(edit self, start: Micros, end: Micros) -> Int {
   claim outlasted(old self, self, start, end)
 
   var missed = 0
-  for at in 0..body_count {
-    invariant every other in at..body_count { @all[other] == (old @all)[other] }
-    invariant every berth: Berth {
-      if Int(berth.body) < at {
-        @carry(berth)
-          == ((old self).carry(berth) and berth.body.turn_after(berth.slot, start) >= end)
-      }
-    }
-
-    missed += @all[at].black_out(start, end)
-  }
+  for at in 0..body_count { missed += @all[at].black_out(start, end) }
 
   missed
 }

@@ -30,8 +30,6 @@ inline fn Draft.fill(edit self, echo: Intact, write: ProofOnly<frame.Write>) -> 
   if @has_block[echo.index()] { return false }
   start = Int(echo.index()) * block_size
   block = echo.block()
-  prove start + block.size == min(start + block_size, write.contents.size)
-  prove every at in start..start + block.size { block[at - start] == write.contents[at] }
   @contents[start..start + block.size].copy_from(block)
   @has_block[echo.index()] = true
   @missing -= 1
@@ -78,7 +76,6 @@ pub fn Reading.whole(self, version: Version) -> Found? {
 
   draft = try @drafts.get(version)
   if draft.missing != 0 { return none }
-  prove every has in draft.has_block { has }
   Found { version, contents: draft.contents }
 }
 

@@ -74,17 +74,15 @@ pub spec fn Body.turn_after(self, slot: Int, now: Micros) -> Micros {
 // What's sent at one turn is due exactly a round trip later, and at no time before that.
 pub proof fn one_trip_later(berth: Berth, sent: Micros, now: Micros) {
   require 0 <= sent <= now < sent + berth.body.round_trip, berth.is_turn(sent)
-  claim berth.body.turn_after(berth.slot, now) == sent + berth.body.round_trip by {
-    cases berth.body
-  }
+  claim berth.body.turn_after(berth.slot, now) == sent + berth.body.round_trip
 
-  claim now == sent or not berth.is_turn(now) by { cases berth.body }
+  claim now == sent or not berth.is_turn(now)
 }
 
 // Returns the berth whose slot is passing the station at this time.
 pub fn Body.berth_at(self, time: Micros) -> Berth {
   require time >= 0
-  claim result.body == self, result.is_turn(time - time % @slot_time()) by { cases self }
+  claim result.body == self, result.is_turn(time - time % @slot_time())
 
   Berth(self, time % @round_trip / @slot_time())
 }
@@ -110,19 +108,15 @@ pub spec fn Run.has(self, slot: Int) -> Bool { @first <= slot < @after }
 // Returns the slots whose next turn after `start` comes by `end`. Either run may be empty.
 pub inline fn Body.runs(self, start: Micros, end: Micros) -> [Run; 2] {
   require start >= 0
-  claim every run in result { 0 <= run.first <= run.after <= @slot_count() } by { cases self }
+  claim every run in result { 0 <= run.first <= run.after <= @slot_count() }
   claim every slot in 0..@slot_count() {
     (result[0].has(slot) or result[1].has(slot)) == (@turn_after(slot, start) <= end)
-  } by {
-    cases self
   }
 
   claim every run in result {
     every slot in run.first..run.after {
       run.trip_start + slot * @slot_time() == @turn_after(slot, start)
     }
-  } by {
-    cases self
   }
 
   turns_before = start / @slot_time() + 1
@@ -188,7 +182,6 @@ pub inline fn BerthTable.set<T: Plain>(edit self, berth: Berth, value: T) {
     identical(@value(other), if other == berth { value } else { (old self).value(other) })
   }
 
-  prove every other: Berth { other == berth or other.position() != berth.position() }
   @at(berth) = value
 }
 

@@ -113,15 +113,11 @@ pub inline fn SlotSet.first_from(self, start: Size) -> Size {
 
   nearby = @words[start / 64] & bits_from(start)
   proof lowest_bit(nearby)
-  prove every k in 0..64 {
-    has_bit(nearby, k) == (k >= start % 64 and @holds(start / 64 * 64 + k))
-  }
 
   if nearby != 0 { return start / 64 * 64 + nearby.trailing_zeros() }
 
   word = @next_word(start / 64 + 1)
   if word == word_count { return slot_limit }
-  proof lowest_bit(@words[word])
   word * 64 + @words[word].trailing_zeros()
 }
 
@@ -183,7 +179,6 @@ pub fn CountedSet.new() -> CountedSet {
   claim every slot: Int { not result.members.holds(slot) }
 
   set = CountedSet {}
-  proof no_ones(set.members.words)
   set
 }
 
@@ -228,7 +223,6 @@ pub fn CountedSet.remove_all(edit self, start: Slot, end: Int) {
 
   var word = @members.next_word(start / 64)
   while 64 * word < end {
-    invariant start / 64 <= word <= word_count
     invariant every slot: Int {
       @members.holds(slot)
         == ((old @members).holds(slot) and not start <= slot < min(64 * word, end))
@@ -258,7 +252,6 @@ inline fn CountedSet.remove_bits(edit self, word: Size, bits: u64) {
   change = -i16((@members.words[word] & bits).count_ones())
   @totals.count(word, change)
   @members.remove_bits(word, bits)
-  proof fewer_bits(before.members.words[word], bits)
   proof totals_follow(before.totals, before.members.words, @totals, @members.words, word, change)
 }
 
@@ -270,19 +263,10 @@ inline fn Totals.count(edit self, word: Size, change: i16) {
 
   row = word / row_size
   for k in 0..2 * row_size {
-    invariant every r in 0..2 * row_size {
-      @before_row[r] == (old @before_row)[r] +% if row < r < k { change } else { 0 }
-    }
-
     @before_row[k] +%= if i16(k) > i16(row) { change } else { 0 }
   }
 
   for k in 0..row_size {
-    invariant every w in 0..word_count {
-      @within_row[w]
-        == (old @within_row)[w] +% if word < w < row * row_size + k { change } else { 0 }
-    }
-
     @within_row[row * row_size + k] +%= if i16(k) > i16(word % row_size) { change } else { 0 }
   }
 

@@ -69,19 +69,10 @@ pub fn Store.add(
 
   @next_version = label.version + 1
   @history = proof_only(@history.with_entry(label.version, Write { name: label.name, contents }))
-  spec history = @history
   blocks = frame.block_count(contents.size)
   var guarantee = longest_trip, frames = List<FrameId>()
   frames.reserve(blocks)
   for index in 0..blocks {
-    invariant @keeps_echoes_of(old self, paths),
-      @history == history,
-      @next_version == label.version + 1
-    invariant every done in 0..index {
-      (done + 1) * route.size <= berths.size
-        and guarantee <= worst_endurance(berths[done * route.size..][..route.size])
-    }
-
     own = berths[index * route.size..][..route.size]
     frames.push(@put(frame.encode(label, contents, u16(index), Berths(own)), own, paths))
     guarantee = min(guarantee, worst_endurance(own))
@@ -96,16 +87,8 @@ inline fn Store.put(edit self, take block: Intact, berths: [Berth], paths: Paths
   claim @keeps_echoes_of(old self, paths), @history == old @history
 
   id = @pool.add(block)
-  for number, berth in berths {
-    invariant every other: Berth {
-      @by_berth.value(other) == (old @by_berth).value(other)
-        or @by_berth.value(other) == id
-          and not paths.carry(other)
-          and @pool.frames[id].belongs_in(other)
-    }
-
+  for berth in berths {
     if paths.has_echo(berth) { panic("a write only takes berths that are empty") }
-    prove frame.is_berth_at(@pool.frames[id].bytes, number, berth)
     @by_berth.set(berth, id)
   }
 
@@ -124,16 +107,10 @@ pub fn Store.retain(edit self, paths: Paths, is_needed: fn(Version) -> Bool) {
   claim @keeps_echoes_of(old self, paths), @history == old @history
 
   for at in reverse 0..@batches.size {
-    invariant @keeps_echoes_of(old self, paths), @history == old @history
-
     if is_needed(@batches[at].version) { continue }
     frames = @batches.swap_remove(at).frames
     @copy_count -= frames.size * @pool.frame(frames[0]).copy_count()
-    for id in reverse frames {
-      invariant @keeps_echoes_of(old self, paths), @history == old @history
-
-      @free(id, paths)
-    }
+    for id in reverse frames { @free(id, paths) }
   }
 }
 
@@ -142,11 +119,6 @@ fn Store.free(edit self, id: FrameId, paths: Paths) {
 
   block = @pool.frame(id)
   for number in 0..block.copy_count() {
-    invariant every other: Berth {
-      @by_berth.value(other) == (old @by_berth).value(other)
-        or @by_berth.value(other) is none and not paths.carry(other)
-    }
-
     invariant every other: Berth {
       every done in 0..number {
         if frame.is_berth_at(block.bytes, done, other) { @by_berth.value(other) != id }

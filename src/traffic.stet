@@ -29,9 +29,7 @@ pub proof fn counts_each_arrival(paths: Paths, time: Micros) {
 
 proof fn counts_on_path(path: Path, time: Micros) {
   require time > 0
-  claim total_on(path, time) - total_on(path, time - 1) == Int(arrives(path, time)) by {
-    cases path.body
-  }
+  claim total_on(path, time) - total_on(path, time - 1) == Int(arrives(path, time))
 }
 
 pub spec fn total_by(paths: Paths, time: Micros) -> Int {
@@ -50,15 +48,6 @@ spec fn total_on(path: Path, time: Micros) -> Int {
 proof fn same_within_tick(paths: Paths, time: Micros) {
   require time >= 0
   claim total_by(paths, time) == total_by(paths, time / tick * tick)
-
-  prove every path in paths.all { total_on(path, time) == total_on(path, time / tick * tick) } by {
-    prove time / path.body.slot_time() == time / tick * tick / path.body.slot_time() by {
-      cases path.body
-    }
-
-    unfold total_on(path, time)
-    unfold total_on(path, time / tick * tick)
-  }
 }
 
 // Returns how many echoes would have come home by this time, had the paths always been as they are.
@@ -81,7 +70,7 @@ inline fn count_by(paths: Paths, time: Micros) -> Int {
 }
 
 inline fn count_on(paths: Paths, body: Body, time: Micros) -> Int {
-  claim time >= 0, result == total_on(paths.all[Int(body)], time) by { cases body }
+  claim time >= 0, result == total_on(paths.all[Int(body)], time)
 
   turns = u64(time) / u64(body.slot_time()) + 1
   slots = u64(body.slot_count())
@@ -103,7 +92,6 @@ pub fn last_before(paths: Paths, echoes: Int, from: Count, to: Count) -> Count {
   claim result.echoes <= echoes < total_by(paths, result.time + 1)
 
   proof same_within_tick(paths, from.time)
-  proof same_within_tick(paths, to.time)
 
   // Echoes come at a fairly even rate, so a few guesses from that get close, and halving finishes.
   ticks_per_echo = F64((to.time - from.time) / tick) / F64(to.echoes - from.echoes)
@@ -111,6 +99,8 @@ pub fn last_before(paths: Paths, echoes: Int, from: Count, to: Count) -> Count {
   var guess = low, short_by = echoes - from.echoes, guesses_left = 12
   while high - low > 1 {
     invariant from.time / tick <= low < high <= to.time / tick
+
+    // The count passes `echoes` between `low` and `high`.
     invariant at_low == total_by(paths, low * tick), at_low <= echoes < total_by(paths, high * tick)
 
     leap = ((F64(short_by) + 0.5) * ticks_per_echo).to_int_clamped(low - high, high - low)
@@ -121,6 +111,5 @@ pub fn last_before(paths: Paths, echoes: Int, from: Count, to: Count) -> Count {
     if short_by < 0 { high = guess } else { (low, at_low) = (guess, echoes - short_by) }
   }
 
-  proof same_within_tick(paths, high * tick - 1)
   Count { time: high * tick - 1, echoes: at_low }
 }

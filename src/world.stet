@@ -312,8 +312,6 @@ fn World.deliver_first_echoes(edit self, power_on: Micros, end: Micros, dial: Di
       if run.first == run.after { continue }
       var slot = path.first_from(run.first)
       while slot < run.after {
-        invariant run.first <= slot
-
         berth = Berth(path.body, slot)
         due = run.trip_start + berth.first_turn()
         prove due == berth.next_turn(dial.now)

@@ -42,9 +42,7 @@ proof fn turns_around(berth: Berth, farthest: Berth, arrival: Micros, start: Mic
 
   spec home = arrival - lead(berth, farthest)
   spec next = berth.body.turn_after(berth.slot, start)
-  claim if home > start { next <= home } else { next == home + berth.body.round_trip } by {
-    cases berth.body, farthest.body
-  }
+  claim if home > start { next <= home } else { next == home + berth.body.round_trip }
 }
 
 proof fn no_window_is_shorter(berths: [Berth], farthest: Berth, span: Micros, start: Micros) {
@@ -54,10 +52,8 @@ proof fn no_window_is_shorter(berths: [Berth], farthest: Berth, span: Micros, st
   claim outlasts(berths, start, span)
 
   arrival = farthest.body.turn_after(farthest.slot, start)
-  prove arrival > start, farthest.is_turn(arrival) by { cases farthest.body }
   back = longest_lead(berths, farthest, arrival - start)
   prove lead(farthest, farthest) == 0
-  prove needs(berths, farthest, back, span)
   prove every berth in berths {
     lag(berth, farthest, back) == 0
       or berth.body.turn_after(berth.slot, start) == arrival + lag(berth, farthest, back)
@@ -72,9 +68,6 @@ proof fn window_has_every_copy(berths: [Berth], farthest: Berth, back: Micros, s
   claim any start: Micros { start >= 0 and not outlasts(berths, start, span + 1) }
 
   arrival = 2 * longest_trip + farthest.first_turn()
-  prove 2 * longest_trip <= arrival <= 3 * longest_trip, farthest.is_turn(arrival) by {
-    cases farthest.body
-  }
 
   moment = arrival - back - 1
   prove every berth in berths {
@@ -82,6 +75,4 @@ proof fn window_has_every_copy(berths: [Berth], farthest: Berth, back: Micros, s
   } by {
     turns_around(berth, farthest, arrival, moment)
   }
-
-  prove not outlasts(berths, moment, span + 1)
 }

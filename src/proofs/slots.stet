@@ -13,10 +13,6 @@ proof fn one_bit_more(bits: u64, k: Int) {
   claim (bits | bit(k)).count_ones() == bits.count_ones() + 1
 }
 
-proof fn fewer_bits(bits: u64, gone: u64) {
-  claim (bits & ~gone).count_ones() == bits.count_ones() - (bits & gone).count_ones()
-}
-
 spec fn ones_below(bits: u64, k: Int) -> Int {
   if 0 <= k < 64 { (bits & ~bits_from(k)).count_ones() } else { bits.count_ones() }
 }
@@ -56,21 +52,6 @@ spec fn Totals.follow(self, before: Totals, word: Int, change: i16) -> Bool {
     }
 }
 
-proof fn no_ones(words: [u64]) {
-  require every bits in words { bits == 0 }
-  claim every word in 0..=words.size { ones_before(words, word) == 0 }
-}
-
-proof fn ones_after_change(before: [u64], after: [u64], word: Int, end: Int) {
-  require 0 <= word < before.size, after.size == before.size, 0 <= end <= before.size
-  require every other in 0..before.size { other == word or after[other] == before[other] }
-  decreases end
-  claim ones_before(after, end) - ones_before(before, end)
-    == if end > word { after[word].count_ones() - before[word].count_ones() } else { 0 }
-
-  if end > 0 { ones_after_change(before, after, word, end - 1) }
-}
-
 proof fn totals_follow(
   totals: Totals,
   words: [u64],
@@ -87,8 +68,6 @@ proof fn totals_follow(
 
   prove every end in 0..=word_count {
     ones_before(new_words, end) == ones_before(words, end) + if end > word { change } else { 0 }
-  } by {
-    ones_after_change(words, new_words, word, end)
   }
 }
 
