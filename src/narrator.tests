@@ -79,3 +79,12 @@ test "an old version is kept if the station learns in time that the new one is g
   expect last_row("{start}outlast").starts_with("a 2 60s")
   expect last_row("{start}wait 4m\nread a").starts_with("read a: 1 byte,")
 }
+
+test "a file isn't called lost when another has taken the berths of its torn overwrite" {
+  // Only the first of the two new blocks leaves, and b gets the berth that the second never used.
+  torn = "write a old\ncut 1us in 30ms\nfill a 300 via thule\n"
+  start = "{torn}fill b 1 via thule\ncut 1us\nwait 239.99s\n"
+  expect last_row("{start}wait 10m\nread a").ends_with("\"old\"")
+  rows = story("{start}outlast")
+  expect rows[rows.size - 2].words().list()[..3] == ["a", "3", "60s"]
+}
