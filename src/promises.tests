@@ -5,7 +5,7 @@ import ./narrator { Narrator }
 import ./outlast { Outlook, survey }
 import ./script
 import ./sky { Body, longest_trip }
-import ./stories { any_command, any_torn_overwrite, crowded_sky }
+import ./stories { any_command, any_reuse_of_berths, any_torn_overwrite, crowded_sky }
 import ./world { World }
 
 // The contents of one version of a file, from the store.
@@ -30,11 +30,21 @@ fn keeps(take world: World, version: u64, span: Micros) -> Bool {
   world.station.directory.entry(version) is not none
 }
 
+// The files that the station will have once all is calm, if the power stays on.
+fn survivors(take world: World) -> List<Text> {
+  world.set_static(0)
+  world.wait(3 * longest_trip)
+  world.station.directory.names()
+}
+
 fn try_promises(world: World) {
   var shown = Map<Text, Outlook>()
   survey(world, (name, outlook) => {
     if outlook.version >= (shown.get(name)?.version else 0) { shown[name] = outlook }
   })
+
+  // The other files are shown as lost, which has to be as true as the figures are.
+  expect shown.keys().sorted() == survivors(world)
 
   for name, outlook in shown {
     contents = contents_of(world, outlook.version)
@@ -73,6 +83,12 @@ test "promises hold after overwrites, cuts, flares and static" (seed: u64) {
 
 test "promises hold while the station is choosing between two versions" (seed: u64) {
   source = List.filled_by(3, _ => any_torn_overwrite("a")).join("\n")
+  trace(source)
+  try_throughout(source, seed)
+}
+
+test "promises hold when another file has the berths of a torn overwrite" (seed: u64) {
+  source = List.filled_by(2, _ => any_reuse_of_berths("a", "b")).join("\n")
   trace(source)
   try_throughout(source, seed)
 }

@@ -14,11 +14,14 @@ pub fn any_time() -> Text {
   }
 }
 
+fn any_route() -> Text {
+  List.filled_by(1 + Sim.below(sim.one_of([3, 8])), _ => any_body()).join(" ")
+}
+
 pub fn any_fill(name: Str) -> Text {
   size = Sim.below(sim.one_of([300, 3000]))
   if Sim.below(4) == 0 { return "fill {name} {size}" }
-  route = List.filled_by(1 + Sim.below(sim.one_of([3, 8])), _ => any_body())
-  "fill {name} {size} via {route.join(" ")}"
+  "fill {name} {size} via {any_route()}"
 }
 
 pub fn any_command(name: Str) -> Text {
@@ -40,6 +43,15 @@ pub fn any_command(name: Str) -> Text {
 pub fn any_torn_overwrite(name: Str) -> Text {
   cut = "cut {sim.one_of(["1us", "1s", any_time()])} in {any_time()}"
   "{any_fill(name)}\n{cut}\n{any_fill(name)}\nwait {any_time()}\nflare {any_body()}"
+}
+
+// An overwrite that's cut short before all of its blocks have left. Another file follows it into
+// the berths that it never used, and a second cut has the station listen to both.
+pub fn any_reuse_of_berths(name: Str, other: Str) -> Text {
+  route = any_route()
+  torn = "cut 1us in {250 * (1 + Sim.below(80))}us\nfill {name} {Sim.below(3000)} via {route}"
+  heir = "fill {other} {Sim.below(6000)} via {route}"
+  "{any_fill(name)}\n{torn}\n{heir}\ncut 1us\nwait {any_time()}\nwait {any_time()}"
 }
 
 // Writes this many files, and then has commands about any of them.
