@@ -57,9 +57,9 @@ fn will_seem_whole(version: Version, time: Micros, world: World, dial: Dial) -> 
     var has_copy = world.station.has_spare(entry, index)
     for number in 0..block.copy_count() {
       berth = block.berth(number)
-      path = world.paths.to(berth.body)
+      if not has_echo_of(version, berth, world) { continue }
       due = dial.next_turn(berth)
-      if path.has_echo(berth.slot) and (due > time or not path.is_garbled(due)) { has_copy = true }
+      if due > time or not world.paths.to(berth.body).is_garbled(due) { has_copy = true }
     }
 
     if not has_copy { return false }
@@ -68,11 +68,18 @@ fn will_seem_whole(version: Version, time: Micros, world: World, dial: Dial) -> 
   true
 }
 
+// Whether one of a version's berths has an echo of that version. Other files may have taken the
+// berths of a dead one, which the station can't tell from a live one while it's listening. At other
+// times, this is only for a version that's live.
+inline fn has_echo_of(version: Version, berth: Berth, world: World) -> Bool {
+  world.paths.has_echo(berth)
+    and (not world.station.is_listening() or world.store.frame(berth).version() == version)
+}
+
 simd fn assess(batch: Batch, world: World, dial: Dial) -> Outlook? {
   version = batch.version
-  is_listening = world.station.is_listening()
   entry = world.station.directory.entry(version)
-  if entry?.is_retired() else (not is_listening) { return none }
+  if entry?.is_retired() else (not world.station.is_listening()) { return none }
 
   var outlook = Outlook {
     version,
@@ -88,12 +95,9 @@ simd fn assess(batch: Batch, world: World, dial: Dial) -> Outlook? {
     var count = 0, shapes: u64 = 0
     for number in 0..block.copy_count() {
       berth = block.berth(number)
-      path = world.paths.to(berth.body)
+      if not has_echo_of(version, berth, world) { continue }
       wait = dial.wait_for(berth)
-      if not path.has_echo(berth.slot) or path.is_garbled(dial.now + wait) { continue }
-
-      // The station may not have heard yet that this is a dead version, whose berths others took.
-      if is_listening and world.store.frame(berth).version() != version { continue }
+      if world.paths.to(berth.body).is_garbled(dial.now + wait) { continue }
       intact[count] = berth
       count += 1
       shapes = shapes << 8 | u64(shape_of(berth.body, wait))
