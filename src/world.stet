@@ -62,9 +62,7 @@ pub fn World.write(edit self, name: Name, contents: [u8], route: Route) {
   }
 
   @make_room(route, contents.size)
-
-  // Looking for dead frames takes a while, so it waits until they're a fair share of the store.
-  if (@store.copy_count - @station.booked_count()) * 32 > @store.copy_count { @free_dead_frames() }
+  if @has_many_dead_frames() { @free_dead_frames() }
   launch = @station.launch(@now, name, contents.size, route)
   @store.add(launch.label, contents, route, launch.berths, @paths)
   @run_until(launch.ends)
@@ -72,6 +70,11 @@ pub fn World.write(edit self, name: Name, contents: [u8], route: Route) {
   // The new version can't have been lost yet, since none of its farthest copies is home.
   @drain(@station.directory.versions(name).filter(version => version != launch.label.version))
   @outdated_before[name] = launch.label.version
+}
+
+// Looking for dead frames takes a while, so it waits until they're a fair share of the store.
+fn World.has_many_dead_frames(self) -> Bool {
+  (@store.copy_count - @station.booked_count()) * 32 > @store.copy_count
 }
 
 // Once the station has heard everything, a version that it doesn't know has nothing in flight.

@@ -1,6 +1,9 @@
 import ./clock { hour, second }
 import ./echoes
+import ./narrator { Narrator }
+import ./script
 import ./sky { longest_trip }
+import ./stories { any_reuse_of_berths, many_files }
 
 const usual: Route = [:pip, :vesper, :thule]
 
@@ -66,6 +69,22 @@ test "the frames of overwritten files are freed" {
   var world = World()
   for _ in 0..20 { world.write("a", pattern(1000), usual) }
   expect world.store.batches.size == 2
+}
+
+// A search that frees less would be repeated by every write.
+test "the store is searched just when that frees a fair share of it" (seed: u64) {
+  source = "{many_files(4, 20)}\n{any_reuse_of_berths("f0", "f1")}\n{many_files(4, 20)}"
+  trace(source)
+  var teller = Narrator(seed), output = List<u8>()
+  for command in script.parse(source) {
+    teller.run(command, edit output)
+    if teller.world.station.is_listening() { continue }
+    var searched = copy teller.world
+    searched.free_dead_frames()
+    stored = teller.world.store.copy_count
+    freed = stored - searched.store.copy_count
+    expect teller.world.has_many_dead_frames() == (freed * 32 > stored)
+  }
 }
 
 test "an overwrite leaves no echo of the old version" {
