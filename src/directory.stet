@@ -54,6 +54,7 @@ pub type Directory {
   by_version: Map<Version, EntryId> = Map(),
   by_name: Map<Text, List<Version>> = Map(),
   retired_count: Int = 0,
+  pub readonly copies_wanted: Int = 0,  // by all of the entries, retired or not
   // Two versions that were found lately. A path's neighbouring slots are mostly shared by a few
   // files.
   recent: [(Version, EntryId)?; 2] = [none; 2],
@@ -68,6 +69,7 @@ pub fn Directory.clear(edit self) {
   @by_version.clear()
   @by_name.clear()
   @retired_count = 0
+  @copies_wanted = 0
   @recent = [none; 2]
 }
 
@@ -106,6 +108,7 @@ pub fn Directory.add(edit self, take label: Label, copies_per_block: Int) -> Ent
   @by_name.get_or_insert(label.name, []).push(label.version)
   blocks = frame.block_count(label.size)
   berths = List<Berth?>.filled(blocks * copies_per_block, none)
+  @copies_wanted += berths.size
   if id == @entries.size { @entries.push(none) }
   @entries[id] = Entry { label, copies_per_block, berths, unplaced_blocks: blocks }
   id
@@ -135,6 +138,7 @@ pub fn Directory.remove(edit self, id: EntryId) -> Entry {
   entry = @entries[id].take() else panic("only a known version is removed")
   @vacancies.push(id)
   @retired_count -= 1
+  @copies_wanted -= entry.copies_wanted()
   @recent = [none; 2]
   _ = @by_version.swap_remove(entry.label.version)
   edit versions = @by_name.get(entry.label.name) else panic("every entry is listed by name")

@@ -64,8 +64,6 @@ pub inline fn Seating.unset(edit self, berth: Berth, bits: u8) { @states.at(bert
 
 pub fn Seating.free_slots(self, body: Body) -> Int { body.slot_count() - @booked_on[Int(body)] }
 
-pub fn Seating.booked_count(self) -> Int { @booked_on.sum() }
-
 pub inline fn Seating.book(edit self, berth: Berth, block: BlockId, bits: u8) {
   require not @has(berth, booked)
 

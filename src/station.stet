@@ -292,8 +292,6 @@ pub inline fn Station.send_spares(edit self, now: Micros, send: fn(Berth) -> Boo
   replaced
 }
 
-pub fn Station.booked_count(self) -> Int { @seating.booked_count() }
-
 pub fn Station.shortage(self, route: Route, file_size: Int) -> Shortage? {
   @seating.shortage(route, frame.block_count(file_size))
 }

@@ -74,7 +74,7 @@ pub fn World.write(edit self, name: Name, contents: [u8], route: Route) {
 
 // Looking for dead frames takes a while, so it waits until they're a fair share of the store.
 fn World.has_many_dead_frames(self) -> Bool {
-  (@store.copy_count - @station.booked_count()) * 32 > @store.copy_count
+  (@store.copy_count - @station.directory.copies_wanted) * 32 > @store.copy_count
 }
 
 // Once the station has heard everything, a version that it doesn't know has nothing in flight.
