@@ -80,7 +80,11 @@ pub fn Path.next_due(self, now: Micros) -> Micros? {
 }
 
 // Returns the first slot from `start` on that has an echo, or one that's past the end of the path.
-pub inline fn Path.first_from(self, start: Slot) -> Size { @echoes.members.first_from(start) }
+pub inline fn Path.first_from(self, start: Slot) -> Size {
+  claim result >= start, result == slot_limit or @carries(result)
+
+  @echoes.members.first_from(start)
+}
 
 // Drops the echoes that are due after `start` and before `end`, and returns how many there were.
 pub fn Path.black_out(edit self, start: Micros, end: Micros) -> Int {
@@ -98,7 +102,13 @@ pub fn Path.black_out(edit self, start: Micros, end: Micros) -> Int {
 }
 
 // A flare garbles everything that's now in flight, and nothing that's sent later.
-pub fn Path.flare(edit self, now: Micros) { @garbled_until = now + @body.round_trip }
+pub fn Path.flare(edit self, now: Micros) {
+  claim every slot in 0..@body.slot_count() { now < 0 or @is_garbled(@body.turn_after(slot, now)) }
+
+  claim every due: Micros { due <= now + @body.round_trip or not @is_garbled(due) }
+
+  @garbled_until = now + @body.round_trip
+}
 
 pub fn Path.is_garbled(self, due: Micros) -> Bool { due <= @garbled_until }
 

@@ -102,6 +102,17 @@ pub inline fn Store.frame(self, berth: Berth) -> read Intact {
   @pool.frame(@by_berth.at(berth) else panic("an echo has a frame"))
 }
 
+// The same, for the station to hear. A frame is kept for a while after its echoes are lost, and
+// mustn't be heard then.
+pub inline fn Store.echo(self, berth: Berth, paths: Paths) -> read Intact {
+  from self
+
+  proved require paths.carry(berth)
+  claim result.is_from(@history)
+
+  @frame(berth)
+}
+
 // Frees the frames of all other versions, which mustn't have any echoes or spares.
 pub fn Store.retain(edit self, paths: Paths, is_needed: fn(Version) -> Bool) {
   claim @keeps_echoes_of(old self, paths), @history == old @history

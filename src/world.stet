@@ -286,7 +286,7 @@ fn World.glide(edit self, first_event: Micros, end: Micros, echoes: Int) {
 
     (berth, turn) = @station.watched.first()
     if turn > stop { break }
-    if @paths.has_echo(berth) and not @station.hear(turn, berth, @store.frame(berth), dial) {
+    if @paths.has_echo(berth) and not @station.hear(turn, berth, @store.echo(berth, @paths), dial) {
       @paths.drop(berth)
       dropped += 1
     }
@@ -318,7 +318,8 @@ fn World.deliver_first_echoes(edit self, power_on: Micros, end: Micros, dial: Di
         berth = Berth(path.body, slot)
         due = run.trip_start + berth.first_turn()
         prove due == berth.next_turn(dial.now)
-        @station.hear_first(due, berth, @store.frame(berth), dial, other => @paths.has_echo(other))
+        echo = @store.echo(berth, @paths)
+        @station.hear_first(due, berth, echo, dial, other => @paths.has_echo(other))
         slot = path.first_from(slot + 1)
       }
     }
@@ -345,7 +346,7 @@ fn World.finish(edit self, now: Micros) {
 }
 
 fn World.catch_echo(edit self, berth: Berth) {
-  proved require berth.is_turn(@now)
+  proved require berth.is_turn(@now), @paths.carry(berth)
 
   // Nothing with a wrong checksum is relayed, and the station doesn't hear what it says.
   claim if Noise.garble called { not @paths.carry(berth) }
@@ -353,7 +354,7 @@ fn World.catch_echo(edit self, berth: Berth) {
   claim if (old @paths).to(berth.body).is_garbled(old @now) { Noise.garble called }
   claim Noise.garble called or not Noise.strikes returned true
 
-  echo = @store.frame(berth)
+  echo = @store.echo(berth, @paths)
   @tally.caught += 1
   if @paths.to(berth.body).is_garbled(@now) or @noise.strikes() {
     var bytes = copy echo.bytes
