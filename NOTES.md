@@ -5,7 +5,17 @@
   that has lost its memory can't tell that a newer version existed once every trace of that one is
   gone. So a write or a delete is only reported done when the last old echo has come home and been
   dropped. If a cut interrupts it before then, the file ends up old, new or lost, and never a mix.
-  The first read afterwards settles which, for good.
+  After the next read, the other version never comes back. Until then, a file that was announced as
+  lost can return as its old version, if another cut comes while that's being cleared away.
+- **May an interrupted overwrite lose both versions?** Today it may, in two ways:
+  - The old version is dropped once the new one has left. If the new one's route is weaker, a cut
+    that the old one would have outlasted can take the file before the write is done.
+  - After a cut, the station keeps the newest version that seems whole. If that one is garbled but
+    won't come home until the listening is over, the older ones go with it, and `outlast` says
+    "lost". A read that hears all of the old version meanwhile gives that, just once.
+
+  Keeping the old version for longer would only move the moment at which that can happen, and would
+  slow every overwrite.
 - **Who reports a file lost when nothing of it returns?** The station can't, since it has forgotten
   the name. The narrator of the run remembers names, and never contents, to tell "lost" from "no
   such file".
@@ -37,13 +47,12 @@
 - Cuts that overlap are one cut. A planned cut that's due after the script ends never happens.
 - The first power-on is under an empty sky. After each cut, reads, writes and deletes wait out the
   four minutes of listening, and a read keeps the blocks that it hears meanwhile.
-- If several whole versions return after a cut, the newest is kept. If that one is garbled but
-  won't come home until the listening is over, the older ones go with it, and `outlast` says "lost".
 - A file is lost as soon as one block has no copy left, and its other blocks are then cleared away.
   Reads say that it's lost until it's deleted or rewritten. So does a read after an interrupted first
   write or delete that left no whole version.
 - The station only learns that an echo is garbled when it arrives, so `list` can lag behind `outlast`.
 - Static and flares flip one burst of up to 64 bits in a frame. Nobody forges frames.
-- An empty file takes one block. A name can't have control characters.
+- An empty file takes one block. A name can't have control characters, and names are compared byte
+  for byte.
 - A script with a mistake doesn't run at all. Its waits and cuts may add up to 100,000 years, so that
   the clock can't overflow.
