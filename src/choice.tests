@@ -1,6 +1,13 @@
 // What reads give once the station has chosen between the versions that a torn overwrite left.
+import sim
+import ./clock { Micros }
+import ./echoes
+import ./frame { Version }
 import ./narrator { Narrator }
 import ./script
+import ./sky { longest_trip, shortest_trip }
+import ./stories { any_reads_around_choice }
+import ./world { Interrupted, World }
 
 // Returns the lines that a script prints.
 fn transcript(source: Str) -> List<Text> {
@@ -97,4 +104,103 @@ test "a new version that was found broken doesn't stand in for the old one that 
     "0:08:00.020  a is lost: it has a block with no copy left",
     "0:08:00.020  can't read a: it's lost",
   ]
+}
+
+// Watches the sky of a world that has one file. It knows nothing of how a read works.
+type Witness {
+  written: Map<Version, List<u8>> = Map(),
+  kept: Version? = none,                  // the station's choice, since the power came on
+  heard: Map<Version, Set<u16>> = Map(),  // the blocks that have come home intact
+}
+
+// Runs a copy of the world until `end`, an echo at a time. No cut may be due by then.
+fn Witness.follow(edit self, take world: World, end: Micros) {
+  @heard.clear()
+  while world.now < end {
+    in_flight = echoes.in_flight(world)
+    choice = world.station.listening_since().map(power_on => power_on + longest_trip)
+    var next = min(end, choice else end)
+    next = min(next, world.now + shortest_trip)  // No spare can leave and be home by then.
+    for echo in in_flight { next = min(next, echo.due) }
+
+    var noise = copy world.noise
+    for echo in in_flight {
+      if echo.due != next { continue }
+      if echo.is_garbled or noise.strikes() {
+        var bytes = copy echo.frame
+        noise.garble(edit bytes)  // This takes the draws that the world's static will.
+      } else {
+        @heard.get_or_insert(echo.frame.load_le64(0), Set()).add(echo.frame.load_le16(12))
+      }
+    }
+
+    world.wait(next - world.now)
+    if choice == next {
+      known = world.station.directory
+      @kept =
+        known.versions("a").filter(version => known.entry(version)?.is_retired() == false).max()
+    }
+  }
+}
+
+fn Witness.check_read(edit self, edit world: World) {
+  before = copy world
+  answer = world.read("a")
+  @follow(before, world.now)
+  readable = @written.keys().filter(version => {
+    version == (@kept else version)
+      and @heard.get(version)?.size == max((@written[version].size + 255) / 256, 1)
+  })
+
+  // A later cut can only bring back what's still in flight.
+  left = echoes.in_flight(world).map(echo => echo.frame.load_le64(0))
+  match answer {
+    :contents(contents) => {
+      expect readable.any(version => @written[version] == contents and left.all(v => v == version))
+    }
+    :nothing => {
+      expect readable == [] and left == []
+      var later = copy world
+      later.wait(Sim.below(longest_trip))
+      later.cut(1)
+      expect later.read("a") == :nothing
+    }
+  }
+}
+
+test "a read gives the kept version if it hears all of it, and otherwise the file is lost for good" (
+  seed: u64,
+) {
+  source = List.filled_by(8, _ => any_reads_around_choice("a")).join("\n")
+  trace(source)
+  var world = World(seed), witness = Witness {}, cut_due = 0
+  for number, command in script.parse(source) {
+    match command {
+      :write(name, :random_bytes(size), route) => {
+        world.make_room(route, size)
+        version = u64(world.now)
+        witness.written[version] = List.filled(size, u8.wrap(number))
+        witness.kept = version
+        world.write(name, witness.written[version], route) catch Interrupted(_) {}
+
+        // It came too late to interrupt.
+        if cut_due > world.now { world.wait(cut_due - world.now) }
+      }
+      :plan_cut(span, delay) => {
+        cut_due = world.now + delay
+        world.plan_cut(span, delay)
+      }
+      :wait(span) => {
+        witness.follow(world, world.now + span)
+        world.wait(span)
+      }
+      :read(_) => witness.check_read(edit world)
+      :cut(span) => world.cut(span)
+      :set_static(chance) => world.set_static(chance)
+      :flare(body) => world.flare(body)
+      else => panic("the script has no other commands")
+    }
+
+    if world.station.is_listening() { witness.kept = none }
+  }
 }

@@ -5,7 +5,9 @@ import ./narrator { Narrator }
 import ./plain/narrator as plain
 import ./script
 import ./sky { Body }
-import ./stories { any_command, any_torn_overwrite, crowded_sky, many_files }
+import ./stories {
+  any_command, any_reads_around_choice, any_torn_overwrite, crowded_sky, many_files,
+}
 
 fn expect_same(source: Str, seed: u64) {
   var fast = Narrator(seed), slow = plain.Narrator(seed)
@@ -58,6 +60,12 @@ test "generated scripts" (seed: u64) {
 
 test "generated overwrites that are cut short" (seed: u64) {
   source = List.filled_by(4, _ => "{any_torn_overwrite("a")}\noutlast\nlist\n").join("")
+  trace(source)
+  expect_same(source, seed)
+}
+
+test "generated reads of overwrites that were cut short" (seed: u64) {
+  source = List.filled_by(8, _ => any_reads_around_choice("a")).join("\n")
   trace(source)
   expect_same(source, seed)
 }

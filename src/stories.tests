@@ -45,6 +45,31 @@ pub fn any_torn_overwrite(name: Str) -> Text {
   "{any_fill(name)}\n{cut}\n{any_fill(name)}\nwait {any_time()}\nflare {any_body()}"
 }
 
+// An overwrite that's cut short, and damage to either version. Then come reads, which may begin
+// before the station chooses between the versions or after, and perhaps after a second cut.
+pub fn any_reads_around_choice(name: Str) -> Text {
+  var lines: List<Text> = ["static 0%", any_frail_fill(name)]
+  lines.push("cut {sim.one_of(["1us", "1s"])} in {sim.one_of(["30ms", "1s", any_time()])}")
+  lines.push(any_frail_fill(name))
+  lines.push("wait {sim.one_of(["200s", "235s", "239s", "240s", any_time()])}")
+  for _ in 0..1 + Sim.below(5) {
+    lines.push(match Sim.below(10) {
+      0..=3 => "flare {any_body()}"
+      4..=6 => "static {sim.one_of(["10", "30", "50"])}%"
+      7 | 8 => "wait {any_time()}"
+      else => "cut 1us"
+    })
+  }
+
+  lines.join("\n") + "\nread {name}\nread {name}"
+}
+
+// A file with so few copies that damage often destroys it.
+fn any_frail_fill(name: Str) -> Text {
+  route = List.filled_by(sim.one_of([1, 1, 2, 3]), _ => any_body()).join(" ")
+  "fill {name} {Sim.below(sim.one_of([257, 800]))} via {route}"
+}
+
 // An overwrite that's cut short before all of its blocks have left. Another file follows it into
 // the berths that it never used, and a second cut has the station listen to both.
 pub fn any_reuse_of_berths(name: Str, other: Str) -> Text {
