@@ -94,8 +94,9 @@ pub fn Directory.each_file(self, visit: fn(Str, [Version])) {
   for name, versions in @by_name { visit(name, versions) }
 }
 
-pub fn Directory.has_live(self, name: Str) -> Bool {
-  @versions(name).any(version => @entry(version)?.is_retired() == false)
+// A version that isn't retired. A file only has several while the station is listening or writing.
+pub fn Directory.live_version(self, name: Str) -> Version? {
+  try @versions(name).first_where(version => @entry(version)?.is_retired() == false)
 }
 
 pub fn Directory.has_retired(self) -> Bool { @retired_count > 0 }

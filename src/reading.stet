@@ -36,10 +36,18 @@ inline fn Draft.fill(edit self, echo: Intact, write: ProofOnly<frame.Write>) -> 
   @missing == 0
 }
 
+// Which version a read may give. It's open to any until the station has kept one.
+pub type Wanted = any_version | only(Version) | no_version
+
+pub fn Wanted.allows(self, version: Version) -> Bool {
+  self is :any_version or self == :only(version)
+}
+
 // Each version has a draft of its own, so blocks from different writes are never mixed.
 pub type Reading {
   pub readonly name: Text,
   pub readonly history: ProofOnly<History>,
+  pub readonly wanted: Wanted,
   drafts: Map<Version, Draft> = Map(),
 }
   claim every version, draft in @drafts {
@@ -48,13 +56,18 @@ pub type Reading {
       and draft.agrees_with(write.contents)
   }
 
-pub fn Reading.new(name: Str, history: ProofOnly<History>) -> Reading { Reading { name, history } }
+pub fn Reading.new(name: Str, wanted: Wanted, history: ProofOnly<History>) -> Reading {
+  Reading { name, history, wanted }
+}
+
+// Rules out every other version, even one that has been heard in full.
+pub fn Reading.settle_on(edit self, version: Version) { @wanted = :only(version) }
 
 // Keeps the echo's block, if it's part of this file. Returns true if it's the last one that its
 // version needed.
 pub fn Reading.gather(edit self, echo: Intact) -> Bool {
   proved require echo.is_from(@history)
-  claim @name == old @name, identical(@history, old @history)
+  claim @name == old @name, @wanted == old @wanted, identical(@history, old @history)
 
   if echo.name_bytes() != @name.bytes { return false }
   if not @drafts.has(echo.version()) { @drafts[echo.version()] = Draft(echo.file_size()) }
@@ -68,20 +81,23 @@ pub spec fn Found.was_written(self, name: Str, history: History) -> Bool {
   history.get(@version) is some(write) and write.name == name and write.contents == @contents
 }
 
-// Returns this version, if every block has come home.
+// Returns this version, if it's wanted and every block has come home.
 pub fn Reading.whole(self, version: Version) -> Found? {
   claim if result is some(found) {
-    found.version == version and found.was_written(@name, @history)
+    found.version == version and @wanted.allows(version) and found.was_written(@name, @history)
   }
 
   draft = try @drafts.get(version)
-  if draft.missing != 0 { return none }
+  if draft.missing != 0 or not @wanted.allows(version) { return none }
   Found { version, contents: draft.contents }
 }
 
 pub fn Reading.newest_whole(self) -> Found? {
-  claim if result is some(found) { found.was_written(@name, @history) }
+  claim if result is some(found) {
+    @wanted.allows(found.version) and found.was_written(@name, @history)
+  }
 
+  if @wanted is :only(kept) { return @whole(kept) }
   versions = @drafts.filter_map((version, draft) => if draft.missing == 0 { version } else { none })
   @whole(try versions.max())
 }

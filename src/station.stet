@@ -8,7 +8,7 @@ import ./clock { Micros, never_due }
 import ./directory { Directory, Entry, EntryId }
 import ./events { Event }
 import ./frame { History, Intact, Label, Name, Version }
-import ./reading { Found, Reading }
+import ./reading { Found, Reading, Wanted }
 import ./seating { BlockId, Route, Seating, Shortage, aloft, booked, covered, maiden }
 import ./sky { Berth, Dial, longest_trip }
 import ./slots { each_bit }
@@ -181,7 +181,7 @@ pub fn Station.hear_garbled(edit self, now: Micros, came_in: Berth, edit events:
   if @is_listening() { return }
   label = @directory.at(id).label
   @retire(label.version, now)
-  if not @directory.has_live(label.name) {
+  if @directory.live_version(label.name) is none {
     events.push(Event { time: now, what: :lost(label.name) })
   }
 }
@@ -273,6 +273,10 @@ fn Station.settle_directory(edit self, now: Micros, edit events: List<Event>) {
   })
 
   for version in unwanted { @retire(version, now) }
+  if edit @reading is some(reading) and @directory.live_version(reading.name) is some(kept) {
+    reading.settle_on(kept)
+  }
+
   for name in lost.sorted() { events.push(Event { time: now, what: :lost(name) }) }
   events.push(Event { time: now, what: :rebuilt(whole_files) })
 }
@@ -324,7 +328,14 @@ pub fn Station.launch(edit self, now: Micros, name: Name, size: Int, route: Rout
 pub fn Station.begin_read(edit self, name: Str, now: Micros, history: ProofOnly<History>) {
   claim @reading is some(reading) and reading.name == name and identical(reading.history, history)
 
-  @reading = Reading(name, history)
+  // A retired version is outdated or has lost a block, so a read that begins now can't give it.
+  wanted: Wanted = match @directory.live_version(name) {
+    _ if @is_listening() => :any_version
+    some(version) => :only(version)
+    none => :no_version
+  }
+
+  @reading = Reading(name, wanted, history)
   dial = Dial(now)
   for version in @directory.versions(name) {
     entry = @directory.entry(version) else panic("every listed version has an entry")

@@ -23,6 +23,7 @@ pub type Entry {
   pub readonly copies_aloft: Int = 0,
   pub readonly copies_wanted: Int,
   pub readonly is_retired: Bool = false,  // its echoes are dropped as they come home
+  pub is_given_up: Bool = false,          // the station kept another version
 }
 
 pub fn Entry.retire(edit self) { @is_retired = true }

@@ -24,6 +24,8 @@ pub fn Reading.gather(edit self, echo: Intact) -> Bool {
   draft.missing == 0
 }
 
+pub fn Reading.forget(edit self, version: Version) { _ = @drafts.swap_remove(version) }
+
 // Returns this version's contents, if every block has come home.
 pub fn Reading.whole(self, version: Version) -> List<u8>? {
   draft = try @drafts.get(version)

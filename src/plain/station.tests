@@ -62,7 +62,7 @@ pub fn Station.hear(
   if @is_listening() { @learn(echo, body.berth_at(now)) }
   edit entry = @directory.entry(seat.version) else panic("every echo is in the directory")
   if edit @reading is some(reading) and reading.name == entry.label.name {
-    if reading.gather(echo) { @milestones += 1 }
+    if not entry.is_given_up and reading.gather(echo) { @milestones += 1 }
   }
 
   if entry.is_retired {
@@ -156,7 +156,9 @@ fn Station.settle_directory(edit self, now: Micros, edit events: List<Event>) {
     versions = @directory.versions(name)
     kept = versions.filter(version => @directory.entry(version)?.is_whole() == true).max()
     for version in versions {
-      if version != kept { @retire(version) }
+      if version == kept { continue }
+      if kept is not none { @give_up(version) }
+      @retire(version)
     }
 
     if kept is none {
@@ -167,6 +169,13 @@ fn Station.settle_directory(edit self, now: Micros, edit events: List<Event>) {
   }
 
   events.push(Event { time: now, what: :rebuilt(whole_files) })
+}
+
+// No read gives this version from now on, even one that has heard all of it.
+fn Station.give_up(edit self, version: Version) {
+  edit entry = @directory.entry(version) else panic("only a known version is given up")
+  entry.is_given_up = true
+  if edit @reading is some(reading) { reading.forget(version) }
 }
 
 // Returns a spare to send now, if there is one.
