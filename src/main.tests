@@ -38,6 +38,32 @@ test "nothing runs if the script has a mistake or can't be read" with scenarios 
   })
 }
 
+test "numbers with many decimals are run if they're exact, and are never rounded" with scenarios {
+  with_tool(() => {
+    input = """
+      wait 0.25000000000h
+      wait 0.9999999975h
+      wait 1.500009000000000000000000s
+      static 2.5000000000000000%
+      fill a 3.50000000000000MB via thule
+      """
+
+    stdout = """
+      1:15:01.500  static garbles 25,000 in a million echoes
+      1:15:01.500  no room for a: it needs 13,672 slots on thule, which has 12,000 free
+      1:15:01.500  end: 0 echoes caught, 0 garbled, 0 missed in the dark, 0 copies replaced
+
+      """
+
+    expect run_command("", input: input) == CommandResult { stdout }
+
+    time = "1.000000000000000000000001s"
+    stderr =
+      "echoes: line 1: expected a time such as 250ms, 1.5s, 10m or 2h, but found \"{time}\"\n"
+    expect run_command("", input: "wait {time}") == CommandResult { exit_code: 1, stderr }
+  })
+}
+
 test "a reader that goes away ends the tool with 3" with scenarios {
   with_tool(() => {
     process = start_command("in")

@@ -46,6 +46,14 @@ test "numbers that are malformed, inexact or too large" {
   expect complaint("fill a 1.5").starts_with("1: expected a size")
 }
 
+test "an exact number may have many decimals" {
+  expect parse("wait 0.25000000000h") == [:wait(15 * minute)]
+  expect parse("wait 0.9999999975h") == [:wait(hour - 9)]
+  expect parse("fill a 1.50000000000000MB")
+    == [:write("a", :random_bytes(1_500_000), default_route)]
+  expect parse("static 2.5000000000000000%") == [:set_static(25_000)]
+}
+
 test "the clock can't be overflowed" {
   expect complaint("wait 876000000h") == "no mistake"
   expect complaint("wait 876000000h\ncut 1us")
