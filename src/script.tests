@@ -54,6 +54,27 @@ test "an exact number may have many decimals" {
   expect parse("static 2.5000000000000000%") == [:set_static(25_000)]
 }
 
+test "a number is accepted just when it's whole and fits, however it's padded" (
+  start: u64,
+  padding: u8,
+) {
+  unit = each(1, 1000, million / 100, second, minute, hour)
+
+  // Only every ninth microsecond is an exact decimal of an hour. The others are cut short here.
+  near = each(i128(start), i128(Int.max_value()) - 4) + each(0..9)
+  trillion: i128 = 1_000_000_000_000
+  trillionths = near * trillion / unit
+  value: Int? = if trillionths * unit == near * trillion { Int.of(near) } else { none }
+
+  decimals = Int(trillionths % trillion).zero_pad(12)
+  number = "{trillionths / trillion}.{decimals.trim_end_chars("0")}"
+  zeros = "0".repeat(padding)
+  units = [("", unit)]
+  expect amount(number.trim_suffix("."), units) == value
+  expect amount("{zeros}{number}0{zeros}", units) == value
+  expect amount("{number}000000000000{zeros}5", units) is none
+}
+
 test "the clock can't be overflowed" {
   expect complaint("wait 876000000h") == "no mistake"
   expect complaint("wait 876000000h\ncut 1us")
