@@ -170,7 +170,19 @@ fn amount(word: Str, units: [(Str, Int)]) -> Int? {
   (whole, fraction) = word[..end].cut('.')
   total = try (try whole.parse_digits(10)).checked_mul(unit)
   digits = fraction else return total
-  scale = try 10.checked_pow(digits.size)
-  scaled = try (try digits.parse_digits(10)).checked_mul(unit)
-  if scaled % scale == 0 { total.checked_add(scaled / scale) } else { none }
+  total.checked_add(try fraction_of(unit, digits))
+}
+
+// Multiplies the unit by the digits after a decimal point, or returns none if that isn't whole.
+// This is long multiplication, whose carry stays below the unit however many digits there are.
+fn fraction_of(unit: Int, digits: Str) -> Int? {
+  if digits.is_empty() { return none }
+  var carry = 0
+  for digit in reverse digits.bytes {
+    column = Int(try digit.to_digit(10)) * unit + carry
+    if column % 10 != 0 { return none }
+    carry = column / 10
+  }
+
+  carry
 }
