@@ -94,8 +94,17 @@ pub fn Directory.each_file(self, visit: fn(Str, [Version])) {
   for name, versions in @by_name { visit(name, versions) }
 }
 
+pub spec fn Directory.is_live(self, name: Str, version: Version) -> Bool {
+  @versions(name).has(version) and @entry(version)?.is_retired() == false
+}
+
 // A version that isn't retired. A file only has several while the station is listening or writing.
 pub fn Directory.live_version(self, name: Str) -> Version? {
+  claim match result {
+    some(version) => @is_live(name, version)
+    none => every version: Version { not @is_live(name, version) }
+  }
+
   try @versions(name).first_where(version => @entry(version)?.is_retired() == false)
 }
 

@@ -81,10 +81,15 @@ pub spec fn Found.was_written(self, name: Str, history: History) -> Bool {
   history.get(@version) is some(write) and write.name == name and write.contents == @contents
 }
 
+pub spec fn Reading.has_heard_all(self, version: Version) -> Bool {
+  @drafts.get(version) is some(draft) and every has in draft.has_block { has }
+}
+
 // Returns this version, if it's wanted and every block has come home.
 pub fn Reading.whole(self, version: Version) -> Found? {
+  claim (result is not none) == (@wanted.allows(version) and @has_heard_all(version))
   claim if result is some(found) {
-    found.version == version and @wanted.allows(version) and found.was_written(@name, @history)
+    found.version == version and found.was_written(@name, @history)
   }
 
   draft = try @drafts.get(version)
@@ -93,6 +98,7 @@ pub fn Reading.whole(self, version: Version) -> Found? {
 }
 
 pub fn Reading.newest_whole(self) -> Found? {
+  claim if @wanted is :only(kept) and @has_heard_all(kept) { result is not none }
   claim if result is some(found) {
     @wanted.allows(found.version) and found.was_written(@name, @history)
   }

@@ -31,12 +31,17 @@ pub type Station {
   // echo.
   pub readonly milestones: Int = 0,
 }
-  // A read may end, but it stays a read of the same file.
+  // No version is ruled out until the listening ends.
+  claim if @phase is :listening(_) and @reading is some(reading) { reading.wanted is :any_version }
+  // A read may end, but it stays a read of the same file, and of any version that it's held to.
   claim every method except [begin_read] { continues(@reading, old @reading) }
 
 pub spec fn continues(later: Reading?, earlier: Reading?) -> Bool {
   now = later else return true
-  earlier is some(then) and now.name == then.name and identical(now.history, then.history)
+  earlier is some(then)
+    and now.name == then.name
+    and identical(now.history, then.history)
+    and (then.wanted is :any_version or now.wanted == then.wanted)
 }
 
 // Whether the echo was written before any read that's in progress began.
@@ -258,6 +263,14 @@ pub fn Station.review(edit self, now: Micros, edit events: List<Event>) {
 
 // Keeps the newest whole version of each file, and retires all else.
 fn Station.settle_directory(edit self, now: Micros, edit events: List<Event>) {
+  proved require not @is_listening(),
+    if @reading is some(reading) { reading.wanted is :any_version }
+
+  // A read that's in progress is held to the version that's kept.
+  claim if @reading is some(reading) and @directory.live_version(reading.name) is some(kept) {
+    reading.wanted == :only(kept)
+  }
+
   var whole_files = 0, lost = List<Text>(), unwanted = List<Version>()
   @directory.each_file((name, versions) => {
     var kept: Version? = none
@@ -325,8 +338,16 @@ pub fn Station.launch(edit self, now: Micros, name: Name, size: Int, route: Rout
   Launch { label, berths: plan, ends }
 }
 
+// Once the station has chosen, a new read can only give the version that it still keeps.
+pub spec fn Station.may_give(self, name: Str, version: Version) -> Bool {
+  @is_listening() or @directory.live_version(name) == version
+}
+
 pub fn Station.begin_read(edit self, name: Str, now: Micros, history: ProofOnly<History>) {
   claim @reading is some(reading) and reading.name == name and identical(reading.history, history)
+  claim if @reading is some(reading) {
+    every version: Version { reading.wanted.allows(version) == @may_give(name, version) }
+  }
 
   // A retired version is outdated or has lost a block, so a read that begins now can't give it.
   wanted: Wanted = match @directory.live_version(name) {
@@ -353,6 +374,23 @@ pub type Outcome = found(Found) | nothing
 pub fn Station.finish_read(edit self) -> Outcome? {
   claim if result is some(:found(found)) {
     old @reading is some(reading) and found.was_written(reading.name, reading.history)
+  }
+
+  // It gives no version but the one that it's held to, and gives that if it has heard all of it.
+  claim if result is some(outcome) and old @reading is some(reading) {
+    match reading.wanted {
+      :only(kept) if reading.has_heard_all(kept) =>
+        outcome is :found(found) and found.version == kept
+      :only(_) | :no_version => outcome is :nothing
+      :any_version => true
+    }
+  }
+
+  // The station knows of no other version that a cut could bring back.
+  claim if result is some(outcome) and old @reading is some(reading) {
+    not @is_listening() and every version in @directory.versions(reading.name) {
+      outcome is :found(found) and found.version == version
+    }
   }
 
   reading = @reading else panic("a read has begun")

@@ -120,19 +120,23 @@ fn World.drain(edit self, versions: [Version]) {
 pub type Answer = contents(List<u8>) | nothing
 
 pub fn World.read(edit self, name: Str) -> Answer {
-  // Any bytes are exactly those of one write to this name, which isn't outdated.
+  // Any bytes are exactly those of one write to this name, which isn't outdated. If the station had
+  // already chosen between versions, it's the one that it kept.
   claim if succeeds and result is :contents(contents) {
     any version: Version {
       @store.history.get(version) is some(write)
         and write.name == name
         and write.contents == contents
         and version >= (@outdated_before.get(name) else 0)
+        and (old @station).may_give(name, version)
     }
   }
 
   @station.begin_read(name, @now, @store.history)
+  spec begun = @station.reading
   loop {
     invariant if @station.reading is some(reading) { reading.name == name }
+    invariant station.continues(@station.reading, begun)
 
     match @station.finish_read() {
       some(:found(found)) => {
