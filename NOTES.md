@@ -1,27 +1,7 @@
 # Notes
 
 ## Open questions about the spec
-- **When does an overwrite make the old echoes outdated?** An echo can't be recalled, and a station
-  that has lost its memory can't tell that a newer version existed once every trace of that one is
-  gone. So a write or a delete is only reported done when the last old echo has come home and been
-  dropped. If a cut interrupts it before then, the file ends up old, new or lost, and never a mix.
-  After the next read, the other version never comes back. Until then, a file that was announced as
-  lost can return as its old version, if another cut comes while that's being cleared away.
-- **May an interrupted overwrite lose both versions?** Today it may, in two ways:
-  - The old version is dropped once the new one has left. If the new one's route is weaker, a cut
-    that the old one would have outlasted can take the file before the write is done.
-  - After a cut, the station keeps the newest version that seems whole. If that one is garbled but
-    won't come home until the listening is over, the older ones go with it, and `outlast` says
-    "lost". A read that hears all of the old version meanwhile gives that, just once.
-
-  Keeping the old version for longer would only move the moment at which that can happen, and would
-  slow every overwrite.
-- **Who reports a file lost when nothing of it returns?** The station can't, since it has forgotten
-  the name. The narrator of the run remembers names, and never contents, to tell "lost" from "no
-  such file".
-- **What may the station keep?** While it has power, its directory, the file that's being written or
-  read, and spare copies that wait for their slot. Only the time of day outlasts a cut, as if it
-  were read from the sky.
+None.
 
 ## Rules that must always hold
 1. A read gives me exactly the bytes that I wrote, or no bytes at all.
@@ -32,6 +12,16 @@
 5. No path carries more than its delay and its bandwidth allow.
 6. Given time and power, a file that survived gets all of its copies back.
 7. If I'm told that a file outlasts a cut, it does.
+8. While the power stays on, a read never gives me a version that the station has given up for a
+   newer one.
+9. Once a read has told me that a file is lost, no cut brings it back.
+10. If an intact copy of each block of the current version comes home during my read, I get my file.
+11. A write or a delete is done only when the last old echo is gone. An interrupted overwrite leaves
+    the file old, new or lost, and never a mix.
+12. While it has power, the station keeps just its directory, the file that's being written or read,
+    and spare copies that wait for their slot. Only the time of day outlasts a cut, as if it were
+    read from the sky.
+13. The narrator remembers names only, to tell "lost" from "no such file".
 
 ## Other rules
 - Each command runs until it's done, and the next begins with the power on. A wait that would end in
@@ -47,6 +37,21 @@
 - Cuts that overlap are one cut. A planned cut that's due after the script ends never happens.
 - The first power-on is under an empty sky. After each cut, reads, writes and deletes wait out the
   four minutes of listening, and a read keeps the blocks that it hears meanwhile.
+- When the listening ends, the station keeps the newest version that seems whole, so it keeps the old
+  one if it has learned by then that the new one is broken. While the power stays on, no read gives
+  any other version, older or newer, even a read that began earlier and has heard all of it.
+- If the kept version is then lost, a read that heard each of its blocks intact still gives it, once
+  the other versions are gone. Any other read says that it's lost, once the last echo of every
+  version has been cleared away.
+- If no version seems whole, none is kept and the file is lost. A read that had already heard all of
+  a version still gives it.
+- An interrupted overwrite may lose both versions, and the old one isn't kept longer to prevent that:
+  - The old version is dropped once the new one has left. If the new one's route is weaker, a cut
+    that the old one would have outlasted can take the file before the write is done.
+  - If the version that's kept is garbled, but won't come home until the listening is over, the
+    older ones go with it, and `outlast` says "lost".
+- A second cut wipes the station's choice. So an old version that was still being cleared away may
+  return, even after its file was announced as lost, unless a read has answered since.
 - A file is lost as soon as one block has no copy left, and its other blocks are then cleared away.
   Reads say that it's lost until it's deleted or rewritten. So does a read after an interrupted first
   write or delete that left no whole version.
@@ -54,5 +59,7 @@
 - Static and flares flip one burst of up to 64 bits in a frame. Nobody forges frames.
 - An empty file takes one block. A name can't have control characters, and names are compared byte
   for byte.
+- A number may have any count of decimals, if it comes to a whole number of microseconds, bytes or
+  millionths. Any other is a mistake, and nothing is rounded.
 - A script with a mistake doesn't run at all. Its waits and cuts may add up to 100,000 years, so that
   the clock can't overflow.
