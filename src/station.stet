@@ -247,6 +247,11 @@ pub fn Station.next_review(self) -> Micros {
 
 // Moves on to the next phase of recovery, if it's time.
 pub fn Station.review(edit self, now: Micros, edit events: List<Event>) {
+  // When the listening ends, a read that's in progress is held to the version that's kept.
+  claim if (old self).is_listening() and not @is_listening() and @reading is some(reading) {
+    if @directory.live_version(reading.name) is some(kept) { reading.wanted == :only(kept) }
+  }
+
   if @phase is :listening(until) and until <= now {
     @phase = :replenishing
     @settle_directory(now, edit events)
@@ -265,11 +270,6 @@ pub fn Station.review(edit self, now: Micros, edit events: List<Event>) {
 fn Station.settle_directory(edit self, now: Micros, edit events: List<Event>) {
   proved require not @is_listening(),
     if @reading is some(reading) { reading.wanted is :any_version }
-
-  // A read that's in progress is held to the version that's kept.
-  claim if @reading is some(reading) and @directory.live_version(reading.name) is some(kept) {
-    reading.wanted == :only(kept)
-  }
 
   var whole_files = 0, lost = List<Text>(), unwanted = List<Version>()
   @directory.each_file((name, versions) => {
