@@ -1,7 +1,9 @@
 # Notes
 
 ## Open questions about the spec
-None.
+- When `protect` is refused, should "the most that one body can give" count the slots that the file
+  already has? For now it doesn't: it's the figure that a write of the same bytes would be refused
+  with. So it can be less than a time for which the file is "already staggered".
 
 ## Rules that must always hold
 1. A read gives me exactly the bytes that I wrote, or no bytes at all.
@@ -22,6 +24,13 @@ None.
     and spare copies that wait for their slot. Only the time of day outlasts a cut, as if it were
     read from the sky.
 13. The narrator remembers names only, to tell "lost" from "no such file".
+14. A file that was written or protected for a time outlasts any one cut of up to that time that
+    starts while all of its copies are in flight and intact, if nothing more is garbled. That stays
+    so after other writes and earlier cuts.
+15. I'm never refused, or given more copies than I need, when some choice of free slots on one body
+    would do.
+16. Protecting never changes a file's bytes. If nothing is garbled, it never exposes the file to a cut
+    that it would have outlasted at any time, even a cut that interrupts it.
 
 ## Other rules
 - Each command runs until it's done, and the next begins with the power on. A wait that would end in
@@ -32,6 +41,14 @@ None.
   any slots that the remains of lost files still hold.
 - A copy whose ideal slot is taken gets the next free one, so a sky that's crowded with different
   routes staggers less well. `outlast` shows the real figures.
+- If that usual staggering falls short of the time for `outlasting` or `protect`, the whole file takes
+  the lowest-numbered free slots that give it. Its copies leave within one round trip.
+- If no route will do for that time, the station waits until all remains of lost files and old
+  versions are gone, even when no sky could give the time, and chooses once more. If a route will do
+  at once, it doesn't wait for a better one. A refused `fill` uses up no random bytes.
+- `protect` gathers a file under all of the rules for a read. If the file is lost after each block
+  was heard, it's written again whatever its slots gave, and stays lost if that's refused.
+- "Already staggered" goes by a file's slots, even while some of its copies are missing.
 - An echo arrives, and is sent out again, in an instant. One that's due at the very moment that the
   power fails or returns is caught.
 - Cuts that overlap are one cut. A planned cut that's due after the script ends never happens.
@@ -62,4 +79,5 @@ None.
 - A number may have any count of decimals, if it comes to a whole number of microseconds, bytes or
   millionths. Any other is a mistake, and nothing is rounded.
 - A script with a mistake doesn't run at all. Its waits and cuts may add up to 100,000 years, so that
-  the clock can't overflow.
+  the clock can't overflow. The times for `outlasting` and `protect` don't count towards that. It's a
+  mistake for one to be zero, or to have `via` together with `outlasting`.
