@@ -4,8 +4,10 @@
 // apart. Those on the farthest body are spread evenly around its round trip. So are those on each
 // nearer body, but shifted by half a step, which keeps them clear of the farthest copy's arrival.
 import ./clock { Micros }
+import ./endurance { worst_endurance }
 import ./frame { max_copies }
 import ./sky { Berth, BerthTable, Body, body_count }
+import ./spacing { Hand }
 
 // The body for each copy of a file's blocks. A body may be named more than once.
 pub type Route = List<Body> where 1 <= it.size <= max_copies
@@ -88,6 +90,76 @@ pub fn Seating.shortage(self, route: Route, block_count: Int) -> Shortage? {
   }
 
   none
+}
+
+// Returns the route on one body whose free slots can make a file outlast any cut of `span`. It has
+// the fewest copies that will do, and then the nearest body.
+pub fn Seating.route_outlasting(self, block_count: Int, span: Micros) -> Route? {
+  for copies in 2..=max_copies {
+    for body in Body.all {
+      if @deal(body, copies, block_count, span) is not none { return List.filled(copies, body) }
+    }
+  }
+
+  none
+}
+
+// Returns the longest span that has such a route, or none if no body has room for two copies.
+pub fn Seating.longest_span(self, block_count: Int) -> Micros? {
+  var longest = 0
+  for body in reverse Body.all {
+    // Another copy never makes a gap longer.
+    copies = min(@free_slots(body) / block_count, max_copies)
+    if copies < 2 { continue }
+
+    // This is a binary search, in slots. It first asks whether the body does any better at all.
+    var enough = longest / body.slot_time(), too_many = body.slot_count(), tried = enough + 1
+    while enough + 1 < too_many {
+      if @deal(body, copies, block_count, tried * body.slot_time()) is none {
+        too_many = tried
+      } else {
+        (enough, longest) = (tried, tried * body.slot_time())
+      }
+
+      tried = (enough + too_many) / 2
+    }
+  }
+
+  if longest > 0 { longest } else { none }
+}
+
+// A cut takes a block only if the rest of the round trip fits in a gap between its copies.
+fn Seating.deal(self, body: Body, copies: Int, block_count: Int, span: Micros) -> List<Hand>? {
+  if block_count > @free_slots(body) / copies or span >= body.round_trip { return none }
+  spacing.deal(@states.on(body), block_count, copies, (body.round_trip - span) / body.slot_time())
+}
+
+// Books a file as `book_file` does if that makes it outlast any cut of `span`, and otherwise in
+// other slots that do. The route has to be the one that `route_outlasting` gives.
+pub fn Seating.book_outlasting(
+  edit self,
+  file: Int,
+  block_count: Int,
+  route: Route,
+  now: Micros,
+  span: Micros,
+) -> List<Berth> {
+  usual = @book_file(file, block_count, route, now)
+  if usual.chunks(route.size).all(berths => worst_endurance(berths) >= span) { return usual }
+  for berth in usual { @release(berth) }
+
+  body = route[0]
+  hands = @deal(body, route.size, block_count, span) else panic("the route will do")
+  var plan = List<Berth>()
+  for index, hand in hands {
+    for slot in hand {
+      berth = body.berth_at(slot * body.slot_time())
+      @book(berth, BlockId(file, index), covered | maiden)
+      plan.push(berth)
+    }
+  }
+
+  plan
 }
 
 // Books staggered berths for the spares of a new file, and returns them block by block.
