@@ -176,7 +176,7 @@ test "a read gives the kept version if it hears all of it, and otherwise the fil
   var world = World(seed), witness = Witness {}, cut_due = 0
   for number, command in script.parse(source) {
     match command {
-      :write(name, :random_bytes(size), route) => {
+      :write(name, :random_bytes(size), :via(route)) => {
         world.make_room(route, size)
         version = u64(world.now)
         witness.written[version] = List.filled(size, u8.wrap(number))

@@ -46,7 +46,7 @@ fn check_cut(take world: World, span: Micros) {
 
 fn run(edit world: World, command: Command, edit files: Map<Text, File>) {
   match command {
-    :write(name, :random_bytes(size), route) => {
+    :write(name, :random_bytes(size), :via(route)) => {
       world.make_room(route, size)
       began = world.now
       contents = List.filled_by(size, at => u8.wrap(began / 250 + at / 7))

@@ -11,17 +11,19 @@ import ./script
 // Keeps files in radio echoes, and shows which power cuts they outlast. Runs SCRIPT, or standard
 // input, which has one command on each line:
 //
-//   write NAME TEXT [via BODY...]   store text, with a copy on each BODY
-//   fill NAME SIZE [via BODY...]    store random bytes, such as 20kB
-//   read NAME                       wait for a file's echoes
-//   delete NAME                     let its echoes die
-//   wait TIME                       let time pass, such as 90s or 2h
-//   cut TIME [in TIME]              cut the power, now or later
-//   static PERCENT%                 garble echoes at random from now on
-//   flare BODY                      garble all that's on one path
-//   list                            show the station's directory
-//   outlast                         show which cuts each file can outlast
-//   sky                             show the moons and planets
+//   write NAME TEXT [via BODY...]    store text, with a copy on each BODY
+//   fill NAME SIZE [via BODY...]     store random bytes, such as 20kB
+//   write NAME TEXT outlasting TIME  store text, staggered for a cut of TIME
+//   fill NAME SIZE outlasting TIME   the same, for random bytes
+//   read NAME                        wait for a file's echoes
+//   delete NAME                      let its echoes die
+//   wait TIME                        let time pass, such as 90s or 2h
+//   cut TIME [in TIME]               cut the power, now or later
+//   static PERCENT%                  garble echoes at random from now on
+//   flare BODY                       garble all that's on one path
+//   list                             show the station's directory
+//   outlast                          show which cuts each file can outlast
+//   sky                              show the moons and planets
 data Options {
   script: cli.FileOrDash?,
   seed: u64 = 0,  // chooses the static and the random bytes

@@ -7,7 +7,7 @@ import ./events { Happening }
 import ./frame { Name }
 import ./outlast_table
 import ./reports
-import ./script { Command, Contents }
+import ./script { Command, Contents, Routing }
 import ./seating { Route }
 import ./world { Interrupted, World, WriteFailure }
 
@@ -69,7 +69,7 @@ pub fn Narrator.summary(self) -> Text {
 
 fn Narrator.perform(edit self, command: Command) -> Text? {
   match command {
-    :write(name, contents, route) => return @write(name, contents, route)
+    :write(name, contents, routing) => return @write(name, contents, routing)
     :read(name) => return @read(name)
     :delete(name) => return @delete(name)
     :wait(span) => @world.wait(span)
@@ -104,13 +104,20 @@ fn Narrator.perform(edit self, command: Command) -> Text? {
   none
 }
 
-fn Narrator.write(edit self, name: Name, contents: Contents, route: Route) -> Text {
+fn Narrator.write(edit self, name: Name, contents: Contents, routing: Routing) -> Text {
   {
     // The room is found first, so that no memory goes on a file that's far too large.
-    @world.make_room(route, match contents {
+    file_size = match contents {
       :text(text) => text.size
       :random_bytes(size) => size
-    })
+    }
+
+    route = match routing {
+      :via(named) => named
+      :outlasting(span) => @world.choose_route(file_size, span)
+    }
+
+    @world.make_room(route, file_size)
 
     bytes = match contents {
       :text(text) => copy text.bytes
@@ -118,15 +125,29 @@ fn Narrator.write(edit self, name: Name, contents: Contents, route: Route) -> Te
     }
 
     if @names.add(name) { @are_names_sorted = false }
-    @world.write(name, bytes, route)
+    @world.write(name, bytes, route, if routing is :outlasting(span) { span } else { none })
     "wrote {name} via {route.map(body => body.name).join(" ")}: {fingerprint(bytes)}"
   } catch failure {
     match failure {
       Interrupted(_) => "the cut interrupted the write of {name}"
-      WriteFailure(:no_room(short)) => {
-        needed = counted(short.needed, "slot", "slots")
-        "no room for {name}: it needs {needed} on {short.body.name}, which has {short.free.with_commas()} free"
+      WriteFailure(reason) => refusal(name, reason)
+    }
+  }
+}
+
+fn refusal(name: Name, reason: WriteFailure) -> Text {
+  match reason {
+    :no_room(short) => {
+      needed = counted(short.needed, "slot", "slots")
+      "no room for {name}: it needs {needed} on {short.body.name}, which has {short.free.with_commas()} free"
+    }
+    :no_route(span, longest) => {
+      why = match longest {
+        some(most) => "the most that one body can give is {exact_seconds(most)}"
+        none => "no body has room for two copies"
       }
+
+      "can't make {name} outlast {exact_seconds(span)}: {why}"
     }
   }
 }

@@ -18,8 +18,11 @@ const byte_order_mark: [u8; 3] = [0xef, 0xbb, 0xbf]
 
 pub type Contents = text(Text) | random_bytes(size: Int)
 
+// A write names its route, or else the cut that the station is to choose one for.
+pub type Routing = via(Route) | outlasting(span: Micros)
+
 pub type Command =
-  | write(name: Name, contents: Contents, route: Route)
+  | write(name: Name, contents: Contents, routing: Routing)
   | read(name: Name)
   | delete(name: Name)
   | wait(span: Micros)
@@ -39,8 +42,8 @@ pub data Mistake { line_number: Int, message: Text }
 data Problem { message: Text }
 
 table Verb | usage: Str {
-  write    | "write NAME TEXT [via BODY...], with quotes around a TEXT that has spaces"
-  fill     | "fill NAME SIZE [via BODY...]"
+  write    | "write NAME TEXT [via BODY... | outlasting TIME], with quotes around a TEXT that has spaces"
+  fill     | "fill NAME SIZE [via BODY... | outlasting TIME]"
   read     | "read NAME"
   delete   | "delete NAME"
   wait     | "wait TIME"
@@ -93,12 +96,16 @@ fn parse_line(line: [u8]) -> Command? {
     else fail expected("one of {Verb.all.map(verb => verb.name).join(", ")}", first)
 
   command: Command = match (verb, words[1..]) {
-    (:write, [name, contents]) => :write(parse_name(name), :text(contents), default_route)
+    (:write, [name, contents]) => :write(parse_name(name), :text(contents), :via(default_route))
     (:write, [name, contents, "via", _, ..]) =>
-      :write(parse_name(name), :text(contents), parse_route(words[4..]))
-    (:fill, [name, size]) => :write(parse_name(name), parse_size(size), default_route)
+      :write(parse_name(name), :text(contents), :via(parse_route(words[4..])))
+    (:write, [name, contents, "outlasting", span]) =>
+      :write(parse_name(name), :text(contents), :outlasting(parse_cut(span)))
+    (:fill, [name, size]) => :write(parse_name(name), parse_size(size), :via(default_route))
     (:fill, [name, size, "via", _, ..]) =>
-      :write(parse_name(name), parse_size(size), parse_route(words[4..]))
+      :write(parse_name(name), parse_size(size), :via(parse_route(words[4..])))
+    (:fill, [name, size, "outlasting", span]) =>
+      :write(parse_name(name), parse_size(size), :outlasting(parse_cut(span)))
     (:read, [name]) => :read(parse_name(name))
     (:delete, [name]) => :delete(parse_name(name))
     (:wait, [span]) => :wait(parse_time(span))
@@ -133,6 +140,10 @@ fn parse_body(word: Str) -> Body {
 }
 
 fn parse_route(words: [Str]) -> Route {
+  if words.has("outlasting") {
+    fail Problem { message: "use via or outlasting, but not both" }
+  }
+
   if words.size > max_copies {
     fail Problem { message: "a block has at most {max_copies} copies" }
   }

@@ -4,10 +4,10 @@ fn complaint(source: [u8]) -> Text {
 }
 
 test "every command" {
-  expect parse("write a 'x # y'") == [:write("a", :text("x # y"), default_route)]
-  expect parse("write \"a b\" via via pip pip") == [:write("a b", :text("via"), [:pip, :pip])]
-  expect parse("fill a 1.5kB via ochre") == [:write("a", :random_bytes(1500), [:ochre])]
-  expect parse("fill a 0") == [:write("a", :random_bytes(0), default_route)]
+  expect parse("write a 'x # y'") == [:write("a", :text("x # y"), :via(default_route))]
+  expect parse("write \"a b\" via via pip pip") == [:write("a b", :text("via"), :via([:pip, :pip]))]
+  expect parse("fill a 1.5kB via ochre") == [:write("a", :random_bytes(1500), :via([:ochre]))]
+  expect parse("fill a 0") == [:write("a", :random_bytes(0), :via(default_route))]
   expect parse("read a\ndelete b") == [:read("a"), :delete("b")]
   expect parse("wait 0.5h\ncut 7us") == [:wait(30 * minute), :cut(7)]
   expect parse("cut 2m in 250ms") == [:plan_cut(120 * second, 250_000)]
@@ -23,13 +23,27 @@ test "blank lines, comments and what Windows editors add" {
 test "a mistake is reported with its line" {
   expect complaint("list\n\nread") == "3: usage: read NAME"
   expect complaint("write a two words").starts_with("1: usage: write NAME TEXT")
-  expect complaint("fill a 1 via") == "1: usage: fill NAME SIZE [via BODY...]"
+  expect complaint("fill a 1 via") == "1: usage: fill NAME SIZE [via BODY... | outlasting TIME]"
   expect complaint("jump").starts_with("1: expected one of write, fill, read,")
   expect complaint("flare mars")
     == "1: expected one of pip, tallow, ochre, vesper, thule, but found \"mars\""
   expect complaint("write a 'open") == "1: a quote is left open"
   expect complaint([0xff]) == "1: the line isn't UTF-8"
   expect complaint("cut 0s") == "1: expected a cut that lasts some time, but found \"0s\""
+}
+
+test "a write may name a cut in place of a route" {
+  expect parse("write a b outlasting 2m") == [:write("a", :text("b"), :outlasting(2 * minute))]
+  expect parse("fill a 9 outlasting 1us") == [:write("a", :random_bytes(9), :outlasting(1))]
+  expect parse("write a outlasting via pip") == [:write("a", :text("outlasting"), :via([:pip]))]
+  expect complaint("wait 876000000h\nfill a 1 outlasting 9223372036854775807us") == "no mistake"
+  expect complaint("write a hi outlasting 1s\nwrite b hi via thule thule outlasting 1s")
+    == "2: use via or outlasting, but not both"
+
+  verb = each("write", "fill")
+  expect complaint("{verb} a 1 outlasting 1s via pip").starts_with("1: usage: {verb}")
+  expect complaint("{verb} a 1 outlasting").starts_with("1: usage: {verb}")
+  expect complaint("{verb} a 1 outlasting 0s").starts_with("1: expected a cut that lasts some time")
 }
 
 test "the limits of the block format" {
@@ -50,7 +64,7 @@ test "an exact number may have many decimals" {
   expect parse("wait 0.25000000000h") == [:wait(15 * minute)]
   expect parse("wait 0.9999999975h") == [:wait(hour - 9)]
   expect parse("fill a 1.50000000000000MB")
-    == [:write("a", :random_bytes(1_500_000), default_route)]
+    == [:write("a", :random_bytes(1_500_000), :via(default_route))]
   expect parse("static 2.5000000000000000%") == [:set_static(25_000)]
 }
 

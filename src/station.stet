@@ -313,17 +313,36 @@ pub fn Station.shortage(self, route: Route, file_size: Int) -> Shortage? {
   @seating.shortage(route, frame.block_count(file_size))
 }
 
+pub fn Station.route_outlasting(self, file_size: Int, span: Micros) -> Route? {
+  @seating.route_outlasting(frame.block_count(file_size), span)
+}
+
+pub fn Station.longest_span(self, file_size: Int) -> Micros? {
+  @seating.longest_span(frame.block_count(file_size))
+}
+
 // A write that has begun. It has its berths block by block, and its last copy leaves at `ends`.
 pub data Launch { label: Label, berths: List<Berth>, ends: Micros }
 
 // Makes a spare for each copy of each block. There must be room, and no other write at this time.
-pub fn Station.launch(edit self, now: Micros, name: Name, size: Int, route: Route) -> Launch {
+pub fn Station.launch(
+  edit self,
+  now: Micros,
+  name: Name,
+  size: Int,
+  route: Route,
+  outlasting: Micros?,
+) -> Launch {
   require not @is_listening(), @reading is none
 
   label = Label { version: u64(now), name, size: u32(size) }
   id = @directory.add(label, route.size)
   blocks = frame.block_count(size)
-  plan = @seating.book_file(id, blocks, route, now)
+  plan = match outlasting {
+    some(span) => @seating.book_outlasting(id, blocks, route, now, span)
+    none => @seating.book_file(id, blocks, route, now)
+  }
+
   for index in 0..blocks {
     @directory.at(id).place(index, number => plan[index * route.size + number])
   }

@@ -47,11 +47,20 @@ pub fn World.set_static(edit self, chance: Chance) { @noise.set_chance(chance) }
 
 pub fn World.flare(edit self, body: Body) { @paths.flare(body, @now) }
 
-pub type WriteFailure = no_room(Shortage)
+pub type WriteFailure =
+  | no_room(Shortage)
+  | no_route(span: Micros, longest: Micros?)  // there's no longest without room for two copies
 
 // Returns when every copy has been sent, and the last echo of any older version is gone. The new
-// version goes up before the old one comes down, so it needs slots of its own.
-pub fn World.write(edit self, name: Name, contents: [u8], route: Route) {
+// version goes up before the old one comes down, so it needs slots of its own. With `outlasting`,
+// the route has to be the one that `choose_route` has just given for that span.
+pub fn World.write(
+  edit self,
+  name: Name,
+  contents: [u8],
+  route: Route,
+  outlasting: Micros? = none,
+) {
   // The write is on record, and every other write to this name is outdated.
   claim if succeeds {
     @outdated_before.get(name) is some(version)
@@ -63,7 +72,7 @@ pub fn World.write(edit self, name: Name, contents: [u8], route: Route) {
 
   @make_room(route, contents.size)
   if @has_many_dead_frames() { @free_dead_frames() }
-  launch = @station.launch(@now, name, contents.size, route)
+  launch = @station.launch(@now, name, contents.size, route, outlasting)
   @store.add(launch.label, contents, route, launch.berths, @paths)
   @run_until(launch.ends)
 
@@ -90,6 +99,20 @@ pub fn World.make_room(edit self, route: Route, file_size: Int) {
   while @station.shortage(route, file_size) is some(shortage) {
     if not @station.directory.has_retired() { fail WriteFailure.no_room(shortage) }
     @run_to_milestone()
+  }
+}
+
+// Returns a route that has room to make a file outlast any cut of `span`. If there's none at first,
+// waits until all remains of lost files and old versions are gone.
+pub fn World.choose_route(edit self, file_size: Int, span: Micros) -> Route {
+  @finish_listening()
+  loop {
+    if @station.route_outlasting(file_size, span) is some(route) { return route }
+    if not @station.directory.has_retired() {
+      fail WriteFailure.no_route(span, @station.longest_span(file_size))
+    }
+
+    while @station.directory.has_retired() { @run_to_milestone() }
   }
 }
 

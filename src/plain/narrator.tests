@@ -5,8 +5,7 @@ import ../clock { Micros, exact_seconds, stopwatch }
 import ../events { Happening }
 import ./frame { Name }
 import ./reports
-import ../script { Command, Contents }
-import ./seating { Route }
+import ../script { Command, Contents, Routing }
 import ./world { Interrupted, World, WriteFailure }
 
 pub type Narrator {
@@ -39,7 +38,7 @@ pub fn Narrator.summary(self) -> Text {
 
 fn Narrator.perform(edit self, command: Command) -> Text? {
   match command {
-    :write(name, contents, route) => return @write(name, contents, route)
+    :write(name, contents, routing) => return @write(name, contents, routing)
     :read(name) => return @read(name)
     :delete(name) => return @delete(name)
     :wait(span) => @world.wait(span)
@@ -71,13 +70,20 @@ fn Narrator.perform(edit self, command: Command) -> Text? {
   none
 }
 
-fn Narrator.write(edit self, name: Name, contents: Contents, route: Route) -> Text {
+fn Narrator.write(edit self, name: Name, contents: Contents, routing: Routing) -> Text {
   {
     // The room is found first, so that no memory goes on a file that's far too large.
-    @world.make_room(route, match contents {
+    file_size = match contents {
       :text(text) => text.size
       :random_bytes(size) => size
-    })
+    }
+
+    route = match routing {
+      :via(named) => named
+      :outlasting(span) => @world.choose_route(file_size, span)
+    }
+
+    @world.make_room(route, file_size)
 
     bytes = match contents {
       :text(text) => copy text.bytes
@@ -85,7 +91,7 @@ fn Narrator.write(edit self, name: Name, contents: Contents, route: Route) -> Te
     }
 
     @names.add(name)
-    @world.write(name, bytes, route)
+    @world.write(name, bytes, route, if routing is :outlasting(span) { span } else { none })
     "wrote {name} via {route.map(body => body.name).join(" ")}: {fingerprint(bytes)}"
   } catch failure {
     match failure {
@@ -94,8 +100,15 @@ fn Narrator.write(edit self, name: Name, contents: Contents, route: Route) -> Te
         needed = counted(short.needed, "slot", "slots")
         "no room for {name}: it needs {needed} on {short.body.name}, which has {short.free.with_commas()} free"
       }
+      WriteFailure(:no_route(span, longest)) => cant_outlast(name, span, longest)
     }
   }
+}
+
+fn cant_outlast(name: Name, span: Micros, longest: Micros) -> Text {
+  start = "can't make {name} outlast {exact_seconds(span)}"
+  if longest == 0 { return "{start}: no body has room for two copies" }
+  "{start}: the most that one body can give is {exact_seconds(longest)}"
 }
 
 fn Narrator.read(edit self, name: Name) -> Text {

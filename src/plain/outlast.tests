@@ -14,7 +14,7 @@ fn endurance(berths: [Berth], start: Micros) -> Micros {
 
 // The longest cut that one block outlasts whenever it starts. The worst moment is just before one
 // of the copies arrives, and the timetable repeats, so there are few to try.
-fn worst_endurance(berths: [Berth]) -> Micros {
+pub fn worst_endurance(berths: [Berth]) -> Micros {
   var worst: Micros? = none
   for berth in berths {
     var arrival = berth.next_turn(0)

@@ -79,6 +79,86 @@ pub fn Seating.book_file(
   plan
 }
 
+pub fn Seating.route_outlasting(self, block_count: Int, span: Micros) -> Route? {
+  for copies in 2..=8 {
+    for body in Body.all {
+      route: Route = List.filled(copies, body)
+      if @lowest_berths(route, block_count, span) is not none { return route }
+    }
+  }
+
+  none
+}
+
+// The longest span that's accepted, or 0 if none is.
+pub fn Seating.longest_span(self, block_count: Int) -> Micros {
+  var longest = 0
+  for bit in reverse 0..28 {
+    if @route_outlasting(block_count, longest + (1 << bit)) is not none { longest += 1 << bit }
+  }
+
+  longest
+}
+
+// Moves a file that has just been booked to berths that outlast the span.
+pub fn Seating.rebook(
+  edit self,
+  version: Version,
+  usual: [Berths],
+  route: Route,
+  span: Micros,
+) -> List<Berths> {
+  for berths in usual {
+    for berth in berths { @release(berth) }
+  }
+
+  chosen = @lowest_berths(route, usual.size, span) else panic("the route will do")
+  for at, berth in chosen { @book(berth, Seat { version, index: u16(at % usual.size) }) }
+  var plan = List<Berths>()
+  for index in 0..usual.size {
+    plan.push(List.filled_by(route.size, number => chosen[number * usual.size + index]))
+  }
+
+  plan
+}
+
+// Returns the lowest free berths on the route's one body of which every cut of `span` spares one
+// for each block. This doesn't follow the copies, as the program does. It keeps a limit on how many
+// are taken below each slot, and lowers the limits until they agree or one is impossible.
+fn Seating.lowest_berths(self, route: Route, block_count: Int, span: Micros) -> List<Berth>? {
+  if @shortage(route, block_count) is not none { return none }
+  (body, total) = (route[0], block_count * route.size)
+  size = body.slot_count()
+  spared = size - span.ceil_div(body.slot_time())
+  if spared * route.size < size { return none }
+
+  room = List.filled_by(size, slot => Int(not @seats.has(Berth(body, slot))))
+  var below = List.filled(size + 1, total)
+  below[0] = 0
+  loop {
+    before = copy below
+    for slot in 0..size {
+      below[slot + 1] = min(below[slot + 1], below[slot] + room[slot])
+    }
+
+    for slot in reverse 0..size {
+      end = slot + spared
+      by_end = if end <= size { below[end] } else { total + below[end - size] }
+      below[slot] = min(min(below[slot], below[slot + 1]), by_end - block_count)
+    }
+
+    if below[0] < 0 or below[size] < total { return none }
+    if below == before { break }
+  }
+
+  var chosen = List<Berth>()
+  for slot in 0..size {
+    if below[slot + 1] > below[slot] { chosen.push(Berth(body, slot)) }
+  }
+
+  chosen
+}
+
 // Returns the berth that's passing at this time, or if that's booked, the next free one.
 fn Seating.first_free(self, body: Body, time: Micros) -> Berth {
   require @free_slots(body) > 0

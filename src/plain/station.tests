@@ -4,6 +4,7 @@ import ../clock { Micros }
 import ./directory { Directory }
 import ../events { Event }
 import ./frame { Intact, Label, Name, Version }
+import ./outlast { worst_endurance }
 import ./reading { Reading }
 import ./seating { Route, Seat, Seating, Shortage }
 import ../sky { Berth, Body, longest_trip }
@@ -22,7 +23,7 @@ pub type Station {
   phase: Phase = :steady,
   replaced: Int = 0,  // copies, since the power came on
   pub readonly directory: Directory = Directory(),
-  seating: Seating = Seating(),
+  pub readonly seating: Seating = Seating(),
   spares: Heap<Spare> = Heap(),
   reading: Reading? = none,
   // Counts the changes that a command might be waiting for, so that it needn't look after each
@@ -203,11 +204,22 @@ pub fn Station.shortage(self, route: Route, file_size: Int) -> Shortage? {
 pub data Launch { version: Version, ends: Micros }
 
 // Makes a spare for each copy of each block. There must be room, and no other write at this time.
-pub fn Station.launch(edit self, now: Micros, name: Name, contents: [u8], route: Route) -> Launch {
+pub fn Station.launch(
+  edit self,
+  now: Micros,
+  name: Name,
+  contents: [u8],
+  route: Route,
+  outlasting: Micros?,
+) -> Launch {
   require not @is_listening()
 
   label = Label { version: u64(now), name, size: u32(contents.size) }
-  plan = @seating.book_file(label.version, frame.block_count(contents.size), route, now)
+  var plan = @seating.book_file(label.version, frame.block_count(contents.size), route, now)
+  if outlasting is some(span) and plan.any(berths => worst_endurance(berths) < span) {
+    plan = @seating.rebook(label.version, plan, route, span)
+  }
+
   @directory.add(label, route.size)
   var ends = now
   for index, berths in plan {

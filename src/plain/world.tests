@@ -40,13 +40,13 @@ pub fn World.set_static(edit self, chance: Chance) { @noise.chance = chance }
 
 pub fn World.flare(edit self, body: Body) { @paths[Int(body)].flare(@now) }
 
-pub type WriteFailure = no_room(Shortage)
+pub type WriteFailure = no_room(Shortage) | no_route(span: Micros, longest: Micros)
 
 // Returns when every copy has been sent, and the last echo of any older version is gone. The new
 // version goes up before the old one comes down, so it needs slots of its own.
-pub fn World.write(edit self, name: Name, contents: [u8], route: Route) {
+pub fn World.write(edit self, name: Name, contents: [u8], route: Route, outlasting: Micros?) {
   @make_room(route, contents.size)
-  launch = @station.launch(@now, name, contents, route)
+  launch = @station.launch(@now, name, contents, route, outlasting)
   @run_until(launch.ends)
 
   // The new version can't have been lost yet, since none of its farthest copies is home.
@@ -60,6 +60,15 @@ pub fn World.make_room(edit self, route: Route, file_size: Int) {
     if not @station.directory.has_retired() { fail WriteFailure.no_room(shortage) }
     @run_to_milestone()
   }
+}
+
+pub fn World.choose_route(edit self, file_size: Int, span: Micros) -> Route {
+  @finish_listening()
+  blocks = frame.block_count(file_size)
+  if @station.seating.route_outlasting(blocks, span) is some(route) { return route }
+  while @station.directory.has_retired() { @run_to_milestone() }
+  @station.seating.route_outlasting(blocks, span)
+    else fail WriteFailure.no_route(span, @station.seating.longest_span(blocks))
 }
 
 // Returns when the file's last echo is gone, or returns false if the station knows no such file.
