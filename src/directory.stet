@@ -1,6 +1,7 @@
 // What the station knows of each file: its versions, and where their copies belong. It holds none
 // of a file's data.
 import ./clock { Micros, never_due }
+import ./endurance { worst_endurance }
 import ./frame { Intact, Label, Version }
 import ./sky { Berth, Body }
 
@@ -27,6 +28,12 @@ pub fn Entry.berths(self) -> [Berth?] { @berths }
 
 pub inline fn Entry.block_berths(self, index: Int) -> [Berth?] {
   @berths[index * @copies_per_block..][..@copies_per_block]
+}
+
+// Whether every block outlasts any cut of `span` when all of its copies are in place.
+pub fn Entry.is_staggered_for(self, span: Micros) -> Bool {
+  berths = @berths.map(place => place else panic("a version that's kept has every block placed"))
+  berths.chunks(@copies_per_block).all(own => worst_endurance(own) >= span)
 }
 
 // Records where each of a block's copies belongs.
@@ -107,6 +114,8 @@ pub fn Directory.live_version(self, name: Str) -> Version? {
 
   try @versions(name).first_where(version => @entry(version)?.is_retired() == false)
 }
+
+pub fn Directory.live_entry(self, name: Str) -> read Entry? { @entry(try @live_version(name)) }
 
 pub fn Directory.has_retired(self) -> Bool { @retired_count > 0 }
 

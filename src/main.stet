@@ -16,6 +16,7 @@ import ./script
 //   write NAME TEXT outlasting TIME  store text, staggered for a cut of TIME
 //   fill NAME SIZE outlasting TIME   the same, for random bytes
 //   read NAME                        wait for a file's echoes
+//   protect NAME TIME                stagger a stored file for a cut of TIME
 //   delete NAME                      let its echoes die
 //   wait TIME                        let time pass, such as 90s or 2h
 //   cut TIME [in TIME]               cut the power, now or later

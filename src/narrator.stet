@@ -71,6 +71,7 @@ fn Narrator.perform(edit self, command: Command) -> Text? {
   match command {
     :write(name, contents, routing) => return @write(name, contents, routing)
     :read(name) => return @read(name)
+    :protect(name, span) => return @protect(name, span)
     :delete(name) => return @delete(name)
     :wait(span) => @world.wait(span)
     :cut(span) => @world.cut(span)
@@ -126,13 +127,17 @@ fn Narrator.write(edit self, name: Name, contents: Contents, routing: Routing) -
 
     if @names.add(name) { @are_names_sorted = false }
     @world.write(name, bytes, route, if routing is :outlasting(span) { span } else { none })
-    "wrote {name} via {route.map(body => body.name).join(" ")}: {fingerprint(bytes)}"
+    "wrote {receipt(name, route, bytes)}"
   } catch failure {
     match failure {
       Interrupted(_) => "the cut interrupted the write of {name}"
       WriteFailure(reason) => refusal(name, reason)
     }
   }
+}
+
+fn receipt(name: Name, route: Route, bytes: [u8]) -> Text {
+  "{name} via {route.map(body => body.name).join(" ")}: {fingerprint(bytes)}"
 }
 
 fn refusal(name: Name, reason: WriteFailure) -> Text {
@@ -157,15 +162,31 @@ fn Narrator.read(edit self, name: Name) -> Text {
     return "the cut interrupted the read of {name}"
   }
 
-  :contents(bytes) = answer else {
-    return "can't read {name}: {if @names.has(name) { "it's lost" } else { "no such file" }}"
-  }
-
+  :contents(bytes) = answer else return "can't read {name}: {@why_unreadable(name)}"
   if bytes.utf8() is some(text) and not text.chars.any(c => c.is_unsafe_to_print()) {
     return "read {name}: {fingerprint(bytes)}: \"{text}\""
   }
 
   "read {name}: {fingerprint(bytes)}"
+}
+
+fn Narrator.why_unreadable(self, name: Name) -> Str {
+  if @names.has(name) { "it's lost" } else { "no such file" }
+}
+
+fn Narrator.protect(edit self, name: Name, span: Micros) -> Text {
+  protection = @world.protect(name, span) catch failure {
+    return match failure {
+      Interrupted(_) => "the cut interrupted the protection of {name}"
+      WriteFailure(reason) => refusal(name, reason)
+    }
+  }
+
+  match protection {
+    :unreadable => "can't protect {name}: {@why_unreadable(name)}"
+    :already_staggered => "{name} is already staggered for cuts of {exact_seconds(span)}"
+    :rewritten(bytes, route) => "protected {receipt(name, route, bytes)}"
+  }
 }
 
 fn Narrator.delete(edit self, name: Name) -> Text {

@@ -126,3 +126,81 @@ test "a cut interrupts the wait for remains" {
   expect outcome(source) == "the cut interrupted the write of a"
   expect outcome("{source}\nread a") == "can't read a: no such file"
 }
+
+test "a file is protected, left alone or refused" {
+  source = """
+    write poem "Ask the moon"
+    write memo soon via pip
+    protect poem 60s
+    protect poem 150s
+    protect poem 4m
+    cut 150s
+    protect poem 160s
+    protect memo 1s
+    protect ghost 1s
+    read poem
+    """
+
+  expect transcript(source) == """
+    0:01:00.020  wrote poem via pip vesper thule: 12 bytes, CRC d736c0d7
+    0:01:00.020  wrote memo via pip: 4 bytes, CRC 532a6744
+    0:01:02.520  poem is already staggered for cuts of 60s
+    0:05:00.020  protected poem via thule thule thule: 12 bytes, CRC d736c0d7
+    0:05:07.540  can't make poem outlast 240s: the most that one body can give is 210s
+    0:05:07.540  POWER OFF
+    0:07:37.540  POWER ON, after 2 echoes arrived in the dark
+    0:11:37.540  directory rebuilt, with 1 whole file
+    0:11:37.540  replenished 1 copy
+    0:11:37.540  poem is already staggered for cuts of 160s
+    0:11:37.540  can't protect memo: it's lost
+    0:11:37.540  can't protect ghost: no such file
+    0:11:47.540  read poem: 12 bytes, CRC d736c0d7: "Ask the moon"
+    0:11:47.540  end: 102 echoes caught, 0 garbled, 2 missed in the dark, 1 copy replaced
+    """
+}
+
+test "a protection that's cut short leaves the file's bytes" {
+  source = """
+    write poem "Ask the moon"
+    cut 60s in 100s
+    protect poem 200s
+    read poem
+    wait 4m
+    cut 200s
+    read poem
+    """
+
+  expect transcript(source) == """
+    0:01:00.020  wrote poem via pip vesper thule: 12 bytes, CRC d736c0d7
+    0:01:00.020  a cut of 60s is coming at 0:02:40.020
+    0:02:40.020  POWER OFF
+    0:03:40.020  POWER ON, after 2 echoes arrived in the dark
+    0:03:40.020  the cut interrupted the protection of poem
+    0:07:40.020  directory rebuilt, with 1 whole file
+    0:08:22.540  replenished 5 copies
+    0:09:00.020  read poem: 12 bytes, CRC d736c0d7: "Ask the moon"
+    0:13:00.020  POWER OFF
+    0:16:20.020  POWER ON, after 5 echoes arrived in the dark
+    0:20:20.020  directory rebuilt, with 1 whole file
+    0:20:20.020  replenished 5 copies
+    0:20:20.020  read poem: 12 bytes, CRC d736c0d7: "Ask the moon"
+    0:20:20.020  end: 89 echoes caught, 0 garbled, 7 missed in the dark, 10 copies replaced
+    """
+}
+
+test "a cut interrupts a protection that's still gathering" {
+  expect outcome("write a b\ncut 1s in 1ms\nprotect a 1s")
+    == "the cut interrupted the protection of a"
+}
+
+test "a file's slots count even while copies are missing" {
+  expect outcome("write a b\nflare thule\nflare vesper\nprotect a 60s")
+    == "a is already staggered for cuts of 60s"
+  expect outcome("write a b\nprotect a 60.000001s").starts_with("protected a via thule thule:")
+}
+
+test "a file that's lost once it has been gathered is written again, whatever its slots gave" {
+  source = "write a hi via pip pip\ncut 1us\nstatic 30%\nprotect a 1s"
+  expect transcript(source).contains("a is lost")
+  expect outcome(source) == "protected a via pip pip: 2 bytes, CRC d8932aac"
+}

@@ -24,6 +24,7 @@ pub type Routing = via(Route) | outlasting(span: Micros)
 pub type Command =
   | write(name: Name, contents: Contents, routing: Routing)
   | read(name: Name)
+  | protect(name: Name, span: Micros)
   | delete(name: Name)
   | wait(span: Micros)
   | cut(span: Micros)
@@ -45,6 +46,7 @@ table Verb | usage: Str {
   write    | "write NAME TEXT [via BODY... | outlasting TIME], with quotes around a TEXT that has spaces"
   fill     | "fill NAME SIZE [via BODY... | outlasting TIME]"
   read     | "read NAME"
+  protect  | "protect NAME TIME"
   delete   | "delete NAME"
   wait     | "wait TIME"
   cut      | "cut TIME [in TIME]"
@@ -107,6 +109,7 @@ fn parse_line(line: [u8]) -> Command? {
     (:fill, [name, size, "outlasting", span]) =>
       :write(parse_name(name), parse_size(size), :outlasting(parse_cut(span)))
     (:read, [name]) => :read(parse_name(name))
+    (:protect, [name, span]) => :protect(parse_name(name), parse_cut(span))
     (:delete, [name]) => :delete(parse_name(name))
     (:wait, [span]) => :wait(parse_time(span))
     (:cut, [span]) => :cut(parse_cut(span))

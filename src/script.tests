@@ -46,6 +46,14 @@ test "a write may name a cut in place of a route" {
   expect complaint("{verb} a 1 outlasting 0s").starts_with("1: expected a cut that lasts some time")
 }
 
+test "protect names a cut, which doesn't count towards the script's time" {
+  expect parse("protect a 1.5s") == [:protect("a", 1_500_000)]
+  expect complaint("wait 876000000h\nprotect a 876000000h") == "no mistake"
+  expect complaint("protect a") == "1: usage: protect NAME TIME"
+  expect complaint("write a hi outlasting 1us\nprotect a 1us\nprotect a 0s")
+    == "3: expected a cut that lasts some time, but found \"0s\""
+}
+
 test "the limits of the block format" {
   expect complaint("read {"n".repeat(36)}\nfill a 1 via{" pip".repeat(8)}") == "no mistake"
   expect complaint("fill a 1 via{" pip".repeat(9)}") == "1: a block has at most 8 copies"

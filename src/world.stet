@@ -175,6 +175,23 @@ pub fn World.read(edit self, name: Str) -> Answer {
   }
 }
 
+pub type Protection = unreadable | already_staggered | rewritten(contents: List<u8>, route: Route)
+
+// Reads a file, and writes it again unless its slots already outlast any cut of `span`. So the new
+// version is the stronger, and all of it is up before the old one comes down.
+pub fn World.protect(edit self, name: Name, span: Micros) -> Protection {
+  :contents(contents) = @read(name) else return :unreadable
+
+  // A file can be lost after the read has heard all of it. Then its slots count for nothing.
+  if @station.directory.live_entry(name)?.is_staggered_for(span) == true {
+    return :already_staggered
+  }
+
+  route = @choose_route(contents.size, span)
+  @write(name, contents, route, span)
+  :rewritten(contents, route)
+}
+
 // Cuts don't interrupt a wait. If it would end in the dark, it lasts until the power is back.
 pub fn World.wait(edit self, span: Micros) {
   end = @now + span

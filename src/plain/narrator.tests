@@ -4,6 +4,7 @@ import random
 import ../clock { Micros, exact_seconds, stopwatch }
 import ../events { Happening }
 import ./frame { Name }
+import ./outlast { worst_endurance }
 import ./reports
 import ../script { Command, Contents, Routing }
 import ./world { Interrupted, World, WriteFailure }
@@ -40,6 +41,7 @@ fn Narrator.perform(edit self, command: Command) -> Text? {
   match command {
     :write(name, contents, routing) => return @write(name, contents, routing)
     :read(name) => return @read(name)
+    :protect(name, span) => return @protect(name, span)
     :delete(name) => return @delete(name)
     :wait(span) => @world.wait(span)
     :cut(span) => @world.cut(span)
@@ -125,6 +127,33 @@ fn Narrator.read(edit self, name: Name) -> Text {
   }
 
   "read {name}: {fingerprint(bytes)}"
+}
+
+fn Narrator.protect(edit self, name: Name, span: Micros) -> Text {
+  {
+    :contents(bytes) = @world.read(name) else {
+      return "can't protect {name}: {if @names.has(name) { "it's lost" } else { "no such file" }}"
+    }
+
+    for version in @world.station.directory.versions(name) {
+      entry = @world.station.directory.entry(version) else panic("it's listed")
+      berths = entry.berths()
+      copies = berths.size / frame.block_count(bytes.size)
+      if not entry.is_retired and berths.chunks(copies).all(own => worst_endurance(own) >= span) {
+        return "{name} is already staggered for cuts of {exact_seconds(span)}"
+      }
+    }
+
+    route = @world.choose_route(bytes.size, span)
+    @world.write(name, bytes, route, span)
+    "protected {name} via {route.map(body => body.name).join(" ")}: {fingerprint(bytes)}"
+  } catch failure {
+    match failure {
+      Interrupted(_) => "the cut interrupted the protection of {name}"
+      WriteFailure(:no_room(_)) => panic("a route that's chosen has room")
+      WriteFailure(:no_route(_, longest)) => cant_outlast(name, span, longest)
+    }
+  }
 }
 
 fn Narrator.delete(edit self, name: Name) -> Text {
