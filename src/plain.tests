@@ -6,7 +6,8 @@ import ./plain/narrator as plain
 import ./script
 import ./sky { Body }
 import ./stories {
-  any_command, any_reads_around_choice, any_torn_overwrite, crowded_sky, many_files,
+  any_command, any_reads_around_choice, any_torn_overwrite, crowded_sky, many_files, any_staggering,
+  patchy_thule, staggered_files,
 }
 
 fn expect_same(source: Str, seed: u64) {
@@ -81,6 +82,21 @@ test "generated scripts of many files" (seed: u64) {
 test "generated scripts in which a planet's path is crowded or full" (seed: u64) {
   set_time_limit(120s)
   source = crowded_sky([sim.one_of([Body.vesper, :thule])], 10)
+  trace(source)
+  expect_same(source, seed)
+}
+
+test "generated scripts in which the station chooses routes" (seed: u64) {
+  set_time_limit(120s)
+  source = "{staggered_files(20)}\nlist\noutlast"
+  trace(source)
+  expect_same(source, seed)
+}
+
+test "generated scripts in which the station has to search a patchy path" (seed: u64) {
+  set_time_limit(120s)
+  source =
+    "{patchy_thule()}\nfill b 700 via pip\n{any_staggering("b")}\n{staggered_files(5)}\noutlast"
   trace(source)
   expect_same(source, seed)
 }

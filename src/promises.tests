@@ -5,8 +5,11 @@ import ./narrator { Narrator }
 import ./outlast { Outlook, survey }
 import ./script
 import ./sky { Body, longest_trip }
-import ./stories { any_command, any_reuse_of_berths, any_torn_overwrite, crowded_sky }
-import ./world { World }
+import ./stories {
+  any_command, any_reuse_of_berths, any_torn_overwrite, crowded_sky, any_fill, any_span,
+  patchy_thule,
+}
+import ./world { World, WriteFailure }
 
 // The contents of one version of a file, from the store.
 fn contents_of(world: World, version: u64) -> List<u8> {
@@ -101,4 +104,67 @@ test "promises hold for files that are squeezed into a crowded path" (seed: u64)
   source = "{crowded_sky([body], 3)}\n{squeezed}"
   trace(source)
   try_throughout(source, seed, script.parse(source).size - 1)
+}
+
+// Runs a script in a sky that may be patchy.
+fn after_script(source: Str, seed: u64) -> World {
+  whole = "{sim.one_of(["", patchy_thule()])}\n{source}"
+  trace(whole)
+  var teller = Narrator(seed), output = List<u8>()
+  for command in script.parse(whole) { teller.run(command, edit output) }
+  teller.world
+}
+
+// The worst moments for a cut are just before a copy comes home. Returns the wait for one of them.
+fn any_bad_delay(world: World, name: Str) -> Micros {
+  entry = world.station.directory.live_entry(name) else panic("the file is kept")
+  berth = sim.one_of(entry.berths()) else panic("its blocks are placed")
+  berth.next_turn(world.now) - 1 - world.now
+}
+
+test "a file outlasts the cut that it was staggered for, after other writes and cuts" (seed: u64) {
+  set_time_limit(120s)
+  var world = after_script("", seed)
+  (contents, span) = (List.filled_by(Sim.below(3000), at => u8(at % 251)), any_span())
+  {
+    if Sim.below(2) == 0 {
+      world.write("a", contents, [sim.one_of(Body.all), sim.one_of(Body.all), :pip])
+      expect world.protect("a", span) is not :unreadable
+    } else {
+      route = world.choose_route(contents.size, span)
+      world.write("a", contents, route, span)
+    }
+  } catch WriteFailure(_) {
+    return
+  }
+
+  for _ in 0..4 {
+    world.wait(any_bad_delay(world, "a"))
+    world.cut(span)
+    expect world.read("a") == :contents(contents)
+    world.write("b", contents, [sim.one_of(Body.all)]) catch WriteFailure(_) {}
+    world.wait(longest_trip)  // The copies are back by then.
+  }
+}
+
+test "a protection never loses a file to a cut that it would have outlasted" (seed: u64) {
+  set_time_limit(120s)
+  before = after_script("fill a 1 via pip\n{any_fill("a")}\nwait {stories.any_time()}", seed)
+  var safe = 0
+  survey(before, (name, outlook) => if name == "a" { safe = outlook.any_time })
+  (contents, span) = (read_after_cut(before, "a", 0, 0), any_span())
+
+  var undisturbed = copy before
+  _ = undisturbed.protect("a", span) catch WriteFailure(_) {}
+  expect contents is not none and read_after_cut(undisturbed, "a", 0, safe) == contents
+  if safe == 0 { return }
+
+  duration = undisturbed.now - before.now
+  for delay in [0, any_bad_delay(before, "a"), Sim.below(duration), Sim.below(duration), duration] {
+    var world = copy before
+    world.plan_cut(safe, delay)
+    _ = world.protect("a", span) catch _ {}  // It's interrupted or refused.
+    world.wait(longest_trip)
+    expect read_after_cut(world, "a", 0, 0) == contents
+  }
 }

@@ -113,3 +113,36 @@ pub fn crowded_sky(bodies: [Body], command_count: Int) -> Text {
 
   lines.join("\n") + "\nlist\noutlast\nsky"
 }
+
+// Often just what some route gives in an empty sky, or a microsecond more.
+pub fn any_span() -> Int {
+  copies = 2 + Sim.below(7)
+  best = sim.one_of(Body.all).round_trip * (copies - 1) / copies
+  sim.one_of([best, best + 1, 1 + Sim.below(best), 100_000_000 + Sim.below(120_000_000)])
+}
+
+pub fn any_staggering(name: Str) -> Text {
+  if Sim.below(2) == 0 { return "protect {name} {any_span()}us" }
+  "fill {name} {Sim.below(sim.one_of([300, 3000]))} outlasting {any_span()}us"
+}
+
+// Commands about two files, of which many have the station choose a route.
+pub fn staggered_files(command_count: Int) -> Text {
+  commands = List.filled_by(command_count, _ => {
+    name = sim.one_of(["a", "b"])
+    if Sim.below(2) == 0 { any_staggering(name) } else { any_command(name) }
+  })
+
+  "{any_fill("a")}\n{commands.join("\n")}"
+}
+
+// Takes stretches of thule's path, with gaps between them, which spoils the usual staggering.
+pub fn patchy_thule() -> Text {
+  var lines = List<Text>()
+  for number in 0..2 + Sim.below(7) {
+    lines.push("fill patch{number} {256 * (1 + Sim.below(2500))} via thule")
+    lines.push("wait {20 * Sim.below(sim.one_of([4, 30, 1500]))}ms")
+  }
+
+  lines.join("\n")
+}
