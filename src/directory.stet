@@ -1,7 +1,7 @@
 // What the station knows of each file: its versions, and where their copies belong. It holds none
 // of a file's data.
 import ./clock { Micros, never_due }
-import ./endurance { worst_endurance }
+import ./endurance
 import ./frame { Intact, Label, Version }
 import ./sky { Berth, Body }
 
@@ -33,7 +33,7 @@ pub inline fn Entry.block_berths(self, index: Int) -> [Berth?] {
 // Whether every block outlasts any cut of `span` when all of its copies are in place.
 pub fn Entry.is_staggered_for(self, span: Micros) -> Bool {
   berths = @berths.map(place => place else panic("a version that's kept has every block placed"))
-  berths.chunks(@copies_per_block).all(own => worst_endurance(own) >= span)
+  endurance.is_staggered_for(berths, @copies_per_block, span)
 }
 
 // Records where each of a block's copies belongs.

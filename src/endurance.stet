@@ -84,3 +84,31 @@ pub fn worst_endurance(berths: [Berth]) -> Micros {
 pub spec fn outlasts(berths: [Berth], start: Micros, span: Micros) -> Bool {
   any berth in berths { berth.body.turn_after(berth.slot, start) > start + span }
 }
+
+pub spec fn always_outlasts(berths: [Berth], span: Micros) -> Bool {
+  every start: Micros { start < 0 or outlasts(berths, start, span) }
+}
+
+// The same for a file, whose `plan` has the first block's berths, then the second's, and so on.
+pub spec fn all_outlast(plan: [Berth], copies: Int, span: Micros) -> Bool {
+  copies >= 1 and every index in 0..plan.size / copies {
+    always_outlasts(plan[index * copies..][..copies], span)
+  }
+}
+
+// Whether a file outlasts any cut of `span` when all of its copies are in place.
+pub fn is_staggered_for(plan: [Berth], copies: Int, span: Micros) -> Bool {
+  require copies >= 1
+  claim result == all_outlast(plan, copies, span)
+
+  for index in 0..plan.size / copies {
+    invariant every done in 0..index { always_outlasts(plan[done * copies..][..copies], span) }
+
+    berths = plan[index * copies..][..copies]
+    worst = worst_endurance(berths)
+    prove always_outlasts(berths, span) == (worst >= span)
+    if worst < span { return false }
+  }
+
+  true
+}

@@ -3,11 +3,13 @@
 // A cut destroys a block only if every copy arrives in the dark, so the copies' arrivals are kept
 // apart. Those on the farthest body are spread evenly around its round trip. So are those on each
 // nearer body, but shifted by half a step, which keeps them clear of the farthest copy's arrival.
+part proofs/seating
+
 import ./clock { Micros }
-import ./endurance { worst_endurance }
+import ./endurance { all_outlast, always_outlasts, is_staggered_for, outlasts }
 import ./frame { max_copies }
 import ./sky { Berth, BerthTable, Body, body_count }
-import ./spacing { Hand }
+import ./spacing { is_spaced }
 
 // The body for each copy of a file's blocks. A body may be named more than once.
 pub type Route = List<Body> where 1 <= it.size <= max_copies
@@ -128,10 +130,26 @@ pub fn Seating.longest_span(self, block_count: Int) -> Micros? {
   if longest > 0 { longest } else { none }
 }
 
-// A cut takes a block only if the rest of the round trip fits in a gap between its copies.
-fn Seating.deal(self, body: Body, copies: Int, block_count: Int, span: Micros) -> List<Hand>? {
+// Returns free berths on one body, block by block, that make a file outlast any cut of `span`.
+fn Seating.deal(self, body: Body, copies: Int, block_count: Int, span: Micros) -> List<Berth>? {
+  claim if result is some(plan) { all_outlast(plan, copies, span) }
+
   if block_count > @free_slots(body) / copies or span >= body.round_trip { return none }
-  spacing.deal(@states.on(body), block_count, copies, (body.round_trip - span) / body.slot_time())
+
+  // A cut takes a block only if the rest of the round trip fits in a gap between its copies.
+  max_gap = (body.round_trip - span) / body.slot_time()
+  hands = try spacing.deal(@states.on(body), block_count, copies, max_gap)
+  var plan = List<Berth>()
+  for index, hand in hands {
+    invariant plan.size == index * copies, all_outlast(plan, copies, span)
+
+    berths = hand.map(slot => Berth(body, slot))
+    proof short_gaps_outlast(body, hand, berths, span)
+    proof one_block_more(plan, berths, index, span)
+    plan.extend(berths)
+  }
+
+  plan
 }
 
 // Books a file as `book_file` does if that makes it outlast any cut of `span`, and otherwise in
@@ -144,19 +162,15 @@ pub fn Seating.book_outlasting(
   now: Micros,
   span: Micros,
 ) -> List<Berth> {
+  claim all_outlast(result, route.size, span)
+
   usual = @book_file(file, block_count, route, now)
-  if usual.chunks(route.size).all(berths => worst_endurance(berths) >= span) { return usual }
+  if is_staggered_for(usual, route.size, span) { return usual }
   for berth in usual { @release(berth) }
 
-  body = route[0]
-  hands = @deal(body, route.size, block_count, span) else panic("the route will do")
-  var plan = List<Berth>()
-  for index, hand in hands {
-    for slot in hand {
-      berth = body.berth_at(slot * body.slot_time())
-      @book(berth, BlockId(file, index), covered | maiden)
-      plan.push(berth)
-    }
+  plan = @deal(route[0], route.size, block_count, span) else panic("the route will do")
+  for at, berth in plan {
+    @book(berth, BlockId(file, at / route.size), covered | maiden)
   }
 
   plan

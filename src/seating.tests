@@ -1,5 +1,6 @@
 import sim
 import ./clock { second }
+import ./endurance { worst_endurance }
 
 fn lags(route: Route) -> List<Micros> { stagger(route).map(stop => stop.lag) }
 

@@ -6,6 +6,7 @@
 import ./agenda { Agenda }
 import ./clock { Micros, never_due }
 import ./directory { Directory, Entry, EntryId }
+import ./endurance { all_outlast }
 import ./events { Event }
 import ./frame { History, Intact, Label, Name, Version }
 import ./reading { Found, Reading, Wanted }
@@ -334,6 +335,7 @@ pub fn Station.launch(
   outlasting: Micros?,
 ) -> Launch {
   require not @is_listening(), @reading is none
+  claim if outlasting is some(span) { all_outlast(result.berths, route.size, span) }
 
   label = Label { version: u64(now), name, size: u32(size) }
   id = @directory.add(label, route.size)

@@ -2,6 +2,7 @@
 // Each command runs the clock until it's done. Between commands, every event up to now has
 // happened.
 import ./clock { Micros, never_due }
+import ./endurance { all_outlast }
 import ./events { Event }
 import ./frame { Name, Version }
 import ./lookahead { Chance }
@@ -36,7 +37,9 @@ pub type World {
   outdated_before: Map<Text, Version> = Map(),
 }
   claim if @station.reading is some(reading) { identical(reading.history, @store.history) }
-  claim every method except [read] { station.continues(@station.reading, old @station.reading) }
+  claim every method except [read, protect] {
+    station.continues(@station.reading, old @station.reading)
+  }
 
 pub fn World.new(seed: u64 = 0) -> World { World { noise: Noise(seed) } }
 
@@ -68,6 +71,11 @@ pub fn World.write(
       and write.name == name
       and write.contents == contents
       and every other: Version { other <= version or not @store.history.has(other) }
+  }
+
+  // Whenever a cut of that span starts, each stored block has a berth that's due after it.
+  claim before Store.add(_, _, _, stored_route, berths, _) {
+    if outlasting is some(span) { all_outlast(berths, stored_route.size, span) }
   }
 
   @make_room(route, contents.size)
@@ -180,6 +188,15 @@ pub type Protection = unreadable | already_staggered | rewritten(contents: List<
 // Reads a file, and writes it again unless its slots already outlast any cut of `span`. So the new
 // version is the stronger, and all of it is up before the old one comes down.
 pub fn World.protect(edit self, name: Name, span: Micros) -> Protection {
+  // It writes nothing but the bytes that a read of this name gave, and writes them for this span.
+  claim before World.write(_, written_name, bytes, _, outlasting) {
+    written_name == name
+      and outlasting == span
+      and any World.read(_, read_name) returned :contents(gathered) {
+        read_name == name and gathered == bytes
+      }
+  }
+
   :contents(contents) = @read(name) else return :unreadable
 
   // A file can be lost after the read has heard all of it. Then its slots count for nothing.
