@@ -102,8 +102,6 @@ pub fn is_staggered_for(plan: [Berth], copies: Int, span: Micros) -> Bool {
   claim result == all_outlast(plan, copies, span)
 
   for index in 0..plan.size / copies {
-    invariant every done in 0..index { always_outlasts(plan[done * copies..][..copies], span) }
-
     berths = plan[index * copies..][..copies]
     worst = worst_endurance(berths)
     prove always_outlasts(berths, span) == (worst >= span)

@@ -42,12 +42,9 @@ pub fn deal(states: [u8], block_count: Int, copies: Int, max_gap: Int) -> List<H
     invariant every hand in hands { hand.size == copies }
 
     for index in 0..block_count {
-      invariant every hand in hands { hand.size == copies }
       invariant every done in 0..index { is_spaced(hands[done], states.size, max_gap) }
 
       for number in 0..copies {
-        invariant every hand in hands { hand.size == copies }
-        invariant every done in 0..index { is_spaced(hands[done], states.size, max_gap) }
         invariant every done in 0..number { 0 <= hands[index][done] < states.size }
 
         lowest = max(hands[index][number], dealt_before(hands, index, number) + 1)
@@ -85,11 +82,8 @@ fn close_gaps(edit hand: [Int], states: [u8], max_gap: Int) -> Bool {
   claim if result { is_spaced(hand, states.size, max_gap) }
 
   loop {
-    invariant every slot in hand { 0 <= slot < states.size }
-
     var has_moved = false
     for number in reverse 0..hand.size {
-      invariant every slot in hand { 0 <= slot < states.size }
       invariant has_moved
         or every done in number..hand.size { gap_after(hand, done, states.size) <= max_gap }
 

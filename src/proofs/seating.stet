@@ -24,7 +24,7 @@ proof fn last_copy_outlasts(body: Body, hand: [Int], span: Micros, start: Micros
   passing = start % body.round_trip / body.slot_time()
   found = last_up_to(hand, hand.size, passing)
   number = if found == -1 { hand.size - 1 } else { found }
-  prove body.turn_after(hand[number], start) > start + span by { cases body }
+  prove body.turn_after(hand[number], start) > start + span
 }
 
 proof fn short_gaps_outlast(body: Body, hand: [Int], berths: [Berth], span: Micros) {
@@ -45,10 +45,4 @@ proof fn one_block_more(plan: [Berth], berths: [Berth], block_count: Int, span: 
   require all_outlast(plan, copies, span), always_outlasts(berths, span)
 
   claim all_outlast(plan + berths, copies, span)
-
-  prove plan.size / copies == block_count and (plan + berths).size / copies == block_count + 1
-  prove (plan + berths)[block_count * copies..][..copies] == berths
-  prove every index in 0..block_count {
-    (plan + berths)[index * copies..][..copies] == plan[index * copies..][..copies]
-  }
 }
