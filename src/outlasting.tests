@@ -110,6 +110,13 @@ test "free slots are found where the usual staggering is spoiled" {
   expect transcript("{crowd}\nwrite a hi outlasting 2m\noutlast").contains("2      120s")
 }
 
+test "one more slot in a booked stretch turns a protection into a refusal" {
+  protect = "via thule\nwrite a hi via pip\nprotect a 210s"
+  expect outcome("fill big {1499 * 256} {protect}").starts_with("protected a via")
+  expect outcome("fill big {1500 * 256} {protect}")
+    == "can't make a outlast 210s: the most that one body can give is 209.98s"
+}
+
 test "if the usual staggering will do, everything happens as with via" {
   (start, end) = ("fill a 9kB\nwait 7s\nfill a 2kB", "\noutlast\ncut 150s\nread a\nlist")
   expect transcript("{start} outlasting 150s{end}")

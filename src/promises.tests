@@ -129,7 +129,8 @@ test "a file outlasts the cut that it was staggered for, after other writes and 
   {
     if Sim.below(2) == 0 {
       world.write("a", contents, [sim.one_of(Body.all), sim.one_of(Body.all), :pip])
-      expect world.protect("a", span) is not :unreadable
+      protection = world.protect("a", span)
+      expect protection is not :unreadable
     } else {
       route = world.choose_route(contents.size, span)
       world.write("a", contents, route, span)
