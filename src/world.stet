@@ -37,6 +37,7 @@ pub type World {
   outdated_before: Map<Text, Version> = Map(),
 }
   claim if @station.reading is some(reading) { identical(reading.history, @store.history) }
+  // Only these two begin a read, and `protect` does that by calling `read`.
   claim every method except [read, protect] {
     station.continues(@station.reading, old @station.reading)
   }
