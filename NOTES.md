@@ -1,9 +1,9 @@
 # Notes
 
 ## Open questions about the spec
-- When `protect` is refused, should "the most that one body can give" count the slots that the file
-  already has? For now it doesn't: it's the figure that a write of the same bytes would be refused
-  with. So it can be less than a time for which the file is "already staggered".
+- Is an echo that a flare has garbled a copy "in flight" for `settle`? For now it isn't, or `settle`
+  would promise a cut that the file can't outlast (rule 7). So it waits until that copy is replaced,
+  or the station finds that the file is lost, even if `outlast` says "lost" already.
 
 ## Rules that must always hold
 1. A read gives me exactly the bytes that I wrote, or no bytes at all.
@@ -31,6 +31,10 @@
     would do.
 16. Protecting never changes a file's bytes. If nothing is garbled, it never exposes the file to a cut
     that it would have outlasted at any time, even a cut that interrupts it.
+17. Settling only lets time pass. Every later answer is just what it would be after a `wait` of the
+    same length.
+18. `settle` never waits longer than it has to: it ends at the first moment when the listening is over
+    and every file that isn't lost has all of its copies in flight, or else after ten minutes.
 
 ## Other rules
 - Each command runs until it's done, and the next begins with the power on. A wait that would end in
@@ -49,6 +53,10 @@
 - `protect` gathers a file under all of the rules for a read. If the file is lost after each block
   was heard, it's written again whatever its slots gave, and stays lost if that's refused.
 - "Already staggered" goes by a file's slots, even while some of its copies are missing.
+- `settle` doesn't wait for the "replenished" line, which can come later if the station had made
+  spares for a version that it then gave up.
+- If another cut begins just as the power returns, an interrupted `settle` lasts through that one too,
+  as a wait does (rule 17).
 - An echo arrives, and is sent out again, in an instant. One that's due at the very moment that the
   power fails or returns is caught.
 - Cuts that overlap are one cut. A planned cut that's due after the script ends never happens.
@@ -79,5 +87,6 @@
 - A number may have any count of decimals, if it comes to a whole number of microseconds, bytes or
   millionths. Any other is a mistake, and nothing is rounded.
 - A script with a mistake doesn't run at all. Its waits and cuts may add up to 100,000 years, so that
-  the clock can't overflow. The times for `outlasting` and `protect` don't count towards that. It's a
-  mistake for one to be zero, or to have `via` together with `outlasting`.
+  the clock can't overflow. Settling doesn't count towards that, and nor do the times for
+  `outlasting` and `protect`. It's a mistake for one of those to be zero, or to have `via` together
+  with `outlasting`.
