@@ -56,7 +56,7 @@ pub fn Entry.is_whole(self) -> Bool { @unplaced_blocks == 0 and not @has_lost_bl
 pub fn Entry.is_retired(self) -> Bool { @echoes_left is not none }
 
 pub type Directory {
-  entries: List<Entry?> = [],
+  pub readonly entries: List<Entry?> = [],
   vacancies: List<EntryId> = [],  // where `entries` has none
   by_version: Map<Version, EntryId> = Map(),
   by_name: Map<Text, List<Version>> = Map(),

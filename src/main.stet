@@ -19,6 +19,7 @@ import ./script
 //   protect NAME TIME                stagger a stored file for a cut of TIME
 //   delete NAME                      let its echoes die
 //   wait TIME                        let time pass, such as 90s or 2h
+//   settle                           wait until it's safe to cut again
 //   cut TIME [in TIME]               cut the power, now or later
 //   static PERCENT%                  garble echoes at random from now on
 //   flare BODY                       garble all that's on one path

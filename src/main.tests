@@ -38,6 +38,14 @@ test "nothing runs if the script has a mistake or can't be read" with scenarios 
   })
 }
 
+test "settle is in the help, and takes no words" with scenarios {
+  with_tool(() => {
+    expect run_command("--help").stdout.contains("\nsettle  ")
+    expect run_command("", input: "write a x\nsettle a\n")
+      == CommandResult { exit_code: 1, stderr: "echoes: line 2: usage: settle\n" }
+  })
+}
+
 test "numbers with many decimals are run if they're exact, and are never rounded" with scenarios {
   with_tool(() => {
     input = """

@@ -9,6 +9,7 @@ import ./outlast_table
 import ./reports
 import ./script { Command, Contents, Routing }
 import ./seating { Route }
+import ./settling { guarantees, max_settling }
 import ./world { Interrupted, World, WriteFailure }
 
 pub type Narrator {
@@ -74,6 +75,7 @@ fn Narrator.perform(edit self, command: Command) -> Text? {
     :protect(name, span) => return @protect(name, span)
     :delete(name) => return @delete(name)
     :wait(span) => @world.wait(span)
+    :settle => return @settle()
     :cut(span) => @world.cut(span)
     :plan_cut(span, delay) => {
       @world.plan_cut(span, delay)
@@ -195,6 +197,16 @@ fn Narrator.delete(edit self, name: Name) -> Text {
   _ = @names.swap_remove(name)
   @are_names_sorted = false
   "deleted {name}"
+}
+
+fn Narrator.settle(edit self) -> Text {
+  is_settled = @world.settle() catch Interrupted(_) { return "the cut interrupted the settling" }
+  if not is_settled { return "not settled after {exact_seconds(max_settling)}" }
+
+  spans = guarantees(@world.station.directory, @world.store)
+  shortest = spans.min() else return "settled, with no files"
+  files = counted(spans.size, "file that outlasts", "files that outlast")
+  "settled, with {files} any cut of {exact_seconds(shortest)}"
 }
 
 fn describe(happening: Happening) -> Text {

@@ -27,6 +27,7 @@ pub type Command =
   | protect(name: Name, span: Micros)
   | delete(name: Name)
   | wait(span: Micros)
+  | settle
   | cut(span: Micros)
   | plan_cut(span: Micros, delay: Micros)
   | set_static(chance: Chance)
@@ -49,6 +50,7 @@ table Verb | usage: Str {
   protect  | "protect NAME TIME"
   delete   | "delete NAME"
   wait     | "wait TIME"
+  settle   | "settle"
   cut      | "cut TIME [in TIME]"
   static   | "static PERCENT%"
   flare    | "flare BODY"
@@ -112,6 +114,7 @@ fn parse_line(line: [u8]) -> Command? {
     (:protect, [name, span]) => :protect(parse_name(name), parse_cut(span))
     (:delete, [name]) => :delete(parse_name(name))
     (:wait, [span]) => :wait(parse_time(span))
+    (:settle, []) => :settle
     (:cut, [span]) => :cut(parse_cut(span))
     (:cut, [span, "in", delay]) => :plan_cut(parse_cut(span), parse_time(delay))
     (:static, [percent]) => :set_static(parse_chance(percent))

@@ -54,6 +54,12 @@ test "protect names a cut, which doesn't count towards the script's time" {
     == "3: expected a cut that lasts some time, but found \"0s\""
 }
 
+test "settle takes no words, and doesn't count towards the script's time" {
+  expect parse("settle  # and then cut") == [:settle]
+  expect complaint("settle {each("a", "1m", "''")}") == "1: usage: settle"
+  expect complaint("settle\nwait 876000000h\nsettle") == "no mistake"
+}
+
 test "the limits of the block format" {
   expect complaint("read {"n".repeat(36)}\nfill a 1 via{" pip".repeat(8)}") == "no mistake"
   expect complaint("fill a 1 via{" pip".repeat(9)}") == "1: a block has at most 8 copies"

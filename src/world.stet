@@ -9,6 +9,7 @@ import ./lookahead { Chance }
 import ./noise { Noise }
 import ./path { Paths }
 import ./seating { Route, Shortage }
+import ./settling { Place, find_missing, max_settling }
 import ./sky { Berth, Body, Dial, shortest_trip }
 import ./station { Station }
 import ./store { Store }
@@ -219,6 +220,17 @@ pub fn World.wait(edit self, span: Micros) {
   }
 }
 
+// Waits until the listening is over, and every file that isn't lost has all of its copies in flight
+// and intact. Returns false if that hasn't happened within `max_settling`.
+pub fn World.settle(edit self) -> Bool {
+  is_settled = @run_until_settled(min(@now + max_settling, @next_cut()))
+  if @next_cut() > @now { return is_settled }
+
+  // As a wait does, this also goes through a cut that begins just as the power returns.
+  @wait(0)
+  fail Interrupted {}
+}
+
 // Cuts the power now, and returns when it's back.
 pub fn World.cut(edit self, span: Micros) {
   @plan_cut(span, 0)
@@ -282,6 +294,24 @@ fn World.run_to_milestone(edit self) {
     }
 
     @advance(limit)
+  }
+}
+
+// Returns false if `limit` comes first.
+fn World.run_until_settled(edit self, limit: Micros) -> Bool {
+  var place = Place {}
+  loop {
+    var end = limit
+    if not @station.is_listening() {
+      // A missing copy can't be back before its berth's turn. Its file may be lost sooner, but only
+      // by a garbled echo, and `advance` stops at each of those.
+      missing = find_missing(@station.directory, @paths, @now, place) else return true
+      place = missing.place
+      end = min(limit, missing.berth.next_turn(@now))
+    }
+
+    if @now >= limit { return false }
+    @advance(end)
   }
 }
 

@@ -65,7 +65,7 @@ pub fn Entry.end_wait(edit self, index: u16, berth: Berth) {
 }
 
 pub type Directory {
-  entries: Map<Version, Entry> = Map(),
+  pub readonly entries: Map<Version, Entry> = Map(),
   by_name: Map<Text, List<Version>> = Map(),
 }
 

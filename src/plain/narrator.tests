@@ -44,6 +44,7 @@ fn Narrator.perform(edit self, command: Command) -> Text? {
     :protect(name, span) => return @protect(name, span)
     :delete(name) => return @delete(name)
     :wait(span) => @world.wait(span)
+    :settle => return @settle()
     :cut(span) => @world.cut(span)
     :plan_cut(span, delay) => {
       @world.plan_cut(span, delay)
@@ -161,6 +162,27 @@ fn Narrator.delete(edit self, name: Name) -> Text {
   _ = @world.delete(name) catch Interrupted(_) { return "the cut interrupted the delete of {name}" }
   _ = @names.swap_remove(name)
   "deleted {name}"
+}
+
+fn Narrator.settle(edit self) -> Text {
+  @world.settle() catch Interrupted(_) { return "the cut interrupted the settling" }
+  if not @world.is_settled() { return "not settled after 600s" }
+
+  var files = 0, spans = List<Micros>()
+  for _, entry in @world.station.directory.entries {
+    if entry.is_retired { continue }
+    files += 1
+    berths = entry.berths()
+    copies = berths.size / frame.block_count(entry.label.size)
+    for own in berths.chunks(copies) { spans.push(worst_endurance(own)) }
+  }
+
+  time = exact_seconds(spans.min() else return "settled, with no files")
+  if files == 1 {
+    return "settled, with 1 file that outlasts any cut of {time}"
+  }
+
+  "settled, with {files.with_commas()} files that outlast any cut of {time}"
 }
 
 fn describe(happening: Happening) -> Text {

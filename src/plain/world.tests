@@ -1,7 +1,7 @@
 // The simulation: the sky, the station and the clock, which jumps from each event to the next.
 // Each command runs the clock until it's done. Between commands, every event up to now has
 // happened.
-import ../clock { Micros }
+import ../clock { Micros, second }
 import ../events { Event }
 import ./frame { Name, Version }
 import ./noise { Chance, Noise }
@@ -103,6 +103,39 @@ pub fn World.wait(edit self, span: Micros) {
     @run_until(max(end, @now)) catch Interrupted(_) { continue }
     return
   }
+}
+
+// Looks after every event, for up to ten minutes.
+pub fn World.settle(edit self) {
+  end = @now + 600 * second
+  while not @is_settled() {
+    if not @step(min(end, @next_cut())) { break }
+  }
+
+  stop = if @is_settled() { @now } else { min(end, @next_cut()) }
+  is_interrupted = @next_cut() <= stop
+  @wait(stop - @now)
+  if is_interrupted { fail Interrupted {} }
+}
+
+pub fn World.is_settled(self) -> Bool {
+  entries = @station.directory.entries
+  if @station.is_listening() { return false }
+  if entries.any((_, entry) => not entry.is_retired and entry.copies_aloft < entry.copies_wanted) {
+    return false
+  }
+
+  // The station doesn't know yet what a flare has garbled. Those echoes are the first on their
+  // path.
+  for path in @paths {
+    for echo in path.echoes {
+      if not path.is_garbled(echo) { break }
+      seat = @station.seating.seat(path.body.berth_at(echo.due)) else panic("every echo has a seat")
+      if entries.get(seat.version)?.is_retired == false { return false }
+    }
+  }
+
+  true
 }
 
 // Cuts the power now, and returns when it's back.

@@ -1,0 +1,44 @@
+// Finds the copies that `settle` has to wait for, once the listening is over. This looks at the sky
+// itself, since the station takes an echo that a flare has garbled for a copy until it comes home.
+import ./clock { Micros, minute }
+import ./directory { Directory }
+import ./path { Paths }
+import ./sky { Berth, Dial }
+import ./store { Store }
+
+pub const max_settling: Micros = 10 * minute
+
+// One copy, by its entry's position in the directory and its own among that entry's berths.
+pub data Place { id: Size = 0, number: Size = 0 }
+
+pub data Missing { place: Place, berth: Berth }
+
+// Returns a copy of a live version that has no intact echo in flight. The search begins at `from`
+// and goes around, so a caller that waits for one copy after another needn't start again each time.
+pub fn find_missing(directory: Directory, paths: Paths, now: Micros, from: Place) -> Missing? {
+  dial = Dial(now)
+  first_missing(directory, paths, dial, from) else first_missing(directory, paths, dial, Place {})
+}
+
+fn first_missing(directory: Directory, paths: Paths, dial: Dial, from: Place) -> Missing? {
+  for id in from.id..directory.entries.size {
+    entry = directory.entries[id] else continue
+    if entry.is_retired() { continue }
+    first = if id == from.id { from.number } else { 0 }
+    for number in first..entry.copies_wanted() {
+      berth = entry.berths()[number] else panic("a version that's kept has every block placed")
+      if not paths.has_echo(berth) or paths.to(berth.body).is_garbled(dial.next_turn(berth)) {
+        return Missing { place: Place { id, number }, berth }
+      }
+    }
+  }
+
+  none
+}
+
+// Returns the longest cut that each live version is staggered for.
+pub fn guarantees(directory: Directory, store: Store) -> List<Micros> {
+  store.batches.filter_map(batch => {
+    if directory.entry(batch.version)?.is_retired() == false { batch.guarantee } else { none }
+  })
+}

@@ -1,0 +1,174 @@
+import ./transcripts { transcript }
+
+test "no time passes if every copy is in flight" {
+  source = """
+    settle
+    write poem "Ask the moon"
+    settle
+    write note hi via ochre
+    settle
+    delete note
+    settle
+    """
+
+  expect transcript(source) == """
+    0:00:00.000  settled, with no files
+    0:01:00.020  wrote poem via pip vesper thule: 12 bytes, CRC d736c0d7
+    0:01:00.020  settled, with 1 file that outlasts any cut of 60s
+    0:01:00.024  wrote note via ochre: 2 bytes, CRC d8932aac
+    0:01:00.024  settled, with 2 files that outlast any cut of 0s
+    0:02:00.024  deleted note
+    0:02:00.024  settled, with 1 file that outlasts any cut of 60s
+    0:02:00.024  end: 24 echoes caught, 0 garbled, 0 missed in the dark, 0 copies replaced
+    """
+}
+
+test "each cut is safe once the last has settled" {
+  source = """
+    write memo soon outlasting 150s
+    write poem "Ask the moon"
+    cut 1m
+    settle
+    cut 1m
+    settle
+    read poem
+    """
+
+  expect transcript(source) == """
+    0:02:40.020  wrote memo via thule thule thule: 4 bytes, CRC 532a6744
+    0:03:40.040  wrote poem via pip vesper thule: 12 bytes, CRC d736c0d7
+    0:03:40.040  POWER OFF
+    0:04:40.040  POWER ON, after 2 echoes arrived in the dark
+    0:08:40.040  directory rebuilt, with 2 whole files
+    0:08:40.040  replenished 2 copies
+    0:08:40.040  settled, with 2 files that outlast any cut of 60s
+    0:08:40.040  POWER OFF
+    0:09:40.040  POWER ON, after 2 echoes arrived in the dark
+    0:13:40.040  directory rebuilt, with 2 whole files
+    0:13:40.040  replenished 2 copies
+    0:13:40.040  settled, with 2 files that outlast any cut of 60s
+    0:13:42.540  read poem: 12 bytes, CRC d736c0d7: "Ask the moon"
+    0:13:42.540  end: 105 echoes caught, 0 garbled, 4 missed in the dark, 4 copies replaced
+    """
+}
+
+test "an interrupted write takes longer than the listening" {
+  source = """
+    cut 1s in 10s
+    write memo soon outlasting 2m
+    settle
+    cut 2m
+    read memo
+    """
+
+  expect transcript(source) == """
+    0:00:00.000  a cut of 1s is coming at 0:00:10.000
+    0:00:10.000  POWER OFF
+    0:00:11.000  POWER ON, after 0 echoes arrived in the dark
+    0:00:11.000  the cut interrupted the write of memo
+    0:04:11.000  directory rebuilt, with 1 whole file
+    0:06:00.020  replenished 1 copy
+    0:06:00.020  settled, with 1 file that outlasts any cut of 120s
+    0:06:00.020  POWER OFF
+    0:08:00.020  POWER ON, after 0 echoes arrived in the dark
+    0:12:00.020  directory rebuilt, with 1 whole file
+    0:12:00.020  read memo: 4 bytes, CRC 532a6744: "soon"
+    0:12:00.020  end: 4 echoes caught, 0 garbled, 0 missed in the dark, 1 copy replaced
+    """
+}
+
+test "lost files aren't counted" {
+  source = """
+    write weak x via pip pip
+    write memo soon outlasting 2m
+    settle
+    cut 2m
+    settle
+    cut 5m
+    wait 1m
+    settle
+    """
+
+  expect transcript(source) == """
+    0:00:02.500  wrote weak via pip pip: 1 byte, CRC 8cdc1683
+    0:02:02.520  wrote memo via thule thule: 4 bytes, CRC 532a6744
+    0:02:02.520  settled, with 2 files that outlast any cut of 2.5s
+    0:02:02.520  POWER OFF
+    0:04:02.520  POWER ON, after 2 echoes arrived in the dark
+    0:08:02.520  directory rebuilt, with 1 whole file
+    0:08:02.520  settled, with 1 file that outlasts any cut of 120s
+    0:08:02.520  POWER OFF
+    0:13:02.520  POWER ON, after 2 echoes arrived in the dark
+    0:17:02.520  directory rebuilt, with 0 whole files
+    0:17:02.520  settled, with no files
+    0:17:02.520  end: 51 echoes caught, 0 garbled, 4 missed in the dark, 0 copies replaced
+    """
+}
+
+test "a cut interrupts the settling" {
+  source = """
+    write memo soon outlasting 2m
+    wait 119s
+    cut 2s
+    cut 1s in 130s
+    settle
+    settle
+    """
+
+  expect transcript(source) == """
+    0:02:00.020  wrote memo via thule thule: 4 bytes, CRC 532a6744
+    0:03:59.020  POWER OFF
+    0:04:01.020  POWER ON, after 1 echo arrived in the dark
+    0:04:01.020  a cut of 1s is coming at 0:06:11.020
+    0:06:11.020  POWER OFF
+    0:06:12.020  POWER ON, after 0 echoes arrived in the dark
+    0:06:12.020  the cut interrupted the settling
+    0:10:12.020  directory rebuilt, with 1 whole file
+    0:12:00.020  replenished 1 copy
+    0:12:00.020  settled, with 1 file that outlasts any cut of 120s
+    0:12:00.020  end: 2 echoes caught, 0 garbled, 1 missed in the dark, 1 copy replaced
+    """
+}
+
+test "a cut at the very moment interrupts it, and one a microsecond later doesn't" {
+  source = """
+    write poem "Ask the moon"
+    cut 10s
+    cut 1s in 4m
+    settle
+    cut 1s in 240000001us
+    settle
+    """
+
+  expect transcript(source) == """
+    0:01:00.020  wrote poem via pip vesper thule: 12 bytes, CRC d736c0d7
+    0:01:00.020  POWER OFF
+    0:01:10.020  POWER ON, after 1 echo arrived in the dark
+    0:01:10.020  a cut of 1s is coming at 0:05:10.020
+    0:05:10.020  directory rebuilt, with 1 whole file
+    0:05:10.020  replenished 1 copy
+    0:05:10.020  POWER OFF
+    0:05:11.020  POWER ON, after 0 echoes arrived in the dark
+    0:05:11.020  the cut interrupted the settling
+    0:05:11.020  a cut of 1s is coming at 0:09:11.020
+    0:09:11.020  directory rebuilt, with 1 whole file
+    0:09:11.020  settled, with 1 file that outlasts any cut of 60s
+    0:09:11.020  end: 90 echoes caught, 0 garbled, 1 missed in the dark, 1 copy replaced
+    """
+}
+
+test "heavy static keeps it from settling" {
+  source = """
+    fill memo 20kB outlasting 200s
+    static 5%
+    wait 4m
+    settle
+    """
+
+  expect transcript(source) == """
+    0:03:21.580  wrote memo via thule thule thule thule thule thule: 20,000 bytes, CRC f8b88cbb
+    0:03:21.580  static garbles 50,000 in a million echoes
+    0:17:21.580  not settled after 600s
+    0:17:21.580  end: 1,604 echoes caught, 71 garbled, 0 missed in the dark, 55 copies replaced
+    """
+}
