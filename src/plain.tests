@@ -7,7 +7,7 @@ import ./script
 import ./sky { Body }
 import ./stories {
   any_command, any_reads_around_choice, any_torn_overwrite, crowded_sky, many_files, any_staggering,
-  patchy_thule, staggered_files,
+  patchy_thule, staggered_files, settled_files, with_settling,
 }
 
 fn expect_same(source: Str, seed: u64) {
@@ -97,6 +97,20 @@ test "generated scripts in which the station has to search a patchy path" (seed:
   set_time_limit(120s)
   source =
     "{patchy_thule()}\nfill b 700 via pip\n{any_staggering("b")}\n{staggered_files(5)}\noutlast"
+  trace(source)
+  expect_same(source, seed)
+}
+
+test "generated scripts that settle" (seed: u64) {
+  source = "{settled_files()}\nlist\noutlast"
+  trace(source)
+  expect_same(source, seed)
+}
+
+test "generated scripts that settle many files, or a crowded path" (seed: u64) {
+  set_time_limit(120s)
+  source =
+    with_settling(if Sim.below(2) == 0 { many_files(30, 40) } else { crowded_sky([:thule], 6) })
   trace(source)
   expect_same(source, seed)
 }

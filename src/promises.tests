@@ -1,13 +1,13 @@
 // Tries what `outlast` promises against real cuts, in skies that have a history.
 import sim
-import ./clock { Micros, second }
+import ./clock { Micros, exact_seconds, second }
 import ./narrator { Narrator }
 import ./outlast { Outlook, survey }
 import ./script
 import ./sky { Body, longest_trip }
 import ./stories {
   any_command, any_reuse_of_berths, any_torn_overwrite, crowded_sky, any_fill, any_span,
-  patchy_thule,
+  patchy_thule, settled_files,
 }
 import ./world { World, WriteFailure }
 
@@ -167,5 +167,38 @@ test "a protection never loses a file to a cut that it would have outlasted" (se
     _ = world.protect("a", span) catch _ {}  // It's interrupted or refused.
     world.wait(longest_trip)
     expect read_after_cut(world, "a", 0, 0) == contents
+  }
+}
+
+// Holds the line that `settle` has just printed against `outlast`, and against real cuts.
+fn try_settled(world: World, told: Str) {
+  var outlooks = List<(Text, Outlook)>()
+  survey(world, (name, outlook) => outlooks.push((name, outlook)))
+  expect outlooks.size == survivors(world).size
+  span = outlooks.map(((_, outlook)) => outlook.any_time).min() else {
+    expect told.ends_with("with no files\n")
+    return
+  }
+
+  expect told.contains("settled, with {outlooks.size} file")
+  expect told.ends_with("any cut of {exact_seconds(span)}\n")
+  for (name, outlook) in outlooks {
+    for delay in [0, any_bad_delay(world, name)] {
+      expect read_after_cut(world, name, delay, span) == contents_of(world, outlook.version)
+    }
+  }
+}
+
+test "files outlast the cut that settle promises" (seed: u64) {
+  source = settled_files()
+  trace(source)
+  var teller = Narrator(seed), last_cut = -1
+  for command in script.parse(source) {
+    if command is :plan_cut(_, delay) { last_cut = max(last_cut, teller.world.now + delay) }
+    var output = List<u8>()
+    teller.run(command, edit output)
+    if output.contains("settled, with") and last_cut < teller.world.now {
+      try_settled(teller.world, output.utf8_lossy())
+    }
   }
 }

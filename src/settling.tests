@@ -1,4 +1,7 @@
-import ./transcripts { transcript }
+import ./narrator { Narrator }
+import ./script
+import ./stories { settled_files }
+import ./transcripts { outcome, transcript }
 
 test "no time passes if every copy is in flight" {
   source = """
@@ -171,4 +174,79 @@ test "heavy static keeps it from settling" {
     0:17:21.580  not settled after 600s
     0:17:21.580  end: 1,604 echoes caught, 71 garbled, 0 missed in the dark, 55 copies replaced
     """
+}
+
+test "a copy that a flare has garbled is waited for" {
+  expect transcript("write a x\nflare thule\nsettle")
+    .contains("0:08:00.020  settled, with 1 file that outlasts any cut of 60s")
+}
+
+test "no cut is promised to a file that a flare has destroyed" {
+  expect transcript("write a x via thule thule\nflare thule\nsettle").lines()[2..4] == [
+    "0:06:00.020  a is lost: it has a block with no copy left",
+    "0:06:00.020  settled, with no files",
+  ]
+}
+
+test "remains aren't waited for, even if they're garbled, and nor are their spares" {
+  torn = "write a x via pip pip\nwait 1s\ncut 3s in 10s\nfill a 1MB via thule thule"
+  text = transcript("{torn}\n{each("", "wait 4m\nflare thule")}\nsettle\nlist\nwait 9m")
+  expect text.contains("0:04:16.500  settled, with 1 file that outlasts any cut of 2.5s")
+  expect text.contains("being cleared away\n0:06:13.500  replenished 1 copy")
+}
+
+// Only a spare is left of this file. Its last copy is back eleven minutes later, at 0:15:30.020.
+const slow_recovery = """
+  write a x outlasting 210s
+  static 100%
+  wait 30s
+  static 0%
+  wait 30s
+  flare thule
+  """
+
+test "the very last moment of the ten minutes counts" {
+  expect transcript("{slow_recovery}\nwait 60s\nsettle")
+    .contains("0:15:30.020  settled, with 1 file that outlasts any cut of 210s")
+  expect transcript("{slow_recovery}\nwait 59.999999s\nsettle\nsettle")
+    .contains("0:15:30.019  not settled after 600s\n0:15:30.020  settled, with 1 file")
+}
+
+test "a cut at the very last moment interrupts it, settled or not" {
+  expect outcome("{slow_recovery}\nwait {each("0s", "60s")}\ncut 1s in 10m\nsettle")
+    == "the cut interrupted the settling"
+  expect outcome("{slow_recovery}\ncut 1s in 600.000001s\nsettle") == "not settled after 600s"
+}
+
+test "a cut that's due now interrupts it, even with nothing to wait for" {
+  expect outcome("{each("", "write a x")}\ncut 1s in 0s\nsettle")
+    == "the cut interrupted the settling"
+}
+
+test "like a wait, it lasts through a cut that begins just as the power returns" {
+  expect transcript("cut 1s\ncut 1s in 9s\ncut 1s in 10s\nsettle")
+    .contains("0:00:12.000  the cut interrupted the settling")
+}
+
+test "a count of files has commas" {
+  fills = List.filled_by(1000, number => "fill f{number} 1 via pip\n").join("")
+  expect outcome("{fills}settle") == "settled, with 1,000 files that outlast any cut of 0s"
+}
+
+test "all else is just as it would be after a wait of the same length" (seed: u64) {
+  source = "{settled_files()}\nlist\noutlast\nread a\nwait 9m\nlist"
+  trace(source)
+  var settler = Narrator(seed), waiter = Narrator(seed)
+  for command in script.parse(source) {
+    var settled = List<u8>(), waited = List<u8>()
+    start = settler.world.now
+    settler.run(command, edit settled)
+    waiter.run(
+      if command is :settle { :wait(settler.world.now - start) } else { command },
+      edit waited,
+    )
+    lines = settled.lines()
+    expect lines[..lines.size - Int(command is :settle)] == waited.lines()
+    expect settler.summary() == waiter.summary()
+  }
 }

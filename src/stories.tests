@@ -146,3 +146,27 @@ pub fn patchy_thule() -> Text {
 
   lines.join("\n")
 }
+
+// Adds `settle` after some of a script's lines, and at its end.
+pub fn with_settling(source: Str) -> Text {
+  var text = ""
+  for line in source.lines() {
+    text.add(if Sim.below(4) == 0 { "{line}\nsettle\n" } else { "{line}\n" })
+  }
+
+  text + "settle"
+}
+
+// A script that settles after cuts, flares, static and overwrites that were cut short.
+pub fn settled_files() -> Text {
+  scenes = List.filled_by(12, _ => {
+    name = sim.one_of(["a", "b", "c"])
+    match Sim.below(6) {
+      0 => any_torn_overwrite(name)
+      1 => any_staggering(name)
+      else => any_command(name)
+    }
+  })
+
+  with_settling("{any_fill("a")}\n{scenes.join("\n")}")
+}
