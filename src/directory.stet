@@ -117,6 +117,8 @@ pub fn Directory.live_version(self, name: Str) -> Version? {
 
 pub fn Directory.live_entry(self, name: Str) -> read Entry? { @entry(try @live_version(name)) }
 
+pub fn Directory.live_count(self) -> Int { @by_version.size - @retired_count }
+
 pub fn Directory.has_retired(self) -> Bool { @retired_count > 0 }
 
 pub fn Directory.add(edit self, take label: Label, copies_per_block: Int) -> EntryId {

@@ -9,7 +9,7 @@ import ./outlast_table
 import ./reports
 import ./script { Command, Contents, Routing }
 import ./seating { Route }
-import ./settling { guarantees, max_settling }
+import ./settling { max_settling, shared_guarantee }
 import ./world { Interrupted, World, WriteFailure }
 
 pub type Narrator {
@@ -203,10 +203,10 @@ fn Narrator.settle(edit self) -> Text {
   is_settled = @world.settle() catch Interrupted(_) { return "the cut interrupted the settling" }
   if not is_settled { return "not settled after {exact_seconds(max_settling)}" }
 
-  spans = guarantees(@world.station.directory, @world.store)
-  shortest = spans.min() else return "settled, with no files"
-  files = counted(spans.size, "file that outlasts", "files that outlast")
-  "settled, with {files} any cut of {exact_seconds(shortest)}"
+  known = @world.station.directory
+  span = shared_guarantee(known, @world.store) else return "settled, with no files"
+  files = counted(known.live_count(), "file that outlasts", "files that outlast")
+  "settled, with {files} any cut of {exact_seconds(span)}"
 }
 
 fn describe(happening: Happening) -> Text {

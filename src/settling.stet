@@ -36,9 +36,14 @@ fn first_missing(directory: Directory, paths: Paths, dial: Dial, from: Place) ->
   none
 }
 
-// Returns the longest cut that each live version is staggered for.
-pub fn guarantees(directory: Directory, store: Store) -> List<Micros> {
-  store.batches.filter_map(batch => {
-    if directory.entry(batch.version)?.is_retired() == false { batch.guarantee } else { none }
-  })
+// Returns the longest cut that all live versions are staggered for, or none if there aren't any.
+pub fn shared_guarantee(directory: Directory, store: Store) -> Micros? {
+  var shortest: Micros? = none
+  for batch in store.batches {
+    // This comes first, since it's far quicker than looking the version up.
+    if shortest is some(span) and span <= batch.guarantee { continue }
+    if directory.entry(batch.version)?.is_retired() == false { shortest = batch.guarantee }
+  }
+
+  shortest
 }
