@@ -13,14 +13,38 @@ pub data Place { id: Size = 0, number: Size = 0 }
 
 pub data Missing { place: Place, berth: Berth }
 
+// Whether this is a copy of a live version, and has no intact echo in flight.
+spec fn is_missing(directory: Directory, paths: Paths, now: Micros, id: Int, number: Int) -> Bool {
+  directory.entries.get(id) is some(some(entry))
+    and entry.echoes_left is none
+    and entry.berths().get(number) is some(seat)
+    and not (seat is some(berth) and is_intact(paths, berth, now))
+}
+
+spec fn is_intact(paths: Paths, berth: Berth, now: Micros) -> Bool {
+  paths.carry(berth)
+    and berth.body.turn_after(berth.slot, now) > paths.all[Int(berth.body)].garbled_until
+}
+
+pub spec fn has_every_copy(directory: Directory, paths: Paths, now: Micros) -> Bool {
+  every id: Int, number: Int { not is_missing(directory, paths, now, id, number) }
+}
+
 // Returns a copy of a live version that has no intact echo in flight. The search begins at `from`
 // and goes around, so a caller that waits for one copy after another needn't start again each time.
 pub fn find_missing(directory: Directory, paths: Paths, now: Micros, from: Place) -> Missing? {
+  claim (result is none) == has_every_copy(directory, paths, now)
+
   dial = Dial(now)
   first_missing(directory, paths, dial, from) else first_missing(directory, paths, dial, Place {})
 }
 
 fn first_missing(directory: Directory, paths: Paths, dial: Dial, from: Place) -> Missing? {
+  claim match result {
+    some(found) => is_missing(directory, paths, dial.now, found.place.id, found.place.number)
+    none => from != Place {} or has_every_copy(directory, paths, dial.now)
+  }
+
   for id in from.id..directory.entries.size {
     entry = directory.entries[id] else continue
     if entry.is_retired() { continue }

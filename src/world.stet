@@ -9,7 +9,7 @@ import ./lookahead { Chance }
 import ./noise { Noise }
 import ./path { Paths }
 import ./seating { Route, Shortage }
-import ./settling { Place, find_missing, max_settling }
+import ./settling { Place, find_missing, has_every_copy, max_settling }
 import ./sky { Berth, Body, Dial, shortest_trip }
 import ./station { Station }
 import ./store { Store }
@@ -220,9 +220,25 @@ pub fn World.wait(edit self, span: Micros) {
   }
 }
 
+spec fn World.is_settled(self) -> Bool {
+  not @station.is_listening() and has_every_copy(@station.directory, @paths, @now)
+}
+
 // Waits until the listening is over, and every file that isn't lost has all of its copies in flight
 // and intact. Returns false if that hasn't happened within `max_settling`.
 pub fn World.settle(edit self) -> Bool {
+  // Its answer is true of the sky, and no cut is due.
+  claim if succeeds { result == @is_settled() and @next_cut() > @now }
+
+  // It takes at most ten minutes, and gives up no sooner.
+  claim if succeeds { @now <= old @now + 600 * clock.second }
+  claim if succeeds and not result { @now == old @now + 600 * clock.second }
+
+  // If there's nothing to wait for, nothing changes.
+  claim if (old self).is_settled() and (old self).next_cut() > old @now {
+    succeeds and identical(self, old self)
+  }
+
   is_settled = @run_until_settled(min(@now + max_settling, @next_cut()))
   if @next_cut() > @now { return is_settled }
 
@@ -299,8 +315,14 @@ fn World.run_to_milestone(edit self) {
 
 // Returns false if `limit` comes first.
 fn World.run_until_settled(edit self, limit: Micros) -> Bool {
+  claim result == @is_settled(), result or @now >= limit, @now <= max(limit, old @now)
+  claim if (old self).is_settled() { identical(self, old self) }
+
   var place = Place {}
   loop {
+    invariant @now <= max(limit, old @now)
+    invariant if (old self).is_settled() { identical(self, old self) }
+
     var end = limit
     if not @station.is_listening() {
       // A missing copy can't be back before its berth's turn. Its file may be lost sooner, but only
@@ -318,6 +340,8 @@ fn World.run_until_settled(edit self, limit: Micros) -> Bool {
 // Moves the clock on, at most to `limit` or the next milestone. It glides as far as it can, and
 // then handles the next instant in full if an echo may be garbled there.
 fn World.advance(edit self, limit: Micros) {
+  claim @now <= limit
+
   first_event = @next_event()
   var end = min(limit, @station.next_review())
   if first_event < end { end = min(end, first_event + shortest_trip - 1) }
@@ -370,6 +394,8 @@ fn World.glide(edit self, first_event: Micros, end: Micros, echoes: Int) {
   // No echo that a flare has garbled is counted as relayed.
   proved require every path in @paths.all { path.is_clear(@now, end) }
 
+  claim @now <= end
+
   seen = @station.milestones
   dial = Dial(min(first_event - 1, end))
   var stop = end, dropped = 0
@@ -420,6 +446,8 @@ fn World.deliver_first_echoes(edit self, power_on: Micros, end: Micros, dial: Di
 
 // Handles all that happens at one instant.
 fn World.handle(edit self, now: Micros) {
+  claim @now == now
+
   @now = now
   for body in Body.all {
     berth = body.berth_at(now)
