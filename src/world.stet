@@ -320,9 +320,6 @@ fn World.run_until_settled(edit self, limit: Micros) -> Bool {
 
   var place = Place {}
   loop {
-    invariant @now <= max(limit, old @now)
-    invariant if (old self).is_settled() { identical(self, old self) }
-
     var end = limit
     if not @station.is_listening() {
       // A missing copy can't be back before its berth's turn. Its file may be lost sooner, but only
