@@ -59,3 +59,59 @@ static 100%; write a y via pip` prints `a is lost`, and four minutes later `wrot
 - The largest sizes and times, empty and Unicode text, names and text that look like commands, CR LF,
   a NUL, a folder as the script, a full or closed output, the program piped into itself, the tour and
   README.md's `protect` example.
+
+## 2027-01-07, of commit 05b4a67
+
+This second review looked where the first didn't. I found one more bug, in what `outlast` shows. I saw
+no wrong bytes and no panic. The code hasn't changed, so the bug and the gaps above still stand.
+
+### Bug: `outlast`'s chart shows cuts of up to 30 seconds longer than the file outlasts
+
+- **Input:** `write a x; outlast; wait 204s; cut 217s; read a`. The chart is the one in README.md's
+  first example. Its heading says `█ is 240s`, and the 35th bar, for a start in 204 seconds, is `█`.
+- **Right answer:** a chart that doesn't promise over 216s for that start, which is all that the file
+  outlasts. NOTES.md's rule 7 is "If I'm told that a file outlasts a cut, it does".
+- **What it did:** it showed `█`, and after a cut 23 seconds shorter than that it printed `can't read a:
+  it's lost`.
+
+The other heights do the same. `fill a 1.5MB via thule thule; outlast; cut 125s; read a` shows `▅`,
+or 150s, for every start, and loses the file. In random scripts, a cut of 240s at a `█` lost the file
+2,443 times in 2,729, and a cut of 225s did 1,216 times.
+
+The two figures beside the chart are right. src/promises.tests:61 takes a bar to mean only "over one
+step less", and that always held. But the heading, README.md, NOTES.md and --help don't say so, and the
+chart is what a user has for timing a later cut.
+
+### More known gaps that could hurt a user, for the owner to decide
+
+NOTES.md names both, so they aren't counted as bugs. The numbers go on from the list above.
+
+7. **One other file can undo a write's staggering, and "wrote" doesn't say so.** Only `outlast` and
+   `settle` show it.
+   - `fill big 2MB via thule; write a x via thule thule; wait 239.5s; cut 1s; read a` loses `a`. Its
+     copies are 0.02s apart, though the free slots would give over 80s. README.md's puzzle says, with no
+     condition, that this route "outlasts any cut of two minutes".
+   - `fill big 1.5MB via vesper; wait 5s; write a x; wait 119s; cut 7s; read a` loses `a` too. The default
+     route gives 5.01s there and not 60s, with nine tenths of the sky empty.
+8. **`list` can call a file complete when all of its copies are garbled.** `write a x via thule; flare
+   thule; list` says `1 of 1  complete`, while `outlast` says "lost".
+
+### What I tried
+
+- The plain version, built as a program in a scratch copy, against the real one. They printed the same
+  for 30,000 random scripts of 80 commands, in static of up to 100% and with times at and beside the
+  slots' edges. So they did for 1,500 with files of up to 2.56 MB on the moons, whose crowded paths the
+  tests don't compare.
+- 1,500 scripts with large files in light static, with random seeds. The output didn't change with the
+  number of cores, with the static switched away and back, or with a start up to 99,000 years later.
+- 6,000 scripts judged from the output alone. A read or a refusal left all else as a `wait` of the same
+  length does, unless a cut was due just as it ended. That cut then falls in the next command that waits.
+  8,500 files outlasted real cuts of their "any time" figure, and those that `outlast` called lost were.
+- 160 skies with up to 3,000 files of up to 40 blocks, each staggered for a time at or near the most
+  that its copies can give. None took over 0.2 s.
+- Long runs. A full sky for 100,000 years counts its echoes without overflow, and a million short waits
+  take 0.3 s. The slowest were one file in 0.0001% static for 100,000 years, at 51 s for 670 billion
+  echoes, and 12,000 files with a cut before each read, at 53 s for 30 million replaced copies.
+- Shell characters and `#` inside words, joined emoji and Persian, escape codes, bytes that aren't UTF-8,
+  the limits of `--seed`, a named pipe, and closed input. A lone CR doesn't end a line, so a script with
+  such endings that begins with a comment runs nothing, and exits with 0.
