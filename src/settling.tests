@@ -188,6 +188,62 @@ test "no cut is promised to a file that a flare has destroyed" {
   ]
 }
 
+test "an older version's last echo is waited for, so no cut brings it back" {
+  source = """
+    write a old via thule
+    cut 1s in 1s
+    write a new via pip
+    settle
+    cut 10s
+    read a
+    """
+
+  expect transcript(source) == """
+    0:00:00.020  wrote a via thule: 3 bytes, CRC 3f5dd4e5
+    0:00:00.020  a cut of 1s is coming at 0:00:01.020
+    0:00:01.020  POWER OFF
+    0:00:02.020  POWER ON, after 0 echoes arrived in the dark
+    0:00:02.020  the cut interrupted the write of a
+    0:04:02.020  directory rebuilt, with 1 whole file
+    0:08:00.020  settled, with 1 file that outlasts any cut of 0s
+    0:08:00.020  POWER OFF
+    0:08:10.020  POWER ON, after 1 echo arrived in the dark
+    0:12:10.020  directory rebuilt, with 0 whole files
+    0:12:10.020  can't read a: it's lost
+    0:12:10.020  end: 97 echoes caught, 0 garbled, 1 missed in the dark, 0 copies replaced
+    """
+}
+
+test "it's waited for even if the version that was kept has since been lost" {
+  source = """
+    write a old via thule
+    cut 1s in 1s
+    write a new via pip
+    wait 4m
+    flare pip
+    settle
+    cut 1s
+    read a
+    """
+
+  expect transcript(source) == """
+    0:00:00.020  wrote a via thule: 3 bytes, CRC 3f5dd4e5
+    0:00:00.020  a cut of 1s is coming at 0:00:01.020
+    0:00:01.020  POWER OFF
+    0:00:02.020  POWER ON, after 0 echoes arrived in the dark
+    0:00:02.020  the cut interrupted the write of a
+    0:04:02.020  directory rebuilt, with 1 whole file
+    0:04:02.020  a flare garbles 1 echo on the path to pip
+    0:04:05.020  a is lost: it has a block with no copy left
+    0:08:00.020  settled, with no files
+    0:08:00.020  POWER OFF
+    0:08:01.020  POWER ON, after 0 echoes arrived in the dark
+    0:12:01.020  directory rebuilt, with 0 whole files
+    0:12:01.020  can't read a: it's lost
+    0:12:01.020  end: 51 echoes caught, 1 garbled, 0 missed in the dark, 0 copies replaced
+    """
+}
+
 test "remains aren't waited for, even if they're garbled, and nor are their spares" {
   torn = "write a x via pip pip\nwait 1s\ncut 3s in 10s\nfill a 1MB via thule thule"
   text = transcript("{torn}\n{each("", "wait 4m\nflare thule")}\nsettle\nlist\nwait 9m")
