@@ -1,4 +1,5 @@
-// What reads give once the station has chosen between the versions that a torn overwrite left.
+// What reads give, and what `settle` leaves in the sky, once the station has chosen between the
+// versions that a torn overwrite left.
 import sim
 import ./clock { Micros }
 import ./echoes
@@ -6,7 +7,7 @@ import ./frame { Version }
 import ./narrator { Narrator }
 import ./script
 import ./sky { longest_trip, shortest_trip }
-import ./stories { any_reads_around_choice }
+import ./stories { any_reads_around_choice, any_settling_around_choice }
 import ./world { Interrupted, World }
 
 // Returns the lines that a script prints.
@@ -168,20 +169,37 @@ fn Witness.check_read(edit self, edit world: World) {
   }
 }
 
-test "a read gives the kept version if it hears all of it, and otherwise the file is lost for good" (
-  seed: u64,
-) {
-  source = List.filled_by(8, _ => any_reads_around_choice("a")).join("\n")
+fn Witness.check_settling(edit self, edit world: World) {
+  before = copy world
+  is_settled = world.settle()
+  @follow(before, world.now)
+  kept = @kept else return
+  if not is_settled { return }
+
+  var later = copy world
+  later.set_static(0)
+  later.wait(sim.one_of([0, Sim.below(longest_trip)]))
+  later.cut(1 + Sim.below(sim.one_of([shortest_trip, longest_trip])))
+  later.wait(longest_trip)
+  expect later.station.directory.versions("a").all(version => version >= kept)
+
+  // Nor could any other cut bring an older one back.
+  expect echoes.in_flight(world).all(echo => echo.frame.load_le64(0) >= kept)
+}
+
+fn run_with_witness(source: Str, seed: u64) {
   trace(source)
   var world = World(seed), witness = Witness {}, cut_due = 0
   for number, command in script.parse(source) {
     match command {
       :write(name, :random_bytes(size), :via(route)) => {
-        world.make_room(route, size)
-        version = u64(world.now)
-        witness.written[version] = List.filled(size, u8.wrap(number))
-        witness.kept = version
-        world.write(name, witness.written[version], route) catch Interrupted(_) {}
+        {
+          world.make_room(route, size)
+          version = u64(world.now)
+          witness.written[version] = List.filled(size, u8.wrap(number))
+          witness.kept = version
+          world.write(name, witness.written[version], route)
+        } catch Interrupted(_) {}
 
         // It came too late to interrupt.
         if cut_due > world.now { world.wait(cut_due - world.now) }
@@ -195,6 +213,7 @@ test "a read gives the kept version if it hears all of it, and otherwise the fil
         world.wait(span)
       }
       :read(_) => witness.check_read(edit world)
+      :settle => witness.check_settling(edit world)
       :cut(span) => world.cut(span)
       :set_static(chance) => world.set_static(chance)
       :flare(body) => world.flare(body)
@@ -203,4 +222,14 @@ test "a read gives the kept version if it hears all of it, and otherwise the fil
 
     if world.station.is_listening() { witness.kept = none }
   }
+}
+
+test "a read gives the kept version if it hears all of it, and otherwise the file is lost for good" (
+  seed: u64,
+) {
+  run_with_witness(List.filled_by(8, _ => any_reads_around_choice("a")).join("\n"), seed)
+}
+
+test "once it has settled, no cut brings back a version older than the kept one" (seed: u64) {
+  run_with_witness(List.filled_by(8, _ => any_settling_around_choice("a")).join("\n"), seed)
 }

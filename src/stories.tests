@@ -45,9 +45,19 @@ pub fn any_torn_overwrite(name: Str) -> Text {
   "{any_fill(name)}\n{cut}\n{any_fill(name)}\nwait {any_time()}\nflare {any_body()}"
 }
 
-// An overwrite that's cut short, and damage to either version. Then come reads, which may begin
-// before the station chooses between the versions or after, and perhaps after a second cut.
 pub fn any_reads_around_choice(name: Str) -> Text {
+  "{any_damage_around_choice(name)}\nread {name}\nread {name}"
+}
+
+// The second overwrite may be torn while the versions that the first left are still in flight.
+pub fn any_settling_around_choice(name: Str) -> Text {
+  again = "cut 1us in {sim.one_of(["30ms", "1s"])}\n{any_frail_fill(name)}\n"
+  "{any_damage_around_choice(name)}\n{sim.one_of(["", "", again])}settle"
+}
+
+// An overwrite that's cut short, and damage to either version. It may end before the station
+// chooses between the versions or after, and perhaps after a second cut.
+fn any_damage_around_choice(name: Str) -> Text {
   var lines: List<Text> = ["static 0%", any_frail_fill(name)]
   lines.push("cut {sim.one_of(["1us", "1s"])} in {sim.one_of(["30ms", "1s", any_time()])}")
   lines.push(any_frail_fill(name))
@@ -61,7 +71,7 @@ pub fn any_reads_around_choice(name: Str) -> Text {
     })
   }
 
-  lines.join("\n") + "\nread {name}\nread {name}"
+  lines.join("\n")
 }
 
 // A file with so few copies that damage often destroys it.
