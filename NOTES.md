@@ -1,9 +1,7 @@
 # Notes
 
 ## Open questions about the spec
-- Is an echo that a flare has garbled a copy "in flight" for `settle`? For now it isn't, or `settle`
-  would promise a cut that the file can't outlast (rule 7). So it waits until that copy is replaced,
-  or the station finds that the file is lost, even if `outlast` says "lost" already.
+None.
 
 ## Rules that must always hold
 1. A read gives me exactly the bytes that I wrote, or no bytes at all.
@@ -33,8 +31,11 @@
     that it would have outlasted at any time, even a cut that interrupts it.
 17. Settling only lets time pass. Every later answer is just what it would be after a `wait` of the
     same length.
-18. `settle` never waits longer than it has to: it ends at the first moment when the listening is over
-    and every file that isn't lost has all of its copies in flight, or else after ten minutes.
+18. `settle` never waits longer than it has to: it ends at the first moment when the listening is over,
+    every file that isn't lost has all of its copies in flight and intact, and no echo is left of a
+    version older than one that the station kept, or else after ten minutes.
+19. Once `settle` has said "settled", no cut brings back a version older than the one that the station
+    kept.
 
 ## Other rules
 - Each command runs until it's done, and the next begins with the power on. A wait that would end in
@@ -53,6 +54,8 @@
 - `protect` gathers a file under all of the rules for a read. If the file is lost after each block
   was heard, it's written again whatever its slots gave, and stays lost if that's refused.
 - "Already staggered" goes by a file's slots, even while some of its copies are missing.
+- `settle` waits until a copy that a flare has garbled is replaced, or the station finds that the file
+  is lost, even if `outlast` says "lost" already.
 - `settle` doesn't wait for the "replenished" line, which can come later if the station had made
   spares for a version that it then gave up.
 - If another cut begins just as the power returns, an interrupted `settle` lasts through that one too,
@@ -76,7 +79,8 @@
   - If the version that's kept is garbled, but won't come home until the listening is over, the
     older ones go with it, and `outlast` says "lost".
 - A second cut wipes the station's choice. So an old version that was still being cleared away may
-  return, even after its file was announced as lost, unless a read has answered since.
+  return, even after its file was announced as lost, unless a read has answered or `settle` has said
+  "settled" since.
 - A file is lost as soon as one block has no copy left, and its other blocks are then cleared away.
   Reads say that it's lost until it's deleted or rewritten. So does a read after an interrupted first
   write or delete that left no whole version.

@@ -17,6 +17,9 @@ pub type Entry {
   // When its first echo came after a cut, and from which body.
   known_since: (Micros, Int) = (never_due, 0),
   has_lost_block: Bool = false,
+  // The station kept a newer version when the listening ended. This one may still be whole, and a
+  // cut would wipe that choice.
+  pub readonly is_displaced: Bool = false,
   // Once it's retired, its echoes are dropped as they come home, and this counts those that are
   // left.
   pub readonly echoes_left: Int? = none,
@@ -50,6 +53,8 @@ pub inline fn Entry.note_arrival(edit self, time: Micros, body: Body) {
 }
 
 pub fn Entry.lose_block(edit self) { @has_lost_block = true }
+
+pub fn Entry.displace(edit self) { @is_displaced = true }
 
 pub fn Entry.is_whole(self) -> Bool { @unplaced_blocks == 0 and not @has_lost_block }
 

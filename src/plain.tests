@@ -7,7 +7,7 @@ import ./script
 import ./sky { Body }
 import ./stories {
   any_command, any_reads_around_choice, any_torn_overwrite, crowded_sky, many_files, any_staggering,
-  patchy_thule, staggered_files, settled_files, with_settling,
+  patchy_thule, staggered_files, settled_files, with_settling, any_settling_around_choice,
 }
 
 fn expect_same(source: Str, seed: u64) {
@@ -103,6 +103,12 @@ test "generated scripts in which the station has to search a patchy path" (seed:
 
 test "generated scripts that settle" (seed: u64) {
   source = "{settled_files()}\nlist\noutlast"
+  trace(source)
+  expect_same(source, seed)
+}
+
+test "generated scripts that settle overwrites that were cut short" (seed: u64) {
+  source = List.filled_by(8, _ => any_settling_around_choice(sim.one_of(["a", "b"]))).join("\n")
   trace(source)
   expect_same(source, seed)
 }

@@ -11,7 +11,7 @@ pub const max_settling: Micros = 10 * minute
 // One copy, by its entry's position in the directory and its own among that entry's berths.
 pub data Place { id: Size = 0, number: Size = 0 }
 
-pub data Missing { place: Place, berth: Berth }
+pub data Awaited { place: Place, berth: Berth }
 
 // Whether this is a copy of a live version, and has no intact echo in flight.
 spec fn is_missing(directory: Directory, paths: Paths, now: Micros, id: Int, number: Int) -> Bool {
@@ -26,38 +26,60 @@ spec fn is_intact(paths: Paths, berth: Berth, now: Micros) -> Bool {
     and berth.body.turn_after(berth.slot, now) > paths.all[Int(berth.body)].garbled_until
 }
 
-pub spec fn has_every_copy(directory: Directory, paths: Paths, now: Micros) -> Bool {
-  every id: Int, number: Int { not is_missing(directory, paths, now, id, number) }
+// Whether this is a copy of a displaced version, and has an echo in flight, garbled or not.
+spec fn lingers(directory: Directory, paths: Paths, id: Int, number: Int) -> Bool {
+  directory.entries.get(id) is some(some(entry))
+    and entry.is_displaced
+    and entry.berths().get(number) is some(some(berth))
+    and paths.carry(berth)
 }
 
-// Returns a copy of a live version that has no intact echo in flight. The search begins at `from`
-// and goes around, so a caller that waits for one copy after another needn't start again each time.
-pub fn find_missing(directory: Directory, paths: Paths, now: Micros, from: Place) -> Missing? {
-  claim (result is none) == has_every_copy(directory, paths, now)
+spec fn is_awaited(directory: Directory, paths: Paths, now: Micros, id: Int, number: Int) -> Bool {
+  is_missing(directory, paths, now, id, number) or lingers(directory, paths, id, number)
+}
+
+pub spec fn awaits_nothing(directory: Directory, paths: Paths, now: Micros) -> Bool {
+  every id: Int, number: Int { not is_awaited(directory, paths, now, id, number) }
+}
+
+// Returns a copy of a live version that has no intact echo in flight, or one of a displaced version
+// that still has an echo. The search begins at `from` and goes around, so a caller that waits for
+// one copy after another needn't start again each time.
+pub fn find_awaited(directory: Directory, paths: Paths, now: Micros, from: Place) -> Awaited? {
+  claim (result is none) == awaits_nothing(directory, paths, now)
 
   dial = Dial(now)
-  first_missing(directory, paths, dial, from) else first_missing(directory, paths, dial, Place {})
+  first_awaited(directory, paths, dial, from) else first_awaited(directory, paths, dial, Place {})
 }
 
-fn first_missing(directory: Directory, paths: Paths, dial: Dial, from: Place) -> Missing? {
+fn first_awaited(directory: Directory, paths: Paths, dial: Dial, from: Place) -> Awaited? {
   claim match result {
-    some(found) => is_missing(directory, paths, dial.now, found.place.id, found.place.number)
-    none => from != Place {} or has_every_copy(directory, paths, dial.now)
+    some(found) => is_awaited(directory, paths, dial.now, found.place.id, found.place.number)
+    none => from != Place {} or awaits_nothing(directory, paths, dial.now)
   }
 
   for id in from.id..directory.entries.size {
     entry = directory.entries[id] else continue
-    if entry.is_retired() { continue }
+    if entry.is_retired() and not entry.is_displaced { continue }
     first = if id == from.id { from.number } else { 0 }
     for number in first..entry.copies_wanted() {
-      berth = entry.berths()[number] else panic("a version that's kept has every block placed")
-      if not paths.has_echo(berth) or paths.to(berth.body).is_garbled(dial.next_turn(berth)) {
-        return Missing { place: Place { id, number }, berth }
+      berth = entry.berths()[number] else {
+        if entry.is_retired() { continue }
+        panic("a version that's kept has every block placed")
+      }
+
+      if entry.is_displaced and paths.has_echo(berth)
+          or not entry.is_retired() and not has_intact_echo(paths, berth, dial) {
+        return Awaited { place: Place { id, number }, berth }
       }
     }
   }
 
   none
+}
+
+inline fn has_intact_echo(paths: Paths, berth: Berth, dial: Dial) -> Bool {
+  paths.has_echo(berth) and not paths.to(berth.body).is_garbled(dial.next_turn(berth))
 }
 
 // Returns the longest cut that all live versions are staggered for, or none if there aren't any.

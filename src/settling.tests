@@ -244,7 +244,19 @@ test "it's waited for even if the version that was kept has since been lost" {
     """
 }
 
-test "remains aren't waited for, even if they're garbled, and nor are their spares" {
+test "an older version's echo is waited for even if it's garbled" {
+  torn = "write a old via thule\ncut 1s in 1s\nwrite a new via pip\nwait 4m"
+  expect transcript("{torn}\nflare thule\nsettle").contains("0:08:00.020  settled, with 1 file")
+}
+
+test "an old version isn't waited for if none was kept" {
+  torn = "fill a 600 via thule\nwait 239.97s\ncut 20ms in 0s\nwrite a new via pip"
+  text = transcript("{torn}\nsettle\nlist")
+  expect text.contains("0:08:00.050  settled, with no files")
+  expect text.contains("being cleared away")
+}
+
+test "other remains aren't waited for, even if they're garbled, and nor are their spares" {
   torn = "write a x via pip pip\nwait 1s\ncut 3s in 10s\nfill a 1MB via thule thule"
   text = transcript("{torn}\n{each("", "wait 4m\nflare thule")}\nsettle\nlist\nwait 9m")
   expect text.contains("0:04:16.500  settled, with 1 file that outlasts any cut of 2.5s")

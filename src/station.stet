@@ -272,7 +272,7 @@ fn Station.settle_directory(edit self, now: Micros, edit events: List<Event>) {
   proved require not @is_listening(),
     if @reading is some(reading) { reading.wanted is :any_version }
 
-  var whole_files = 0, lost = List<Text>(), unwanted = List<Version>()
+  var whole_files = 0, lost = List<Text>(), unwanted = List<Version>(), older = List<Version>()
   @directory.each_file((name, versions) => {
     var kept: Version? = none
     for version in versions {
@@ -281,10 +281,15 @@ fn Station.settle_directory(edit self, now: Micros, edit events: List<Event>) {
 
     for version in versions {
       if version != kept { unwanted.push(version) }
+      if kept is some(chosen) and version < chosen { older.push(version) }
     }
 
     if kept is none { lost.push(name) } else { whole_files += 1 }
   })
+
+  for version in older {
+    @directory.at(@directory.find(version) else panic("it's listed")).displace()
+  }
 
   for version in unwanted { @retire(version, now) }
   if edit @reading is some(reading) and @directory.live_version(reading.name) is some(kept) {

@@ -9,7 +9,7 @@ import ./lookahead { Chance }
 import ./noise { Noise }
 import ./path { Paths }
 import ./seating { Route, Shortage }
-import ./settling { Place, find_missing, has_every_copy, max_settling }
+import ./settling { Place, awaits_nothing, find_awaited, max_settling }
 import ./sky { Berth, Body, Dial, shortest_trip }
 import ./station { Station }
 import ./store { Store }
@@ -221,11 +221,12 @@ pub fn World.wait(edit self, span: Micros) {
 }
 
 spec fn World.is_settled(self) -> Bool {
-  not @station.is_listening() and has_every_copy(@station.directory, @paths, @now)
+  not @station.is_listening() and awaits_nothing(@station.directory, @paths, @now)
 }
 
-// Waits until the listening is over, and every file that isn't lost has all of its copies in flight
-// and intact. Returns false if that hasn't happened within `max_settling`.
+// Waits until the listening is over, every file that isn't lost has all of its copies in flight and
+// intact, and no echo is left of a version older than one that the station kept. Returns false if
+// that hasn't happened within `max_settling`.
 pub fn World.settle(edit self) -> Bool {
   // Its answer is true of the sky, and no cut is due.
   claim if succeeds { result == @is_settled() and @next_cut() > @now }
@@ -322,11 +323,11 @@ fn World.run_until_settled(edit self, limit: Micros) -> Bool {
   loop {
     var end = limit
     if not @station.is_listening() {
-      // A missing copy can't be back before its berth's turn. Its file may be lost sooner, but only
-      // by a garbled echo, and `advance` stops at each of those.
-      missing = find_missing(@station.directory, @paths, @now, place) else return true
-      place = missing.place
-      end = min(limit, missing.berth.next_turn(@now))
+      // A missing copy can't be back before its berth's turn, and an old one can't be gone. A file
+      // may be lost sooner, but only by a garbled echo, and `advance` stops at each of those.
+      awaited = find_awaited(@station.directory, @paths, @now, place) else return true
+      place = awaited.place
+      end = min(limit, awaited.berth.next_turn(@now))
     }
 
     if @now >= limit { return false }

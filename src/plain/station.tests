@@ -26,6 +26,7 @@ pub type Station {
   pub readonly seating: Seating = Seating(),
   spares: Heap<Spare> = Heap(),
   reading: Reading? = none,
+  pub readonly choices: Map<Text, Version> = Map(),  // what it kept when the listening ended
   // Counts the changes that a command might be waiting for, so that it needn't look after each
   // echo.
   pub readonly milestones: Int = 0,
@@ -156,6 +157,7 @@ fn Station.settle_directory(edit self, now: Micros, edit events: List<Event>) {
   for name in @directory.names() {
     versions = @directory.versions(name)
     kept = versions.filter(version => @directory.entry(version)?.is_whole() == true).max()
+    if kept is some(version) { @choices[name] = version }
     for version in versions {
       if version == kept { continue }
       if kept is not none { @give_up(version) }

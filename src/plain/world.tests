@@ -125,6 +125,11 @@ pub fn World.is_settled(self) -> Bool {
     return false
   }
 
+  // A version is in the directory until its last echo has come home.
+  if entries.any((version, entry) => version < (@station.choices.get(entry.label.name) else 0)) {
+    return false
+  }
+
   // The station doesn't know yet what a flare has garbled. Those echoes are the first on their
   // path.
   for path in @paths {
