@@ -1,3 +1,5 @@
+import ./transcripts { transcript }
+
 // Returns what a script prints, without the times.
 fn story(source: Str) -> List<Text> {
   var teller = Narrator(0), output = List<u8>()
@@ -65,6 +67,39 @@ test "one copy outlasts less and less, until it's home" {
     == "a 1 0s 240s █████▇▇▇▇▇▆▆▆▆▆▅▅▅▅▅▄▄▄▄▄▃▃▃▃▃▂▂▂▂▂▁▁▁▁▁"
   expect last_row("write a b via thule\nflare thule\noutlast") == "a lost lost"
   expect last_row("outlast") == "no files"
+}
+
+test "bars are rounded down to whole half minutes" {
+  source = """
+    write a x
+    write b y via pip pip
+    write c z via thule
+    outlast
+    wait 6s
+    cut 210s
+    read c
+    """
+
+  expect transcript(source) == """
+    0:01:00.020  wrote a via pip vesper thule: 1 byte, CRC 8cdc1683
+    0:01:02.520  wrote b via pip pip: 1 byte, CRC fbdb2615
+    0:01:02.540  wrote c via thule: 1 byte, CRC 62d277af
+    0:01:02.540  the longest cut that each file outlasts:
+                   file  echoes  any time  right now  over the next 4 minutes (█ is 240s)
+                   a          3       60s    177.48s  ▅▅▅▅▅▄▄▄▄▄▃▃▃▃▃▂▂▂▂▂▃▃▃▃▃▂▂▂▂▂▇▇▇▇▇▆▆▆▆▆
+                   b          2      2.5s   4.98025s  ........................................
+                   c          1        0s       240s  █▇▇▇▇▇▆▆▆▆▆▅▅▅▅▅▄▄▄▄▄▃▃▃▃▃▂▂▂▂▂▁▁▁▁▁....
+    0:01:08.540  POWER OFF
+    0:04:38.540  POWER ON, after 5 echoes arrived in the dark
+    0:08:38.540  directory rebuilt, with 1 whole file
+    0:08:38.540  read c: 1 byte, CRC 62d277af: "z"
+    0:08:38.540  end: 16 echoes caught, 0 garbled, 5 missed in the dark, 0 copies replaced
+    """
+}
+
+test "a start that outlasts 216s doesn't get a full bar" {
+  expect last_row("write a x\nwait 204s\noutlast").starts_with("a 3 60s 216s ▇")
+  expect last_row("write a x\noutlast").char_list().last_items(40)[204 / 6] == '▇'
 }
 
 test "nothing is promised of an old version that a garbled new one is about to displace" {
