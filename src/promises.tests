@@ -58,12 +58,10 @@ fn try_promises(world: World) {
       expect read_after_cut(world, name, delay, outlook.any_time) == contents
     }
 
-    // A bar of n stands for a cut of over n - 1 half minutes.
+    // A bar of n stands for a cut of n half minutes.
     bar = Sim.below(40)
-    if outlook.chart[bar] > 0 {
-      span = (Int(outlook.chart[bar]) - 1) * 30 * second + 1
-      expect read_after_cut(world, name, bar * 6 * second, span) == contents
-    }
+    span = Int(outlook.chart[bar]) * 30 * second
+    expect read_after_cut(world, name, bar * 6 * second, span) == contents
   }
 }
 
@@ -106,12 +104,34 @@ test "promises hold for files that are squeezed into a crowded path" (seed: u64)
   try_throughout(source, seed, script.parse(source).size - 1)
 }
 
+// Runs the commands, and returns what they print.
+fn Narrator.tell(edit self, source: Str) -> Text {
+  trace(source)
+  var output = List<u8>()
+  for command in script.parse(source) { @run(command, edit output) }
+  output.utf8_lossy()
+}
+
+test "each printed bar is the most half minutes that the file outlasts from its start" (seed: u64) {
+  var teller = Narrator(seed)
+  _ = teller.tell(any_fill("a"))
+  contents = read_after_cut(teller.world, "a", 0, 0)
+
+  // The chart is often drawn just as a copy is due at one of its starts, or a microsecond away.
+  due = any_bad_delay(teller.world, "a") + 1 + 6 * second * Sim.below(40)
+  delay = sim.one_of([due, due, due - 1, due + 1, Sim.below(longest_trip)])
+  row = teller.tell("wait {delay}us\noutlast").trim_end().char_list()
+  for k, bar in row.last_items(40) {
+    span = 30 * second * (".▁▂▃▄▅▆▇█".char_list().find(bar) else panic("it's a bar"))
+    expect read_after_cut(teller.world, "a", k * 6 * second, span) == contents
+    expect read_after_cut(teller.world, "a", k * 6 * second, span + 30 * second) is none
+  }
+}
+
 // Runs a script in a sky that may be patchy.
 fn after_script(source: Str, seed: u64) -> World {
-  whole = "{sim.one_of(["", patchy_thule()])}\n{source}"
-  trace(whole)
-  var teller = Narrator(seed), output = List<u8>()
-  for command in script.parse(whole) { teller.run(command, edit output) }
+  var teller = Narrator(seed)
+  _ = teller.tell("{sim.one_of(["", patchy_thule()])}\n{source}")
   teller.world
 }
 
