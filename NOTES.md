@@ -11,7 +11,7 @@ None.
 4. Nothing gets through a cut except the echoes that are still on their way when the power returns.
 5. No path carries more than its delay and its bandwidth allow.
 6. Given time and power, a file that survived gets all of its copies back.
-7. If I'm told that a file outlasts a cut, it does.
+7. If I'm told that a file outlasts a cut, by a bar or by a line, it does.
 8. While the power stays on, a read never gives me a version that the station has given up for a
    newer one.
 9. Once a read has told me that a file is lost, no cut brings it back.

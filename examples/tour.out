@@ -10,9 +10,9 @@
 0:03:50.340  wrote atlas via thule thule thule: 100,000 bytes, CRC d86ee1f2
 0:03:50.340  the longest cut that each file outlasts:
                file   echoes  any time  right now  over the next 4 minutes (█ is 240s)
-               atlas   1,173      160s     232.2s  ████▇▇▇▇▇▆▆▆▆▆████▇▇▇▇▇▆▆▆▆████▇▇▇▇▇▆▆▆▆
-               memo        2      2.5s     9.661s  ▁▁▁▁▁▁▁▁▁▁▁▁▁▁▁▁▁▁▁▁▁▁▁▁▁▁▁▁▁▁▁▁▁▁▁▁▁▁▁▁
-               poem        3       60s     72.18s  ▃▃▃█████▇▇▇▇▇▆▆▆▆▆▅▅▅▅▅▄▄▄▄▄▃▃▃▃▃▄▄▄▄▄▃▃
+               atlas   1,173      160s     232.2s  ▇▇▇▇▆▆▆▆▆▅▅▅▅▅▇▇▇▇▆▆▆▆▆▅▅▅▅▇▇▇▇▆▆▆▆▆▅▅▅▅
+               memo        2      2.5s     9.661s  ........................................
+               poem        3       60s     72.18s  ▂▂▂▇▇▇▇▇▆▆▆▆▆▅▅▅▅▅▄▄▄▄▄▃▃▃▃▃▂▂▂▂▂▃▃▃▃▃▂▂
 0:03:50.340  POWER OFF
 0:04:40.340  POWER ON, after 4 echoes arrived in the dark
 0:04:40.340  the station's directory, which it's still rebuilding:
@@ -36,7 +36,7 @@
 0:20:02.520  read poem: 27 bytes, CRC fbfd0adf: "The planets take their time"
 0:20:02.520  the longest cut that each file outlasts:
                file   echoes  any time  right now  over the next 4 minutes (█ is 240s)
-               atlas   1,173      160s    220.02s  ██▇▇▇▇▇▆▆▆▆▆████▇▇▇▇▇▆▆▆▆████▇▇▇▇▇▆▆▆▆██
+               atlas   1,173      160s    220.02s  ▇▇▆▆▆▆▆▅▅▅▅▅▇▇▇▇▆▆▆▆▆▅▅▅▅▇▇▇▇▆▆▆▆▆▅▅▅▅▇▇
                memo               lost       lost
-               poem        3       60s    127.84s  ▅▅▄▄▄▄▄▃▃▃▃▃▄▄▄▄▄▃▃▃▃▃█████▇▇▇▇▇▆▆▆▆▆▅▅▅
+               poem        3       60s    127.84s  ▄▄▃▃▃▃▃▂▂▂▂▂▃▃▃▃▃▂▂▂▂▂▇▇▇▇▇▆▆▆▆▆▅▅▅▅▅▄▄▄
 0:20:02.520  end: 4,996 echoes caught, 1 garbled, 6 missed in the dark, 6 copies replaced

@@ -64,7 +64,7 @@ test "the directory shows what the station has noticed" {
 
 test "one copy outlasts less and less, until it's home" {
   expect last_row("write a b via thule\noutlast")
-    == "a 1 0s 240s █████▇▇▇▇▇▆▆▆▆▆▅▅▅▅▅▄▄▄▄▄▃▃▃▃▃▂▂▂▂▂▁▁▁▁▁"
+    == "a 1 0s 240s █▇▇▇▇▇▆▆▆▆▆▅▅▅▅▅▄▄▄▄▄▃▃▃▃▃▂▂▂▂▂▁▁▁▁▁...."
   expect last_row("write a b via thule\nflare thule\noutlast") == "a lost lost"
   expect last_row("outlast") == "no files"
 }
@@ -100,6 +100,11 @@ test "bars are rounded down to whole half minutes" {
 test "a start that outlasts 216s doesn't get a full bar" {
   expect last_row("write a x\nwait 204s\noutlast").starts_with("a 3 60s 216s ▇")
   expect last_row("write a x\noutlast").char_list().last_items(40)[204 / 6] == '▇'
+}
+
+test "the chart is blank while a block has no echo" {
+  rows = story("write a x via pip thule\ncut 6s\nwait 231.5s\nflare thule\noutlast")
+  expect rows.last()?.ends_with("0s  {" ".repeat(40)}") == true
 }
 
 test "nothing is promised of an old version that a garbled new one is about to displace" {

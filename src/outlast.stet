@@ -8,8 +8,8 @@ import ./sky { Berth, Body, Dial, body_count, longest_trip }
 import ./store { Batch }
 import ./world { World }
 
-// A chart has a bar for each starting time. A bar of 0 is no cut at all, and one of `full_bar` is a
-// cut of up to the longest round trip.
+// A chart has a bar for each starting time. It's the longest cut that's outlasted, rounded down to
+// whole steps of `bar_height`, so one of `full_bar` is the longest round trip.
 const bar_step = 6 * second
 pub const bar_count = longest_trip / bar_step
 pub const full_bar = 8
@@ -134,11 +134,12 @@ inline fn lower(edit chart: Chart, shapes: u64) {
   for k in 0..48 { chart[k] = min(chart[k], best[k]) }
 }
 
-// One copy's chart depends only on its body, and on the step in which it next comes home. The
-// charts are numbered from 1. A moon's bars are always the lowest, so each moon has just one.
+// One copy's chart depends only on its body, on the step in which it next comes home, and on
+// whether that's at the step's very end. So a planet has two charts for each step. A moon's bars
+// are always the lowest, so each moon has just one. The charts are numbered from 1.
 inline fn shape_of(body: Body, wait: Micros) -> Int {
   (first, count) = shape_numbers[Int(body)]
-  first + min(Int(u32(wait - 1) / u32(bar_step)), count - 1)
+  first + min(Int(u32(wait - 1) / u32(bar_step) + u32(wait) / u32(bar_step)), count - 1)
 }
 
 const bar_height = longest_trip / full_bar
@@ -146,13 +147,13 @@ const bar_height = longest_trip / full_bar
 claim bar_height % bar_step == 0
 
 claim every body: Body {
-  body.round_trip <= bar_height or body.round_trip % bar_step == 0
+  body.round_trip < bar_height or body.round_trip % bar_step == 0
 }
 
 const shape_numbers: [(Int, Int); body_count] = {
   var numbers = [(0, 0); body_count], first = 1
   for body in Body.all {
-    count = if body.round_trip <= bar_height { 1 } else { body.round_trip / bar_step }
+    count = if body.round_trip < bar_height { 1 } else { 2 * body.round_trip / bar_step }
     numbers[Int(body)] = (first, count)
     first += count
   }
@@ -163,10 +164,13 @@ const shape_numbers: [(Int, Int); body_count] = {
 const shape_charts: List<Chart> = {
   var charts: List<Chart> = [[0; 48]]
   for body in Body.all {
-    for step in 0..shape_numbers[Int(body)].1 {
+    for half_steps in 1..=shape_numbers[Int(body)].1 {
+      due = half_steps * bar_step / 2
       var chart: Chart = [0; 48]
       for k in 0..bar_count {
-        chart[k] = u8(((step - k) * bar_step).floor_mod(body.round_trip) / bar_height + 1)
+        // A copy that's due just as the cut starts is caught, and has a whole round trip to go.
+        wait = (due - k * bar_step - 1).floor_mod(body.round_trip) + 1
+        chart[k] = u8(wait / bar_height)
       }
 
       charts.push(chart)
@@ -175,3 +179,6 @@ const shape_charts: List<Chart> = {
 
   charts
 }
+
+// A shape's number has to fit in a byte.
+expect shape_charts.size <= 256

@@ -2,7 +2,7 @@
 // the output's bytes, and laid out as `unicode.format_table` would.
 import unicode
 import ./clock { Micros, second }
-import ./outlast { Chart, Outlook, bar_count, survey }
+import ./outlast { Outlook, bar_count, survey }
 import ./world { World }
 
 // Adds a line for each of these names, in their order, with `margin` before it.
@@ -32,7 +32,7 @@ pub fn add_rows(edit output: List<u8>, world: World, names: Set<Text>, margin: S
   for at, row in rows {
     output.extend(margin)
     row.add_to(edit output, names.key_at(at), name_width, widths)
-    if outlooks[at] is some(outlook) { add_chart(edit output, outlook.chart) }
+    if outlooks[at] is some(outlook) { add_chart(edit output, outlook) }
     output.push('\n')
   }
 }
@@ -54,17 +54,29 @@ fn Row.add_to(self, edit output: List<u8>, name: Str, name_width: Int, widths: [
   for k in 0..3 { output.extend(@cells[k].bytes[cell_room - 2 - widths[k]..]) }
 }
 
-fn add_chart(edit output: List<u8>, chart: Chart) {
+fn add_chart(edit output: List<u8>, outlook: Outlook) {
   output.extend("  ")
 
-  // If any bar is empty, a block has no echoes, and they all are.
-  if chart[0] == 0 { return output.grow_by(bar_count, ' ') }
+  // Only a file that has a block with no echo outlasts nothing right now.
+  if outlook.right_now == 0 { return output.grow_by(bar_count, ' ') }
 
-  // The bars from ▁ to █ differ only in the last of their three bytes.
+  // Each run of bars is followed by a run of dots. Either may be empty.
+  var left = outlook.chart[..bar_count]
+  while not left.is_empty() {
+    dots_start = left.find_or_end(0)
+    dots_end = left.skip(dots_start, "\0")
+    add_bars(edit output, left[..dots_start])
+    output.grow_by(dots_end - dots_start, '.')
+    left = left[dots_end..]
+  }
+}
+
+// The bars from ▁ to █ differ only in the last of their three bytes.
+fn add_bars(edit output: List<u8>, heights: [u8]) {
   start = output.size
-  output.extend(lowest_bars)
-  edit bars = output[start..][..3 * bar_count]
-  for k in 0..bar_count { bars[3 * k + 2] = lowest_bars[2] - 1 + chart[k] }
+  output.extend(lowest_bars.bytes[..3 * heights.size])
+  edit bars = output[start..][..3 * heights.size]
+  for k, height in heights { bars[3 * k + 2] = lowest_bars[2] - 1 + height }
 }
 
 const lowest_bars: Text = "▁".repeat(bar_count)

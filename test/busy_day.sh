@@ -30,5 +30,5 @@ awk '
 # The answers mustn't depend on how many cores search the static.
 for cores in 1 2 4; do
   STET_CORES=$cores timeout 60 "$PROGRAM" script > out
-  test "$(cksum < out)" = "2229011386 1956679"
+  test "$(cksum < out)" = "1118822647 1954029"
 done

@@ -76,14 +76,14 @@ pub fn outlast_table(world: World, names: [Text]) -> Text {
 }
 
 const forecast_step = 6 * second
-const bars: List<Text> = ["▁", "▂", "▃", "▄", "▅", "▆", "▇", "█"]
+const bars: List<Text> = [".", "▁", "▂", "▃", "▄", "▅", "▆", "▇", "█"]
 
-// Has a bar for each starting time. A full bar is a cut of up to the longest round trip.
+// Has a bar for each starting time. Its height is the whole half minutes that are outlasted.
 fn forecast(flock: Flock, now: Micros) -> Text {
   var chart = ""
   for delay in 0..longest_trip by forecast_step {
     span = flock.outlasts_from(now + delay)
-    chart.add(if span == 0 { " " } else { bars[(span - 1) * bars.size / longest_trip] })
+    chart.add(if span == 0 { " " } else { bars[span / (30 * second)] })
   }
 
   chart
