@@ -187,8 +187,44 @@ test "a cut interrupts a protection that's still gathering" {
 
 test "a file's slots count even while copies are missing" {
   expect outcome("write a b\nflare thule\nflare vesper\nprotect a 60s")
-    == "a is already staggered for cuts of 60s"
+    == "a is already staggered for cuts of 60s, but is missing 2 copies"
   expect outcome("write a b\nprotect a 60.000001s").starts_with("protected a via thule thule:")
+}
+
+test "a protection says how many copies are missing, until they're back" {
+  source = """
+    write a x
+    flare vesper
+    flare thule
+    protect a 60s
+    wait 5m
+    protect a 60s
+    settle
+    protect a 60s
+    cut 60s
+    read a
+    """
+
+  expect transcript(source) == """
+    0:01:00.020  wrote a via pip vesper thule: 1 byte, CRC 8cdc1683
+    0:01:00.020  a flare garbles 1 echo on the path to vesper
+    0:01:00.020  a flare garbles 1 echo on the path to thule
+    0:01:02.520  a is already staggered for cuts of 60s, but is missing 2 copies
+    0:06:07.520  a is already staggered for cuts of 60s, but is missing 1 copy
+    0:08:00.020  settled, with 1 file that outlasts any cut of 60s
+    0:08:02.520  a is already staggered for cuts of 60s
+    0:08:02.520  POWER OFF
+    0:09:02.520  POWER ON, after 2 echoes arrived in the dark
+    0:13:02.520  directory rebuilt, with 1 whole file
+    0:13:02.520  replenished 2 copies
+    0:13:02.520  read a: 1 byte, CRC 8cdc1683: "x"
+    0:13:02.520  end: 112 echoes caught, 2 garbled, 2 missed in the dark, 4 copies replaced
+    """
+}
+
+test "the missing copies of all blocks are counted" {
+  expect outcome("fill a 256kB\nflare thule\nflare vesper\nprotect a 1s")
+    == "a is already staggered for cuts of 1s, but is missing 2,000 copies"
 }
 
 test "a file that's lost once it has been gathered is written again, whatever its slots gave" {
