@@ -1,13 +1,14 @@
 // Tries what `outlast` promises against real cuts, in skies that have a history.
 import sim
 import ./clock { Micros, exact_seconds, second }
+import ./echoes
 import ./narrator { Narrator }
 import ./outlast { Outlook, survey }
 import ./script
 import ./sky { Body, longest_trip }
 import ./stories {
   any_command, any_reuse_of_berths, any_torn_overwrite, crowded_sky, any_fill, any_span,
-  patchy_thule, settled_files,
+  patchy_thule, settled_files, any_damage,
 }
 import ./world { World, WriteFailure }
 
@@ -187,6 +188,43 @@ test "a protection never loses a file to a cut that it would have outlasted" (se
     _ = world.protect("a", span) catch _ {}  // It's interrupted or refused.
     world.wait(longest_trip)
     expect read_after_cut(world, "a", 0, 0) == contents
+  }
+}
+
+// The "any time" figure of the sky's one file.
+fn only_figure(world: World) -> Micros {
+  var figure = 0
+  survey(world, (_, outlook) => figure = outlook.any_time)
+  figure
+}
+
+// Holds an "already staggered" line against the frames in flight, and against real cuts.
+fn try_already_staggered(world: World, told: Str, span: Micros) {
+  entry = world.station.directory.live_entry("a") else panic("the file is kept")
+  intact = echoes.in_flight(world)
+    .count(echo => not echo.is_garbled and echo.frame.load_le64(0) == entry.label.version)
+  missing = entry.copies_wanted() - intact
+  if missing > 0 {
+    expect told.ends_with(", but is missing {missing.with_noun("copy", "copies")}\n")
+    return
+  }
+
+  expect told.ends_with("for cuts of {exact_seconds(span)}\n")
+  for delay in [0, any_bad_delay(world, "a")] {
+    expect read_after_cut(world, "a", delay, span) == contents_of(world, entry.label.version)
+  }
+}
+
+test "a file that's already staggered outlasts the cut, or I'm told what it's missing" (seed: u64) {
+  var teller = Narrator(seed)
+  for _ in 0..8 {
+    _ = teller.tell("static 0%\n{any_fill("a")}")
+    span = max(only_figure(teller.world), 1)
+    damage = List
+      .filled_by(Sim.below(4), _ => sim.one_of([any_damage(), "cut {stories.any_time()}"]))
+      .join("\n")
+    told = teller.tell("{damage}\nprotect a {span}us")
+    if told.contains("already staggered") { try_already_staggered(teller.world, told, span) }
   }
 }
 

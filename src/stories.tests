@@ -62,16 +62,18 @@ fn any_damage_around_choice(name: Str) -> Text {
   lines.push("cut {sim.one_of(["1us", "1s"])} in {sim.one_of(["30ms", "1s", any_time()])}")
   lines.push(any_frail_fill(name))
   lines.push("wait {sim.one_of(["200s", "235s", "239s", "240s", any_time()])}")
-  for _ in 0..1 + Sim.below(5) {
-    lines.push(match Sim.below(10) {
-      0..=3 => "flare {any_body()}"
-      4..=6 => "static {sim.one_of(["10", "30", "50"])}%"
-      7 | 8 => "wait {any_time()}"
-      else => "cut 1us"
-    })
-  }
-
+  for _ in 0..1 + Sim.below(5) { lines.push(any_damage()) }
   lines.join("\n")
+}
+
+// A command that harms echoes, or lets the station notice the harm.
+pub fn any_damage() -> Text {
+  match Sim.below(10) {
+    0..=3 => "flare {any_body()}"
+    4..=6 => "static {sim.one_of(["10", "30", "50"])}%"
+    7 | 8 => "wait {any_time()}"
+    else => "cut 1us"
+  }
 }
 
 // A file with so few copies that damage often destroys it.
