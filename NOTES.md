@@ -53,7 +53,6 @@ None.
   at once, it doesn't wait for a better one. A refused `fill` uses up no random bytes.
 - `protect` gathers a file under all of the rules for a read. If the file is lost after each block
   was heard, it's written again whatever its slots gave, and stays lost if that's refused.
-- "Already staggered" goes by a file's slots, even while some of its copies are missing.
 - `settle` waits until a copy that a flare has garbled is replaced, or the station finds that the file
   is lost, even if `outlast` says "lost" already.
 - `settle` doesn't wait for the "replenished" line, which can come later if the station had made

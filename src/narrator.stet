@@ -186,7 +186,10 @@ fn Narrator.protect(edit self, name: Name, span: Micros) -> Text {
 
   match protection {
     :unreadable => "can't protect {name}: {@why_unreadable(name)}"
-    :already_staggered => "{name} is already staggered for cuts of {exact_seconds(span)}"
+    :already_staggered(missing) => {
+      but = if missing == 0 { "" } else { ", but is missing {counted(missing, "copy", "copies")}" }
+      "{name} is already staggered for cuts of {exact_seconds(span)}{but}"
+    }
     :rewritten(bytes, route) => "protected {receipt(name, route, bytes)}"
   }
 }

@@ -1,7 +1,8 @@
-// Finds the copies that `settle` has to wait for, once the listening is over. This looks at the sky
-// itself, since the station takes an echo that a flare has garbled for a copy until it comes home.
+// Finds the copies that `settle` has to wait for, and counts those that a file is missing, once the
+// listening is over. This looks at the sky itself, since the station takes an echo that a flare has
+// garbled for a copy until it comes home.
 import ./clock { Micros, minute }
-import ./directory { Directory }
+import ./directory { Directory, Entry }
 import ./path { Paths }
 import ./sky { Berth, Dial }
 import ./store { Store }
@@ -21,7 +22,7 @@ spec fn is_missing(directory: Directory, paths: Paths, now: Micros, id: Int, num
     and not (seat is some(berth) and is_intact(paths, berth, now))
 }
 
-spec fn is_intact(paths: Paths, berth: Berth, now: Micros) -> Bool {
+pub spec fn is_intact(paths: Paths, berth: Berth, now: Micros) -> Bool {
   paths.carry(berth)
     and berth.body.turn_after(berth.slot, now) > paths.all[Int(berth.body)].garbled_until
 }
@@ -78,7 +79,18 @@ fn first_awaited(directory: Directory, paths: Paths, dial: Dial, from: Place) ->
   none
 }
 
+// Returns how many of a version's copies have no intact echo in flight.
+pub fn count_missing(entry: Entry, paths: Paths, now: Micros) -> Int {
+  claim result
+    == entry.berths().count(seat => not (seat is some(berth) and is_intact(paths, berth, now)))
+
+  dial = Dial(now)
+  entry.berths().count(seat => not (seat is some(berth) and has_intact_echo(paths, berth, dial)))
+}
+
 inline fn has_intact_echo(paths: Paths, berth: Berth, dial: Dial) -> Bool {
+  claim result == is_intact(paths, berth, dial.now)
+
   paths.has_echo(berth) and not paths.to(berth.body).is_garbled(dial.next_turn(berth))
 }
 

@@ -4,7 +4,7 @@ import random
 import ../clock { Micros, exact_seconds, stopwatch }
 import ../events { Happening }
 import ./frame { Name }
-import ./outlast { worst_endurance }
+import ./outlast { intact_echoes, worst_endurance }
 import ./reports
 import ../script { Command, Contents, Routing }
 import ./world { Interrupted, World, WriteFailure }
@@ -141,7 +141,10 @@ fn Narrator.protect(edit self, name: Name, span: Micros) -> Text {
       berths = entry.berths()
       copies = berths.size / frame.block_count(bytes.size)
       if not entry.is_retired and berths.chunks(copies).all(own => worst_endurance(own) >= span) {
-        return "{name} is already staggered for cuts of {exact_seconds(span)}"
+        answer = "{name} is already staggered for cuts of {exact_seconds(span)}"
+        missing = berths.size - intact_echoes(@world, version)
+        if missing == 0 { return answer }
+        return "{answer}, but is missing {counted(missing, "copy", "copies")}"
       }
     }
 

@@ -60,6 +60,10 @@ pub fn survey(world: World) -> Map<Text, Flock> {
   by_name
 }
 
+pub fn intact_echoes(world: World, version: Version) -> Int {
+  flocks_in_flight(world).get(version)?.echo_count() else 0
+}
+
 fn flocks_in_flight(world: World) -> Map<Version, Flock> {
   var flocks = Map<Version, Flock>()
 
