@@ -1,4 +1,4 @@
-import ./transcripts { transcript }
+import ./transcripts { outcome, transcript }
 
 // Returns what a script prints, without the times.
 fn story(source: Str) -> List<Text> {
@@ -127,4 +127,64 @@ test "a file isn't called lost when another has taken the berths of its torn ove
   expect last_row("{start}wait 10m\nread a").ends_with("\"old\"")
   rows = story("{start}outlast")
   expect rows[rows.size - 2].words().list()[..3] == ["a", "3", "60s"]
+}
+
+test "a write says when it has lost its staggering" {
+  source = """
+    fill big 2MB via thule
+    write a x via thule thule
+    write b y via thule
+    write c z via vesper vesper
+    protect a 80s
+    """
+
+  expect transcript(source) == """
+    0:02:36.260  wrote big via thule: 2,000,000 bytes, CRC a2fcdbd1
+    0:02:36.300  wrote a via thule thule: 1 byte, CRC 8cdc1683
+    0:02:36.300  a is staggered for only 0.02s, though its route can give 120s
+    0:02:36.320  wrote b via thule: 1 byte, CRC fbdb2615
+    0:03:36.330  wrote c via vesper vesper: 1 byte, CRC 62d277af
+    0:10:36.300  protected a via thule thule: 1 byte, CRC 8cdc1683
+    0:10:36.300  end: 15,637 echoes caught, 0 garbled, 0 missed in the dark, 0 copies replaced
+    """
+}
+
+test "nine tenths of what the route can give is enough, and a slot less isn't" {
+  source = """
+    fill big 256kB via thule
+    wait 107.98s
+    write a x via thule thule
+    wait 108s
+    write b y via thule thule
+    settle
+    """
+
+  expect transcript(source) == """
+    0:00:20.000  wrote big via thule: 256,000 bytes, CRC 16e9b9e1
+    0:04:20.020  wrote a via thule thule: 1 byte, CRC 8cdc1683
+    0:04:20.020  a is staggered for only 107.98s, though its route can give 120s
+    0:08:20.040  wrote b via thule thule: 1 byte, CRC fbdb2615
+    0:08:20.040  settled, with 3 files that outlast any cut of 0s
+    0:08:20.040  end: 2,002 echoes caught, 0 garbled, 0 missed in the dark, 0 copies replaced
+    """
+}
+
+test "so does a fill, by its weakest block, and even if it's lost before the write is done" {
+  expect outcome("fill a 1MB via thule\nwait 200s\nfill b 1MB via thule thule")
+    == "b is staggered for only 0.02s, though its route can give 120s"
+  torn = "fill big 2MB via vesper\nwrite a x via thule\nstatic 100%\nfill a 1 via vesper vesper"
+  expect transcript(torn).contains("a is lost")
+  expect outcome(torn) == "a is staggered for only 0.01s, though its route can give 60s"
+}
+
+test "a write that names its cut or is interrupted, and a protection, don't speak of the route" {
+  command = each(
+    "write a x outlasting 61s",
+    "write a x via pip\nprotect a 61s",
+    "cut 1s in 30ms\nwrite a x via thule thule",
+  )
+
+  text = transcript("fill big 2MB via thule\n{command}")
+  expect not text.contains("staggered for only")
+  expect text.contains("a via thule thule:") or text.contains("interrupted the write of a")
 }
