@@ -1,6 +1,6 @@
 // Tries what `outlast` promises against real cuts, in skies that have a history.
 import sim
-import ./clock { Micros, exact_seconds, second }
+import ./clock { Micros, exact_seconds, second, stopwatch }
 import ./echoes
 import ./narrator { Narrator }
 import ./outlast { Outlook, survey }
@@ -143,6 +143,41 @@ fn any_bad_delay(world: World, name: Str) -> Micros {
   berth.next_turn(world.now) - 1 - world.now
 }
 
+// What `outlast` gives for a file that has one version.
+fn any_time_figure(world: World, name: Str) -> Micros {
+  var figure = 0
+  survey(world, (other, outlook) => if other == name { figure = outlook.any_time })
+  figure
+}
+
+test "a write outlasts nine tenths of what its route can give, or says what it does outlast" (
+  seed: u64,
+) {
+  set_time_limit(120s)
+  var teller = Narrator(seed)
+  crowded = sim.one_of(Body.all)
+  _ = teller.tell("fill big {Sim.below(crowded.slot_count() - 400) * 256} via {crowded.name}")
+  for _ in 0..6 {
+    others = List.filled_by(Sim.below(8), _ => sim.one_of([crowded.name, stories.any_body()]))
+    route = "{crowded.name} {others.join(" ")}"
+    var fresh = Narrator(0)
+    _ = fresh.tell("write a x via {route}")
+    usual = any_time_figure(fresh.world, "a")
+
+    told = teller.tell("wait {stories.any_time()}\nfill a {Sim.below(3000)} via {route}")
+    figure = any_time_figure(teller.world, "a")
+    if figure * 10 >= usual * 9 {
+      expect told.contains("wrote a") and told.lines().size == 1
+    } else {
+      warning = "only {exact_seconds(figure)}, though its route can give {exact_seconds(usual)}"
+      expect told.lines()[1..] == ["{stopwatch(teller.world.now)}  a is staggered for {warning}"]
+    }
+
+    delay = any_bad_delay(teller.world, "a")
+    expect read_after_cut(teller.world, "a", delay, figure) is not none
+  }
+}
+
 test "a file outlasts the cut that it was staggered for, after other writes and cuts" (seed: u64) {
   set_time_limit(120s)
   var world = after_script("", seed)
@@ -172,8 +207,7 @@ test "a file outlasts the cut that it was staggered for, after other writes and 
 test "a protection never loses a file to a cut that it would have outlasted" (seed: u64) {
   set_time_limit(120s)
   before = after_script("fill a 1 via pip\n{any_fill("a")}\nwait {stories.any_time()}", seed)
-  var safe = 0
-  survey(before, (name, outlook) => if name == "a" { safe = outlook.any_time })
+  safe = any_time_figure(before, "a")
   (contents, span) = (read_after_cut(before, "a", 0, 0), any_span())
 
   var undisturbed = copy before
@@ -189,13 +223,6 @@ test "a protection never loses a file to a cut that it would have outlasted" (se
     world.wait(longest_trip)
     expect read_after_cut(world, "a", 0, 0) == contents
   }
-}
-
-// The "any time" figure of the sky's one file.
-fn only_figure(world: World) -> Micros {
-  var figure = 0
-  survey(world, (_, outlook) => figure = outlook.any_time)
-  figure
 }
 
 // Holds an "already staggered" line against the frames in flight, and against real cuts.
@@ -219,7 +246,7 @@ test "a file that's already staggered outlasts the cut, or I'm told what it's mi
   var teller = Narrator(seed)
   for _ in 0..8 {
     _ = teller.tell("static 0%\n{any_fill("a")}")
-    span = max(only_figure(teller.world), 1)
+    span = max(any_time_figure(teller.world, "a"), 1)
     damage = List
       .filled_by(Sim.below(4), _ => sim.one_of([any_damage(), "cut {stories.any_time()}"]))
       .join("\n")
