@@ -44,9 +44,9 @@ None.
   for both, so a very large file has to be deleted before it's rewritten.
 - A write that doesn't fit is refused and changes nothing, and the script goes on. It first waits for
   any slots that the remains of lost files still hold.
-- A copy whose ideal slot is taken gets the next free one, so a sky that's crowded with different
-  routes staggers less well. `outlast` shows the real figures.
-- If that usual staggering falls short of the time for `outlasting` or `protect`, the whole file takes
+- "Staggered for only" goes by the new version's slots, even if static has damaged or destroyed it
+  before the write is done.
+- If the usual staggering falls short of the time for `outlasting` or `protect`, the whole file takes
   the lowest-numbered free slots that give it. Its copies leave within one round trip.
 - If no route will do for that time, the station waits until all remains of lost files and old
   versions are gone, even when no sky could give the time, and chooses once more. If a route will do

@@ -8,7 +8,7 @@ import ./frame { Name }
 import ./outlast_table
 import ./reports
 import ./script { Command, Contents, Routing }
-import ./seating { Route }
+import ./seating { Route, route_guarantee }
 import ./settling { max_settling, shared_guarantee }
 import ./world { Interrupted, World, WriteFailure }
 
@@ -129,13 +129,28 @@ fn Narrator.write(edit self, name: Name, contents: Contents, routing: Routing) -
 
     if @names.add(name) { @are_names_sorted = false }
     @world.write(name, bytes, route, if routing is :outlasting(span) { span } else { none })
-    "wrote {receipt(name, route, bytes)}"
+    wrote = "wrote {receipt(name, route, bytes)}"
+    if routing is :via(_) and @shortfall(name, route) is some(warning) {
+      return "{wrote}\n{stopwatch(@world.now)}  {warning}"
+    }
+
+    wrote
   } catch failure {
     match failure {
       Interrupted(_) => "the cut interrupted the write of {name}"
       WriteFailure(reason) => refusal(name, reason)
     }
   }
+}
+
+// Warns if the write that has just finished is staggered for less than nine tenths of what its
+// route can give. This asks the store, since the station forgets a file that's lost while it's
+// written.
+fn Narrator.shortfall(self, name: Name, route: Route) -> Text? {
+  written = @world.store.batches.last() else panic("a write adds its batch last")
+  (given, usual) = (written.guarantee, route_guarantee(route))
+  if given * 10 >= usual * 9 { return none }
+  "{name} is staggered for only {exact_seconds(given)}, though its route can give {exact_seconds(usual)}"
 }
 
 fn receipt(name: Name, route: Route, bytes: [u8]) -> Text {

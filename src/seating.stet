@@ -6,7 +6,7 @@
 part proofs/seating
 
 import ./clock { Micros }
-import ./endurance { all_outlast, always_outlasts, is_staggered_for, outlasts }
+import ./endurance { all_outlast, always_outlasts, is_staggered_for, outlasts, worst_endurance }
 import ./frame { max_copies }
 import ./sky { Berth, BerthTable, Body, body_count }
 import ./spacing { is_spaced }
@@ -210,6 +210,14 @@ fn Seating.first_free(self, body: Body, time: Micros) -> Berth {
     else states.find(0)
     else panic("the file has room")
   Berth(body, slot)
+}
+
+// The longest cut that a route can give: what a block always outlasts if `book_file` books it in an
+// empty sky at time 0.
+pub fn route_guarantee(route: Route) -> Micros {
+  stops = stagger(route)
+  lead_time = stops[0].body.slot_time()
+  worst_endurance(stops.map(stop => stop.body.berth_at(lead_time + stop.lag)))
 }
 
 // One copy's body, and how long after the first copy it should ideally come home.

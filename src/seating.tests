@@ -8,6 +8,11 @@ expect lags([:pip, :thule, :vesper]) == [0, 60 * second, 2_500_000]
 expect lags([:thule, :thule, :thule]) == [0, 80 * second, 160 * second]
 expect lags([:ochre, :thule, :ochre]) == [0, 15 * second, 45 * second]
 
+test "a route's guarantee is that of the first block that's booked" (route: Route) {
+  var seating = Seating()
+  expect route_guarantee(route) == worst_endurance(seating.book_file(0, 1, route, 0))
+}
+
 type BlockCount = Int where 1 <= it <= 20
 
 test "no two copies share a berth, and each is on its route" (

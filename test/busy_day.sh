@@ -30,5 +30,5 @@ awk '
 # The answers mustn't depend on how many cores search the static.
 for cores in 1 2 4; do
   STET_CORES=$cores timeout 60 "$PROGRAM" script > out
-  test "$(cksum < out)" = "1118822647 1954029"
+  test "$(cksum < out)" = "2996061238 1954113"
 done

@@ -4,7 +4,7 @@ import random
 import ../clock { Micros, exact_seconds, stopwatch }
 import ../events { Happening }
 import ./frame { Name }
-import ./outlast { intact_echoes, worst_endurance }
+import ./outlast { intact_echoes, survey, worst_endurance }
 import ./reports
 import ../script { Command, Contents, Routing }
 import ./world { Interrupted, World, WriteFailure }
@@ -94,8 +94,16 @@ fn Narrator.write(edit self, name: Name, contents: Contents, routing: Routing) -
     }
 
     @names.add(name)
-    @world.write(name, bytes, route, if routing is :outlasting(span) { span } else { none })
-    "wrote {name} via {route.map(body => body.name).join(" ")}: {fingerprint(bytes)}"
+    given = @world.write(name, bytes, route, if routing is :outlasting(span) { span } else { none })
+    wrote = "wrote {name} via {route.map(body => body.name).join(" ")}: {fingerprint(bytes)}"
+    if routing is :outlasting(_) { return wrote }
+
+    var first = World()
+    _ = first.write(name, "x", route, none)
+    usual = survey(first)[name].always_outlasts()
+    if given * 10 >= usual * 9 { return wrote }
+    warning = "only {exact_seconds(given)}, though its route can give {exact_seconds(usual)}"
+    "{wrote}\n{stopwatch(@world.now)}  {name} is staggered for {warning}"
   } catch failure {
     match failure {
       Interrupted(_) => "the cut interrupted the write of {name}"
@@ -149,7 +157,7 @@ fn Narrator.protect(edit self, name: Name, span: Micros) -> Text {
     }
 
     route = @world.choose_route(bytes.size, span)
-    @world.write(name, bytes, route, span)
+    _ = @world.write(name, bytes, route, span)
     "protected {name} via {route.map(body => body.name).join(" ")}: {fingerprint(bytes)}"
   } catch failure {
     match failure {

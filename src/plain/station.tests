@@ -203,7 +203,7 @@ pub fn Station.shortage(self, route: Route, file_size: Int) -> Shortage? {
 }
 
 // A write that has begun. Its last copy leaves at `ends`.
-pub data Launch { version: Version, ends: Micros }
+pub data Launch { version: Version, ends: Micros, staggered_for: Micros }
 
 // Makes a spare for each copy of each block. There must be room, and no other write at this time.
 pub fn Station.launch(
@@ -236,7 +236,8 @@ pub fn Station.launch(
     }
   }
 
-  Launch { version: label.version, ends }
+  staggered_for = plan.map(berths => worst_endurance(berths)).min() else panic("it has a block")
+  Launch { version: label.version, ends, staggered_for }
 }
 
 pub fn Station.begin_read(edit self, name: Str) { @reading = Reading(name) }

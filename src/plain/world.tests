@@ -43,14 +43,22 @@ pub fn World.flare(edit self, body: Body) { @paths[Int(body)].flare(@now) }
 pub type WriteFailure = no_room(Shortage) | no_route(span: Micros, longest: Micros)
 
 // Returns when every copy has been sent, and the last echo of any older version is gone. The new
-// version goes up before the old one comes down, so it needs slots of its own.
-pub fn World.write(edit self, name: Name, contents: [u8], route: Route, outlasting: Micros?) {
+// version goes up before the old one comes down, so it needs slots of its own. The result is the
+// longest cut that those are staggered for.
+pub fn World.write(
+  edit self,
+  name: Name,
+  contents: [u8],
+  route: Route,
+  outlasting: Micros?,
+) -> Micros {
   @make_room(route, contents.size)
   launch = @station.launch(@now, name, contents, route, outlasting)
   @run_until(launch.ends)
 
   // The new version can't have been lost yet, since none of its farthest copies is home.
   @drain(@station.directory.versions(name).filter(version => version != launch.version))
+  launch.staggered_for
 }
 
 // If slots are short, waits for those that the remains of lost files still hold.
