@@ -38,6 +38,31 @@ test "each interrupted command says so" {
   expect story("write a b\ncut 1s in 1ms\n{command}")[4] == "the cut interrupted the {verb} of a"
 }
 
+test "a write that's interrupted before it begins leaves a lost file, until that's deleted" {
+  source = """
+    cut 1s
+    cut 1s in 10s
+    write a x
+    read a
+    delete a
+    read a
+    """
+
+  expect transcript(source) == """
+    0:00:00.000  POWER OFF
+    0:00:01.000  POWER ON, after 0 echoes arrived in the dark
+    0:00:01.000  a cut of 1s is coming at 0:00:11.000
+    0:00:11.000  POWER OFF
+    0:00:12.000  POWER ON, after 0 echoes arrived in the dark
+    0:00:12.000  the cut interrupted the write of a
+    0:04:12.000  directory rebuilt, with 0 whole files
+    0:04:12.000  can't read a: it's lost
+    0:04:12.000  deleted a
+    0:04:12.000  can't read a: no such file
+    0:04:12.000  end: 0 echoes caught, 0 garbled, 0 missed in the dark, 0 copies replaced
+    """
+}
+
 test "a file that's too large is refused before it's made" {
   expect story("fill a 9223372036854775807\nread a") == [
     "no room for a: it needs 36,028,797,018,963,968 slots on pip, which has 20,000 free",
