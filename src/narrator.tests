@@ -1,3 +1,5 @@
+import sim
+import ./stories { any_command, any_fill, any_staggering }
 import ./transcripts { outcome, transcript }
 
 // Returns what a script prints, without the times.
@@ -212,4 +214,45 @@ test "a write that names its cut or is interrupted, and a protection, don't spea
   text = transcript("fill big 2MB via thule\n{command}")
   expect not text.contains("staggered for only")
   expect text.contains("a via thule thule:") or text.contains("interrupted the write of a")
+}
+
+// A write that may have to wait, for the listening or for the remains of a lost file, and may be
+// refused. A cut often comes first.
+fn any_troubled_write(name: Str) -> Text {
+  before = sim.one_of(["", "cut 1s", "fill big 1MB via thule\nwait 170s\ncut 1s\nwait 4m"])
+  cut = "cut 1s in {sim.one_of(["0s", "10s", stories.any_time()])}"
+  write = sim.one_of([any_fill(name), any_staggering(name), "fill {name} 2.5MB via thule"])
+  "{before}\n{cut}\n{sim.one_of([write, write, "fill {name} 9MB"])}"
+}
+
+// This goes by the printed lines alone.
+test "a name counts from when I'm told of a write to it, until I'm told that it's deleted" (
+  seed: u64,
+) {
+  set_time_limit(120s)
+  var teller = Narrator(seed), told = Set<Text>()
+  for _ in 0..12 {
+    name = sim.one_of(["a", "b", "c"])
+    source = sim.one_of([any_troubled_write(name), any_command(name), "delete {name}"])
+    trace(source)
+    for command in script.parse(source) {
+      var output = List<u8>()
+      teller.run(command, edit output)
+      if output.contains("wrote {name} ") or output.contains("interrupted the write of {name}\n") {
+        told.add(name)
+      }
+
+      if output.contains("deleted {name}\n") { _ = told.swap_remove(name) }
+    }
+
+    for question in ["read {name}", "protect {name} 1s", "delete {name}", "outlast"] {
+      var asked = copy teller, output = List<u8>()
+      asked.run(script.parse(question)[0], edit output)
+      if question == "outlast" {
+        expect output.contains("\n{margin}{name} ") == told.has(name)
+      } else if not output.contains("interrupted") {
+        expect output.contains("no such file") != told.has(name)
+      }
+    }
+  }
 }
