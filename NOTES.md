@@ -83,6 +83,8 @@ None.
 - A file is lost as soon as one block has no copy left, and its other blocks are then cleared away.
   Reads say that it's lost until it's deleted or rewritten. So does a read after an interrupted first
   write or delete that left no whole version.
+- Once I've been told that a cut interrupted a write, its name counts for every command until it's
+  deleted, even if the write was still waiting to begin and would have been refused.
 - The station only learns that an echo is garbled when it arrives, so `list` can lag behind `outlast`.
 - Static and flares flip one burst of up to 64 bits in a frame. Nobody forges frames.
 - An empty file takes one block. A name can't have control characters, and names are compared byte

@@ -127,8 +127,8 @@ fn Narrator.write(edit self, name: Name, contents: Contents, routing: Routing) -
       :random_bytes(size) => @filler.bytes(size)
     }
 
-    if @names.add(name) { @are_names_sorted = false }
     @world.write(name, bytes, route, if routing is :outlasting(span) { span } else { none })
+    @remember(name)
     wrote = "wrote {receipt(name, route, bytes)}"
     if routing is :via(_) and @shortfall(name, route) is some(warning) {
       return "{wrote}\n{stopwatch(@world.now)}  {warning}"
@@ -137,10 +137,17 @@ fn Narrator.write(edit self, name: Name, contents: Contents, routing: Routing) -
     wrote
   } catch failure {
     match failure {
-      Interrupted(_) => "the cut interrupted the write of {name}"
+      Interrupted(_) => {
+        @remember(name)  // even if the write was still waiting to begin
+        "the cut interrupted the write of {name}"
+      }
       WriteFailure(reason) => refusal(name, reason)
     }
   }
+}
+
+fn Narrator.remember(edit self, name: Name) {
+  if @names.add(name) { @are_names_sorted = false }
 }
 
 // Warns if the write that has just finished is staggered for less than nine tenths of what its

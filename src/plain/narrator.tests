@@ -106,7 +106,10 @@ fn Narrator.write(edit self, name: Name, contents: Contents, routing: Routing) -
     "{wrote}\n{stopwatch(@world.now)}  {name} is staggered for {warning}"
   } catch failure {
     match failure {
-      Interrupted(_) => "the cut interrupted the write of {name}"
+      Interrupted(_) => {
+        @names.add(name)
+        "the cut interrupted the write of {name}"
+      }
       WriteFailure(:no_room(short)) => {
         needed = counted(short.needed, "slot", "slots")
         "no room for {name}: it needs {needed} on {short.body.name}, which has {short.free.with_commas()} free"
