@@ -61,17 +61,20 @@ fn first_awaited(directory: Directory, paths: Paths, dial: Dial, from: Place) ->
 
   for id in from.id..directory.entries.size {
     entry = directory.entries[id] else continue
-    if entry.is_retired() and not entry.is_displaced { continue }
     first = if id == from.id { from.number } else { 0 }
-    for number in first..entry.copies_wanted() {
-      berth = entry.berths()[number] else {
-        if entry.is_retired() { continue }
-        panic("a version that's kept has every block placed")
+    if not entry.is_retired() {
+      for number in first..entry.copies_wanted() {
+        berth = entry.berths()[number] else panic("a version that's kept has every block placed")
+        if not has_intact_echo(paths, berth, dial) {
+          return Awaited { place: Place { id, number }, berth }
+        }
       }
+    }
 
-      if entry.is_displaced and paths.has_echo(berth)
-          or not entry.is_retired() and not has_intact_echo(paths, berth, dial) {
-        return Awaited { place: Place { id, number }, berth }
+    if entry.is_displaced {
+      for number in first..entry.copies_wanted() {
+        berth = entry.berths()[number] else continue
+        if paths.has_echo(berth) { return Awaited { place: Place { id, number }, berth } }
       }
     }
   }

@@ -31,3 +31,12 @@ expect_lines 1 ' not settled after 600s$'
 seq 5000 | awk '{ print "fill file" $1 " 1\nsettle" }' > script
 run
 expect_lines 5000 ' settled, with '
+
+# An old version that fills thule's path is cleared away, among thousands of other files.
+{
+  seq 15000 | sed 's/.*/fill file& 1 via ochre/'
+  printf 'fill a 3072000 via thule\ncut 1us in 1s\nwrite a new via pip\nsettle\nsky\n'
+} > script
+run
+expect_lines 1 ' settled, with 15,001 files '
+expect_lines 1 ' thule .* 12,000  *0$'
