@@ -1,5 +1,5 @@
 // These tests run the real main on a simulated machine.
-import server/scenarios { CommandResult, run_command, start_command }
+import server/scenarios { CommandResult, run_command, start_command, write_file }
 
 fn with_tool(scene: fn()) {
   scenarios.run(main, autostart: false, files: [("in", "write a hello\nread a\n")], scene)
@@ -25,6 +25,50 @@ test "the seed chooses the random bytes" with scenarios {
     first = run_command("--seed 1", input: "fill a 99")
     expect run_command("--seed 1", input: "fill a 99") == first
     expect run_command("--seed 2", input: "fill a 99") != first
+  })
+}
+
+test "CR LF ends a line and a lone CR doesn't, and names and text may be odd" with scenarios {
+  with_tool(() => {
+    lines = [
+      "write 日本 \"two words\" # a comment\r\n",
+      "write tab \"a\tb\" via pip\r\n",
+      "# still a comment\rdelete tab\n",
+      "write gone x via pip\ndelete gone\nread 日本\nread tab\noutlast\n",
+    ]
+
+    stdout = """
+      0:01:00.020  wrote 日本 via pip vesper thule: 9 bytes, CRC 20dece55
+      0:01:00.020  wrote tab via pip: 3 bytes, CRC c42ac338
+      0:01:00.020  wrote gone via pip: 1 byte, CRC 8cdc1683
+      0:01:05.020  deleted gone
+      0:01:07.520  read 日本: 9 bytes, CRC 20dece55: "two words"
+      0:01:10.020  read tab: 3 bytes, CRC c42ac338
+      0:01:10.020  the longest cut that each file outlasts:
+                     file  echoes  any time   right now  over the next 4 minutes (█ is 240s)
+                     tab        1        0s          5s  ........................................
+                     日本       3       60s  169.99975s  ▅▅▅▅▄▄▄▄▄▃▃▃▃▃▂▂▂▂▂▃▃▃▃▃▂▂▂▂▂▇▇▇▇▇▆▆▆▆▆▅
+      0:01:10.020  end: 16 echoes caught, 0 garbled, 0 missed in the dark, 0 copies replaced
+
+      """
+
+    write_file("names.echo", lines.join(""))
+    expect run_command("names.echo") == CommandResult { stdout }
+  })
+}
+
+test "a seed gives the same static and random bytes every time" with scenarios {
+  with_tool(() => {
+    stdout = """
+      0:01:00.060  wrote a via pip vesper thule: 600 bytes, CRC 34bc5015
+      0:01:00.060  static garbles 100,000 in a million echoes
+      0:03:07.560  read a: 600 bytes, CRC 34bc5015
+      0:03:07.560  end: 64 echoes caught, 3 garbled, 0 missed in the dark, 3 copies replaced
+
+      """
+
+    expect run_command("--seed 7", input: "fill a 600\nstatic 10%\nwait 2m\nread a\n")
+      == CommandResult { stdout }
   })
 }
 
