@@ -5,21 +5,17 @@ import random
 import ./clock { Micros, exact_seconds, stopwatch }
 import ./events { Happening }
 import ./frame { Name }
+import ./lookahead { Chance }
+import ./names { Names }
 import ./outlast_table
 import ./reports
 import ./script { Command, Contents, Routing }
 import ./seating { Route, route_guarantee }
 import ./settling { max_settling, shared_guarantee }
+import ./sky { Body }
 import ./world { Interrupted, World, WriteFailure }
 
-pub type Narrator {
-  pub readonly world: World,
-  filler: random.Rng,
-  // The files that should exist. This only tells "lost" from "no such file", and the station never
-  // sees it.
-  names: Set<Text> = Set(),
-  are_names_sorted: Bool = true,
-}
+pub type Narrator { pub readonly world: World, filler: random.Rng, names: Names = Names() }
 
 pub fn Narrator.new(seed: u64) -> Narrator {
   Narrator { world: World(seed), filler: random.stream(seed, 1) }
@@ -49,16 +45,39 @@ fn Narrator.run_batch(edit self, commands: [Command], edit output: List<u8>) -> 
   commands.size
 }
 
-// Adds the lines to print: what happened meanwhile, and then the command's own outcome.
+// Adds the lines to print: what happened meanwhile, and then the command's own answer.
 pub fn Narrator.run(edit self, command: Command, edit output: List<u8>) {
-  outcome = @perform(command)
-  for event in @world.take_events() { output.extend(line(event.time, describe(event.what))) }
-  if outcome is some(message) { output.extend(line(@world.now, message)) }
-  if command is :outlast and not @names.is_empty() {
-    if not @are_names_sorted { @names = Set.of(@names.keys().sorted()) }
-    @are_names_sorted = true
-    outlast_table.add_rows(edit output, @world, @names, margin)
+  match command {
+    :write(name, contents, routing) => @write(name, contents, routing, edit output)
+    :read(name) => @say(@read(name), edit output)
+    :protect(name, span) => @say(@protect(name, span), edit output)
+    :delete(name) => @say(@delete(name), edit output)
+    :wait(span) => {
+      @world.wait(span)
+      @tell_events(edit output)
+    }
+    :settle => @say(@settle(), edit output)
+    :cut(span) => {
+      @world.cut(span)
+      @tell_events(edit output)
+    }
+    :plan_cut(span, delay) => @say(@plan_cut(span, delay), edit output)
+    :set_static(chance) => @say(@set_static(chance), edit output)
+    :flare(body) => @say(@flare(body), edit output)
+    :list => @say(@list(), edit output)
+    :outlast => @outlast(edit output)
+    :sky => @say(titled("the sky", reports.sky_table(@world)), edit output)
   }
+}
+
+// Adds a line at the present time, after the events that led up to it.
+fn Narrator.say(edit self, message: Str, edit output: List<u8>) {
+  @tell_events(edit output)
+  output.extend(line(@world.now, message))
+}
+
+fn Narrator.tell_events(edit self, edit output: List<u8>) {
+  for event in @world.take_events() { output.extend(line(event.time, describe(event.what))) }
 }
 
 pub fn Narrator.summary(self) -> Text {
@@ -68,46 +87,13 @@ pub fn Narrator.summary(self) -> Text {
   line(@world.now, "end: {caught}, {missed}, {counted(tally.replaced, "copy", "copies")} replaced")
 }
 
-fn Narrator.perform(edit self, command: Command) -> Text? {
-  match command {
-    :write(name, contents, routing) => return @write(name, contents, routing)
-    :read(name) => return @read(name)
-    :protect(name, span) => return @protect(name, span)
-    :delete(name) => return @delete(name)
-    :wait(span) => @world.wait(span)
-    :settle => return @settle()
-    :cut(span) => @world.cut(span)
-    :plan_cut(span, delay) => {
-      @world.plan_cut(span, delay)
-      return "a cut of {exact_seconds(span)} is coming at {stopwatch(@world.now + delay)}"
-    }
-    :set_static(chance) => {
-      @world.set_static(chance)
-      return "static garbles {chance.with_commas()} in a million echoes"
-    }
-    :flare(body) => {
-      @world.flare(body)
-      count = @world.paths.to(body).echo_count()
-      return "a flare garbles {counted(count, "echo", "echoes")} on the path to {body.name}"
-    }
-    :list => {
-      note = if @world.station.is_listening() { ", which it's still rebuilding" } else { "" }
-      return titled("the station's directory{note}", reports.directory_table(@world))
-    }
-    :outlast => {
-      // `run` adds the rows.
-      return titled(
-        "the longest cut that each file outlasts",
-        if @names.is_empty() { "no files" } else { "" },
-      )
-    }
-    :sky => return titled("the sky", reports.sky_table(@world))
-  }
-
-  none
-}
-
-fn Narrator.write(edit self, name: Name, contents: Contents, routing: Routing) -> Text {
+fn Narrator.write(
+  edit self,
+  name: Name,
+  contents: Contents,
+  routing: Routing,
+  edit output: List<u8>,
+) {
   {
     // The room is found first, so that no memory goes on a file that's far too large.
     file_size = match contents {
@@ -127,35 +113,27 @@ fn Narrator.write(edit self, name: Name, contents: Contents, routing: Routing) -
       :random_bytes(size) => @filler.bytes(size)
     }
 
-    @world.write(name, bytes, route, if routing is :outlasting(span) { span } else { none })
-    @remember(name)
-    wrote = "wrote {receipt(name, route, bytes)}"
-    if routing is :via(_) and @shortfall(name, route) is some(warning) {
-      return "{wrote}\n{stopwatch(@world.now)}  {warning}"
+    guarantee =
+      @world.write(name, bytes, route, if routing is :outlasting(span) { span } else { none })
+    @names.add(name)
+    @say("wrote {receipt(name, route, bytes)}", edit output)
+    if routing is :via(_) and shortfall(name, route, guarantee) is some(warning) {
+      @say(warning, edit output)
     }
-
-    wrote
   } catch failure {
     match failure {
       Interrupted(_) => {
-        @remember(name)  // even if the write was still waiting to begin
-        "the cut interrupted the write of {name}"
+        @names.add(name)  // even if the write was still waiting to begin
+        @say("the cut interrupted the write of {name}", edit output)
       }
-      WriteFailure(reason) => refusal(name, reason)
+      WriteFailure(reason) => @say(refusal(name, reason), edit output)
     }
   }
 }
 
-fn Narrator.remember(edit self, name: Name) {
-  if @names.add(name) { @are_names_sorted = false }
-}
-
-// Warns if the write that has just finished is staggered for less than nine tenths of what its
-// route can give. This asks the store, since the station forgets a file that's lost while it's
-// written.
-fn Narrator.shortfall(self, name: Name, route: Route) -> Text? {
-  written = @world.store.batches.last() else panic("a write adds its batch last")
-  (given, usual) = (written.guarantee, route_guarantee(route))
+// Warns if a write was staggered for less than nine tenths of what its route can give.
+fn shortfall(name: Name, route: Route, given: Micros) -> Text? {
+  usual = route_guarantee(route)
   if given * 10 >= usual * 9 { return none }
   "{name} is staggered for only {exact_seconds(given)}, though its route can give {exact_seconds(usual)}"
 }
@@ -219,8 +197,7 @@ fn Narrator.protect(edit self, name: Name, span: Micros) -> Text {
 fn Narrator.delete(edit self, name: Name) -> Text {
   if not @names.has(name) { return "can't delete {name}: no such file" }
   _ = @world.delete(name) catch Interrupted(_) { return "the cut interrupted the delete of {name}" }
-  _ = @names.swap_remove(name)
-  @are_names_sorted = false
+  @names.remove(name)
   "deleted {name}"
 }
 
@@ -232,6 +209,35 @@ fn Narrator.settle(edit self) -> Text {
   span = shared_guarantee(known, @world.store) else return "settled, with no files"
   files = counted(known.live_count(), "file that outlasts", "files that outlast")
   "settled, with {files} any cut of {exact_seconds(span)}"
+}
+
+fn Narrator.plan_cut(edit self, span: Micros, delay: Micros) -> Text {
+  @world.plan_cut(span, delay)
+  "a cut of {exact_seconds(span)} is coming at {stopwatch(@world.now + delay)}"
+}
+
+fn Narrator.set_static(edit self, chance: Chance) -> Text {
+  @world.set_static(chance)
+  "static garbles {chance.with_commas()} in a million echoes"
+}
+
+fn Narrator.flare(edit self, body: Body) -> Text {
+  @world.flare(body)
+  count = @world.paths.to(body).echo_count()
+  "a flare garbles {counted(count, "echo", "echoes")} on the path to {body.name}"
+}
+
+fn Narrator.list(self) -> Text {
+  note = if @world.station.is_listening() { ", which it's still rebuilding" } else { "" }
+  titled("the station's directory{note}", reports.directory_table(@world))
+}
+
+fn Narrator.outlast(edit self, edit output: List<u8>) {
+  title = "the longest cut that each file outlasts"
+  if @names.is_empty() { return @say(titled(title, "no files"), edit output) }
+  @say("{title}:", edit output)
+  @names.sort()
+  outlast_table.add_rows(edit output, @world, @names.all, margin)
 }
 
 fn describe(happening: Happening) -> Text {

@@ -45,7 +45,7 @@ spec fn Store.keeps_echoes_of(self, before: Store, paths: Paths) -> Bool {
 }
 
 // `berths` has those of the first block's copies, then the second's, and so on. There mustn't be
-// any echoes or spares of another write in them.
+// any echoes or spares of another write in them. Returns the new batch's guarantee.
 pub fn Store.add(
   edit self,
   label: Label,
@@ -53,10 +53,11 @@ pub fn Store.add(
   route: Route,
   berths: [Berth],
   paths: Paths,
-) {
+) -> Micros {
   require label.version >= @next_version
 
   claim @next_version == label.version + 1
+  claim @batches.last() is some(batch) and result == batch.guarantee
 
   // The guarantee is no longer than any block outlasts.
   claim @batches.last() is some(batch) and every index in 0..frame.block_count(contents.size) {
@@ -80,6 +81,7 @@ pub fn Store.add(
 
   @batches.push(Batch { version: label.version, frames, guarantee })
   @copy_count += berths.size
+  guarantee
 }
 
 inline fn Store.put(edit self, take block: Intact, berths: [Berth], paths: Paths) -> FrameId {

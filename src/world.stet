@@ -59,13 +59,16 @@ pub type WriteFailure =
 // Returns when every copy has been sent, and the last echo of any older version is gone. The new
 // version goes up before the old one comes down, so it needs slots of its own. With `outlasting`,
 // the route has to be the one that `choose_route` has just given for that span.
+//
+// The result is the longest cut that the new version's slots are staggered for, even if static has
+// destroyed it by then.
 pub fn World.write(
   edit self,
   name: Name,
   contents: [u8],
   route: Route,
   outlasting: Micros? = none,
-) {
+) -> ignorable Micros {
   // The write is on record, and every other write to this name is outdated.
   claim if succeeds {
     @outdated_before.get(name) is some(version)
@@ -83,12 +86,13 @@ pub fn World.write(
   @make_room(route, contents.size)
   if @has_many_dead_frames() { @free_dead_frames() }
   launch = @station.launch(@now, name, contents.size, route, outlasting)
-  @store.add(launch.label, contents, route, launch.berths, @paths)
+  guarantee = @store.add(launch.label, contents, route, launch.berths, @paths)
   @run_until(launch.ends)
 
   // The new version can't have been lost yet, since none of its farthest copies is home.
   @drain(@station.directory.versions(name).filter(version => version != launch.label.version))
   @outdated_before[name] = launch.label.version
+  guarantee
 }
 
 // Looking for dead frames takes a while, so it waits until they're a fair share of the store.
