@@ -106,18 +106,23 @@ pub fn Directory.each_file(self, visit: fn(Str, [Version])) {
   for name, versions in @by_name { visit(name, versions) }
 }
 
-pub spec fn Directory.is_live(self, name: Str, version: Version) -> Bool {
+// A version is live if the station knows of it and hasn't retired it.
+pub inline fn Directory.is_live(self, version: Version) -> Bool {
+  @entry(version)?.is_retired() == false
+}
+
+pub spec fn Directory.is_live_version_of(self, name: Str, version: Version) -> Bool {
   @versions(name).has(version) and @entry(version)?.is_retired() == false
 }
 
-// A version that isn't retired. A file only has several while the station is listening or writing.
+// A file only has several live versions while the station is listening or writing.
 pub fn Directory.live_version(self, name: Str) -> Version? {
   claim match result {
-    some(version) => @is_live(name, version)
-    none => every version: Version { not @is_live(name, version) }
+    some(version) => @is_live_version_of(name, version)
+    none => every version: Version { not @is_live_version_of(name, version) }
   }
 
-  try @versions(name).first_where(version => @entry(version)?.is_retired() == false)
+  try @versions(name).first_where(version => @is_live(version))
 }
 
 pub fn Directory.live_entry(self, name: Str) -> read Entry? { @entry(try @live_version(name)) }

@@ -1,5 +1,5 @@
 // Works out which cuts each file can outlast. This looks at the sky itself, as the station can't.
-// It counts the intact echoes that are in flight now, and supposes that no more are garbled.
+// It counts the unflared echoes that are in flight now, and supposes that no more are garbled.
 import parallel
 import ./clock { Micros, second }
 import ./endurance { endurance, worst_endurance }
@@ -26,17 +26,22 @@ pub data Outlook {
   chart: Chart,
 }
 
-// Gives each file's name and the outlook for each of its versions that the station could keep. It
-// will keep the newest. A version that's lost, or is bound to be, is left out.
-pub fn survey(world: World, add: fn(Str, Outlook)) {
+// Returns the outlook for each of these files, in their order, or none for one that's lost or is
+// bound to be. If the station could keep several of a file's versions, it will keep the newest.
+pub fn survey(world: World, names: Set<Text>) -> List<Outlook?> {
   dial = Dial(world.now)
   batches = world.store.batches
   outlooks = parallel.map(batches, batch => assess(batch, world, dial))
+  var newest = List<Outlook?>.filled(names.size, none)
   for at, batch in batches {
     outlook = outlooks[at] else continue
     name = world.store.pool.frame(batch.frames[0]).name()
-    if not will_be_displaced(name, batch.version, world, dial) { add(name, outlook) }
+    if will_be_displaced(name, batch.version, world, dial) { continue }
+    edit kept = newest[names.position(name) else continue]
+    if outlook.version >= (kept?.version else 0) { kept = outlook }
   }
+
+  newest
 }
 
 // When it stops listening, the station keeps the newest version that seems whole. That one may be
@@ -47,39 +52,38 @@ fn will_be_displaced(name: Str, version: Version, world: World, dial: Dial) -> B
     .any(other => other > version and will_seem_whole(other, power_on + longest_trip, world, dial))
 }
 
-// Whether the station will still know of a copy of each block at `time`.
+// Whether the station will still know of a copy of each block at `time`. It knows the version now.
 fn will_seem_whole(version: Version, time: Micros, world: World, dial: Dial) -> Bool {
-  entry = world.station.directory.entry(version) else return false
   batch = world.store.batches.first_where(batch => batch.version == version)
     else panic("a version that the station knows is stored")
   for index, id in batch.frames {
     block = world.store.pool.frame(id)
-    var has_copy = world.station.has_spare(entry, index)
+    var has_copy = false
     for number in 0..block.copy_count() {
       berth = block.berth(number)
-      if not has_echo_of(version, berth, world) { continue }
-      due = dial.next_turn(berth)
-      if due > time or not world.paths.to(berth.body).is_garbled(due) { has_copy = true }
+
+      // The station doesn't learn that a flare has garbled an echo until it comes home.
+      seems_sound = world.paths.has_unflared_echo(berth, dial)
+        or world.paths.has_echo(berth) and dial.next_turn(berth) > time
+      if seems_sound and is_echo_of(version, berth, world) { has_copy = true }
     }
 
-    if not has_copy { return false }
+    if not has_copy and not world.station.has_spare(version, index) { return false }
   }
 
   true
 }
 
-// Whether one of a version's berths has an echo of that version. Other files may have taken the
+// Whether the echo in one of a version's berths is of that version. Other files may have taken the
 // berths of a dead one, which the station can't tell from a live one while it's listening. At other
 // times, this is only for a version that's live.
-inline fn has_echo_of(version: Version, berth: Berth, world: World) -> Bool {
-  world.paths.has_echo(berth)
-    and (not world.station.is_listening() or world.store.frame(berth).version() == version)
+inline fn is_echo_of(version: Version, berth: Berth, world: World) -> Bool {
+  not world.station.is_listening() or world.store.frame(berth).version() == version
 }
 
 simd fn assess(batch: Batch, world: World, dial: Dial) -> Outlook? {
   version = batch.version
-  entry = world.station.directory.entry(version)
-  if entry?.is_retired() else (not world.station.is_listening()) { return none }
+  if not world.station.may_keep(version) { return none }
 
   var outlook = Outlook {
     version,
@@ -89,30 +93,27 @@ simd fn assess(batch: Batch, world: World, dial: Dial) -> Outlook? {
     chart: [full_bar; 48],
   }
 
-  var intact = [Berth(:pip, 0); max_copies], last_shapes: u64? = none
+  var unflared = [Berth(:pip, 0); max_copies], last_shapes: u64? = none
   for index, id in batch.frames {
     block = world.store.pool.frame(id)
     var count = 0, shapes: u64 = 0
     for number in 0..block.copy_count() {
       berth = block.berth(number)
-      if not has_echo_of(version, berth, world) { continue }
+      if not world.paths.has_unflared_echo(berth, dial) { continue }
       wait = dial.wait_for(berth)
-      if world.paths.to(berth.body).is_garbled(dial.now + wait) { continue }
-      intact[count] = berth
-      count += 1
+      if not is_echo_of(version, berth, world) { continue }
       shapes = shapes << 8 | u64(shape_of(berth.body, wait))
+      unflared[count] = berth
+      count += 1
     }
 
     if count < block.copy_count() {
-      if count == 0 and not (entry is some(known) and world.station.has_spare(known, index)) {
-        return none
-      }
-
-      outlook.any_time = min(outlook.any_time, worst_endurance(intact[..count]))
+      if count == 0 and not world.station.has_spare(version, index) { return none }
+      outlook.any_time = min(outlook.any_time, worst_endurance(unflared[..count]))
     }
 
     outlook.echo_count += count
-    outlook.right_now = min(outlook.right_now, endurance(intact[..count], dial))
+    outlook.right_now = min(outlook.right_now, endurance(unflared[..count], dial))
 
     // A file's blocks follow each other closely, so most have the same chart as the one before.
     if shapes != last_shapes { lower(edit outlook.chart, shapes) }

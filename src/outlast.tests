@@ -1,15 +1,10 @@
 import ./clock { second }
+import ./outlooks { outlooks }
 import ./seating { Route }
 import ./sky { Body }
 
-fn outlooks(world: World) -> List<Outlook> {
-  var found = List<Outlook>()
-  survey(world, (_, outlook) => found.push(outlook))
-  found
-}
-
 fn outlook_of(world: World) -> Outlook {
-  [outlook] = outlooks(world) else panic("one version of the file is in the sky")
+  [outlook] = outlooks(world).values() else panic("one file is in the sky")
   outlook
 }
 

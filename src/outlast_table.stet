@@ -7,12 +7,7 @@ import ./world { World }
 
 // Adds a line for each of these names, in their order, with `margin` before it.
 pub fn add_rows(edit output: List<u8>, world: World, names: Set<Text>, margin: Str) {
-  var outlooks = List<Outlook?>.filled(names.size, none)
-  survey(world, (name, outlook) => {
-    edit kept = outlooks[names.position(name) else return]
-    if outlook.version >= (kept?.version else 0) { kept = outlook }
-  })
-
+  outlooks = survey(world, names)
   headings = Row {
     name_width: "file".size,
     cells: [Cell.of("echoes"), Cell.of("any time"), Cell.of("right now")],

@@ -2,7 +2,7 @@
 // files. An echo that's relayed keeps its slot, so a path only records which slots are in use, and
 // changes only when an echo is added or lost.
 import ./clock { Micros, second }
-import ./sky { Berth, Body, body_count, frame_size }
+import ./sky { Berth, Body, Dial, body_count, frame_size }
 import ./slots { CountedSet, Slot, slot_limit }
 
 pub type Path {
@@ -145,6 +145,26 @@ pub inline fn Paths.has_echo(self, berth: Berth) -> Bool {
   claim result == @carry(berth)
 
   @to(berth.body).has_echo(berth.slot)
+}
+
+pub spec fn Paths.carry_unflared(self, berth: Berth, now: Micros) -> Bool {
+  @carry(berth) and berth.body.turn_after(berth.slot, now) > @all[Int(berth.body)].garbled_until
+}
+
+// Whether the berth has an echo that no flare has garbled. Static may still strike it as it
+// arrives.
+pub inline fn Paths.has_unflared_echo(self, berth: Berth, dial: Dial) -> Bool {
+  claim result == @carry_unflared(berth, dial.now)
+
+  @has_echo(berth) and not @to(berth.body).is_garbled(dial.next_turn(berth))
+}
+
+// Returns how many of the copies that belong in these berths have no unflared echo in flight.
+pub fn Paths.count_missing(self, berths: [Berth?], now: Micros) -> Int {
+  claim result == berths.count(seat => not (seat is some(berth) and @carry_unflared(berth, now)))
+
+  dial = Dial(now)
+  berths.count(seat => not (seat is some(berth) and @has_unflared_echo(berth, dial)))
 }
 
 pub inline fn Paths.send(edit self, berth: Berth) -> Bool {

@@ -3,7 +3,7 @@ import sim
 import ./clock { Micros, exact_seconds, second, stopwatch }
 import ./echoes
 import ./narrator { Narrator }
-import ./outlast { Outlook, survey }
+import ./outlooks { outlooks }
 import ./script
 import ./sky { Body, longest_trip }
 import ./stories {
@@ -42,10 +42,7 @@ fn survivors(take world: World) -> List<Text> {
 }
 
 fn try_promises(world: World) {
-  var shown = Map<Text, Outlook>()
-  survey(world, (name, outlook) => {
-    if outlook.version >= (shown.get(name)?.version else 0) { shown[name] = outlook }
-  })
+  shown = outlooks(world)
 
   // The other files are shown as lost, which has to be as true as the figures are.
   expect shown.keys().sorted() == survivors(world)
@@ -143,12 +140,7 @@ fn any_bad_delay(world: World, name: Str) -> Micros {
   berth.next_turn(world.now) - 1 - world.now
 }
 
-// What `outlast` gives for a file that has one version.
-fn any_time_figure(world: World, name: Str) -> Micros {
-  var figure = 0
-  survey(world, (other, outlook) => if other == name { figure = outlook.any_time })
-  figure
-}
+fn any_time_figure(world: World, name: Str) -> Micros { outlooks(world).get(name)?.any_time else 0 }
 
 test "a write outlasts nine tenths of what its route can give, or says what it does outlast" (
   seed: u64,
@@ -257,17 +249,16 @@ test "a file that's already staggered outlasts the cut, or I'm told what it's mi
 
 // Holds the line that `settle` has just printed against `outlast`, and against real cuts.
 fn try_settled(world: World, told: Str) {
-  var outlooks = List<(Text, Outlook)>()
-  survey(world, (name, outlook) => outlooks.push((name, outlook)))
-  expect outlooks.size == survivors(world).size
-  span = outlooks.map(((_, outlook)) => outlook.any_time).min() else {
+  shown = outlooks(world)
+  expect shown.size == survivors(world).size
+  span = shown.map((_, outlook) => outlook.any_time).min() else {
     expect told.ends_with("with no files\n")
     return
   }
 
-  expect told.contains("settled, with {outlooks.size} file")
+  expect told.contains("settled, with {shown.size} file")
   expect told.ends_with("any cut of {exact_seconds(span)}\n")
-  for (name, outlook) in outlooks {
+  for name, outlook in shown {
     for delay in [0, any_bad_delay(world, name)] {
       expect read_after_cut(world, name, delay, span) == contents_of(world, outlook.version)
     }

@@ -1,8 +1,7 @@
-// Finds the copies that `settle` has to wait for, and counts those that a file is missing, once the
-// listening is over. This looks at the sky itself, since the station takes an echo that a flare has
-// garbled for a copy until it comes home.
+// Finds the copies that `settle` has to wait for, once the listening is over. This looks at the sky
+// itself, since the station takes an echo that a flare has garbled for a copy until it comes home.
 import ./clock { Micros, minute }
-import ./directory { Directory, Entry }
+import ./directory { Directory }
 import ./path { Paths }
 import ./sky { Berth, Dial }
 import ./store { Store }
@@ -14,17 +13,12 @@ pub data Place { id: Size = 0, number: Size = 0 }
 
 pub data Awaited { place: Place, berth: Berth }
 
-// Whether this is a copy of a live version, and has no intact echo in flight.
+// Whether this is a copy of a live version, and has no unflared echo in flight.
 spec fn is_missing(directory: Directory, paths: Paths, now: Micros, id: Int, number: Int) -> Bool {
   directory.entries.get(id) is some(some(entry))
     and entry.echoes_left is none
     and entry.berths().get(number) is some(seat)
-    and not (seat is some(berth) and is_intact(paths, berth, now))
-}
-
-pub spec fn is_intact(paths: Paths, berth: Berth, now: Micros) -> Bool {
-  paths.carry(berth)
-    and berth.body.turn_after(berth.slot, now) > paths.all[Int(berth.body)].garbled_until
+    and not (seat is some(berth) and paths.carry_unflared(berth, now))
 }
 
 // Whether this is a copy of a displaced version, and has an echo in flight, garbled or not.
@@ -43,9 +37,9 @@ pub spec fn awaits_nothing(directory: Directory, paths: Paths, now: Micros) -> B
   every id: Int, number: Int { not is_awaited(directory, paths, now, id, number) }
 }
 
-// Returns a copy of a live version that has no intact echo in flight, or one of a displaced version
-// that still has an echo. The search begins at `from` and goes around, so a caller that waits for
-// one copy after another needn't start again each time.
+// Returns a copy of a live version that has no unflared echo in flight, or one of a displaced
+// version that still has an echo. The search begins at `from` and goes around, so a caller that
+// waits for one copy after another needn't start again each time.
 pub fn find_awaited(directory: Directory, paths: Paths, now: Micros, from: Place) -> Awaited? {
   claim (result is none) == awaits_nothing(directory, paths, now)
 
@@ -65,7 +59,7 @@ fn first_awaited(directory: Directory, paths: Paths, dial: Dial, from: Place) ->
     if not entry.is_retired() {
       for number in first..entry.copies_wanted() {
         berth = entry.berths()[number] else panic("a version that's kept has every block placed")
-        if not has_intact_echo(paths, berth, dial) {
+        if not paths.has_unflared_echo(berth, dial) {
           return Awaited { place: Place { id, number }, berth }
         }
       }
@@ -82,28 +76,13 @@ fn first_awaited(directory: Directory, paths: Paths, dial: Dial, from: Place) ->
   none
 }
 
-// Returns how many of a version's copies have no intact echo in flight.
-pub fn count_missing(entry: Entry, paths: Paths, now: Micros) -> Int {
-  claim result
-    == entry.berths().count(seat => not (seat is some(berth) and is_intact(paths, berth, now)))
-
-  dial = Dial(now)
-  entry.berths().count(seat => not (seat is some(berth) and has_intact_echo(paths, berth, dial)))
-}
-
-inline fn has_intact_echo(paths: Paths, berth: Berth, dial: Dial) -> Bool {
-  claim result == is_intact(paths, berth, dial.now)
-
-  paths.has_echo(berth) and not paths.to(berth.body).is_garbled(dial.next_turn(berth))
-}
-
 // Returns the longest cut that all live versions are staggered for, or none if there aren't any.
 pub fn shared_guarantee(directory: Directory, store: Store) -> Micros? {
   var shortest: Micros? = none
   for batch in store.batches {
     // This comes first, since it's far quicker than looking the version up.
     if shortest is some(span) and span <= batch.guarantee { continue }
-    if directory.entry(batch.version)?.is_retired() == false { shortest = batch.guarantee }
+    if directory.is_live(batch.version) { shortest = batch.guarantee }
   }
 
   shortest

@@ -3,6 +3,7 @@
 //
 // Most intact echoes tell it nothing new, and are simply relayed. It only has to hear those that
 // come in the berths that it watches, and the first in each berth after a cut.
+import hint
 import ./agenda { Agenda }
 import ./clock { Micros, never_due }
 import ./directory { Directory, Entry, EntryId }
@@ -226,11 +227,19 @@ fn Station.count_down(edit self, id: EntryId, echoes_left: Int) {
   @milestones += 1
 }
 
+// Whether a version is live, or may turn out to be. While the station is listening, it has retired
+// nothing, and may yet hear of a version that it doesn't know.
+pub inline fn Station.may_keep(self, version: Version) -> Bool {
+  @is_listening() or @directory.is_live(version)
+}
+
 pub fn Station.copies_aloft(self, entry: Entry) -> Int {
   entry.berths().count(place => place is some(berth) and @seating.has(berth, aloft))
 }
 
-pub fn Station.has_spare(self, entry: Entry, index: Int) -> Bool {
+pub fn Station.has_spare(self, version: Version, index: Int) -> Bool {
+  hint.no_inline()  // It's seldom asked, and would crowd the hot loop of `outlast`.
+  entry = @directory.entry(version) else return false
   entry.block_berths(index).any(place => place is some(berth) and @spares.has(berth))
 }
 

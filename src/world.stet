@@ -9,7 +9,7 @@ import ./lookahead { Chance }
 import ./noise { Noise }
 import ./path { Paths }
 import ./seating { Route, Shortage }
-import ./settling { Place, awaits_nothing, count_missing, find_awaited, is_intact, max_settling }
+import ./settling { Place, awaits_nothing, find_awaited, max_settling }
 import ./sky { Berth, Body, Dial, shortest_trip }
 import ./station { Station }
 import ./store { Store }
@@ -206,18 +206,19 @@ pub fn World.protect(edit self, name: Name, span: Micros) -> Protection {
       }
   }
 
-  // It says that no copy is missing just if each one is in flight and intact.
+  // It says that no copy is missing just if each one is in flight, and no flare has garbled it.
   claim if succeeds and result is :already_staggered(missing) {
     @station.directory.live_entry(name) is some(entry)
-      and (missing == 0)
-        == every seat in entry.berths() { seat is some(berth) and is_intact(@paths, berth, @now) }
+      and (missing == 0) == every seat in entry.berths() {
+        seat is some(berth) and @paths.carry_unflared(berth, @now)
+      }
   }
 
   :contents(contents) = @read(name) else return :unreadable
 
   // A file can be lost after the read has heard all of it. Then its slots count for nothing.
   if @station.directory.live_entry(name) is some(entry) and entry.is_staggered_for(span) {
-    return :already_staggered(count_missing(entry, @paths, @now))
+    return :already_staggered(@paths.count_missing(entry.berths(), @now))
   }
 
   route = @choose_route(contents.size, span)

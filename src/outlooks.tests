@@ -1,0 +1,11 @@
+// Asks what `outlast` would show, for other tests.
+import ./outlast { Outlook, survey }
+import ./world { World }
+
+// Returns the outlook for each file in the store that isn't lost.
+pub fn outlooks(world: World) -> Map<Text, Outlook> {
+  var names = Set<Text>(), found = Map<Text, Outlook>()
+  for batch in world.store.batches { names.add(world.store.pool.frame(batch.frames[0]).name()) }
+  for at, outlook in survey(world, names) { found[names.key_at(at)] = outlook else continue }
+  found
+}
