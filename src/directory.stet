@@ -13,7 +13,7 @@ pub type Entry {
   pub readonly label: Label,
   pub readonly copies_per_block: Int,
   berths: List<Berth?>,  // block by block, and none after a cut until the block is heard
-  unplaced_blocks: Int,
+  unrecorded_blocks: Int,
   // When its first echo came after a cut, and from which body.
   known_since: (Micros, Int) = (never_due, 0),
   has_lost_block: Bool = false,
@@ -35,17 +35,18 @@ pub inline fn Entry.block_berths(self, index: Int) -> [Berth?] {
 
 // Whether every block outlasts any cut of `span` when all of its copies are in place.
 pub fn Entry.is_staggered_for(self, span: Micros) -> Bool {
-  berths = @berths.map(place => place else panic("a version that's kept has every block placed"))
+  berths =
+    @berths.map(recorded => recorded else panic("a version that's kept has every berth recorded"))
   endurance.is_staggered_for(berths, @copies_per_block, span)
 }
 
 // Records where each of a block's copies belongs.
-pub inline fn Entry.place(edit self, index: Int, berth_of: fn(Int) -> Berth) {
+pub inline fn Entry.record_berths(edit self, index: Int, berth_of: fn(Int) -> Berth) {
   for number, edit berth in @berths[index * @copies_per_block..][..@copies_per_block] {
     berth = berth_of(number)
   }
 
-  @unplaced_blocks -= 1
+  @unrecorded_blocks -= 1
 }
 
 pub inline fn Entry.note_arrival(edit self, time: Micros, body: Body) {
@@ -56,9 +57,14 @@ pub fn Entry.lose_block(edit self) { @has_lost_block = true }
 
 pub fn Entry.displace(edit self) { @is_displaced = true }
 
-pub fn Entry.is_whole(self) -> Bool { @unplaced_blocks == 0 and not @has_lost_block }
+pub fn Entry.is_whole(self) -> Bool { @unrecorded_blocks == 0 and not @has_lost_block }
 
 pub fn Entry.is_retired(self) -> Bool { @echoes_left is not none }
+
+// One more echo of a retired version has been dropped.
+pub fn Entry.count_down(edit self) {
+  @echoes_left = (@echoes_left else panic("the version is retired")) - 1
+}
 
 pub type Directory {
   pub readonly entries: List<Entry?> = [],
@@ -141,7 +147,7 @@ pub fn Directory.add(edit self, take label: Label, copies_per_block: Int) -> Ent
   berths = List<Berth?>.filled(blocks * copies_per_block, none)
   @copies_wanted += berths.size
   if id == @entries.size { @entries.push(none) }
-  @entries[id] = Entry { label, copies_per_block, berths, unplaced_blocks: blocks }
+  @entries[id] = Entry { label, copies_per_block, berths, unrecorded_blocks: blocks }
   id
 }
 
@@ -156,9 +162,11 @@ pub inline fn Directory.find_or_add(edit self, echo: Intact) -> EntryId {
   id
 }
 
-// Retires an entry, if it isn't retired yet, and records how many of its echoes are left.
+// Retires a live entry, and starts the count of its echoes that are left.
 pub fn Directory.retire(edit self, id: EntryId, echoes_left: Int) {
-  if not @at(id).is_retired() { @retired_count += 1 }
+  require not @at(id).is_retired()
+
+  @retired_count += 1
   @at(id).echoes_left = echoes_left
 }
 

@@ -161,10 +161,11 @@ pub inline fn Paths.has_unflared_echo(self, berth: Berth, dial: Dial) -> Bool {
 
 // Returns how many of the copies that belong in these berths have no unflared echo in flight.
 pub fn Paths.count_missing(self, berths: [Berth?], now: Micros) -> Int {
-  claim result == berths.count(seat => not (seat is some(berth) and @carry_unflared(berth, now)))
+  claim result
+    == berths.count(recorded => not (recorded is some(berth) and @carry_unflared(berth, now)))
 
   dial = Dial(now)
-  berths.count(seat => not (seat is some(berth) and @has_unflared_echo(berth, dial)))
+  berths.count(recorded => not (recorded is some(berth) and @has_unflared_echo(berth, dial)))
 }
 
 pub inline fn Paths.send(edit self, berth: Berth) -> Bool {

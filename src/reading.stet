@@ -61,7 +61,7 @@ pub fn Reading.new(name: Str, wanted: Wanted, history: ProofOnly<History>) -> Re
 }
 
 // Rules out every other version, even one that has been heard in full.
-pub fn Reading.settle_on(edit self, version: Version) { @wanted = :only(version) }
+pub fn Reading.hold_to(edit self, version: Version) { @wanted = :only(version) }
 
 // Keeps the echo's block, if it's part of this file. Returns true if it's the last one that its
 // version needed.

@@ -8,17 +8,17 @@ import ./store { Store }
 
 pub const max_settling: Micros = 10 * minute
 
-// One copy, by its entry's position in the directory and its own among that entry's berths.
-pub data Place { id: Size = 0, number: Size = 0 }
+// Where the directory lists one copy: its entry's id, and its number among that entry's berths.
+pub data Position { id: Size = 0, number: Size = 0 }
 
-pub data Awaited { place: Place, berth: Berth }
+pub data Awaited { position: Position, berth: Berth }
 
 // Whether this is a copy of a live version, and has no unflared echo in flight.
 spec fn is_missing(directory: Directory, paths: Paths, now: Micros, id: Int, number: Int) -> Bool {
   directory.entries.get(id) is some(some(entry))
     and entry.echoes_left is none
-    and entry.berths().get(number) is some(seat)
-    and not (seat is some(berth) and paths.carry_unflared(berth, now))
+    and entry.berths().get(number) is some(recorded)
+    and not (recorded is some(berth) and paths.carry_unflared(berth, now))
 }
 
 // Whether this is a copy of a displaced version, and has an echo in flight, garbled or not.
@@ -40,27 +40,31 @@ pub spec fn awaits_nothing(directory: Directory, paths: Paths, now: Micros) -> B
 // Returns a copy of a live version that has no unflared echo in flight, or one of a displaced
 // version that still has an echo. The search begins at `from` and goes around, so a caller that
 // waits for one copy after another needn't start again each time.
-pub fn find_awaited(directory: Directory, paths: Paths, now: Micros, from: Place) -> Awaited? {
+pub fn find_awaited(directory: Directory, paths: Paths, now: Micros, from: Position) -> Awaited? {
   claim (result is none) == awaits_nothing(directory, paths, now)
 
   dial = Dial(now)
-  first_awaited(directory, paths, dial, from) else first_awaited(directory, paths, dial, Place {})
+  first_awaited(directory, paths, dial, from)
+    else first_awaited(directory, paths, dial, Position {})
 }
 
-fn first_awaited(directory: Directory, paths: Paths, dial: Dial, from: Place) -> Awaited? {
+fn first_awaited(directory: Directory, paths: Paths, dial: Dial, from: Position) -> Awaited? {
   claim match result {
-    some(found) => is_awaited(directory, paths, dial.now, found.place.id, found.place.number)
-    none => from != Place {} or awaits_nothing(directory, paths, dial.now)
+    some(found) => is_awaited(directory, paths, dial.now, found.position.id, found.position.number)
+    none => from != Position {} or awaits_nothing(directory, paths, dial.now)
   }
 
   for id in from.id..directory.entries.size {
     entry = directory.entries[id] else continue
     first = if id == from.id { from.number } else { 0 }
+
+    // Each reason to wait has its own loop, so that the usual one, over live copies, stays tight.
+    // One loop that tested both made a `settle` after every write a fifth slower.
     if not entry.is_retired() {
       for number in first..entry.copies_wanted() {
-        berth = entry.berths()[number] else panic("a version that's kept has every block placed")
+        berth = entry.berths()[number] else panic("a version that's kept has every berth recorded")
         if not paths.has_unflared_echo(berth, dial) {
-          return Awaited { place: Place { id, number }, berth }
+          return Awaited { position: Position { id, number }, berth }
         }
       }
     }
@@ -68,7 +72,7 @@ fn first_awaited(directory: Directory, paths: Paths, dial: Dial, from: Place) ->
     if entry.is_displaced {
       for number in first..entry.copies_wanted() {
         berth = entry.berths()[number] else continue
-        if paths.has_echo(berth) { return Awaited { place: Place { id, number }, berth } }
+        if paths.has_echo(berth) { return Awaited { position: Position { id, number }, berth } }
       }
     }
   }

@@ -122,11 +122,11 @@ pub inline fn Station.hear_first(
   proved require came_in.is_turn(now), @can_gather(echo)
 
   if @seating.has(came_in, booked) { return @seating.set(came_in, aloft) }
-  if not @is_listening() { panic("every echo has a seat") }
+  if not @is_listening() { panic("every echo has a booked berth") }
   block = BlockId(@directory.find_or_add(echo), echo.index())
   edit entry = @directory.at(block.file())
   var passed: u64 = 0
-  entry.place(block.index(), number => {
+  entry.record_berths(block.index(), number => {
     berth = echo.berth(number)
     @seating.book(berth, block, covered)
     turn = dial.next_turn(berth)
@@ -166,7 +166,7 @@ pub fn Station.hear_garbled(edit self, now: Micros, came_in: Berth, edit events:
   @watched.remove(came_in)
   block = @seating.block(came_in) else {
     if @is_listening() { return }
-    panic("every echo has a seat")
+    panic("every echo has a booked berth")
   }
 
   id = block.file()
@@ -176,8 +176,8 @@ pub fn Station.hear_garbled(edit self, now: Micros, came_in: Berth, edit events:
   // Any other copy can replace this one.
   dial = Dial(now)
   var is_lost = true
-  for place in @directory.at(id).block_berths(block.index()) {
-    berth = place else panic("a block that's booked is placed")
+  for recorded in @directory.at(id).block_berths(block.index()) {
+    berth = recorded else panic("a booked block has its berths recorded")
     if not @seating.has(berth, covered) { continue }
     is_lost = false
     @watched.add(berth, dial.next_turn(berth))
@@ -194,32 +194,35 @@ pub fn Station.hear_garbled(edit self, now: Micros, came_in: Berth, edit events:
 }
 
 // Stops sending a version's echoes out again. They keep their slots until the last one is home.
+// Does nothing if the version is retired already.
 pub fn Station.retire(edit self, version: Version, now: Micros) {
   require not @is_listening()
 
   id = @directory.find(version) else panic("only a known version is retired")
+  if @directory.at(id).is_retired() { return }
   dial = Dial(now)
-  for place in @directory.at(id).berths() {
-    berth = place else continue
+  for recorded in @directory.at(id).berths() {
+    berth = recorded else continue
     @spares.remove(berth)
     if @seating.has(berth, aloft) { @watched.add(berth, dial.next_turn(berth)) }
   }
 
-  @count_down(id, @copies_aloft(@directory.at(id)))
+  @directory.retire(id, @copies_aloft(@directory.at(id)))
+  @forget_if_gone(id)
 }
 
 fn Station.drop_retired(edit self, berth: Berth, id: EntryId) {
   @seating.unset(berth, aloft)
   @watched.remove(berth)
-  @count_down(id, (@directory.at(id).echoes_left else panic("the version is retired")) - 1)
+  @directory.at(id).count_down()
+  @forget_if_gone(id)
 }
 
 // Forgets a retired version once it has no echoes left.
-fn Station.count_down(edit self, id: EntryId, echoes_left: Int) {
-  @directory.retire(id, echoes_left)
-  if echoes_left > 0 { return }
-  for place in @directory.remove(id).berths() {
-    berth = place else continue
+fn Station.forget_if_gone(edit self, id: EntryId) {
+  if @directory.at(id).echoes_left != 0 { return }
+  for recorded in @directory.remove(id).berths() {
+    berth = recorded else continue
     @seating.release(berth)
     @watched.remove(berth)
   }
@@ -234,13 +237,13 @@ pub inline fn Station.may_keep(self, version: Version) -> Bool {
 }
 
 pub fn Station.copies_aloft(self, entry: Entry) -> Int {
-  entry.berths().count(place => place is some(berth) and @seating.has(berth, aloft))
+  entry.berths().count(recorded => recorded is some(berth) and @seating.has(berth, aloft))
 }
 
 pub fn Station.has_spare(self, version: Version, index: Int) -> Bool {
   hint.no_inline()  // It's seldom asked, and would crowd the hot loop of `outlast`.
   entry = @directory.entry(version) else return false
-  entry.block_berths(index).any(place => place is some(berth) and @spares.has(berth))
+  entry.block_berths(index).any(recorded => recorded is some(berth) and @spares.has(berth))
 }
 
 // When the station next has an echo to hear or a spare to send.
@@ -264,7 +267,7 @@ pub fn Station.review(edit self, now: Micros, edit events: List<Event>) {
 
   if @phase is :listening(until) and until <= now {
     @phase = :replenishing
-    @settle_directory(now, edit events)
+    @choose_versions(now, edit events)
     @milestones += 1
   }
 
@@ -277,7 +280,7 @@ pub fn Station.review(edit self, now: Micros, edit events: List<Event>) {
 }
 
 // Keeps the newest whole version of each file, and retires all else.
-fn Station.settle_directory(edit self, now: Micros, edit events: List<Event>) {
+fn Station.choose_versions(edit self, now: Micros, edit events: List<Event>) {
   proved require not @is_listening(),
     if @reading is some(reading) { reading.wanted is :any_version }
 
@@ -302,7 +305,7 @@ fn Station.settle_directory(edit self, now: Micros, edit events: List<Event>) {
 
   for version in unwanted { @retire(version, now) }
   if edit @reading is some(reading) and @directory.live_version(reading.name) is some(kept) {
-    reading.settle_on(kept)
+    reading.hold_to(kept)
   }
 
   for name in lost.sorted() { events.push(Event { time: now, what: :lost(name) }) }
@@ -360,7 +363,7 @@ pub fn Station.launch(
   }
 
   for index in 0..blocks {
-    @directory.at(id).place(index, number => plan[index * route.size + number])
+    @directory.at(id).record_berths(index, number => plan[index * route.size + number])
   }
 
   dial = Dial(now)
@@ -395,8 +398,8 @@ pub fn Station.begin_read(edit self, name: Str, now: Micros, history: ProofOnly<
   dial = Dial(now)
   for version in @directory.versions(name) {
     entry = @directory.entry(version) else panic("every listed version has an entry")
-    for place in entry.berths() {
-      if place is some(berth) { @watched.add(berth, dial.next_turn(berth)) }
+    for recorded in entry.berths() {
+      if recorded is some(berth) { @watched.add(berth, dial.next_turn(berth)) }
     }
   }
 }

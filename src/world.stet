@@ -9,7 +9,7 @@ import ./lookahead { Chance }
 import ./noise { Noise }
 import ./path { Paths }
 import ./seating { Route, Shortage }
-import ./settling { Place, awaits_nothing, find_awaited, max_settling }
+import ./settling { Position, awaits_nothing, find_awaited, max_settling }
 import ./sky { Berth, Body, Dial, shortest_trip }
 import ./station { Station }
 import ./store { Store }
@@ -209,8 +209,8 @@ pub fn World.protect(edit self, name: Name, span: Micros) -> Protection {
   // It says that no copy is missing just if each one is in flight, and no flare has garbled it.
   claim if succeeds and result is :already_staggered(missing) {
     @station.directory.live_entry(name) is some(entry)
-      and (missing == 0) == every seat in entry.berths() {
-        seat is some(berth) and @paths.carry_unflared(berth, @now)
+      and (missing == 0) == every recorded in entry.berths() {
+        recorded is some(berth) and @paths.carry_unflared(berth, @now)
       }
   }
 
@@ -334,14 +334,14 @@ fn World.run_until_settled(edit self, limit: Micros) -> Bool {
   claim result == @is_settled(), result or @now >= limit, @now <= max(limit, old @now)
   claim if (old self).is_settled() { identical(self, old self) }
 
-  var place = Place {}
+  var position = Position {}
   loop {
     var end = limit
     if not @station.is_listening() {
       // A missing copy can't be back before its berth's turn, and an old one can't be gone. A file
       // may be lost sooner, but only by a garbled echo, and `advance` stops at each of those.
-      awaited = find_awaited(@station.directory, @paths, @now, place) else return true
-      place = awaited.place
+      awaited = find_awaited(@station.directory, @paths, @now, position) else return true
+      position = awaited.position
       end = min(limit, awaited.berth.next_turn(@now))
     }
 
