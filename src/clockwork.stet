@@ -55,35 +55,51 @@ fn World.run_to_milestone(edit self) {
 }
 
 // Moves the clock on, at most to `limit` or the next milestone. It glides as far as it can, and
-// then handles the next instant in full if an echo may be garbled there.
+// then handles the next instant in full if an echo is garbled there.
 fn World.advance(edit self, limit: Micros) {
   claim @now <= limit
 
   first_event = @next_event()
+  calm = @calm_until(@horizon(first_event, limit))
+  seen = @station.milestones
+  @glide(first_event, calm.end, calm.echoes)
+  if calm.is_garbling_next and @now < limit and @station.milestones == seen { @handle(@now + 1) }
+}
+
+// Returns how far one glide could go if nothing were garbled.
+//
+// A glide counts echoes as if the paths stayed as they are now. From `first_event` on, the station
+// may drop an echo or send a spare, and the count is wrong once that berth comes round again. The
+// soonest that can be is the shortest trip later, so the glide stops a microsecond before.
+inline fn World.horizon(self, first_event: Micros, limit: Micros) -> Micros {
+  claim result <= limit, result < never_due
+
   var end = min(limit, @station.next_review())
   if first_event < end { end = min(end, first_event + shortest_trip - 1) }
   if end == never_due { panic("the station only waits for what's on its way") }
+  end
+}
 
-  var trouble = never_due
-  for at, path in @paths.all {
-    invariant every done in @paths.all[..at] { done.is_clear(@now, trouble - 1) }
+// The time from now to `end`, in which `echoes` come home and none of them is garbled.
+data Calm { end: Micros, echoes: Int, is_garbling_next: Bool }
 
-    trouble = min(trouble, path.next_garbled(@now) else never_due)
-  }
+// Returns the calm that lasts until `horizon`, or until just before a flare or static garbles an
+// echo that's coming home.
+inline fn World.calm_until(edit self, horizon: Micros) -> Calm {
+  claim result.end <= horizon, @now == old @now
+  claim every path in @paths.all { path.is_clear(@now, result.end) }
 
-  end = min(end, trouble - 1)
-
+  flared = @paths.next_garbled(@now)
+  end = min(horizon, flared - 1)
   from = Count { time: @now, echoes: traffic.echoes_by(@paths, @now) }
-  var to = Count { time: end, echoes: traffic.echoes_by(@paths, end) }
+  to = Count { time: end, echoes: traffic.echoes_by(@paths, end) }
   quiet = @noise.quiet_run(to.echoes - from.echoes)
-  if from.echoes + quiet < to.echoes {
-    to = traffic.last_before(@paths, from.echoes + quiet, from, to)
-    trouble = to.time + 1
+  if from.echoes + quiet >= to.echoes {
+    return Calm { end, echoes: to.echoes - from.echoes, is_garbling_next: end + 1 == flared }
   }
 
-  seen = @station.milestones
-  @glide(first_event, to.time, to.echoes - from.echoes)
-  if @now + 1 == trouble <= limit and @station.milestones == seen { @handle(trouble) }
+  last_quiet = traffic.last_before(@paths, from.echoes + quiet, from, to)
+  Calm { end: last_quiet.time, echoes: last_quiet.echoes - from.echoes, is_garbling_next: true }
 }
 
 // When the station next has an echo to hear or a spare to send.

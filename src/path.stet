@@ -1,7 +1,7 @@
 // The echoes in flight between the station and one body. This is physics, and knows nothing of
 // files. An echo that's relayed keeps its slot, so a path only records which slots are in use, and
 // changes only when an echo is added or lost.
-import ./clock { Micros, second }
+import ./clock { Micros, never_due, second }
 import ./sky { Berth, Body, Dial, body_count, frame_size }
 import ./slots { CountedSet, Slot, slot_limit }
 
@@ -184,6 +184,20 @@ pub inline fn Paths.drop(edit self, berth: Berth) {
 }
 
 pub fn Paths.flare(edit self, body: Body, now: Micros) { @all[Int(body)].flare(now) }
+
+// Returns when the first echo after `now` that a flare has garbled comes home, or `never_due`.
+pub inline fn Paths.next_garbled(self, now: Micros) -> Micros {
+  claim every path in @all { path.is_clear(now, result - 1) }
+
+  var first = never_due
+  for at, path in @all {
+    invariant every done in @all[..at] { done.is_clear(now, first - 1) }
+
+    first = min(first, path.next_garbled(now) else never_due)
+  }
+
+  first
+}
 
 // Whether `after` has just the echoes of `before` that don't come home between these times.
 pub spec fn outlasted(before: Paths, after: Paths, start: Micros, end: Micros) -> Bool {
