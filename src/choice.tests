@@ -4,24 +4,17 @@ import sim
 import ./clock { Micros }
 import ./echoes
 import ./frame { Version }
-import ./narrator { Narrator }
 import ./script
 import ./sky { longest_trip, shortest_trip }
 import ./stories { any_reads_around_choice, any_settling_around_choice }
+import ./transcripts { transcript }
 import ./world { Interrupted, World }
-
-// Returns the lines that a script prints.
-fn transcript(source: Str) -> List<Text> {
-  var teller = Narrator(0), output = List<u8>()
-  for command in script.parse(source) { teller.run(command, edit output) }
-  output.extend(teller.summary())
-  output.utf8_lossy().lines().map(line => copy line)
-}
 
 // Overwrites "old" with "new" via one body, which a cut interrupts, and then runs the commands.
 // Returns the lines that follow the interruption.
 fn after_torn_overwrite(body: Str, commands: Str) -> List<Text> {
-  lines = transcript("write a old\ncut 1us in 10s\nwrite a new via {body}\n{commands}")
+  text = transcript("write a old\ncut 1us in 10s\nwrite a new via {body}\n{commands}")
+  lines = text.lines()
   expect lines[..5] == [
     "0:01:00.020  wrote a via pip vesper thule: 3 bytes, CRC 3f5dd4e5",
     "0:01:00.020  a cut of 0.000001s is coming at 0:01:10.020",
@@ -30,7 +23,7 @@ fn after_torn_overwrite(body: Str, commands: Str) -> List<Text> {
     "0:01:10.020  the cut interrupted the write of a",
   ]
 
-  copy lines[5..]
+  lines[5..].map(line => copy line)
 }
 
 test "a read that has heard the old version doesn't give it once the new one is kept" {
@@ -100,7 +93,7 @@ test "a read gives the new version once the old one has been cleared away" {
 test "a new version that was found broken doesn't stand in for the old one that was kept" {
   // The read hears "new" before static garbles it, and "old" is garbled when it's next home.
   torn = "write a old via thule\nwait 100s\ncut 1us in 1s\nwrite a new via pip\n"
-  expect transcript("{torn}wait 200s\nstatic 50%\nread a")[6..9] == [
+  expect transcript("{torn}wait 200s\nstatic 50%\nread a").lines()[6..9] == [
     "0:05:41.020  directory rebuilt, with 1 whole file",
     "0:08:00.020  a is lost: it has a block with no copy left",
     "0:08:00.020  can't read a: it's lost",
@@ -131,7 +124,7 @@ fn Witness.follow(edit self, take world: World, end: Micros) {
         var bytes = copy echo.frame
         noise.garble(edit bytes)  // This takes the draws that the world's static will.
       } else {
-        @heard.get_or_insert(echo.frame.load_le64(0), Set()).add(echo.frame.load_le16(12))
+        @heard.get_or_insert(echo.version(), Set()).add(echo.block_index())
       }
     }
 
@@ -154,7 +147,7 @@ fn Witness.check_read(edit self, edit world: World) {
   })
 
   // A later cut can only bring back what's still in flight.
-  left = echoes.in_flight(world).map(echo => echo.frame.load_le64(0))
+  left = echoes.in_flight(world).map(echo => echo.version())
   match answer {
     :contents(contents) => {
       expect readable.any(version => @written[version] == contents and left.all(v => v == version))
@@ -184,7 +177,7 @@ fn Witness.check_settling(edit self, edit world: World) {
   expect later.station.directory.versions("a").all(version => version >= kept)
 
   // Nor could any other cut bring an older one back.
-  expect echoes.in_flight(world).all(echo => echo.frame.load_le64(0) >= kept)
+  expect echoes.in_flight(world).all(echo => echo.version() >= kept)
 }
 
 fn run_with_witness(source: Str, seed: u64) {

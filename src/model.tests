@@ -27,7 +27,7 @@ type Model { copies: List<Copy>, now: Int }
 // Starts from the echoes of a file that has just been written.
 fn Model.of(world: World) -> Model {
   copies = echoes.in_flight(world)
-    .map(echo => Copy { block: echo.frame.load_le16(12), body: echo.body, turn: echo.due })
+    .map(echo => Copy { block: echo.block_index(), body: echo.body, turn: echo.due })
 
   Model { copies, now: world.now }
 }
@@ -131,16 +131,14 @@ type Step =
   | set_static(Static)
   | flare(Body)
 
-// Whether each block of some version of the file has an intact echo in flight. This reads the
-// frames' bytes for itself.
+// Whether each block of some version of the file has an intact echo in flight.
 fn is_whole_in_flight(world: World, file: File) -> Bool {
   var unseen = Map<u64, Set<Int>>()
   for echo in echoes.in_flight(world) {
-    if echo.is_garbled or echo.frame[40] != file.name[0] { continue }
-    block_count = max((Int(echo.frame.load_le32(8)) + 255) / 256, 1)
+    if echo.is_garbled or echo.name() != file.name.bytes { continue }
     edit blocks =
-      unseen.get_or_insert(echo.frame.load_le64(0), Set.of(List.filled_by(block_count, i => i)))
-    _ = blocks.swap_remove(echo.frame.load_le16(12))
+      unseen.get_or_insert(echo.version(), Set.of(List.filled_by(echo.block_count(), i => i)))
+    _ = blocks.swap_remove(echo.block_index())
   }
 
   unseen.any((_, blocks) => blocks.is_empty())

@@ -1,13 +1,6 @@
 import sim
 import ./stories { any_command, any_fill, any_staggering }
-import ./transcripts { outcome, transcript }
-
-// Returns what a script prints, without the times.
-fn story(source: Str) -> List<Text> {
-  var teller = Narrator(0), output = List<u8>()
-  for command in script.parse(source) { teller.run(command, edit output) }
-  output.utf8_lossy().lines().map(line => copy (line.cut_text("  ").1 else line))
-}
+import ./transcripts { last_row, outcome, story, tell, transcript }
 
 test "a file that leaves no trace is still reported lost" {
   expect story("write a hello via pip\ncut 6s\nread a\nread b\ndelete a\nread a\ndelete a")[1..]
@@ -75,9 +68,6 @@ test "a file that's too large is refused before it's made" {
 test "bytes that could upset a terminal aren't printed" {
   expect story("write a '\u{1b}[2J'\nread a")[1] == "read a: {fingerprint("\u{1b}[2J")}"
 }
-
-// Returns the words of the last line that a script prints.
-fn last_row(source: Str) -> Text { (story(source).last() else "").words().list().join(" ") }
 
 test "the directory shows what the station has noticed" {
   start = "fill a 600 via pip thule\n"
@@ -234,20 +224,16 @@ test "a name counts from when I'm told of a write to it, until I'm told that it'
   for _ in 0..12 {
     name = sim.one_of(["a", "b", "c"])
     source = sim.one_of([any_troubled_write(name), any_command(name), "delete {name}"])
-    trace(source)
-    for command in script.parse(source) {
-      var output = List<u8>()
-      teller.run(command, edit output)
-      if output.contains("wrote {name} ") or output.contains("interrupted the write of {name}\n") {
-        told.add(name)
-      }
-
-      if output.contains("deleted {name}\n") { _ = told.swap_remove(name) }
+    answer = tell(edit teller, source)
+    if answer.contains("wrote {name} ") or answer.contains("interrupted the write of {name}\n") {
+      told.add(name)
     }
 
+    if answer.contains("deleted {name}\n") { told.swap_remove(name) }
+
     for question in ["read {name}", "protect {name} 1s", "delete {name}", "outlast"] {
-      var asked = copy teller, output = List<u8>()
-      asked.run(script.parse(question)[0], edit output)
+      var asked = copy teller
+      output = tell(edit asked, question)
       if question == "outlast" {
         expect output.contains("\n{margin}{name} ") == told.has(name)
       } else if not output.contains("interrupted") {

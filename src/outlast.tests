@@ -2,6 +2,7 @@ import ./clock { second }
 import ./outlooks { outlooks }
 import ./seating { Route }
 import ./sky { Body }
+import ./trials { read_after_cut }
 
 fn outlook_of(world: World) -> Outlook {
   [outlook] = outlooks(world).values() else panic("one file is in the sky")
@@ -19,12 +20,6 @@ expect guarantee([:pip, :thule]) == 2_500_000
 expect guarantee([:pip, :vesper, :thule]) == 60 * second
 expect guarantee([:thule, :thule, :thule]) == 160 * second
 
-fn survives(take world: World, delay: Micros, span: Micros) -> Bool {
-  world.wait(delay)
-  if span > 0 { world.cut(span) }
-  world.read("a") is :contents(_)
-}
-
 type FileSize = Int where 0 <= it <= 1000
 type Delay = Int where 0 <= it <= 2 * longest_trip
 
@@ -33,13 +28,15 @@ test "a file outlasts the cut that's promised, and not one that's a microsecond 
   size: FileSize,
   delay: Delay,
 ) {
+  contents = List.filled(size, u8(7))
   var world = World()
-  world.write("a", List.filled(size, u8(7)), route)
+  world.write("a", contents, route)
   var later = copy world
   later.wait(delay)
   span = outlook_of(later).right_now
-  expect survives(world, delay, span) and not survives(world, delay, span + 1)
-  expect survives(world, delay, outlook_of(world).any_time)
+  expect read_after_cut(world, "a", delay, span) == contents
+  expect read_after_cut(world, "a", delay, span + 1) is none
+  expect read_after_cut(world, "a", delay, outlook_of(world).any_time) == contents
 }
 
 test "the guarantee is the shortest window that has an arrival of every copy" (

@@ -10,6 +10,8 @@ import ./stories {
   any_command, any_reuse_of_berths, any_torn_overwrite, crowded_sky, any_fill, any_span,
   patchy_thule, settled_files, any_damage,
 }
+import ./transcripts { after_each_command, tell }
+import ./trials { read_after_cut }
 import ./world { World, WriteFailure }
 
 // The contents of one version of a file, from the store.
@@ -17,13 +19,6 @@ fn contents_of(world: World, version: u64) -> List<u8> {
   batch = world.store.batches.first_where(batch => batch.version == version)
     else panic("a version that has an outlook is stored")
   batch.frames.flat_map(id => copy world.store.pool.frame(id).block())
-}
-
-fn read_after_cut(take world: World, name: Str, delay: Micros, span: Micros) -> List<u8>? {
-  world.set_static(0)
-  world.wait(delay)
-  if span > 0 { world.cut(span) }
-  if world.read(name) is :contents(contents) { contents } else { none }
 }
 
 // Whether the station will have this version once all is calm after the cut.
@@ -66,29 +61,23 @@ fn try_promises(world: World) {
 // Tries the promises after each command, unless a planned cut is still to come. It passes over
 // the first `skipped` commands.
 fn try_throughout(source: Str, seed: u64, skipped: Int = 0) {
-  var teller = Narrator(seed), output = List<u8>(), last_cut = -1
-  for number, command in script.parse(source) {
-    if command is :plan_cut(_, delay) { last_cut = max(last_cut, teller.world.now + delay) }
-    teller.run(command, edit output)
-    if number >= skipped and last_cut < teller.world.now { try_promises(teller.world) }
-  }
+  after_each_command(source, seed, (number, world, _) => if number >= skipped {
+    try_promises(world)
+  })
 }
 
 test "promises hold after overwrites, cuts, flares and static" (seed: u64) {
   source = List.filled_by(12, _ => any_command(sim.one_of(["a", "b", "c"]))).join("\n")
-  trace(source)
   try_throughout(source, seed)
 }
 
 test "promises hold while the station is choosing between two versions" (seed: u64) {
   source = List.filled_by(3, _ => any_torn_overwrite("a")).join("\n")
-  trace(source)
   try_throughout(source, seed)
 }
 
 test "promises hold when another file has the berths of a torn overwrite" (seed: u64) {
   source = List.filled_by(2, _ => any_reuse_of_berths("a", "b")).join("\n")
-  trace(source)
   try_throughout(source, seed)
 }
 
@@ -98,27 +87,18 @@ test "promises hold for files that are squeezed into a crowded path" (seed: u64)
   body = sim.one_of(Body.all)
   squeezed = "fill a 700 via {body.name} {body.name} {stories.any_body()}"
   source = "{crowded_sky([body], 3)}\n{squeezed}"
-  trace(source)
   try_throughout(source, seed, script.parse(source).size - 1)
-}
-
-// Runs the commands, and returns what they print.
-fn Narrator.tell(edit self, source: Str) -> Text {
-  trace(source)
-  var output = List<u8>()
-  for command in script.parse(source) { @run(command, edit output) }
-  output.utf8_lossy()
 }
 
 test "each printed bar is the most half minutes that the file outlasts from its start" (seed: u64) {
   var teller = Narrator(seed)
-  _ = teller.tell(any_fill("a"))
+  _ = tell(edit teller, any_fill("a"))
   contents = read_after_cut(teller.world, "a", 0, 0)
 
   // The chart is often drawn just as a copy is due at one of its starts, or a microsecond away.
   due = any_bad_delay(teller.world, "a") + 1 + 6 * second * Sim.below(40)
   delay = sim.one_of([due, due, due - 1, due + 1, Sim.below(longest_trip)])
-  row = teller.tell("wait {delay}us\noutlast").trim_end().char_list()
+  row = tell(edit teller, "wait {delay}us\noutlast").trim_end().char_list()
   for k, bar in row.last_items(40) {
     span = 30 * second * (".▁▂▃▄▅▆▇█".char_list().find(bar) else panic("it's a bar"))
     expect read_after_cut(teller.world, "a", k * 6 * second, span) == contents
@@ -129,7 +109,7 @@ test "each printed bar is the most half minutes that the file outlasts from its 
 // Runs a script in a sky that may be patchy.
 fn after_script(source: Str, seed: u64) -> World {
   var teller = Narrator(seed)
-  _ = teller.tell("{sim.one_of(["", patchy_thule()])}\n{source}")
+  _ = tell(edit teller, "{sim.one_of(["", patchy_thule()])}\n{source}")
   teller.world
 }
 
@@ -148,15 +128,15 @@ test "a write outlasts nine tenths of what its route can give, or says what it d
   set_time_limit(120s)
   var teller = Narrator(seed)
   crowded = sim.one_of(Body.all)
-  _ = teller.tell("fill big {Sim.below(crowded.slot_count() - 400) * 256} via {crowded.name}")
+  _ = tell(edit teller, "fill big {Sim.below(crowded.slot_count() - 400) * 256} via {crowded.name}")
   for _ in 0..6 {
     others = List.filled_by(Sim.below(8), _ => sim.one_of([crowded.name, stories.any_body()]))
     route = "{crowded.name} {others.join(" ")}"
     var fresh = Narrator(0)
-    _ = fresh.tell("write a x via {route}")
+    _ = tell(edit fresh, "write a x via {route}")
     usual = any_time_figure(fresh.world, "a")
 
-    told = teller.tell("wait {stories.any_time()}\nfill a {Sim.below(3000)} via {route}")
+    told = tell(edit teller, "wait {stories.any_time()}\nfill a {Sim.below(3000)} via {route}")
     figure = any_time_figure(teller.world, "a")
     if figure * 10 >= usual * 9 {
       expect told.contains("wrote a") and told.lines().size == 1
@@ -221,7 +201,7 @@ test "a protection never loses a file to a cut that it would have outlasted" (se
 fn try_already_staggered(world: World, told: Str, span: Micros) {
   entry = world.station.directory.live_entry("a") else panic("the file is kept")
   intact = echoes.in_flight(world)
-    .count(echo => not echo.is_garbled and echo.frame.load_le64(0) == entry.label.version)
+    .count(echo => not echo.is_garbled and echo.version() == entry.label.version)
   missing = entry.copies_wanted() - intact
   if missing > 0 {
     expect told.ends_with(", but is missing {missing.with_noun("copy", "copies")}\n")
@@ -237,12 +217,12 @@ fn try_already_staggered(world: World, told: Str, span: Micros) {
 test "a file that's already staggered outlasts the cut, or I'm told what it's missing" (seed: u64) {
   var teller = Narrator(seed)
   for _ in 0..8 {
-    _ = teller.tell("static 0%\n{any_fill("a")}")
+    _ = tell(edit teller, "static 0%\n{any_fill("a")}")
     span = max(any_time_figure(teller.world, "a"), 1)
     damage = List
       .filled_by(Sim.below(4), _ => sim.one_of([any_damage(), "cut {stories.any_time()}"]))
       .join("\n")
-    told = teller.tell("{damage}\nprotect a {span}us")
+    told = tell(edit teller, "{damage}\nprotect a {span}us")
     if told.contains("already staggered") { try_already_staggered(teller.world, told, span) }
   }
 }
@@ -266,15 +246,7 @@ fn try_settled(world: World, told: Str) {
 }
 
 test "files outlast the cut that settle promises" (seed: u64) {
-  source = settled_files()
-  trace(source)
-  var teller = Narrator(seed), last_cut = -1
-  for command in script.parse(source) {
-    if command is :plan_cut(_, delay) { last_cut = max(last_cut, teller.world.now + delay) }
-    var output = List<u8>()
-    teller.run(command, edit output)
-    if output.contains("settled, with") and last_cut < teller.world.now {
-      try_settled(teller.world, output.utf8_lossy())
-    }
-  }
+  after_each_command(settled_files(), seed, (_, world, told) => {
+    if told.contains("settled, with") { try_settled(world, told) }
+  })
 }
