@@ -2,12 +2,12 @@
 // versions that a torn overwrite left.
 import sim
 import ./clock { Micros }
-import ./echoes
+import ./test_helpers/echoes
 import ./frame { Version }
 import ./script
 import ./sky { longest_trip, shortest_trip }
-import ./stories { any_reads_around_choice, any_settling_around_choice }
-import ./transcripts { transcript }
+import ./test_helpers/stories { any_reads_around_choice, any_settling_around_choice }
+import ./test_helpers/transcripts { transcript }
 import ./world { Interrupted, World }
 
 // Overwrites "old" with "new" via one body, which a cut interrupts, and then runs the commands.

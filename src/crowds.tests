@@ -3,7 +3,7 @@
 import ./clock { Micros }
 import ./script { Command }
 import ./sky { Berth, Body }
-import ./stories { crowded_sky, many_files }
+import ./test_helpers/stories { crowded_sky, many_files }
 import ./world { World }
 
 // What one name may hold. It has several contents only after an interrupted write.

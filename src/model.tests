@@ -1,6 +1,6 @@
 // Compares the world with plain models that share none of its code, on generated scripts.
 import ./clock { second }
-import ./echoes
+import ./test_helpers/echoes
 import ./seating { Route }
 import ./sky { Body }
 import ./world { Answer, Interrupted, World }

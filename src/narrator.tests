@@ -1,6 +1,6 @@
 import sim
-import ./stories { any_command, any_fill, any_staggering }
-import ./transcripts { last_row, outcome, story, tell, transcript }
+import ./test_helpers/stories { any_command, any_fill, any_staggering }
+import ./test_helpers/transcripts { last_row, outcome, story, tell, transcript }
 
 test "a file that leaves no trace is still reported lost" {
   expect story("write a hello via pip\ncut 6s\nread a\nread b\ndelete a\nread a\ndelete a")[1..]

@@ -1,8 +1,8 @@
 import ./clock { second }
-import ./outlooks { outlooks }
+import ./test_helpers/outlooks { outlooks }
 import ./seating { Route }
 import ./sky { Body }
-import ./trials { read_after_cut }
+import ./test_helpers/trials { read_after_cut }
 
 fn outlook_of(world: World) -> Outlook {
   [outlook] = outlooks(world).values() else panic("one file is in the sky")

@@ -1,5 +1,5 @@
 // Files that the station staggers for a cut that the script names.
-import ./transcripts { outcome, transcript }
+import ./test_helpers/transcripts { outcome, transcript }
 
 test "the fewest copies are taken, and then the nearest body" {
   source = """

@@ -5,7 +5,7 @@ import ./narrator { Narrator }
 import ./plain/narrator as plain
 import ./script
 import ./sky { Body }
-import ./stories {
+import ./test_helpers/stories {
   any_command, any_reads_around_choice, any_torn_overwrite, crowded_sky, many_files, any_staggering,
   patchy_thule, staggered_files, settled_files, with_settling, any_settling_around_choice,
 }

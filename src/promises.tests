@@ -1,17 +1,17 @@
 // Tries what `outlast` promises against real cuts, in skies that have a history.
 import sim
 import ./clock { Micros, exact_seconds, second, stopwatch }
-import ./echoes
+import ./test_helpers/echoes
 import ./narrator { Narrator }
-import ./outlooks { outlooks }
+import ./test_helpers/outlooks { outlooks }
 import ./script
 import ./sky { Body, longest_trip }
-import ./stories {
+import ./test_helpers/stories {
   any_command, any_reuse_of_berths, any_torn_overwrite, crowded_sky, any_fill, any_span,
   patchy_thule, settled_files, any_damage,
 }
-import ./transcripts { after_each_command, tell }
-import ./trials { read_after_cut }
+import ./test_helpers/transcripts { after_each_command, tell }
+import ./test_helpers/trials { read_after_cut }
 import ./world { World, WriteFailure }
 
 // The contents of one version of a file, from the store.

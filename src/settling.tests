@@ -1,7 +1,7 @@
 import ./narrator { Narrator }
 import ./script
-import ./stories { settled_files }
-import ./transcripts { outcome, transcript }
+import ./test_helpers/stories { settled_files }
+import ./test_helpers/transcripts { outcome, transcript }
 
 test "no time passes if every copy is in flight" {
   source = """

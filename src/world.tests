@@ -1,9 +1,9 @@
 import ./clock { hour, second }
-import ./echoes
+import ./test_helpers/echoes
 import ./narrator { Narrator }
 import ./script
 import ./sky { longest_trip }
-import ./stories { any_reuse_of_berths, many_files }
+import ./test_helpers/stories { any_reuse_of_berths, many_files }
 
 const usual: Route = [:pip, :vesper, :thule]
 

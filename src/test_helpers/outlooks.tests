@@ -1,6 +1,6 @@
 // Asks what `outlast` would show, for other tests.
-import ./outlast { Outlook, survey }
-import ./world { World }
+import ../outlast { Outlook, survey }
+import ../world { World }
 
 // Returns the outlook for each file in the store that isn't lost.
 pub fn outlooks(world: World) -> Map<Text, Outlook> {

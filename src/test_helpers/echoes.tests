@@ -1,7 +1,7 @@
 // Lists the echoes in flight, for other tests.
-import ./clock { Micros }
-import ./sky { Body }
-import ./world { World }
+import ../clock { Micros }
+import ../sky { Body }
+import ../world { World }
 
 pub data Echo { body: Body, due: Micros, frame: List<u8>, is_garbled: Bool }
 

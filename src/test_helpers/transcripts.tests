@@ -1,7 +1,7 @@
 // Runs scripts, for other tests.
-import ./narrator { Narrator }
-import ./script
-import ./world { World }
+import ../narrator { Narrator }
+import ../script
+import ../world { World }
 
 // Runs the commands, and returns what they print.
 fn run(edit teller: Narrator, source: Str) -> Text {

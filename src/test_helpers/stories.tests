@@ -1,6 +1,6 @@
 // Generates scripts, for other tests.
 import sim
-import ./sky { Body }
+import ../sky { Body }
 
 pub fn any_body() -> Str { sim.one_of(Body.all).name }
 
