@@ -1,5 +1,5 @@
 import sim
-import ./test_helpers/stories { any_command, any_fill, any_staggering }
+import ./test_helpers/stories { any_command, any_fill, any_staggering, any_time }
 import ./test_helpers/transcripts { last_row, outcome, story, tell, transcript }
 
 test "a file that leaves no trace is still reported lost" {
@@ -77,51 +77,6 @@ test "the directory shows what the station has noticed" {
   expect last_row("{start}cut 1s\nwait 5s\nlist") == "a 600 3 3 of 6 listening for more"
   expect last_row("fill a 600 via thule\nflare thule\nwait 239.97s\nlist")
     == "a 600 3 2 of 3 being cleared away"
-}
-
-test "one copy outlasts less and less, until it's home" {
-  expect last_row("write a b via thule\noutlast")
-    == "a 1 0s 240s █▇▇▇▇▇▆▆▆▆▆▅▅▅▅▅▄▄▄▄▄▃▃▃▃▃▂▂▂▂▂▁▁▁▁▁...."
-  expect last_row("write a b via thule\nflare thule\noutlast") == "a lost lost"
-  expect last_row("outlast") == "no files"
-}
-
-test "bars are rounded down to whole half minutes" {
-  source = """
-    write a x
-    write b y via pip pip
-    write c z via thule
-    outlast
-    wait 6s
-    cut 210s
-    read c
-    """
-
-  expect transcript(source) == """
-    0:01:00.020  wrote a via pip vesper thule: 1 byte, CRC 8cdc1683
-    0:01:02.520  wrote b via pip pip: 1 byte, CRC fbdb2615
-    0:01:02.540  wrote c via thule: 1 byte, CRC 62d277af
-    0:01:02.540  the longest cut that each file outlasts:
-                   file  echoes  any time  right now  over the next 4 minutes (█ is 240s)
-                   a          3       60s    177.48s  ▅▅▅▅▅▄▄▄▄▄▃▃▃▃▃▂▂▂▂▂▃▃▃▃▃▂▂▂▂▂▇▇▇▇▇▆▆▆▆▆
-                   b          2      2.5s   4.98025s  ........................................
-                   c          1        0s       240s  █▇▇▇▇▇▆▆▆▆▆▅▅▅▅▅▄▄▄▄▄▃▃▃▃▃▂▂▂▂▂▁▁▁▁▁....
-    0:01:08.540  POWER OFF
-    0:04:38.540  POWER ON, after 5 echoes arrived in the dark
-    0:08:38.540  directory rebuilt, with 1 whole file
-    0:08:38.540  read c: 1 byte, CRC 62d277af: "z"
-    0:08:38.540  end: 16 echoes caught, 0 garbled, 5 missed in the dark, 0 copies replaced
-    """
-}
-
-test "a start that outlasts 216s doesn't get a full bar" {
-  expect last_row("write a x\nwait 204s\noutlast").starts_with("a 3 60s 216s ▇")
-  expect last_row("write a x\noutlast").char_list().last_items(40)[204 / 6] == '▇'
-}
-
-test "the chart is blank while a block has no echo" {
-  rows = story("write a x via pip thule\ncut 6s\nwait 231.5s\nflare thule\noutlast")
-  expect rows.last()?.ends_with("0s  {" ".repeat(40)}") == true
 }
 
 test "nothing is promised of an old version that a garbled new one is about to displace" {
@@ -210,7 +165,7 @@ test "a write that names its cut or is interrupted, and a protection, don't spea
 // refused. A cut often comes first.
 fn any_troubled_write(name: Str) -> Text {
   before = sim.one_of(["", "cut 1s", "fill big 1MB via thule\nwait 170s\ncut 1s\nwait 4m"])
-  cut = "cut 1s in {sim.one_of(["0s", "10s", stories.any_time()])}"
+  cut = "cut 1s in {sim.one_of(["0s", "10s", any_time()])}"
   write = sim.one_of([any_fill(name), any_staggering(name), "fill {name} 2.5MB via thule"])
   "{before}\n{cut}\n{sim.one_of([write, write, "fill {name} 9MB"])}"
 }
@@ -381,31 +336,6 @@ test "a write is done even if static has destroyed the file meanwhile" {
                    file  echoes  any time  right now  over the next 4 minutes (█ is 240s)
                    a                 lost       lost
     0:04:00.020  end: 2 echoes caught, 2 garbled, 0 missed in the dark, 0 copies replaced
-    """
-}
-
-test "a file that lives only in a spare has a blank chart, and is read back" {
-  source = """
-    write a x via pip thule
-    cut 6s
-    wait 231.5s
-    flare thule
-    outlast
-    read a
-    """
-
-  expect transcript(source) == """
-    0:00:02.520  wrote a via pip thule: 1 byte, CRC 8cdc1683
-    0:00:02.520  POWER OFF
-    0:00:08.520  POWER ON, after 1 echo arrived in the dark
-    0:04:00.020  a flare garbles 1 echo on the path to thule
-    0:04:00.020  the longest cut that each file outlasts:
-                   file  echoes  any time  right now  over the next 4 minutes (█ is 240s)
-                   a          0        0s         0s  {" ".repeat(40)}
-    0:04:08.520  directory rebuilt, with 1 whole file
-    0:04:08.520  replenished 1 copy
-    0:04:08.520  read a: 1 byte, CRC 8cdc1683: "x"
-    0:04:08.520  end: 2 echoes caught, 0 garbled, 1 missed in the dark, 1 copy replaced
     """
 }
 

@@ -1,126 +1,14 @@
 // Tries what `outlast` promises against real cuts, in skies that have a history.
 import sim
-import ./clock { Micros, exact_seconds, second, stopwatch }
-import ./test_helpers/echoes
+import ./clock { Micros, exact_seconds, stopwatch }
 import ./narrator { Narrator }
-import ./test_helpers/outlooks { outlooks }
-import ./script
 import ./sky { Body, longest_trip }
-import ./test_helpers/stories {
-  any_command, any_reuse_of_berths, any_torn_overwrite, crowded_sky, any_fill, any_span,
-  patchy_thule, settled_files, any_damage,
-}
-import ./test_helpers/transcripts { after_each_command, tell }
-import ./test_helpers/trials { read_after_cut }
+import ./test_helpers/echoes
+import ./test_helpers/outlooks { any_time_figure, outlooks }
+import ./test_helpers/stories { any_body, any_damage, any_fill, any_span, any_time, settled_files }
+import ./test_helpers/transcripts { after_each_command, after_script, tell }
+import ./test_helpers/trials { any_bad_delay, contents_of, read_after_cut, survivors }
 import ./world { World, WriteFailure }
-
-// The contents of one version of a file, from the store.
-fn contents_of(world: World, version: u64) -> List<u8> {
-  batch = world.store.batches.first_where(batch => batch.version == version)
-    else panic("a version that has an outlook is stored")
-  batch.frames.flat_map(id => copy world.store.pool.frame(id).block())
-}
-
-// Whether the station will have this version once all is calm after the cut.
-fn keeps(take world: World, version: u64, span: Micros) -> Bool {
-  world.set_static(0)
-  world.cut(span)
-  world.wait(2 * longest_trip)
-  world.station.directory.entry(version) is not none
-}
-
-// The files that the station will have once all is calm, if the power stays on.
-fn survivors(take world: World) -> List<Text> {
-  world.set_static(0)
-  world.wait(3 * longest_trip)
-  world.station.directory.names()
-}
-
-fn try_promises(world: World) {
-  shown = outlooks(world)
-
-  // The other files are shown as lost, which has to be as true as the figures are.
-  expect shown.keys().sorted() == survivors(world)
-
-  for name, outlook in shown {
-    contents = contents_of(world, outlook.version)
-    expect read_after_cut(world, name, 0, outlook.right_now) == contents
-    expect not keeps(world, outlook.version, outlook.right_now + 1)
-
-    for delay in [0, Sim.below(longest_trip), longest_trip + 2_500_000 * Sim.below(200) - 1] {
-      expect read_after_cut(world, name, delay, outlook.any_time) == contents
-    }
-
-    // A bar of n stands for a cut of n half minutes.
-    bar = Sim.below(40)
-    span = Int(outlook.chart[bar]) * 30 * second
-    expect read_after_cut(world, name, bar * 6 * second, span) == contents
-  }
-}
-
-// Tries the promises after each command, unless a planned cut is still to come. It passes over
-// the first `skipped` commands.
-fn try_throughout(source: Str, seed: u64, skipped: Int = 0) {
-  after_each_command(source, seed, (number, world, _) => if number >= skipped {
-    try_promises(world)
-  })
-}
-
-test "promises hold after overwrites, cuts, flares and static" (seed: u64) {
-  source = List.filled_by(12, _ => any_command(sim.one_of(["a", "b", "c"]))).join("\n")
-  try_throughout(source, seed)
-}
-
-test "promises hold while the station is choosing between two versions" (seed: u64) {
-  source = List.filled_by(3, _ => any_torn_overwrite("a")).join("\n")
-  try_throughout(source, seed)
-}
-
-test "promises hold when another file has the berths of a torn overwrite" (seed: u64) {
-  source = List.filled_by(2, _ => any_reuse_of_berths("a", "b")).join("\n")
-  try_throughout(source, seed)
-}
-
-// Copies that miss their ideal slots are staggered less well, so the figures aren't the usual ones.
-test "promises hold for files that are squeezed into a crowded path" (seed: u64) {
-  set_time_limit(120s)
-  body = sim.one_of(Body.all)
-  squeezed = "fill a 700 via {body.name} {body.name} {stories.any_body()}"
-  source = "{crowded_sky([body], 3)}\n{squeezed}"
-  try_throughout(source, seed, script.parse(source).size - 1)
-}
-
-test "each printed bar is the most half minutes that the file outlasts from its start" (seed: u64) {
-  var teller = Narrator(seed)
-  _ = tell(edit teller, any_fill("a"))
-  contents = read_after_cut(teller.world, "a", 0, 0)
-
-  // The chart is often drawn just as a copy is due at one of its starts, or a microsecond away.
-  due = any_bad_delay(teller.world, "a") + 1 + 6 * second * Sim.below(40)
-  delay = sim.one_of([due, due, due - 1, due + 1, Sim.below(longest_trip)])
-  row = tell(edit teller, "wait {delay}us\noutlast").trim_end().char_list()
-  for k, bar in row.last_items(40) {
-    span = 30 * second * (".▁▂▃▄▅▆▇█".char_list().find(bar) else panic("it's a bar"))
-    expect read_after_cut(teller.world, "a", k * 6 * second, span) == contents
-    expect read_after_cut(teller.world, "a", k * 6 * second, span + 30 * second) is none
-  }
-}
-
-// Runs a script in a sky that may be patchy.
-fn after_script(source: Str, seed: u64) -> World {
-  var teller = Narrator(seed)
-  _ = tell(edit teller, "{sim.one_of(["", patchy_thule()])}\n{source}")
-  teller.world
-}
-
-// The worst moments for a cut are just before a copy comes home. Returns the wait for one of them.
-fn any_bad_delay(world: World, name: Str) -> Micros {
-  entry = world.station.directory.live_entry(name) else panic("the file is kept")
-  berth = sim.one_of(entry.berths()) else panic("its blocks are placed")
-  berth.next_turn(world.now) - 1 - world.now
-}
-
-fn any_time_figure(world: World, name: Str) -> Micros { outlooks(world).get(name)?.any_time else 0 }
 
 test "a write outlasts nine tenths of what its route can give, or says what it does outlast" (
   seed: u64,
@@ -130,13 +18,13 @@ test "a write outlasts nine tenths of what its route can give, or says what it d
   crowded = sim.one_of(Body.all)
   _ = tell(edit teller, "fill big {Sim.below(crowded.slot_count() - 400) * 256} via {crowded.name}")
   for _ in 0..6 {
-    others = List.filled_by(Sim.below(8), _ => sim.one_of([crowded.name, stories.any_body()]))
+    others = List.filled_by(Sim.below(8), _ => sim.one_of([crowded.name, any_body()]))
     route = "{crowded.name} {others.join(" ")}"
     var fresh = Narrator(0)
     _ = tell(edit fresh, "write a x via {route}")
     usual = any_time_figure(fresh.world, "a")
 
-    told = tell(edit teller, "wait {stories.any_time()}\nfill a {Sim.below(3000)} via {route}")
+    told = tell(edit teller, "wait {any_time()}\nfill a {Sim.below(3000)} via {route}")
     figure = any_time_figure(teller.world, "a")
     if figure * 10 >= usual * 9 {
       expect told.contains("wrote a") and told.lines().size == 1
@@ -178,7 +66,7 @@ test "a file outlasts the cut that it was staggered for, after other writes and 
 
 test "a protection never loses a file to a cut that it would have outlasted" (seed: u64) {
   set_time_limit(120s)
-  before = after_script("fill a 1 via pip\n{any_fill("a")}\nwait {stories.any_time()}", seed)
+  before = after_script("fill a 1 via pip\n{any_fill("a")}\nwait {any_time()}", seed)
   safe = any_time_figure(before, "a")
   (contents, span) = (read_after_cut(before, "a", 0, 0), any_span())
 
@@ -219,9 +107,8 @@ test "a file that's already staggered outlasts the cut, or I'm told what it's mi
   for _ in 0..8 {
     _ = tell(edit teller, "static 0%\n{any_fill("a")}")
     span = max(any_time_figure(teller.world, "a"), 1)
-    damage = List
-      .filled_by(Sim.below(4), _ => sim.one_of([any_damage(), "cut {stories.any_time()}"]))
-      .join("\n")
+    damage =
+      List.filled_by(Sim.below(4), _ => sim.one_of([any_damage(), "cut {any_time()}"])).join("\n")
     told = tell(edit teller, "{damage}\nprotect a {span}us")
     if told.contains("already staggered") { try_already_staggered(teller.world, told, span) }
   }

@@ -1,7 +1,9 @@
 // Runs scripts, for other tests.
+import sim
 import ../narrator { Narrator }
 import ../script
 import ../world { World }
+import ./stories { patchy_thule }
 
 // Runs the commands, and returns what they print.
 fn run(edit teller: Narrator, source: Str) -> Text {
@@ -48,4 +50,11 @@ pub fn after_each_command<E>(source: Str, seed: u64, check: fn(Int, World, Str) 
     teller.run(command, edit output)
     if last_cut < teller.world.now { check(number, teller.world, output.utf8_lossy()) }
   }
+}
+
+// Returns the world after a script, in a sky that may be patchy.
+pub fn after_script(source: Str, seed: u64) -> World {
+  var teller = Narrator(seed)
+  _ = tell(edit teller, "{sim.one_of(["", patchy_thule()])}\n{source}")
+  teller.world
 }
