@@ -1,6 +1,6 @@
 import sim
 import ./test_helpers/stories { any_command, any_fill, any_staggering, any_time }
-import ./test_helpers/transcripts { last_row, outcome, story, tell, transcript }
+import ./test_helpers/transcripts { last_row, story, tell, transcript }
 
 test "a file that leaves no trace is still reported lost" {
   expect story("write a hello via pip\ncut 6s\nread a\nread b\ndelete a\nread a\ndelete a")[1..]
@@ -58,13 +58,6 @@ test "a write that's interrupted before it begins leaves a lost file, until that
     """
 }
 
-test "a file that's too large is refused before it's made" {
-  expect story("fill a 9223372036854775807\nread a") == [
-    "no room for a: it needs 36,028,797,018,963,968 slots on pip, which has 20,000 free",
-    "can't read a: no such file",
-  ]
-}
-
 test "bytes that could upset a terminal aren't printed" {
   expect story("write a '\u{1b}[2J'\nread a")[1] == "read a: {fingerprint("\u{1b}[2J")}"
 }
@@ -99,66 +92,6 @@ test "a file isn't called lost when another has taken the berths of its torn ove
   expect last_row("{start}wait 10m\nread a").ends_with("\"old\"")
   rows = story("{start}outlast")
   expect rows[rows.size - 2].words().list()[..3] == ["a", "3", "60s"]
-}
-
-test "a write says when it has lost its staggering" {
-  source = """
-    fill big 2MB via thule
-    write a x via thule thule
-    write b y via thule
-    write c z via vesper vesper
-    protect a 80s
-    """
-
-  expect transcript(source) == """
-    0:02:36.260  wrote big via thule: 2,000,000 bytes, CRC a2fcdbd1
-    0:02:36.300  wrote a via thule thule: 1 byte, CRC 8cdc1683
-    0:02:36.300  a is staggered for only 0.02s, though its route can give 120s
-    0:02:36.320  wrote b via thule: 1 byte, CRC fbdb2615
-    0:03:36.330  wrote c via vesper vesper: 1 byte, CRC 62d277af
-    0:10:36.300  protected a via thule thule: 1 byte, CRC 8cdc1683
-    0:10:36.300  end: 15,637 echoes caught, 0 garbled, 0 missed in the dark, 0 copies replaced
-    """
-}
-
-test "nine tenths of what the route can give is enough, and a slot less isn't" {
-  source = """
-    fill big 256kB via thule
-    wait 107.98s
-    write a x via thule thule
-    wait 108s
-    write b y via thule thule
-    settle
-    """
-
-  expect transcript(source) == """
-    0:00:20.000  wrote big via thule: 256,000 bytes, CRC 16e9b9e1
-    0:04:20.020  wrote a via thule thule: 1 byte, CRC 8cdc1683
-    0:04:20.020  a is staggered for only 107.98s, though its route can give 120s
-    0:08:20.040  wrote b via thule thule: 1 byte, CRC fbdb2615
-    0:08:20.040  settled, with 3 files that outlast any cut of 0s
-    0:08:20.040  end: 2,002 echoes caught, 0 garbled, 0 missed in the dark, 0 copies replaced
-    """
-}
-
-test "so does a fill, by its weakest block, and even if it's lost before the write is done" {
-  expect outcome("fill a 1MB via thule\nwait 200s\nfill b 1MB via thule thule")
-    == "b is staggered for only 0.02s, though its route can give 120s"
-  torn = "fill big 2MB via vesper\nwrite a x via thule\nstatic 100%\nfill a 1 via vesper vesper"
-  expect transcript(torn).contains("a is lost")
-  expect outcome(torn) == "a is staggered for only 0.01s, though its route can give 60s"
-}
-
-test "a write that names its cut or is interrupted, and a protection, don't speak of the route" {
-  command = each(
-    "write a x outlasting 61s",
-    "write a x via pip\nprotect a 61s",
-    "cut 1s in 30ms\nwrite a x via thule thule",
-  )
-
-  text = transcript("fill big 2MB via thule\n{command}")
-  expect not text.contains("staggered for only")
-  expect text.contains("a via thule thule:") or text.contains("interrupted the write of a")
 }
 
 // A write that may have to wait, for the listening or for the remains of a lost file, and may be
@@ -314,28 +247,6 @@ test "the directory lists both versions of a torn overwrite, and outlast only th
                    file  bytes  blocks  copies  state
                    a         5       1  1 of 1  complete
     0:08:00.020  end: 97 echoes caught, 0 garbled, 0 missed in the dark, 0 copies replaced
-    """
-}
-
-test "a write is done even if static has destroyed the file meanwhile" {
-  source = """
-    write a x via thule
-    static 100%
-    write a y via pip
-    read a
-    outlast
-    """
-
-  expect transcript(source) == """
-    0:00:00.020  wrote a via thule: 1 byte, CRC 8cdc1683
-    0:00:00.020  static garbles 1,000,000 in a million echoes
-    0:00:05.020  a is lost: it has a block with no copy left
-    0:04:00.020  wrote a via pip: 1 byte, CRC fbdb2615
-    0:04:00.020  can't read a: it's lost
-    0:04:00.020  the longest cut that each file outlasts:
-                   file  echoes  any time  right now  over the next 4 minutes (█ is 240s)
-                   a                 lost       lost
-    0:04:00.020  end: 2 echoes caught, 2 garbled, 0 missed in the dark, 0 copies replaced
     """
 }
 

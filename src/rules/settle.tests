@@ -1,7 +1,12 @@
-import ./narrator { Narrator }
-import ./script
-import ./test_helpers/stories { settled_files }
-import ./test_helpers/transcripts { outcome, transcript }
+// What `settle` waits for, and the cut that it promises.
+import ../clock { exact_seconds }
+import ../narrator { Narrator }
+import ../script
+import ../test_helpers/outlooks { outlooks }
+import ../test_helpers/stories { settled_files }
+import ../test_helpers/transcripts { after_each_command, outcome, transcript }
+import ../test_helpers/trials { any_bad_delay, contents_of, read_after_cut, survivors }
+import ../world { World }
 
 test "no time passes if every copy is in flight" {
   source = """
@@ -317,4 +322,28 @@ test "all else is just as it would be after a wait of the same length" (seed: u6
     expect lines[..lines.size - Int(command is :settle)] == waited.lines()
     expect settler.summary() == waiter.summary()
   }
+}
+
+// Holds the line that `settle` has just printed against `outlast`, and against real cuts.
+fn try_settled(world: World, told: Str) {
+  shown = outlooks(world)
+  expect shown.size == survivors(world).size
+  span = shown.map((_, outlook) => outlook.any_time).min() else {
+    expect told.ends_with("with no files\n")
+    return
+  }
+
+  expect told.contains("settled, with {shown.size} file")
+  expect told.ends_with("any cut of {exact_seconds(span)}\n")
+  for name, outlook in shown {
+    for delay in [0, any_bad_delay(world, name)] {
+      expect read_after_cut(world, name, delay, span) == contents_of(world, outlook.version)
+    }
+  }
+}
+
+test "files outlast the cut that settle promises" (seed: u64) {
+  after_each_command(settled_files(), seed, (_, world, told) => {
+    if told.contains("settled, with") { try_settled(world, told) }
+  })
 }

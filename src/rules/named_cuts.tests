@@ -1,5 +1,11 @@
-// Files that the station staggers for a cut that the script names.
-import ./test_helpers/transcripts { outcome, transcript }
+// The routes and slots that the station chooses for a cut that the script names, by `outlasting` or
+// `protect`.
+import sim
+import ../sky { Body, longest_trip }
+import ../test_helpers/stories { any_span }
+import ../test_helpers/transcripts { after_script, outcome, transcript }
+import ../test_helpers/trials { any_bad_delay }
+import ../world { WriteFailure }
 
 test "the fewest copies are taken, and then the nearest body" {
   source = """
@@ -148,116 +154,28 @@ test "a write that's interrupted while it waits for remains leaves a lost file" 
     """
 }
 
-test "a file is protected, left alone or refused" {
-  source = """
-    write poem "Ask the moon"
-    write memo soon via pip
-    protect poem 60s
-    protect poem 150s
-    protect poem 4m
-    cut 150s
-    protect poem 160s
-    protect memo 1s
-    protect ghost 1s
-    read poem
-    """
+test "a file outlasts the cut that it was staggered for, after other writes and cuts" (seed: u64) {
+  set_time_limit(120s)
+  var world = after_script("", seed)
+  (contents, span) = (List.filled_by(Sim.below(3000), at => u8(at % 251)), any_span())
+  {
+    if Sim.below(2) == 0 {
+      world.write("a", contents, [sim.one_of(Body.all), sim.one_of(Body.all), :pip])
+      protection = world.protect("a", span)
+      expect protection is not :unreadable
+    } else {
+      route = world.choose_route(contents.size, span)
+      world.write("a", contents, route, span)
+    }
+  } catch WriteFailure(_) {
+    return
+  }
 
-  expect transcript(source) == """
-    0:01:00.020  wrote poem via pip vesper thule: 12 bytes, CRC d736c0d7
-    0:01:00.020  wrote memo via pip: 4 bytes, CRC 532a6744
-    0:01:02.520  poem is already staggered for cuts of 60s
-    0:05:00.020  protected poem via thule thule thule: 12 bytes, CRC d736c0d7
-    0:05:07.540  can't make poem outlast 240s: the most that one body can give is 210s
-    0:05:07.540  POWER OFF
-    0:07:37.540  POWER ON, after 2 echoes arrived in the dark
-    0:11:37.540  directory rebuilt, with 1 whole file
-    0:11:37.540  replenished 1 copy
-    0:11:37.540  poem is already staggered for cuts of 160s
-    0:11:37.540  can't protect memo: it's lost
-    0:11:37.540  can't protect ghost: no such file
-    0:11:47.540  read poem: 12 bytes, CRC d736c0d7: "Ask the moon"
-    0:11:47.540  end: 102 echoes caught, 0 garbled, 2 missed in the dark, 1 copy replaced
-    """
-}
-
-test "a protection that's cut short leaves the file's bytes" {
-  source = """
-    write poem "Ask the moon"
-    cut 60s in 100s
-    protect poem 200s
-    read poem
-    wait 4m
-    cut 200s
-    read poem
-    """
-
-  expect transcript(source) == """
-    0:01:00.020  wrote poem via pip vesper thule: 12 bytes, CRC d736c0d7
-    0:01:00.020  a cut of 60s is coming at 0:02:40.020
-    0:02:40.020  POWER OFF
-    0:03:40.020  POWER ON, after 2 echoes arrived in the dark
-    0:03:40.020  the cut interrupted the protection of poem
-    0:07:40.020  directory rebuilt, with 1 whole file
-    0:08:22.540  replenished 5 copies
-    0:09:00.020  read poem: 12 bytes, CRC d736c0d7: "Ask the moon"
-    0:13:00.020  POWER OFF
-    0:16:20.020  POWER ON, after 5 echoes arrived in the dark
-    0:20:20.020  directory rebuilt, with 1 whole file
-    0:20:20.020  replenished 5 copies
-    0:20:20.020  read poem: 12 bytes, CRC d736c0d7: "Ask the moon"
-    0:20:20.020  end: 89 echoes caught, 0 garbled, 7 missed in the dark, 10 copies replaced
-    """
-}
-
-test "a cut interrupts a protection that's still gathering" {
-  expect outcome("write a b\ncut 1s in 1ms\nprotect a 1s")
-    == "the cut interrupted the protection of a"
-}
-
-test "a file's slots count even while copies are missing" {
-  expect outcome("write a b\nflare thule\nflare vesper\nprotect a 60s")
-    == "a is already staggered for cuts of 60s, but is missing 2 copies"
-  expect outcome("write a b\nprotect a 60.000001s").starts_with("protected a via thule thule:")
-}
-
-test "a protection says how many copies are missing, until they're back" {
-  source = """
-    write a x
-    flare vesper
-    flare thule
-    protect a 60s
-    wait 5m
-    protect a 60s
-    settle
-    protect a 60s
-    cut 60s
-    read a
-    """
-
-  expect transcript(source) == """
-    0:01:00.020  wrote a via pip vesper thule: 1 byte, CRC 8cdc1683
-    0:01:00.020  a flare garbles 1 echo on the path to vesper
-    0:01:00.020  a flare garbles 1 echo on the path to thule
-    0:01:02.520  a is already staggered for cuts of 60s, but is missing 2 copies
-    0:06:07.520  a is already staggered for cuts of 60s, but is missing 1 copy
-    0:08:00.020  settled, with 1 file that outlasts any cut of 60s
-    0:08:02.520  a is already staggered for cuts of 60s
-    0:08:02.520  POWER OFF
-    0:09:02.520  POWER ON, after 2 echoes arrived in the dark
-    0:13:02.520  directory rebuilt, with 1 whole file
-    0:13:02.520  replenished 2 copies
-    0:13:02.520  read a: 1 byte, CRC 8cdc1683: "x"
-    0:13:02.520  end: 112 echoes caught, 2 garbled, 2 missed in the dark, 4 copies replaced
-    """
-}
-
-test "the missing copies of all blocks are counted" {
-  expect outcome("fill a 256kB\nflare thule\nflare vesper\nprotect a 1s")
-    == "a is already staggered for cuts of 1s, but is missing 2,000 copies"
-}
-
-test "a file that's lost once it has been gathered is written again, whatever its slots gave" {
-  source = "write a hi via pip pip\ncut 1us\nstatic 30%\nprotect a 1s"
-  expect transcript(source).contains("a is lost")
-  expect outcome(source) == "protected a via pip pip: 2 bytes, CRC d8932aac"
+  for _ in 0..4 {
+    world.wait(any_bad_delay(world, "a"))
+    world.cut(span)
+    expect world.read("a") == :contents(contents)
+    world.write("b", contents, [sim.one_of(Body.all)]) catch WriteFailure(_) {}
+    world.wait(longest_trip)  // The copies are back by then.
+  }
 }
