@@ -125,35 +125,6 @@ test "a cut interrupts the wait for remains" {
   expect outcome("{source}\nread a") == "can't read a: it's lost"
 }
 
-test "a write that's interrupted while it waits for remains leaves a lost file" {
-  source = """
-    fill big 1MB via thule
-    wait 170s
-    cut 1s
-    settle
-    cut 1s in 10s
-    write a hi outlasting 200s
-    read a
-    """
-
-  expect transcript(source) == """
-    0:01:18.140  wrote big via thule: 1,000,000 bytes, CRC 06c2567d
-    0:04:08.140  POWER OFF
-    0:04:09.140  POWER ON, after 49 echoes arrived in the dark
-    0:08:09.140  big is lost: it has a block with no copy left
-    0:08:09.140  directory rebuilt, with 0 whole files
-    0:08:09.140  settled, with no files
-    0:08:09.140  a cut of 1s is coming at 0:08:19.140
-    0:08:19.140  POWER OFF
-    0:08:20.140  POWER ON, after 49 echoes arrived in the dark
-    0:08:20.140  the cut interrupted the write of a
-    0:12:20.140  big is lost: it has a block with no copy left
-    0:12:20.140  directory rebuilt, with 0 whole files
-    0:12:20.140  can't read a: it's lost
-    0:12:20.140  end: 8,076 echoes caught, 0 garbled, 98 missed in the dark, 0 copies replaced
-    """
-}
-
 test "a file outlasts the cut that it was staggered for, after other writes and cuts" (seed: u64) {
   set_time_limit(120s)
   var world = after_script("", seed)

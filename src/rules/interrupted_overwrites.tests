@@ -1,14 +1,14 @@
-// What reads give, and what `settle` leaves in the sky, once the station has chosen between the
-// versions that a torn overwrite left.
+// An overwrite that a cut has torn can leave two versions. These test which one the station keeps,
+// what reads and `outlast` give meanwhile, and what `settle` leaves in the sky.
 import sim
-import ./clock { Micros }
-import ./test_helpers/echoes
-import ./frame { Version }
-import ./script
-import ./sky { longest_trip, shortest_trip }
-import ./test_helpers/stories { any_reads_around_choice, any_settling_around_choice }
-import ./test_helpers/transcripts { transcript }
-import ./world { Interrupted, World }
+import ../clock { Micros }
+import ../frame { Version }
+import ../script
+import ../sky { longest_trip, shortest_trip }
+import ../test_helpers/echoes
+import ../test_helpers/stories { any_reads_around_choice, any_settling_around_choice }
+import ../test_helpers/transcripts { last_row, story, transcript }
+import ../world { Interrupted, World }
 
 // Overwrites "old" with "new" via one body, which a cut interrupts, and then runs the commands.
 // Returns the lines that follow the interruption.
@@ -98,6 +98,28 @@ test "a new version that was found broken doesn't stand in for the old one that 
     "0:08:00.020  a is lost: it has a block with no copy left",
     "0:08:00.020  can't read a: it's lost",
   ]
+}
+
+test "nothing is promised of an old version that a garbled new one is about to displace" {
+  // The power returns after 45 s, and the new version comes home 195 s later and is relayed.
+  start = "fill a 1\ncut 1us in 45s\nfill a 2 via thule\nwait 197.5s\nflare thule\n"
+  expect last_row("{start}outlast") == "a lost lost"
+  expect last_row("{start}wait 5m\nread a") == "can't read a: it's lost"
+}
+
+test "an old version is kept if the station learns in time that the new one is garbled" {
+  start = "fill a 1\ncut 1us in 45s\nfill a 2 via ochre\nwait 20s\nflare ochre\n"
+  expect last_row("{start}outlast").starts_with("a 2 60s")
+  expect last_row("{start}wait 4m\nread a").starts_with("read a: 1 byte,")
+}
+
+test "a file isn't called lost when another has taken the berths of its torn overwrite" {
+  // Only the first of the two new blocks leaves, and b gets the berth that the second never used.
+  torn = "write a old\ncut 1us in 30ms\nfill a 300 via thule\n"
+  start = "{torn}fill b 1 via thule\ncut 1us\nwait 239.99s\n"
+  expect last_row("{start}wait 10m\nread a").ends_with("\"old\"")
+  rows = story("{start}outlast")
+  expect rows[rows.size - 2].words().list()[..3] == ["a", "3", "60s"]
 }
 
 // Watches the sky of a world that has one file. It knows nothing of how a read works.
