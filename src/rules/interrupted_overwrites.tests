@@ -1,14 +1,38 @@
 // An overwrite that a cut has torn can leave two versions. These test which one the station keeps,
 // what reads and `outlast` give meanwhile, and what `settle` leaves in the sky.
 import sim
-import ../clock { Micros }
+import ../clock { Micros, second }
 import ../frame { Version }
 import ../script
 import ../sky { longest_trip, shortest_trip }
 import ../test_helpers/echoes
 import ../test_helpers/stories { any_reads_around_choice, any_settling_around_choice }
 import ../test_helpers/transcripts { last_row, story, transcript }
+import ../test_helpers/worlds { echo_counts, holds, pattern }
 import ../world { Interrupted, World }
+
+test "an overwrite that's cut short leaves the old version or the new one" {
+  var world = World()
+  world.write("a", pattern(1000), [:thule, :thule])
+
+  // After 50 ms, only two of the four new blocks have left.
+  delay = each(50_000, 1 * second)
+  world.plan_cut(second, delay)
+  expect world.write("a", pattern(900), [:thule, :thule]) fails Interrupted {}
+  expect world.read("a") == :contents(pattern(if delay < second { 1000 } else { 900 }))
+  world.wait(longest_trip)
+  expect echo_counts(world) == [0, 0, 0, 0, 8]
+}
+
+test "once a read has shown the new version, no cut brings the old one back" {
+  var world = World()
+  world.write("a", "old", [:thule, :thule])
+  world.plan_cut(1000, second)
+  expect world.write("a", "new", [:pip]) fails Interrupted {}
+  expect world.read("a") == holds("new")
+  world.cut(6 * second)
+  expect world.read("a") == :nothing
+}
 
 // Overwrites "old" with "new" via one body, which a cut interrupts, and then runs the commands.
 // Returns the lines that follow the interruption.

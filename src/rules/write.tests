@@ -1,12 +1,63 @@
 // Writes, overwrites and deletes: the room that they need, and what a write says of its staggering.
 import sim
-import ../clock { exact_seconds, stopwatch }
+import ../clock { exact_seconds, second, stopwatch }
 import ../narrator { Narrator }
+import ../seating { Shortage }
 import ../sky { Body }
 import ../test_helpers/outlooks { any_time_figure }
 import ../test_helpers/stories { any_body, any_time }
 import ../test_helpers/transcripts { outcome, story, tell, transcript }
 import ../test_helpers/trials { any_bad_delay, read_after_cut }
+import ../test_helpers/worlds { echo_counts, happenings, holds, pattern, usual_route }
+import ../world { World }
+
+test "an overwrite leaves no echo of the old version" {
+  var world = World()
+  world.write("a", pattern(1000), usual_route)
+  world.write("a", "new", [:ochre])
+  expect echo_counts(world) == [0, 0, 1, 0, 0]
+  expect world.read("a") == holds("new")
+}
+
+test "a delete leaves no echo, and spares other files" {
+  var world = World()
+  world.write("a", pattern(1000), usual_route)
+  world.write("b", "kept", [:tallow])
+  expect world.delete("a") and not world.delete("a")
+  expect echo_counts(world) == [0, 1, 0, 0, 0]
+  expect world.read("a") == :nothing and world.read("b") == holds("kept")
+}
+
+test "a path can be filled to its last slot, and no further" {
+  var world = World()
+  world.write("a", pattern(12_000 * 256), [:thule])
+  expect world.write("b", "", usual_route) fails :no_room(Shortage {
+    body: :thule,
+    needed: 1,
+    free: 0,
+  })
+
+  expect world.read("a") == :contents(pattern(12_000 * 256))
+
+  expect world.delete("a")
+  world.write("b", "", usual_route)
+}
+
+test "an overwrite that doesn't fit leaves the old version" {
+  var world = World()
+  world.write("a", "old", [:thule])
+  expect world.write("a", pattern(12_000 * 256), [:thule]) fails :no_room(_)
+  expect world.read("a") == holds("old")
+}
+
+test "a write waits for the slots that a lost file still holds" {
+  var world = World()
+  world.write("a", pattern(12_000 * 256), [:thule])
+  world.flare(:thule)
+  world.wait(1 * second)
+  world.write("b", "next", [:thule])
+  expect happenings(edit world) == [:lost("a")] and world.read("b") == holds("next")
+}
 
 test "a file that's too large is refused before it's made" {
   expect story("fill a 9223372036854775807\nread a") == [
