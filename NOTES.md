@@ -39,17 +39,17 @@ None.
 - Each command runs until it's done, and the next begins with the power on.
 - A number may have any count of decimals, if it comes to a whole number of microseconds, bytes or
   millionths. Any other is a mistake, and nothing is rounded.
-- A script with a mistake doesn't run at all. Its waits and cuts may add up to 100,000 years, so that
-  the clock can't overflow. Settling doesn't count towards that, and nor do the times for
-  `outlasting` and `protect`. It's a mistake for one of those to be zero, or to have `via` together
-  with `outlasting`.
+- A script with a mistake doesn't run at all. Settling doesn't count towards its 100,000 years, and
+  nor do the times for `outlasting` and `protect`. It's a mistake for one of those to be zero, or to
+  have `via` together with `outlasting`.
+- Lines are printed in batches, and before any wait of over an hour.
 - A name can't have control characters, and names are compared byte for byte.
 
 ### Echoes and cuts
 - An echo arrives, and is sent out again, in an instant. One that's due at the very moment that the
   power fails or returns is caught.
 - Static and flares flip one burst of up to 64 bits in a frame. Nobody forges frames.
-- The station only learns that an echo is garbled when it arrives, so `list` can lag behind `outlast`.
+- `outlast`'s chart is blank if a block has no echo in flight.
 - Cuts that overlap are one cut. A planned cut that's due after the script ends never happens.
 - A wait that would end in the dark lasts until the power returns. It lasts through another cut that
   begins just then, and so does an interrupted `settle`.
@@ -64,12 +64,16 @@ None.
 - A write that doesn't fit is refused and changes nothing, and the script goes on. It first waits for
   any slots that the remains of lost files still hold. A refused `fill` uses up no random bytes.
 - "Staggered for only" goes by the new version's slots, even if static has damaged or destroyed it
-  before the write is done.
+  before the write is done. What its route "can give" is the "any time" figure of a one-byte file
+  that's written on that route as a script's first command.
 - If the usual staggering falls short of the time for `outlasting` or `protect`, the whole file takes
   the lowest-numbered free slots that give it. Its copies leave within one round trip.
 - If no route will do for that time, the station waits until all remains of lost files and old
   versions are gone, even when no sky could give the time, and chooses once more. If a route will do
   at once, it doesn't wait for a better one.
+- A refused `protect` speaks only of the free slots, and doesn't count those that the file already
+  has. So "the most that one body can give" can be less than a time for which it's already staggered.
+- "Is missing" counts the copies, over all blocks, that aren't in flight or that a flare has garbled.
 - `protect` gathers a file under all of the rules for a read. If the file is lost after each block
   was heard, it's written again whatever its slots gave, and stays lost if that's refused.
 
