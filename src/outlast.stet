@@ -52,8 +52,9 @@ fn will_be_displaced(name: Str, version: Version, world: World, dial: Dial) -> B
     .any(other => other > version and will_seem_whole(other, power_on + longest_trip, world, dial))
 }
 
-// Whether the station will still know of a copy of each block at `time`. It knows the version now.
+// Whether the station will still know of a copy of each block at `time`.
 fn will_seem_whole(version: Version, time: Micros, world: World, dial: Dial) -> Bool {
+  entry = world.station.directory.entry(version) else return false
   batch = world.store.batches.first_where(batch => batch.version == version)
     else panic("a version that the station knows is stored")
   for index, id in batch.frames {
@@ -68,7 +69,7 @@ fn will_seem_whole(version: Version, time: Micros, world: World, dial: Dial) -> 
       if seems_sound and is_echo_of(version, berth, world) { has_copy = true }
     }
 
-    if not has_copy and not world.station.has_spare(version, index) { return false }
+    if not has_copy and not world.station.has_spare(entry, index) { return false }
   }
 
   true
@@ -83,7 +84,8 @@ inline fn is_echo_of(version: Version, berth: Berth, world: World) -> Bool {
 
 simd fn assess(batch: Batch, world: World, dial: Dial) -> Outlook? {
   version = batch.version
-  if not world.station.may_keep(version) { return none }
+  entry = world.station.directory.entry(version)
+  if not world.station.may_keep(entry) { return none }
 
   var outlook = Outlook {
     version,
@@ -99,8 +101,8 @@ simd fn assess(batch: Batch, world: World, dial: Dial) -> Outlook? {
     var count = 0, shapes: u64 = 0
     for number in 0..block.copy_count() {
       berth = block.berth(number)
-      if not world.paths.has_unflared_echo(berth, dial) { continue }
       wait = dial.wait_for(berth)
+      if not world.paths.has_unflared_echo(berth, dial) { continue }
       if not is_echo_of(version, berth, world) { continue }
       shapes = shapes << 8 | u64(shape_of(berth.body, wait))
       unflared[count] = berth
@@ -108,7 +110,10 @@ simd fn assess(batch: Batch, world: World, dial: Dial) -> Outlook? {
     }
 
     if count < block.copy_count() {
-      if count == 0 and not world.station.has_spare(version, index) { return none }
+      if count == 0 and not (entry is some(known) and world.station.has_spare(known, index)) {
+        return none
+      }
+
       outlook.any_time = min(outlook.any_time, worst_endurance(unflared[..count]))
     }
 

@@ -3,7 +3,6 @@
 //
 // Most intact echoes tell it nothing new, and are simply relayed. It only has to hear those that
 // come in the berths that it watches, and the first in each berth after a cut.
-import hint
 import ./agenda { Agenda }
 import ./clock { Micros, never_due }
 import ./directory { Directory, Entry, EntryId }
@@ -230,19 +229,17 @@ fn Station.forget_if_gone(edit self, id: EntryId) {
   @milestones += 1
 }
 
-// Whether a version is live, or may turn out to be. While the station is listening, it has retired
-// nothing, and may yet hear of a version that it doesn't know.
-pub inline fn Station.may_keep(self, version: Version) -> Bool {
-  @is_listening() or @directory.is_live(version)
+// Whether the version that has this entry is live, or may turn out to be. One that has no entry is
+// gone, unless the station is still listening and may yet hear of it.
+pub inline fn Station.may_keep(self, entry: read Entry?) -> Bool {
+  if entry is some(known) { not known.is_retired() } else { @is_listening() }
 }
 
 pub fn Station.copies_aloft(self, entry: Entry) -> Int {
   entry.berths().count(recorded => recorded is some(berth) and @seating.has(berth, aloft))
 }
 
-pub fn Station.has_spare(self, version: Version, index: Int) -> Bool {
-  hint.no_inline()  // It's seldom asked, and would crowd the hot loop of `outlast`.
-  entry = @directory.entry(version) else return false
+pub fn Station.has_spare(self, entry: Entry, index: Int) -> Bool {
   entry.block_berths(index).any(recorded => recorded is some(berth) and @spares.has(berth))
 }
 
