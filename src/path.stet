@@ -190,11 +190,7 @@ pub inline fn Paths.next_garbled(self, now: Micros) -> Micros {
   claim every path in @all { path.is_clear(now, result - 1) }
 
   var first = never_due
-  for at, path in @all {
-    invariant every done in @all[..at] { done.is_clear(now, first - 1) }
-
-    first = min(first, path.next_garbled(now) else never_due)
-  }
+  for path in @all { first = min(first, path.next_garbled(now) else never_due) }
 
   first
 }
