@@ -101,7 +101,7 @@ simd fn assess(batch: Batch, world: World, dial: Dial) -> Outlook? {
     var count = 0, shapes: u64 = 0
     for number in 0..block.copy_count() {
       berth = block.berth(number)
-      wait = dial.wait_for(berth)
+      wait = dial.wait_for(berth)  // The next line needs this too, and so shares the work.
       if not world.paths.has_unflared_echo(berth, dial) { continue }
       if not is_echo_of(version, berth, world) { continue }
       shapes = shapes << 8 | u64(shape_of(berth.body, wait))
